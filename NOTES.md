@@ -1,0 +1,23 @@
+# Notes
+
+## Open questions
+SPEC.md leaves these open. Each has the answer that the program gives today.
+
+- **Was the phone asleep when the recording began?** The trace can't tell, so the first settling
+  period never counts as sleep, and no component is credited with it. A spell that's under way at
+  0 ms has no starter.
+- **What is it to prolong a spell?** A run prolongs a spell if it isn't one of those that started
+  it, and it outlasts every run that began before it. So a run that's hidden inside an earlier one
+  prolongs nothing, and a starter is only named again if it comes back with another run.
+- **Who is responsible in a tie?** All components whose runs begin in the same millisecond are
+  named. None of them is credited with time that they share.
+- **What does a trace look like?** No format is given, so the program has its own. A state that
+  the header doesn't list as busy is quiet.
+
+## Rules that must always hold
+1. The asleep, settling and busy times add up exactly to the length of my trace.
+2. The phone only counts as asleep once every component has been quiet for the whole settling period.
+3. Silencing a component is never credited with time when another one was keeping the phone awake.
+4. The sleep that I'm told I'd regain is just what I'd get from the same trace with that component quiet.
+5. Every spell, with who started it and who prolonged it, is what a plain tick-by-tick pass finds.
+6. A trace that's cut short, or has bytes left over, is refused, and never passes for a whole night.
