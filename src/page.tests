@@ -1,0 +1,78 @@
+import random
+
+data Stretch { busy: List<Size>, length: Size }
+
+fn stretches_of(edit page: Page, busy_states: [List<u8>], lanes: [List<u8>]) -> List<Stretch> {
+  page.reset(lanes[0].size)
+  for component, lane in lanes {
+    page.mark(component, StateSet.of(busy_states[component]), lane)
+  }
+
+  var stretches = List<Stretch>()
+  page.each_stretch((busy, length) => stretches.push(Stretch { busy, length }))
+  stretches
+}
+
+fn plain_stretches(busy_states: [List<u8>], lanes: [List<u8>]) -> List<Stretch> {
+  var stretches = List<Stretch>()
+  for tick in 0..lanes[0].size {
+    var busy = List<Size>()
+    for component, lane in lanes {
+      if busy_states[component].has(lane[tick]) { busy.push(component) }
+    }
+
+    if stretches.last() is some(last) and last.busy == busy {
+      stretches[stretches.size - 1].length += 1
+    } else {
+      stretches.push(Stretch { busy, length: 1 })
+    }
+  }
+
+  stretches
+}
+
+// The chance that a component's state changes at a tick.
+table Noise | chance: F64 {
+  calm      | 0.002
+  lively    | 0.05
+  wild      | 1.0
+}
+
+fn random_lane(edit rng: random.Rng, length: Size, noise: Noise) -> List<u8> {
+  var lane = List<u8>(), state = u8(rng.below(256))
+  for _ in 0..length {
+    if rng.chance(noise.chance) { state = u8(rng.below(256)) }
+    lane.push(state)
+  }
+
+  lane
+}
+
+test "stretches match a tick-by-tick pass, when a page is reused" (
+  seed: u32,
+  noise: Noise,
+  lengths: (PageLength, PageLength),
+) {
+  var rng = random.new(seed)
+  count = rng.between(1, 4)
+  busy_states = List.filled_by(count, _ => rng.bytes(rng.below(100)))
+  var page = Page.new(count)
+  for length in [lengths.0, lengths.1] {
+    lanes = List.filled_by(count, _ => random_lane(edit rng, length, noise))
+    expect stretches_of(edit page, busy_states, lanes) == plain_stretches(busy_states, lanes)
+  }
+}
+
+test "a one-tick run is found at the borders of words and pages" {
+  length = each(129, page_ticks - 1, page_ticks)
+  tick = each(0, 1, 63, 64, 65, length - 2, length - 1)
+  lanes = [List.filled_by(length, at => u8(at == tick))]
+  var page = Page.new(1)
+  expect stretches_of(edit page, [[1]], lanes) == plain_stretches([[1]], lanes)
+}
+
+test "a change between two busy states isn't an edge, and state 0 may be busy" {
+  var page = Page.new(1)
+  expect stretches_of(edit page, [[0, 255]], [[7, 0, 255, 0]])
+    == [Stretch { busy: [], length: 1 }, Stretch { busy: [0], length: 3 }]
+}
