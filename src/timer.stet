@@ -1,0 +1,109 @@
+// The settling timer. It decides when the phone is awake, and when that's down to one component.
+
+// Some ticks during which the same components were busy. `end` is the first tick after them.
+pub spec data Stretch { start: Int, end: Int, busy: List<Size> }
+
+// The rule for being awake, had `silenced` stayed quiet: the trace is younger than the settling
+// period, or some other component was busy at this tick or within the settling period before it.
+pub spec fn is_awake(past: [Stretch], settle: Int, tick: Int, silenced: Size?) -> Bool {
+  tick < settle or any stretch in past { holds_awake(stretch, settle, tick, silenced) }
+}
+
+spec fn holds_awake(stretch: Stretch, settle: Int, tick: Int, silenced: Size?) -> Bool {
+  stretch.start <= tick < stretch.end + settle
+    and any component in stretch.busy { silenced != component }
+}
+
+// The ticks `from..to` would be asleep if this component alone had stayed quiet.
+pub data Credit { component: Size, from: Size, to: Size } where from < to
+
+// What the timer made of a stretch. Its first `awake` ticks are awake, and the rest are asleep.
+pub data Outcome { awake: Size, credit: Credit? }
+
+pub spec fn Outcome.credits(self, component: Size, tick: Int) -> Bool {
+  @credit is some(credit) and credit.component == component and credit.from <= tick < credit.to
+}
+
+// The one component that was busy last, and the tick at which all the others will have settled.
+data Straggler { component: Size, others_settled: Int }
+
+pub type Timer {
+  pub readonly settle: Size,
+  pub readonly now: Size = 0,
+  settled: Int,  // the tick at which the phone sleeps, unless something is busy first
+  straggler: Straggler? = none,
+  pub readonly past: ProofOnly<List<Stretch>> = proof_only([]),
+}
+  claim @settle <= @settled <= @now + @settle
+  claim if @straggler is some(last) { @settle <= last.others_settled <= @settled }
+  claim every tick: Int, silenced: Size? {
+    if tick >= @now {
+      is_awake(@past, @settle, tick, silenced)
+        == (tick < settled_without(silenced, @straggler, @settled))
+    }
+  }
+
+spec fn settled_without(silenced: Size?, straggler: Straggler?, settled: Int) -> Int {
+  if straggler is some(last) and silenced == last.component { last.others_settled } else { settled }
+}
+
+pub fn Timer.new(settle: Size) -> Timer {
+  claim result.settle == settle and result.now == 0 and result.past.is_empty()
+
+  Timer { settle, settled: settle }
+}
+
+// Moves past `length` ticks during which just these components are busy.
+pub fn Timer.advance(edit self, busy: [Size], length: Size) -> Outcome {
+  require length > 0
+  claim @now == old @now + length and @settle == old @settle
+  claim @past == old @past + [Stretch { start: old @now, end: @now, busy }]
+  claim result.awake <= length
+
+  claim every tick in old @now..@now {
+    (tick < old @now + result.awake) == is_awake(@past, @settle, tick, none)
+  }
+
+  // A component is credited with just the ticks that silencing it would turn into sleep.
+  claim if result.credit is some(credit) { old @now <= credit.from and credit.to <= @now }
+  claim every tick in old @now..@now, component: Size {
+    result.credits(component, tick)
+      == (is_awake(@past, @settle, tick, none) and not is_awake(@past, @settle, tick, component))
+  }
+
+  // The harm: credit for a tick at which another component was busy, or hadn't settled yet.
+  claim if result.credit is some(credit) {
+    every stretch in @past, other in stretch.busy {
+      if other != credit.component {
+        every tick in credit.from..credit.to { not (stretch.start <= tick < stretch.end + @settle) }
+      }
+    }
+  }
+
+  start = @now
+  end: Size = start + length
+  if busy.first() is some(first) {
+    if busy.any(component => component != first) {
+      @straggler = none
+    } else if @straggler?.component != first {
+      @straggler = Straggler { component: first, others_settled: @settled }
+    }
+
+    @settled = end + @settle
+  }
+
+  @now = end
+  @past = proof_only(@past + [Stretch { start, end, busy }])
+
+  awake_end = max(start, min(@settled, end))
+  var credit: Credit? = none
+  if @straggler is some(last) and max(start, last.others_settled) < awake_end {
+    credit = Credit {
+      component: last.component,
+      from: max(start, last.others_settled),
+      to: awake_end,
+    }
+  }
+
+  Outcome { awake: awake_end - start, credit }
+}
