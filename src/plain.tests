@@ -1,0 +1,66 @@
+// The plain tick-by-tick pass that the program is tested against. It calls none of its code.
+
+// `busy[component][tick]` says whether that component was busy then.
+pub data Night { settle: Size, busy: List<List<Bool>> }
+
+pub data Span { start: Size, end: Size }
+
+// Generated nights are built from steps with few components and short times, so ties are common.
+pub type Step = (Busy, Ticks)
+pub type Busy = Int where 0 <= it < 8  // a bit for each of three components
+pub type Ticks = Int where 1 <= it <= 6
+pub type Settle = Int where 0 <= it <= 7
+
+// A step may be followed by a pause, or the phone would seldom sleep.
+pub fn night_of(settle: Settle, steps: [(Step, Ticks?)]) -> Night {
+  var busy: List<List<Bool>> = [[], [], []]
+  for ((bits, ticks), pause) in steps {
+    for component in 0..3 {
+      busy[component].grow_by(ticks, ((bits >> component) & 1) == 1)
+      busy[component].grow_by(pause else 0, false)
+    }
+  }
+
+  Night { settle, busy }
+}
+
+pub fn Night.length(self) -> Size { @busy[0].size }
+
+// Returns the longest unbroken spans of true.
+pub fn spans(flags: [Bool]) -> List<Span> {
+  var found = List<Span>()
+  for tick, flag in flags {
+    if not flag { continue }
+    if tick == 0 or not flags[tick - 1] { found.push(Span { start: tick, end: tick }) }
+    found[found.size - 1].end = tick + 1
+  }
+
+  found
+}
+
+// Returns every run with its component, in the order that they end.
+pub fn Night.runs(self) -> List<(Size, Span)> {
+  var runs = List<(Size, Span)>()
+  for component, lane in @busy {
+    for span in spans(lane) { runs.push((component, span)) }
+  }
+
+  runs.sorted_by(((component, span)) => (span.end, component))
+}
+
+// Replays the night as stretches of at most `longest` ticks, as the code under test takes it.
+pub fn Night.each_stretch(self, longest: Int, visit: fn([Size], Size)) {
+  var start = 0
+  for end in 1..=@length() {
+    goes_on = end < @length() and @busy.all(lane => lane[end] == lane[start])
+    if goes_on and end - start < longest { continue }
+
+    var busy = List<Size>()
+    for component, lane in @busy {
+      if lane[start] { busy.push(component) }
+    }
+
+    visit(busy, end - start)
+    start = end
+  }
+}
