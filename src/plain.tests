@@ -48,6 +48,66 @@ pub fn Night.runs(self) -> List<(Size, Span)> {
   runs.sorted_by(((component, span)) => (span.end, component))
 }
 
+// Returns the same night, had this component stayed quiet.
+pub fn Night.silenced(self, component: Size) -> Night {
+  var night = self
+  night.busy[component].fill(false)
+  night
+}
+
+pub fn Night.is_busy(self, tick: Int) -> Bool { @busy.any(lane => lane[tick]) }
+
+// The phone sleeps at a quiet tick that has a whole settling period of quiet ticks before it.
+pub fn Night.awake(self) -> List<Bool> {
+  var awake = List<Bool>(), quiet_for = 0
+  for tick in 0..@length() {
+    quiet_for = if @is_busy(tick) { 0 } else { quiet_for + 1 }
+    awake.push(quiet_for <= @settle)
+  }
+
+  awake
+}
+
+// The last three lists have an item for each component.
+pub data Waking {
+  span: Span,
+  busy: Size,
+  started: List<Bool>,
+  prolonged: List<Bool>,
+  regained: List<Size>,
+}
+
+pub fn Night.spells(self) -> List<Waking> {
+  count = @busy.size
+  all_runs = @runs()
+  awake_without = List.filled_by(count, component => @silenced(component).awake())
+
+  var spells = List<Waking>()
+  for span in spans(@awake()) {
+    var busy = 0, regained: List<Size> = List.filled(count, 0)
+    for tick in span.start..span.end {
+      if @is_busy(tick) { busy += 1 }
+      for component in 0..count {
+        if not awake_without[component][tick] { regained[component] += 1 }
+      }
+    }
+
+    var started = List.filled(count, false), prolonged = List.filled(count, false)
+    runs = all_runs.filter(((_, run)) => span.start <= run.start < span.end)
+    for (component, run) in runs {
+      if run.start == span.start and span.start > 0 {
+        started[component] = true
+      } else if runs.all(((_, other)) => other.start >= run.start or other.end < run.end) {
+        prolonged[component] = true
+      }
+    }
+
+    spells.push(Waking { span, busy, started, prolonged, regained })
+  }
+
+  spells
+}
+
 // Replays the night as stretches of at most `longest` ticks, as the code under test takes it.
 pub fn Night.each_stretch(self, longest: Int, visit: fn([Size], Size)) {
   var start = 0

@@ -1,0 +1,96 @@
+import ./plain { Night, Settle, Span, Step, Ticks, Waking }
+
+fn sweep_of(night: Night, longest: Ticks = 6) -> (List<Spell>, Summary) {
+  var sweep = Sweep.new(night.settle, night.busy.size), spells = List<Spell>()
+  night.each_stretch(
+    longest,
+    (busy, length) => sweep.advance(busy, length, spell => spells.push(spell)),
+  )
+  summary = sweep.finish(spell => spells.push(spell))
+  (spells, summary)
+}
+
+fn Spell.as_plain(self) -> Waking {
+  Waking {
+    span: Span { start: @start, end: @end() },
+    busy: @busy,
+    started: @parts.map(part => part.started),
+    prolonged: @parts.map(part => part.prolonged),
+    regained: @parts.map(part => part.regained),
+  }
+}
+
+test "spells match the plain pass, however the stretches are cut" (
+  settle: Settle,
+  steps: List<(Step, Ticks?)>,
+  longest: Ticks,
+) {
+  night = plain.night_of(settle, steps)
+  expect sweep_of(night, longest).0.map(spell => spell.as_plain()) == night.spells()
+}
+
+test "the summary matches the plain pass" (settle: Settle, steps: List<(Step, Ticks?)>) {
+  night = plain.night_of(settle, steps)
+  spells = night.spells()
+  awake = night.awake().count(is_awake => is_awake)
+  busy = spells.sum(spell => spell.busy)
+  expect sweep_of(night).1 == Summary {
+    times: Times { asleep: night.length() - awake, settling: awake - busy, busy },
+    spells: spells.size,
+    tallies: List.filled_by(3, component => Tally {
+      runs: plain.spans(night.busy[component]).size,
+      busy: night.busy[component].count(is_busy => is_busy),
+      started: spells.count(spell => spell.started[component]),
+      prolonged: spells.count(spell => spell.prolonged[component]),
+      regained: awake - night.silenced(component).awake().count(is_awake => is_awake),
+    }),
+  }
+}
+
+test "no lost sleep goes unexplained" (settle: Settle, steps: List<(Step, Ticks?)>) {
+  for spell in sweep_of(plain.night_of(settle, steps)).0 {
+    expect spell.parts.any(part => part.started) == (spell.start > 0)
+    expect spell.parts.all(part => part.regained == 0 or part.started or part.prolonged)
+    expect spell.parts.sum(part => part.regained) <= spell.length()
+  }
+}
+
+// Describes the spells of a night that's drawn with a # for each busy tick. The components are
+// a, b and c, and each spell reads "SPAN STARTERS/PROLONGERS REGAINED".
+fn described(settle: Size, lanes: [Str]) -> List<Text> {
+  night = Night { settle, busy: lanes.map(lane => lane.bytes.map(state => state == '#')) }
+  sweep_of(night).0.map(spell => {
+    var started = "", prolonged = ""
+    for component, part in spell.parts {
+      if part.started { started.push("abc"[component]) }
+      if part.prolonged { prolonged.push("abc"[component]) }
+    }
+
+    "{spell.start}..{spell.end()} {started}/{prolonged} {spell.parts.map(part => part.regained)}"
+  })
+}
+
+test "a run that's hidden inside another prolongs nothing" {
+  expect described(2, ["...####....", "....##....."]) == ["0..2 / [0, 0]", "3..9 a/ [2, 0]"]
+  expect described(0, [".####.", "...##."]) == ["1..5 a/ [2, 0]"]
+}
+
+test "a run that outlasts the earlier ones prolongs the spell" {
+  expect described(0, [".###...", "...###."]) == ["1..6 a/b [2, 2]"]
+}
+
+test "components that tie are all named, and share no credit" {
+  expect described(0, [".##...", ".##...", "......"]) == ["1..3 ab/ [0, 0, 0]"]
+  expect described(0, [".#....", "..###.", "..###."]) == ["1..5 a/bc [1, 0, 0]"]
+}
+
+test "a spell only ends with a tick of sleep" {
+  expect described(2, ["...#..#...."]) == ["0..2 / [0]", "3..9 a/a [6]"]
+  expect described(2, ["...#...#..."]) == ["0..2 / [0]", "3..6 a/ [3]", "7..10 a/ [3]"]
+}
+
+test "spells may touch both ends of the trace" {
+  expect described(0, ["##..#"]) == ["0..2 /a [2]", "4..5 a/ [1]"]
+  expect described(1 << 56, ["##..#"]) == ["0..5 /a [0]"]
+  expect described(3, [""]) == []
+}
