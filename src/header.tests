@@ -1,0 +1,48 @@
+fn parse_text(text: Str) -> Header {
+  var lines = text.bytes.split('\n')
+  parse(() => lines.next().map(line => copy line))
+}
+
+fn with_components(lines: Str) -> Header { parse_text("length 5\nsettle 2\n{lines}\ndata") }
+
+fn busy_states_of(list: Str) -> List<Int> {
+  set = with_components("component cpu {list}").components[0].busy_states
+  List.filled_by(256, state => state).filter(state => set.has(u8(state)))
+}
+
+test "a header gives the times and the components in order" {
+  parsed = parse_text("length 90\nsettle 0\ncomponent cpu.0 1\ncomponent Wi-Fi_2 2,4-5\ndata\nrest")
+  expect parsed.length == 90 and parsed.settle == 0
+  expect parsed.components.map(component => component.name) == ["cpu.0", "Wi-Fi_2"]
+}
+
+test "busy states are single or in ranges, in any order" {
+  expect busy_states_of("0") == [0]
+  expect busy_states_of("254-255,7,3-4,4-4") == [3, 4, 7, 254, 255]
+  expect busy_states_of("0-255").size == 256
+  expect busy_states_of(
+    each("", "256", "-1", "1-", "3-2", "1,", "1-2-3", "1 2", "+1", "x")
+  ) fails Problem.bad_states
+}
+
+test "times are plain numbers that fit" {
+  number = each("", "-1", "1.5", "2s", " 1", "72057594037927937", "99999999999999999999")
+  expect parse_text("length {number}") fails Problem.bad_length
+  expect parse_text("length 1\nsettle {number}") fails Problem.bad_settle
+}
+
+test "names are safe to print, and differ" {
+  expect with_components(
+    "component {each("", "-", "1st", "a,b", "a\tb", "é")} 1"
+  ) fails Problem.bad_name
+  expect with_components("component a 1\ncomponent a 2") fails Problem.repeated_name
+}
+
+test "no line may be missing" {
+  expect parse_text("settle 1") fails Problem.bad_length
+  expect parse_text("length 1\nsettle 1\ndata") fails Problem.bad_component
+  expect with_components(each("component cpu", "cpu 1", "")) fails Problem.bad_component
+  expect parse_text(
+    each("length 1", "length 1\nsettle 1", "length 1\nsettle 1\ncomponent a 1")
+  ) fails Problem.unfinished
+}
