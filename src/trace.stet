@@ -1,0 +1,67 @@
+// Reads a trace as a stream, so that its length doesn't affect the memory that's needed.
+//
+// After the header come pages of 4,096 ticks, and a shorter one for any that are left. A page has
+// the first component's states for all of its ticks, then the second's, and so on.
+import io
+import ./header { Header }
+import ./page { Page, page_ticks }
+import ./sweep { Spell, Summary, Sweep }
+
+pub type Damage =
+  | not_a_trace
+  | bad_header(line_number: Int, header.Problem)
+  | cut_short(whole_ticks: Size, length: Size)
+  | left_over(length: Size)
+
+Damage is Shown {
+  fn text(self) -> LogLine {
+    match self {
+      :not_a_trace => "this isn't a trace, as its first line isn't \"sleep-trace 1\""
+      :bad_header(line_number, problem) => "line {line_number}: {problem.message}"
+      :cut_short(whole_ticks, length) =>
+        "the trace is cut short, after {whole_ticks} of {length} ms"
+      :left_over(length) => "there are bytes left over after the trace's {length} ms"
+    }
+  }
+}
+
+// Leaves `input` at the first page.
+pub fn read_header(edit input: io.Reader) -> Header {
+  // Checking this first keeps some other large file from being read in as one line.
+  _ = input.fill(header.signature.size)
+  if not input.buffered().starts_with(header.signature) { fail Damage.not_a_trace }
+  input.skip(header.signature.size)
+
+  var line_number = 1
+  header.parse(() => {
+    line_number += 1
+    input.read_until('\n')
+  }) catch header.Problem(problem) {
+    fail Damage.bad_header(line_number, problem)
+  }
+}
+
+// Reads all the pages, and calls `visit` with each stretch's busy components and its length.
+pub fn each_stretch<E>(edit input: io.Reader, head: Header, visit: fn([Size], Size) fails E) {
+  var current = Page.new(head.components.size)
+  for start in 0..head.length by page_ticks {
+    ticks = min(page_ticks, head.length - start)
+    current.reset(ticks)
+    for index, component in head.components {
+      if input.fill(ticks) < ticks { fail Damage.cut_short(start, head.length) }
+      current.mark(index, component.busy_states, input.buffered()[..ticks])
+      input.skip(ticks)
+    }
+
+    current.each_stretch(visit)
+  }
+
+  if input.fill(1) > 0 { fail Damage.left_over(head.length) }
+}
+
+// Reads all the pages, and calls `visit` with each spell.
+pub fn each_spell<E>(edit input: io.Reader, head: Header, visit: fn(Spell) fails E) -> Summary {
+  var state = Sweep.new(head.settle, head.components.size)
+  each_stretch(edit input, head, (busy, length) => state.advance(busy, length, visit))
+  state.finish(visit)
+}
