@@ -4,10 +4,12 @@ import cli
 import io
 import ./header { Header }
 import ./listing
+import ./report
 import ./trace
 
 // Finds what kept a phone from deep sleep. A TRACE of - is standard input.
 type Command =
+  | report(trace: cli.FileOrDash)  // sum up the lost sleep, and who's responsible
   | spells(trace: cli.FileOrDash)  // list every waking spell
   | runs(trace: cli.FileOrDash)    // list every run of busy states
 
@@ -21,6 +23,11 @@ fn open(file: cli.FileOrDash) -> (io.Reader, Header) {
 
 fn run(command: Command) {
   match command {
+    :report(file) => {
+      var (input, head) = open(file)
+      text = report.of_trace(edit input, head)
+      io.with_stdout(add => add(text))
+    }
     :spells(file) => {
       var (input, head) = open(file)
       listing.print_spells(edit input, head)

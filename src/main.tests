@@ -41,10 +41,51 @@ test "runs lists each run" with scenarios {
   })
 }
 
+const sample_report = """
+  A trace of 0:00:00.024, with a settling period of 2 ms
+
+  asleep    0:00:00.009  37.5%
+  settling  0:00:00.008  33.3%
+  busy      0:00:00.007  29.2%
+
+  component  runs         busy  started  prolonged     regained
+  cpu           3  0:00:00.005        2          1  0:00:00.005
+  radio         2  0:00:00.004        2          0  0:00:00.002
+
+  Of 0:00:00.015 awake, 0:00:00.008 can't be regained by silencing one component.
+
+  4 waking spells
+
+           at       length  started by  prolonged by
+  0:00:00.004  0:00:00.007  radio       cpu
+  0:00:00.012  0:00:00.003  cpu         -
+  0:00:00.017  0:00:00.003  radio,cpu   -
+  0:00:00.000  0:00:00.002  -           -
+
+  """
+
+test "report sums up the night" with scenarios {
+  with_tool(() => {
+    expect run_command("report sample") == CommandResult { stdout: sample_report }
+  })
+}
+
+test "report takes a trace with no ticks, and one with many spells" with scenarios {
+  with_tool(() => {
+    empty = "sleep-trace 1\nlength 0\nsettle 0\ncomponent cpu 35\ndata\n"
+    expect run_command("report -", input: empty).stdout.ends_with("\n0 waking spells\n")
+
+    restless = empty.replace("length 0", "length 2400") + ".#".repeat(1200)
+    expect run_command("report -", input: restless).stdout
+      .contains("The 10 longest of 1,200 waking")
+  })
+}
+
 fn expect_refusal(input: [u8], message: Str) {
-  for command in ["spells", "runs"] {
+  for command in ["report", "spells", "runs"] {
     ran = run_command("{command} -", input: input)
     expect ran.exit_code == 1 and ran.stderr == "broken-sleep: {message}\n"
+    if command == "report" { expect ran.stdout == "" }
   }
 }
 

@@ -1,0 +1,93 @@
+// The report for people: where the night went, each component's part, and the longest spells.
+import io
+import unicode
+import ./header { Header }
+import ./listing
+import ./sweep { Spell, Summary }
+import ./trace
+
+const spells_shown = 10
+
+// Reads the whole trace first, so a damaged one gives no report.
+pub fn of_trace(edit input: io.Reader, head: Header) -> Text {
+  var longest = List<Spell>()
+  summary = trace.each_spell(edit input, head, spell => keep_if_long(edit longest, spell))
+
+  sections = [
+    times_section(head, summary),
+    components_section(head, summary),
+    spells_section(head, summary.spells, longest),
+  ]
+
+  sections.join("\n")
+}
+
+// Keeps the longest spells first. Of two that are as long, the earlier comes first.
+fn keep_if_long(edit longest: List<Spell>, spell: Spell) {
+  if longest.size == spells_shown and spell.length() <= longest[spells_shown - 1].length() {
+    return
+  }
+
+  longest.insert(longest.partition_point(kept => kept.length() >= spell.length()), spell)
+  longest.truncate(spells_shown)
+}
+
+fn times_section(head: Header, summary: Summary) -> Text {
+  times = summary.times
+  rows = [("asleep", times.asleep), ("settling", times.settling), ("busy", times.busy)]
+  "A trace of {clock(head.length)}, with a settling period of {head.settle.with_commas()} ms\n\n"
+    + unicode.format_table(
+      rows.map(((name, time)) => ["{name}", clock(time), percent(time, head.length)]),
+      [:left, :right, :right],
+    )
+}
+
+// Lists the components that cost the most sleep first.
+fn components_section(head: Header, summary: Summary) -> Text {
+  var order = List.filled_by(head.components.size, index => index)
+  order.sort_by(index => -summary.tallies[index].regained)
+
+  var rows: List<List<Text>> = [["component", "runs", "busy", "started", "prolonged", "regained"]]
+  for index in order {
+    tally = summary.tallies[index]
+    rows.push([
+      head.components[index].name,
+      tally.runs.with_commas(),
+      clock(tally.busy),
+      tally.started.with_commas(),
+      tally.prolonged.with_commas(),
+      clock(tally.regained),
+    ])
+  }
+
+  awake = summary.times.busy + summary.times.settling
+  rest = awake - summary.tallies.sum(tally => tally.regained)
+  unicode.format_table(rows, [:left, :right, :right, :right, :right, :right])
+    + "\nOf {clock(awake)} awake, {clock(rest)} can't be regained by silencing one component.\n"
+}
+
+fn spells_section(head: Header, count: Size, longest: [Spell]) -> Text {
+  total = count.with_noun("waking spell", "waking spells")
+  if count == 0 { return "{total}\n" }
+
+  var rows: List<List<Text>> = [["at", "length", "started by", "prolonged by"]]
+  for spell in longest {
+    var starters = "", prolongers = ""
+    listing.add_names(edit starters, spell, head, part => part.started)
+    listing.add_names(edit prolongers, spell, head, part => part.prolonged)
+    rows.push([clock(spell.start), clock(spell.length()), starters, prolongers])
+  }
+
+  title = if count > longest.size { "The {longest.size} longest of {total}" } else { total }
+  "{title}\n\n" + unicode.format_table(rows, [:right, :right])
+}
+
+// Shows a time exactly, as hours:minutes:seconds.
+fn clock(ms: Size) -> Text {
+  (minutes, seconds) = (ms / 60_000 % 60, ms / 1000 % 60)
+  "{ms / 3_600_000}:{minutes.zero_pad(2)}:{seconds.zero_pad(2)}.{(ms % 1000).zero_pad(3)}"
+}
+
+fn percent(part: Size, whole: Size) -> Text {
+  if whole == 0 { "-" } else { "{(100.0 * F64(part) / F64(whole)).to_fixed(1)}%" }
+}
