@@ -1,5 +1,7 @@
 // These tests run the real main on a simulated machine.
+import random
 import server/scenarios { CommandResult, run_command, start_command }
+import ./plain { Night }
 
 // Has every part of the format, apart from a second page. The radio has two quiet states.
 const sample = """
@@ -125,4 +127,101 @@ test "a reader that goes away ends the tool with 141" with scenarios {
     process.close_output()
     expect process.wait_for_exit(1m) == 141
   })
+}
+
+// The rest compares the whole program with the plain pass, on traces of up to three pages.
+
+// Runs are up to this long, and the gaps between them up to eight times as long.
+type Pace = Int where 1 <= it <= 5000
+
+fn random_night(edit rng: random.Rng, length: Size, pace: Pace, component_count: Size) -> Night {
+  busy = List.filled_by(component_count, _ => {
+    var lane = List<Bool>(), is_busy = rng.chance(0.3)
+    while lane.size < length {
+      lane.grow_by(1 + rng.below(if is_busy { pace } else { 8 * pace }), is_busy)
+      is_busy = not is_busy
+    }
+
+    lane.truncate(length)
+    lane
+  })
+
+  Night { settle: rng.below(2 * pace), busy }
+}
+
+// Gives each component its own range of busy states, and picks a new state at every tick.
+fn encode(edit rng: random.Rng, night: Night) -> List<u8> {
+  lows = night.busy.map(_ => rng.below(156))
+  var file = concat(["sleep-trace 1\nlength {night.length()}\nsettle {night.settle}\n"])
+  for component, low in lows { file.extend("component c{component} {low}-{low + 100}\n") }
+  file.extend("data\n")
+
+  for start in 0..night.length() by 4096 {
+    for component, lane in night.busy {
+      for is_busy in lane[start..min(start + 4096, lane.size)] {
+        offset = if is_busy { rng.below(101) } else { 101 + rng.below(155) }
+        file.push(u8((lows[component] + offset) % 256))
+      }
+    }
+  }
+
+  file
+}
+
+fn cell(count: Size, item: fn(Size) -> Text?) -> Text {
+  items = List.filled_by(count, component => component).filter_map(item)
+  if items.is_empty() { "-" } else { items.join(",") }
+}
+
+fn plain_spells(night: Night) -> Text {
+  count = night.busy.size
+  var text = "start\tend\tbusy\tsettling\tstarted_by\tprolonged_by\tregained\n"
+  for spell in night.spells() {
+    (start, end) = (spell.span.start, spell.span.end)
+    text.add("{start}\t{end}\t{spell.busy}\t{end - start - spell.busy}\t")
+    text.add(cell(count, c => if spell.started[c] { "c{c}" } else { none }) + "\t")
+    text.add(cell(count, c => if spell.prolonged[c] { "c{c}" } else { none }) + "\t")
+    text.add(cell(count, c => if spell.regained[c] > 0 {
+      "c{c}={spell.regained[c]}"
+    } else {
+      none
+    }))
+
+    text.add("\n")
+  }
+
+  text
+}
+
+fn expect_plain_answers(edit rng: random.Rng, night: Night) {
+  file = encode(edit rng, night)
+  runs = night.runs().map(((component, span)) => "c{component}\t{span.start}\t{span.end}\n")
+  with_tool(() => {
+    expect run_command("spells -", input: file) == CommandResult { stdout: plain_spells(night) }
+    expect run_command("runs -", input: file)
+      == CommandResult { stdout: "component\tstart\tend\n" + runs.join("") }
+  })
+}
+
+type TraceLength = Int where 0 <= it <= 3 * 4096
+
+test "spells and runs match the plain pass" (seed: u32, length: TraceLength, pace: Pace)
+    with scenarios {
+  var rng = random.new(seed)
+  component_count = 1 + rng.below(4)
+  night = random_night(edit rng, length, pace, component_count)
+  expect_plain_answers(edit rng, night)
+}
+
+test "they match at the borders of pages" with scenarios {
+  length = each(4095, 4096, 4097, 8192, 8193)
+  var rng = random.new(length)
+  night = random_night(edit rng, length, each(3, 100, 2000), 3)
+  expect_plain_answers(edit rng, night)
+}
+
+test "they match with more components than a mask has bits" with scenarios {
+  var rng = random.new(1)
+  night = random_night(edit rng, 300, 10, 70)
+  expect_plain_answers(edit rng, night)
 }
