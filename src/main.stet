@@ -4,6 +4,7 @@ import cli
 import io
 import ./header { Header }
 import ./listing
+import ./phone
 import ./report
 import ./trace
 
@@ -12,8 +13,15 @@ type Command =
   | report(trace: cli.FileOrDash)  // sum up the lost sleep, and who's responsible
   | spells(trace: cli.FileOrDash)  // list every waking spell
   | runs(trace: cli.FileOrDash)    // list every run of busy states
+  | invent(Invent)                 // write a trace of an invented phone to standard output
+
+data Invent {
+  minutes: u32 = 480,  // how long to record
+  seed: Int = 1,       // the same seed gives the same trace
+}
 
 Command is cli.Cli
+Invent is cli.Cli
 
 fn open(file: cli.FileOrDash) -> (io.Reader, Header) {
   var input = io.reader_or_stdin(file.path())
@@ -36,6 +44,8 @@ fn run(command: Command) {
       var (input, head) = open(file)
       listing.print_runs(edit input, head)
     }
+    :invent(night) =>
+      io.with_stdout(add => phone.record(Int(night.minutes) * 60_000, night.seed, add))
   }
 }
 

@@ -83,6 +83,24 @@ test "report takes a trace with no ticks, and one with many spells" with scenari
   })
 }
 
+test "invent writes a trace that can be read, and repeats it for a seed" with scenarios {
+  with_tool(() => {
+    empty = run_command("invent --minutes 0").stdout
+    expect run_command("report -", input: empty).stdout.starts_with("A trace of 0:00:00.000,")
+    expect run_command("invent --minutes -1").exit_code == 2
+
+    night = invented(70_000, 1)
+    expect run_command("runs -", input: night).stdout.contains("\nsensors\t")
+    expect night == invented(70_000, 1) and night != invented(70_000, 2)
+  })
+}
+
+fn invented(length: Size, seed: Int) -> List<u8> {
+  var file = List<u8>()
+  phone.record(length, seed, piece => file.extend(piece))
+  file
+}
+
 fn expect_refusal(input: [u8], message: Str) {
   for command in ["report", "spells", "runs"] {
     ran = run_command("{command} -", input: input)
