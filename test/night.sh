@@ -1,0 +1,60 @@
+#!/bin/sh
+# Runs whole nights of eight hours and eight components (230 MB each) through the built program.
+set -eu
+
+length=28800000
+
+expect_equal() {
+  [ "$2" = "$3" ] || { echo "$1: expected '$3', but got '$2'"; exit 1; }
+}
+
+# These read a list of spells, and print a total.
+awake_time() { awk -F '\t' 'NR > 1 { sum += $2 - $1 } END { print sum + 0 }'; }
+regained_by() {
+  awk -F '[\t,=]' -v name="$1" '
+    NR > 1 { for (i = 7; i < NF; i++) if ($i == name) sum += $(i + 1) }
+    END { print sum + 0 }'
+}
+
+"$PROGRAM" invent > night
+"$PROGRAM" spells night > spells
+"$PROGRAM" report night > report
+
+# The report's times add up to the trace's length.
+total=$(awk '/^(asleep|settling|busy) / {
+  split($2, t, "[:.]")
+  sum += ((t[1] * 60 + t[2]) * 60 + t[3]) * 1000 + t[4]
+} END { print sum }' report)
+expect_equal "total time" "$total" "$length"
+
+# Silencing a component regains just the sleep that was promised. The invented phone never uses
+# state 0, so making that a component's only busy state silences it.
+awake=$(awake_time < spells)
+header_size=$(sed '/^data$/q' night | wc -c)
+for name in cpu modem wifi bluetooth gps sensors audio screen; do
+  {
+    head -c "$header_size" night | sed "s/^component $name .*/component $name 0/"
+    tail -c "+$((header_size + 1))" night
+  } | "$PROGRAM" spells - > silenced
+  expect_equal "$name" "$((awake - $(awake_time < silenced)))" "$(regained_by "$name" < spells)"
+done
+
+# A recorder that dies doesn't pass for a shorter night.
+code=0
+head -c 200000000 night | "$PROGRAM" report - > out 2> err || code=$?
+expect_equal "a night that's cut short" "$code $(cat out)" "1 "
+rm night
+
+# The most runs and spells that a night can have: every component is busy at every other tick.
+restless() {
+  printf 'sleep-trace 1\nlength %s\nsettle 0\n' "$length"
+  for name in a b c d e f g h; do echo "component $name 10"; done
+  echo data
+  yes | head -c "$((length * 8))"
+}
+
+restless | "$PROGRAM" report - | tr -s ' ' > report
+expect_equal "asleep" "$(grep '^asleep' report)" "asleep 4:00:00.000 50.0%"
+expect_equal "h" "$(grep '^h ' report)" "h 14,400,000 4:00:00.000 14,400,000 0 0:00:00.000"
+expect_equal "spells" "$(restless | "$PROGRAM" spells - | wc -l)" 14400001
+expect_equal "runs" "$(restless | "$PROGRAM" runs - | wc -l)" 115200001
