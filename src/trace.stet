@@ -61,7 +61,12 @@ pub fn each_stretch<E>(edit input: io.Reader, head: Header, visit: fn([Size], Si
 
 // Reads all the pages, and calls `visit` with each spell.
 pub fn each_spell<E>(edit input: io.Reader, head: Header, visit: fn(Spell) fails E) -> Summary {
+  claim if succeeds { result.times.total() == head.length }
+
   var state = Sweep.new(head.settle, head.components.size)
   each_stretch(edit input, head, (busy, length) => state.advance(busy, length, visit))
+
+  // Checked on every run, because only tests show that the stretches cover the pages.
+  if state.timer.now != head.length { panic("the stretches don't add up to the trace's length") }
   state.finish(visit)
 }
