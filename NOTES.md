@@ -21,3 +21,14 @@ SPEC.md leaves these open. Each has the answer that the program gives today.
 4. The sleep that I'm told I'd regain is just what I'd get from the same trace with that component quiet.
 5. Every spell, with who started it and who prolonged it, is what a plain tick-by-tick pass finds.
 6. A trace that's cut short, or has bytes left over, is refused, and never passes for a whole night.
+
+## Other rules
+- `report` prints nothing for a damaged trace. `spells` and `runs` print as they read, so they may
+  print some lines before they find the damage and exit with 1.
+- A run or a spell that's still going on when the trace ends is listed as ending there.
+- The report lists components by the sleep regained, most first, and in the header's order in a tie.
+  Of two spells that are as long, it lists the earlier first.
+- The report's times are exact. Its percentages are rounded, and may not add up to 100.
+- Component names must differ. Each starts with a letter, and has only ASCII letters, digits and `_.-`.
+- A trace needs at least one component, and may have any number. Its length and its settling period
+  may each be from 0 to 2^56 ms.
