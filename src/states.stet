@@ -16,11 +16,7 @@ pub fn StateSet.of(states: [u8]) -> StateSet {
   claim every state: u8 { result.has(state) == states.has(state) }
 
   var set = StateSet {}
-  for at, state in states {
-    invariant every other: u8 { set.has(other) == states[..at].has(other) }
-
-    set.add(state)
-  }
+  for state in states { set.add(state) }
 
   set
 }
