@@ -1,69 +1,116 @@
-// Turns a page of state bytes into stretches, in each of which the same components are busy.
-// A quiet night has few stretches, so only this module ever looks at every tick.
+// Turns a page of state bytes into masks, with a bit for each tick at which a component is busy.
+// Only this module ever looks at every tick.
 import masks
+import cpu/simd512
 import ./states { StateSet, word_ticks }
 
 pub const page_ticks = 4096
-const page_words = page_ticks / word_ticks
+pub const page_words = page_ticks / word_ticks
 
 // How many ticks a page holds. Only a trace's last page is short.
 pub type PageLength = Int where 1 <= it <= page_ticks
 
 // A bit for each tick of a page.
-type Masks = [u64; page_words]
+pub type Masks = [u64; page_words]
+
+// The ticks at which one component is busy. None are marked past the page's length.
+pub data Lane { component: Size, busy: Masks }
 
 pub type Page {
-  busy: List<Masks>,               // one for each component
-  edges: Masks = [0; page_words],  // where any component's run begins or ends
-  length: PageLength = page_ticks,
+  pub readonly length: PageLength = page_ticks,
+
+  // Only the components that are busy at some tick have a lane. They're in rising order.
+  pub readonly lanes: List<Lane> = [],
 }
 
-pub fn Page.new(component_count: Size) -> Page {
-  Page { busy: List.filled(component_count, [u64(0); page_words]) }
-}
+pub fn Page.new() -> Page { Page {} }
 
-// Begins the next page. Call `mark` for every component before `each_stretch`.
+// Begins the next page. Then call `mark` for each component, in rising order.
 pub fn Page.reset(edit self, length: PageLength) {
-  @edges = [0; page_words]
   @length = length
+  @lanes.clear()
 }
 
-pub fn Page.mark(edit self, component: Size, busy_states: StateSet, lane: [u8]) {
-  require component < @busy.size, lane.size == @length
+pub fn Page.mark(edit self, component: Size, busy_states: StateSet, states: [u8]) {
+  require states.size == @length
 
-  if lane.size == page_ticks {
-    mark_lane(busy_states, lane, edit @busy[component], edit @edges)
+  if states.size == page_ticks {
+    mark_whole(component, busy_states, states, edit @lanes)
   } else {
-    // Repeating the last state puts no edge in the padding.
-    var padded = [lane[lane.size - 1]; page_ticks]
-    padded[..lane.size].copy_from(lane)
-    mark_lane(busy_states, padded, edit @busy[component], edit @edges)
+    mark_short(component, busy_states, states, edit @lanes)
   }
 }
 
-simd fn mark_lane(busy_states: StateSet, lane: [u8], edit busy: Masks, edit edges: Masks) {
-  require lane.size == page_ticks
+simd fn mark_whole(component: Size, busy_states: StateSet, states: [u8], edit lanes: List<Lane>) {
+  require states.size == page_ticks
 
-  for word in 0..page_words {
-    busy[word] = busy_states.mark(lane[word * word_ticks..(word + 1) * word_ticks])
+  simd512.enable()
+
+  // Most components stay in one state for a whole page, and then one lookup does for all of it.
+  if is_steady(states) {
+    if busy_states.has(states[0]) { lanes.push(Lane { component, busy: [~u64(0); page_words] }) }
+    return
   }
 
-  // A page begins a new stretch anyway, so its first tick isn't an edge.
-  edges[0] |= states.edges(busy[0], 0) & ~u64(1)
-  for word in 1..page_words { edges[word] |= states.edges(busy[word], busy[word - 1]) }
+  var busy = [u64(0); page_words], seen: u64 = 0
+  for word in 0..page_words {
+    busy[word] = busy_states.mark(states[word * word_ticks..(word + 1) * word_ticks])
+    seen |= busy[word]
+  }
+
+  if seen != 0 { lanes.push(Lane { component, busy }) }
+}
+
+// A lane that isn't steady usually shows it early, so it's tested in blocks.
+const block_ticks = 512
+
+inline fn is_steady(states: [u8]) -> Bool {
+  require states.size == page_ticks
+
+  first = states[0]
+  for block in 0..page_ticks by block_ticks {
+    var changes = [u8(0); word_ticks]
+    for word in 0..block_ticks / word_ticks {
+      for k in 0..word_ticks { changes[k] |= states[block + word * word_ticks + k] ^ first }
+    }
+
+    if masks.bitmask_x64(k => changes[k] != 0) != 0 { return false }
+  }
+
+  true
+}
+
+fn mark_short(component: Size, busy_states: StateSet, states: [u8], edit lanes: List<Lane>) {
+  require 0 < states.size < page_ticks
+
+  // Repeating the last state can't give a quiet component a lane.
+  var padded = [states[states.size - 1]; page_ticks]
+  padded[..states.size].copy_from(states)
+  mark_whole(component, busy_states, padded, edit lanes)
+
+  if edit lanes.last() is some(lane) and lane.component == component {
+    last_word = states.size / word_ticks
+    lane.busy[last_word] &= (u64(1) << (states.size % word_ticks)) - 1
+    lane.busy[last_word + 1..].fill(0)
+  }
 }
 
 // Calls `visit` with each stretch's busy components, in rising order, and its length.
 pub fn Page.each_stretch<E>(self, visit: fn([Size], Size) fails E) {
-  var components: List<Size> = List.filled(@busy.size, 0), start: Size = 0
+  var components: List<Size> = List.filled(@lanes.size, 0), start: Size = 0
   for word in 0..page_words {
-    var edges = @edges[word]
+    var edges: u64 = 0
+    for lane in @lanes {
+      edges |= states.edges(lane.busy[word], if word > 0 { lane.busy[word - 1] } else { 0 })
+    }
+
     while edges != 0 {
       end = word * word_ticks + masks.first_set_bit(edges)
+      edges = masks.clear_first_set_bit(edges)
+      if not (0 < end < @length) { continue }
       count = @list_busy(start, edit components)
       visit(components[..count], end - start)
       start = end
-      edges = masks.clear_first_set_bit(edges)
     }
   }
 
@@ -73,13 +120,13 @@ pub fn Page.each_stretch<E>(self, visit: fn([Size], Size) fails E) {
 
 // Puts the components that are busy at `tick` at the front of `components`, and counts them.
 inline fn Page.list_busy(self, tick: Size, edit components: [Size]) -> Size {
-  require tick < page_ticks, components.size == @busy.size
+  require tick < page_ticks, components.size == @lanes.size
 
   var count: Size = 0
-  for component, marks in @busy {
+  for lane in @lanes {
     // Storing every component avoids a branch that a noisy trace would make hard to predict.
-    components[count] = component
-    count += Int((marks[tick / word_ticks] >> (tick % word_ticks)) & 1)
+    components[count] = lane.component
+    count += Int((lane.busy[tick / word_ticks] >> (tick % word_ticks)) & 1)
   }
 
   count

@@ -56,7 +56,7 @@ test "stretches match a tick-by-tick pass, when a page is reused" (
   var rng = random.new(seed)
   count = rng.between(1, 4)
   busy_states = List.filled_by(count, _ => rng.bytes(rng.below(100)))
-  var page = Page.new(count)
+  var page = Page.new()
   for length in [lengths.0, lengths.1] {
     lanes = List.filled_by(count, _ => random_lane(edit rng, length, noise))
     expect stretches_of(edit page, busy_states, lanes) == plain_stretches(busy_states, lanes)
@@ -65,14 +65,25 @@ test "stretches match a tick-by-tick pass, when a page is reused" (
 
 test "a one-tick run is found at the borders of words and pages" {
   length = each(129, page_ticks - 1, page_ticks)
-  tick = each(0, 1, 63, 64, 65, length - 2, length - 1)
+  tick = each(0, 1, 63, 64, 65, length / 2, length - 2, length - 1)
   lanes = [List.filled_by(length, at => u8(at == tick))]
-  var page = Page.new(1)
+  var page = Page.new()
   expect stretches_of(edit page, [[1]], lanes) == plain_stretches([[1]], lanes)
 }
 
 test "a change between two busy states isn't an edge, and state 0 may be busy" {
-  var page = Page.new(1)
+  var page = Page.new()
   expect stretches_of(edit page, [[0, 255]], [[7, 0, 255, 0]])
     == [Stretch { busy: [], length: 1 }, Stretch { busy: [0], length: 3 }]
+}
+
+test "only a component that's busy at some tick has a lane" {
+  length = each(1, 100, page_ticks)
+  var page = Page.new()
+  page.reset(length)
+  page.mark(0, StateSet.of([9]), List.filled(length, u8(1)))
+  page.mark(1, StateSet.of([9]), List.filled(length, u8(9)))
+  page.mark(2, StateSet.of([9]), List.filled_by(length, tick => u8(tick % 2)))
+  expect page.lanes.map(lane => lane.component) == [1]
+  expect page.lanes[0].busy.sum(word => word.count_ones()) == length
 }

@@ -43,7 +43,7 @@ pub fn read_header(edit input: io.Reader) -> Header {
 
 // Reads all the pages, and calls `visit` with each stretch's busy components and its length.
 pub fn each_stretch<E>(edit input: io.Reader, head: Header, visit: fn([Size], Size) fails E) {
-  var current = Page.new(head.components.size)
+  var current = Page.new()
   for start in 0..head.length by page_ticks {
     ticks = min(page_ticks, head.length - start)
     current.reset(ticks)
