@@ -11,9 +11,9 @@ pub fn print_runs(edit input: io.Reader, head: Header) {
   io.with_stdout(add => {
     add("component\tstart\tend\n")
     var tracker = runs.Tracker.new(head.components.size), line = ""
-    trace.each_stretch(edit input, head, (busy, length) => {
+    trace.each_page(edit input, head, page => page.each_stretch((busy, length) => {
       tracker.advance(busy, length, run => print_run(run, head, edit line, add))
-    })
+    }))
 
     tracker.finish(run => print_run(run, head, edit line, add))
   })

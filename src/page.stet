@@ -10,20 +10,40 @@ pub const page_words = page_ticks / word_ticks
 // How many ticks a page holds. Only a trace's last page is short.
 pub type PageLength = Int where 1 <= it <= page_ticks
 
+// A tick or a word, counted from the start of its page.
+pub type Tick = Int where 0 <= it < page_ticks
+pub type Word = Int where 0 <= it < page_words
+
 // A bit for each tick of a page.
 pub type Masks = [u64; page_words]
 
 // The ticks at which one component is busy. None are marked past the page's length.
 pub data Lane { component: Size, busy: Masks }
 
-pub type Page {
-  pub readonly length: PageLength = page_ticks,
-
-  // Only the components that are busy at some tick have a lane. They're in rising order.
-  pub readonly lanes: List<Lane> = [],
+pub inline fn has_tick(marks: Masks, tick: Tick) -> Bool {
+  ((marks[tick / word_ticks] >> (tick % word_ticks)) & 1) == 1
 }
 
+// Only the components that are busy at some tick have a lane. They're in rising order.
+pub data Page { length: PageLength = page_ticks, lanes: List<Lane> = [] }
+
 pub fn Page.new() -> Page { Page {} }
+
+// Returns the first tick from `from` on that has a bit in `marks`, or else the page's length.
+// `marks` gives a mask's words.
+pub inline fn Page.find_tick(self, from: Tick, marks: fn(Word) -> u64) -> Size {
+  tested claim result <= @length
+
+  var word = from / word_ticks
+  var bits = marks(word) & (~u64(0) <<% (from % word_ticks))
+  while bits == 0 {
+    if word == page_words - 1 { return @length }
+    word += 1
+    bits = marks(word)
+  }
+
+  min(word * word_ticks + masks.first_set_bit(bits), @length)
+}
 
 // Begins the next page. Then call `mark` for each component, in rising order.
 pub fn Page.reset(edit self, length: PageLength) {

@@ -1,7 +1,10 @@
-// Follows a trace a stretch at a time, finds its waking spells, and says who's responsible for
-// each.
-import ./runs
-import ./timer { Timer }
+// Follows a trace a page at a time, finds its waking spells, and says who's responsible for each.
+import cpu/simd512
+import ./page { Masks, Page, Tick, page_words }
+import ./runs { Carry }
+import ./states
+import ./stretches { Outline }
+import ./timer { Busy, Timer }
 
 // One component's part in a spell. `regained` is the sleep that silencing it alone would win back.
 pub data Part { started: Bool = false, prolonged: Bool = false, regained: Size = 0 }
@@ -30,44 +33,77 @@ pub data Summary { times: Times = Times {}, spells: Size = 0, tallies: List<Tall
 
 pub type Sweep {
   pub readonly timer: Timer,
-  tracker: runs.Tracker,
+  carry: Carry,
   spell: Spell,  // the one under way, which has no length while the phone sleeps
   summary: Summary,
+  starts: List<Size> = [],  // scratch space for `blame`
 }
-  claim @summary.times.total() == @timer.now
+  tested claim @summary.times.total() == @timer.now
 
 pub fn Sweep.new(settle: Size, component_count: Size) -> Sweep {
-  claim result.timer.now == 0
+  tested claim result.timer.now == 0
 
   Sweep {
     timer: Timer.new(settle),
-    tracker: runs.Tracker.new(component_count),
+    carry: Carry.new(component_count),
     spell: Spell { parts: List.filled(component_count, Part {}) },
     summary: Summary { tallies: List.filled(component_count, Tally {}) },
   }
 }
 
-// Moves past `length` ticks during which just these components are busy, and calls `ended` with the
-// spell if the phone falls asleep in them.
-pub fn Sweep.advance<E>(edit self, busy: [Size], length: Size, ended: fn(Spell) fails E) {
+// Moves past the next page, and calls `ended` with each spell that ends in it.
+pub fn Sweep.advance<E>(edit self, page: Page, ended: fn(Spell) fails E) {
+  tested claim if succeeds { @timer.now == old @timer.now + page.length }
+
+  if page.lanes.is_empty() {
+    @pass(:nobody, page.length, ended)
+  } else {
+    @pass_stretches(page, ended)
+  }
+
+  for lane in page.lanes {
+    @summary.tallies[lane.component].add_lane(lane.busy, @carry.was_busy(lane.component))
+  }
+
+  @carry.advance(page)
+}
+
+fn Sweep.pass_stretches<E>(edit self, page: Page, ended: fn(Spell) fails E) {
+  tested claim if succeeds { @timer.now == old @timer.now + page.length }
+
+  outline = Outline.of(page)
+  var from: Size = 0, blamed_until: Size = 0
+  while from < page.length {
+    (busy, to) = outline.stretch_at(page, from)
+    @pass(busy, to - from, ended)
+    if busy is not :nobody {
+      while blamed_until < to {
+        blamed_until = @spell.blame(page, max(from, blamed_until), @carry, edit @starts)
+      }
+    }
+
+    from = to
+  }
+}
+
+// Moves past one stretch, and calls `ended` with the spell if the phone falls asleep in it.
+fn Sweep.pass<E>(edit self, busy: Busy, length: Size, ended: fn(Spell) fails E) {
   require length > 0
-  claim @timer.now == old @timer.now + length
+  tested claim @timer.now == old @timer.now + length
 
   if @spell.length() == 0 { @spell.start = @timer.now }
   outcome = @timer.advance(busy, length)
-  @tracker.advance(busy, length, run => @summary.tallies[run.component].add_run(run))
   if outcome.credit is some(credit) {
     @spell.parts[credit.component].regained += credit.to - credit.from
   }
 
   @summary.times.asleep += length - outcome.awake
-  if busy.is_empty() {
+  if busy is :nobody {
     @summary.times.settling += outcome.awake
     @spell.settling += outcome.awake
   } else {
     @summary.times.busy += outcome.awake
     @spell.busy += outcome.awake
-    @spell.blame(busy, @tracker)
   }
 
   if outcome.awake < length { end_spell(edit @spell, edit @summary, ended) }
@@ -75,32 +111,51 @@ pub fn Sweep.advance<E>(edit self, busy: [Size], length: Size, ended: fn(Spell) 
 
 // Ends the trace, and calls `ended` with the spell if the phone is still awake.
 pub fn Sweep.finish<E>(take self, ended: fn(Spell) fails E) -> Summary {
-  claim if succeeds { result.times.total() == old @timer.now }
+  tested claim if succeeds { result.times.total() == old @timer.now }
 
-  Sweep { tracker, spell: last_spell, summary: so_far, .. } = take self
+  Sweep { spell: last_spell, summary: so_far, .. } = take self
   var spell = last_spell, summary = so_far
-  tracker.finish(run => summary.tallies[run.component].add_run(run))
   end_spell(edit spell, edit summary, ended)
   summary
 }
 
-// Blames the oldest of the runs that are going on. Any others have begun during those, and only
-// prolong the spell if they outlast them, by which time they're the oldest.
-fn Spell.blame(edit self, busy: [Size], tracker: runs.Tracker) {
+// Blames the oldest of the runs that are going on at a busy tick, and returns the tick by which
+// they've all ended. Any others have begun during those, and only prolong the spell if they outlast
+// them, so nobody else can be to blame before that tick.
+fn Spell.blame(edit self, page: Page, tick: Tick, carry: Carry, edit starts: List<Size>) -> Size {
+  starts.grow_to(page.lanes.size, 0)
   var oldest = Int.max_value()
-  for component in busy { oldest = min(oldest, tracker.start_of(component)) }
+  for index, lane in page.lanes {
+    starts[index] = carry.start_of(lane, tick)
+    oldest = min(oldest, starts[index])
+  }
 
   // The trace doesn't show who started a spell that's under way at its first tick.
   woke_phone = oldest == @start and @start > 0
-  for component in busy {
-    if tracker.start_of(component) != oldest { continue }
-    if woke_phone { @parts[component].started = true } else { @parts[component].prolonged = true }
+  var all_ended: Size = tick
+  for index, lane in page.lanes {
+    if starts[index] != oldest { continue }
+    edit part = @parts[lane.component]
+    if woke_phone { part.started = true } else { part.prolonged = true }
+    all_ended = max(all_ended, page.find_tick(tick, word => ~lane.busy[word]))
   }
+
+  all_ended
 }
 
-fn Tally.add_run(edit self, run: runs.Run) {
-  @runs += 1
-  @busy += run.end - run.start
+// Counts a lane's busy ticks, and the runs that begin in it.
+simd fn Tally.add_lane(edit self, busy: Masks, was_busy: Bool) {
+  simd512.enable()
+
+  var ticks = busy[0].count_ones()
+  var runs = (busy[0] & states.edges(busy[0], u64(was_busy) << 63)).count_ones()
+  for word in 1..page_words {
+    ticks += busy[word].count_ones()
+    runs += (busy[word] & states.edges(busy[word], busy[word - 1])).count_ones()
+  }
+
+  @busy += ticks
+  @runs += runs
 }
 
 // Reports the spell, if there is one, adds it to the summary, and clears it for reuse.

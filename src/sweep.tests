@@ -1,11 +1,13 @@
+import ./page { PageLength }
+import ./paging
 import ./plain { Night, Settle, Span, Step, Ticks, Waking }
 
-fn sweep_of(night: Night, longest: Ticks = 6) -> (List<Spell>, Summary) {
+fn sweep_of(night: Night, page_length: PageLength = 6) -> (List<Spell>, Summary) {
   var sweep = Sweep.new(night.settle, night.busy.size), spells = List<Spell>()
-  night.each_stretch(
-    longest,
-    (busy, length) => sweep.advance(busy, length, spell => spells.push(spell)),
-  )
+  for page in paging.pages_of(night, page_length) {
+    sweep.advance(page, spell => spells.push(spell))
+  }
+
   summary = sweep.finish(spell => spells.push(spell))
   (spells, summary)
 }
@@ -20,13 +22,16 @@ fn Spell.as_plain(self) -> Waking {
   }
 }
 
-test "spells match the plain pass, however the stretches are cut" (
+test "spells match the plain pass, however the pages are cut" (
   settle: Settle,
   steps: List<(Step, Ticks?)>,
-  longest: Ticks,
+  shortest: Ticks,
 ) {
   night = plain.night_of(settle, steps)
-  expect sweep_of(night, longest).0.map(spell => spell.as_plain()) == night.spells()
+  spells = night.spells()
+  for length in paging.page_lengths(shortest) {
+    expect sweep_of(night, length).0.map(spell => spell.as_plain()) == spells
+  }
 }
 
 test "the summary matches the plain pass" (settle: Settle, steps: List<(Step, Ticks?)>) {
@@ -34,7 +39,7 @@ test "the summary matches the plain pass" (settle: Settle, steps: List<(Step, Ti
   spells = night.spells()
   awake = night.awake().count(is_awake => is_awake)
   busy = spells.sum(spell => spell.busy)
-  expect sweep_of(night).1 == Summary {
+  summary = Summary {
     times: Times { asleep: night.length() - awake, settling: awake - busy, busy },
     spells: spells.size,
     tallies: List.filled_by(3, component => Tally {
@@ -45,6 +50,8 @@ test "the summary matches the plain pass" (settle: Settle, steps: List<(Step, Ti
       regained: awake - night.silenced(component).awake().count(is_awake => is_awake),
     }),
   }
+
+  for length in paging.page_lengths(6) { expect sweep_of(night, length).1 == summary }
 }
 
 test "no lost sleep goes unexplained" (settle: Settle, steps: List<(Step, Ticks?)>) {

@@ -1,7 +1,20 @@
 // The settling timer. It decides when the phone is awake, and when that's down to one component.
 
-// Some ticks during which the same components were busy. `end` is the first tick after them.
-pub spec data Stretch { start: Int, end: Int, busy: List<Size> }
+// Which components are busy. It doesn't matter to the timer which ones `several` are, since
+// silencing any one of them leaves another.
+pub type Busy = nobody | only(Size) | several
+
+// Whether some component would be busy, had `silenced` stayed quiet.
+spec fn Busy.has_other_than(self, silenced: Size?) -> Bool {
+  match self {
+    :nobody => false
+    :only(component) => silenced != component
+    :several => true
+  }
+}
+
+// Some ticks during which `busy` stayed the same. `end` is the first tick after them.
+pub spec data Stretch { start: Int, end: Int, busy: Busy }
 
 // The rule for being awake, had `silenced` stayed quiet: the trace is younger than the settling
 // period, or some other component was busy at this tick or within the settling period before it.
@@ -10,8 +23,7 @@ pub spec fn is_awake(past: [Stretch], settle: Int, tick: Int, silenced: Size?) -
 }
 
 spec fn holds_awake(stretch: Stretch, settle: Int, tick: Int, silenced: Size?) -> Bool {
-  stretch.start <= tick < stretch.end + settle
-    and any component in stretch.busy { silenced != component }
+  stretch.start <= tick < stretch.end + settle and stretch.busy.has_other_than(silenced)
 }
 
 // The ticks `from..to` would be asleep if this component alone had stayed quiet.
@@ -34,9 +46,9 @@ pub type Timer {
   straggler: Straggler? = none,
   pub readonly past: ProofOnly<List<Stretch>> = proof_only([]),
 }
-  claim @settle <= @settled <= @now + @settle
-  claim if @straggler is some(last) { @settle <= last.others_settled <= @settled }
-  claim every tick: Int, silenced: Size? {
+  tested claim @settle <= @settled <= @now + @settle
+  tested claim if @straggler is some(last) { @settle <= last.others_settled <= @settled }
+  tested claim every tick: Int, silenced: Size? {
     if tick >= @now {
       is_awake(@past, @settle, tick, silenced)
         == (tick < settled_without(silenced, @straggler, @settled))
@@ -48,33 +60,33 @@ spec fn settled_without(silenced: Size?, straggler: Straggler?, settled: Int) ->
 }
 
 pub fn Timer.new(settle: Size) -> Timer {
-  claim result.settle == settle and result.now == 0 and result.past.is_empty()
+  tested claim result.settle == settle and result.now == 0 and result.past.is_empty()
 
   Timer { settle, settled: settle }
 }
 
-// Moves past `length` ticks during which just these components are busy.
-pub fn Timer.advance(edit self, busy: [Size], length: Size) -> Outcome {
+// Moves past `length` ticks during which `busy` stays the same.
+pub fn Timer.advance(edit self, busy: Busy, length: Size) -> Outcome {
   require length > 0
-  claim @now == old @now + length and @settle == old @settle
-  claim @past == old @past + [Stretch { start: old @now, end: @now, busy }]
-  claim result.awake <= length
+  tested claim @now == old @now + length and @settle == old @settle
+  tested claim @past == old @past + [Stretch { start: old @now, end: @now, busy }]
+  tested claim result.awake <= length
 
-  claim every tick in old @now..@now {
+  tested claim every tick in old @now..@now {
     (tick < old @now + result.awake) == is_awake(@past, @settle, tick, none)
   }
 
   // A component is credited with just the ticks that silencing it would turn into sleep.
-  claim if result.credit is some(credit) { old @now <= credit.from and credit.to <= @now }
-  claim every tick in old @now..@now, component: Size {
+  tested claim if result.credit is some(credit) { old @now <= credit.from and credit.to <= @now }
+  tested claim every tick in old @now..@now, component: Size {
     result.credits(component, tick)
       == (is_awake(@past, @settle, tick, none) and not is_awake(@past, @settle, tick, component))
   }
 
   // The harm: credit for a tick at which another component was busy, or hadn't settled yet.
-  claim if result.credit is some(credit) {
-    every stretch in @past, other in stretch.busy {
-      if other != credit.component {
+  tested claim if result.credit is some(credit) {
+    every stretch in @past {
+      if stretch.busy != :nobody and stretch.busy != :only(credit.component) {
         every tick in credit.from..credit.to { not (stretch.start <= tick < stretch.end + @settle) }
       }
     }
@@ -82,16 +94,15 @@ pub fn Timer.advance(edit self, busy: [Size], length: Size) -> Outcome {
 
   start = @now
   end: Size = start + length
-  if busy.first() is some(first) {
-    if busy.any(component => component != first) {
-      @straggler = none
-    } else if @straggler?.component != first {
-      @straggler = Straggler { component: first, others_settled: @settled }
+  match busy {
+    :nobody => {}
+    :only(component) => if @straggler?.component != component {
+      @straggler = Straggler { component, others_settled: @settled }
     }
-
-    @settled = end + @settle
+    :several => @straggler = none
   }
 
+  if busy is not :nobody { @settled = end + @settle }
   @now = end
   @past = proof_only(@past + [Stretch { start, end, busy }])
 

@@ -41,8 +41,8 @@ pub fn read_header(edit input: io.Reader) -> Header {
   }
 }
 
-// Reads all the pages, and calls `visit` with each stretch's busy components and its length.
-pub fn each_stretch<E>(edit input: io.Reader, head: Header, visit: fn([Size], Size) fails E) {
+// Reads all the pages, and calls `visit` with each.
+pub fn each_page<E>(edit input: io.Reader, head: Header, visit: fn(Page) fails E) {
   var current = Page.new()
   for start in 0..head.length by page_ticks {
     ticks = min(page_ticks, head.length - start)
@@ -53,7 +53,7 @@ pub fn each_stretch<E>(edit input: io.Reader, head: Header, visit: fn([Size], Si
       input.skip(ticks)
     }
 
-    current.each_stretch(visit)
+    visit(current)
   }
 
   if input.fill(1) > 0 { fail Damage.left_over(head.length) }
@@ -64,9 +64,9 @@ pub fn each_spell<E>(edit input: io.Reader, head: Header, visit: fn(Spell) fails
   claim if succeeds { result.times.total() == head.length }
 
   var state = Sweep.new(head.settle, head.components.size)
-  each_stretch(edit input, head, (busy, length) => state.advance(busy, length, visit))
+  each_page(edit input, head, page => state.advance(page, visit))
 
-  // Checked on every run, because only tests show that the stretches cover the pages.
-  if state.timer.now != head.length { panic("the stretches don't add up to the trace's length") }
+  // Checked on every run, because only tests show that the pages cover the trace.
+  if state.timer.now != head.length { panic("the pages don't add up to the trace's length") }
   state.finish(visit)
 }

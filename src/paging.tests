@@ -1,0 +1,24 @@
+// Cuts the plain pass's nights into pages, as the code under test takes them.
+import ./page { Lane, Page, PageLength, page_ticks, page_words }
+import ./plain { Night, Ticks }
+
+// A real trace's pages are whole. Short ones put many runs across their borders, and the others
+// across the borders of words.
+pub fn page_lengths(shortest: Ticks) -> [PageLength; 3] { [shortest, 62 + shortest, page_ticks] }
+
+pub fn pages_of(night: Night, longest: PageLength) -> List<Page> {
+  var pages = List<Page>()
+  for start in 0..night.length() by longest {
+    var page = Page { length: min(longest, night.length() - start) }
+    for component, flags in night.busy {
+      if not flags[start..start + page.length].has(true) { continue }
+      var busy = [u64(0); page_words]
+      for tick in 0..page.length { busy[tick / 64] |= u64(flags[start + tick]) << (tick % 64) }
+      page.lanes.push(Lane { component, busy })
+    }
+
+    pages.push(page)
+  }
+
+  pages
+}

@@ -1,0 +1,25 @@
+import ./paging
+import ./plain { Night, Step, Ticks }
+
+fn plain_busy(night: Night, tick: Size) -> Busy {
+  var busy = Busy.nobody
+  for component, lane in night.busy {
+    if lane[tick] {
+      busy = if busy is :nobody { :only(component) } else { :several }
+    }
+  }
+
+  busy
+}
+
+test "a stretch says who's busy, and goes on until that changes" (steps: List<(Step, Ticks?)>) {
+  night = plain.night_of(0, steps)
+  page = paging.pages_of(night, 4096).first() else return
+  outline = Outline.of(page)
+  var end = page.length
+  for tick in reverse 0..page.length {
+    busy = plain_busy(night, tick)
+    expect outline.stretch_at(page, tick) == (busy, end)
+    if tick > 0 and plain_busy(night, tick - 1) != busy { end = tick }
+  }
+}
