@@ -11,11 +11,11 @@ pub fn print_runs(edit input: io.Reader, head: Header) {
   io.with_stdout(add => {
     add("component\tstart\tend\n")
     var tracker = runs.Tracker.new(head.components.size), line = ""
-    trace.each_page(edit input, head, page => page.each_stretch((busy, length) => {
-      tracker.advance(busy, length, run => print_run(run, head, edit line, add))
-    }))
+    trace.each_page(edit input, head, page => {
+      tracker.advance(page, ended => for run in ended { print_run(run, head, edit line, add) })
+    })
 
-    tracker.finish(run => print_run(run, head, edit line, add))
+    tracker.finish(ended => for run in ended { print_run(run, head, edit line, add) })
   })
 }
 

@@ -114,40 +114,3 @@ fn mark_short(component: Size, busy_states: StateSet, states: [u8], edit lanes: 
     lane.busy[last_word + 1..].fill(0)
   }
 }
-
-// Calls `visit` with each stretch's busy components, in rising order, and its length.
-pub fn Page.each_stretch<E>(self, visit: fn([Size], Size) fails E) {
-  var components: List<Size> = List.filled(@lanes.size, 0), start: Size = 0
-  for word in 0..page_words {
-    var edges: u64 = 0
-    for lane in @lanes {
-      edges |= states.edges(lane.busy[word], if word > 0 { lane.busy[word - 1] } else { 0 })
-    }
-
-    while edges != 0 {
-      end = word * word_ticks + masks.first_set_bit(edges)
-      edges = masks.clear_first_set_bit(edges)
-      if not (0 < end < @length) { continue }
-      count = @list_busy(start, edit components)
-      visit(components[..count], end - start)
-      start = end
-    }
-  }
-
-  count = @list_busy(start, edit components)
-  visit(components[..count], @length - start)
-}
-
-// Puts the components that are busy at `tick` at the front of `components`, and counts them.
-inline fn Page.list_busy(self, tick: Size, edit components: [Size]) -> Size {
-  require tick < page_ticks, components.size == @lanes.size
-
-  var count: Size = 0
-  for lane in @lanes {
-    // Storing every component avoids a branch that a noisy trace would make hard to predict.
-    components[count] = lane.component
-    count += Int((lane.busy[tick / word_ticks] >> (tick % word_ticks)) & 1)
-  }
-
-  count
-}

@@ -1,34 +1,19 @@
 import random
+import ./paging
+import ./plain { Night }
 
-data Stretch { busy: List<Size>, length: Size }
-
-fn stretches_of(edit page: Page, busy_states: [List<u8>], lanes: [List<u8>]) -> List<Stretch> {
+fn marked(edit page: Page, busy_states: [List<u8>], lanes: [List<u8>]) -> Page {
   page.reset(lanes[0].size)
   for component, lane in lanes {
     page.mark(component, StateSet.of(busy_states[component]), lane)
   }
 
-  var stretches = List<Stretch>()
-  page.each_stretch((busy, length) => stretches.push(Stretch { busy, length }))
-  stretches
+  page
 }
 
-fn plain_stretches(busy_states: [List<u8>], lanes: [List<u8>]) -> List<Stretch> {
-  var stretches = List<Stretch>()
-  for tick in 0..lanes[0].size {
-    var busy = List<Size>()
-    for component, lane in lanes {
-      if busy_states[component].has(lane[tick]) { busy.push(component) }
-    }
-
-    if stretches.last() is some(last) and last.busy == busy {
-      stretches[stretches.size - 1].length += 1
-    } else {
-      stretches.push(Stretch { busy, length: 1 })
-    }
-  }
-
-  stretches
+fn plain_page(busy_states: [List<u8>], lanes: [List<u8>]) -> Page {
+  busy = List.filled_by(lanes.size, at => lanes[at].map(state => busy_states[at].has(state)))
+  paging.pages_of(Night { settle: 0, busy }, page_ticks)[0]
 }
 
 // The chance that a component's state changes at a tick.
@@ -48,7 +33,7 @@ fn random_lane(edit rng: random.Rng, length: Size, noise: Noise) -> List<u8> {
   lane
 }
 
-test "stretches match a tick-by-tick pass, when a page is reused" (
+test "masks match a tick-by-tick pass, when a page is reused" (
   seed: u32,
   noise: Noise,
   lengths: (PageLength, PageLength),
@@ -59,7 +44,7 @@ test "stretches match a tick-by-tick pass, when a page is reused" (
   var page = Page.new()
   for length in [lengths.0, lengths.1] {
     lanes = List.filled_by(count, _ => random_lane(edit rng, length, noise))
-    expect stretches_of(edit page, busy_states, lanes) == plain_stretches(busy_states, lanes)
+    expect marked(edit page, busy_states, lanes) == plain_page(busy_states, lanes)
   }
 }
 
@@ -68,13 +53,12 @@ test "a one-tick run is found at the borders of words and pages" {
   tick = each(0, 1, 63, 64, 65, length / 2, length - 2, length - 1)
   lanes = [List.filled_by(length, at => u8(at == tick))]
   var page = Page.new()
-  expect stretches_of(edit page, [[1]], lanes) == plain_stretches([[1]], lanes)
+  expect marked(edit page, [[1]], lanes) == plain_page([[1]], lanes)
 }
 
 test "a change between two busy states isn't an edge, and state 0 may be busy" {
   var page = Page.new()
-  expect stretches_of(edit page, [[0, 255]], [[7, 0, 255, 0]])
-    == [Stretch { busy: [], length: 1 }, Stretch { busy: [0], length: 3 }]
+  expect marked(edit page, [[0, 255]], [[7, 0, 255, 0]]).lanes[0].busy[0] == 0b1110
 }
 
 test "only a component that's busy at some tick has a lane" {

@@ -107,20 +107,3 @@ pub fn Night.spells(self) -> List<Waking> {
 
   spells
 }
-
-// Replays the night as stretches of at most `longest` ticks, as the code under test takes it.
-pub fn Night.each_stretch(self, longest: Int, visit: fn([Size], Size)) {
-  var start = 0
-  for end in 1..=@length() {
-    goes_on = end < @length() and @busy.all(lane => lane[end] == lane[start])
-    if goes_on and end - start < longest { continue }
-
-    var busy = List<Size>()
-    for component, lane in @busy {
-      if lane[start] { busy.push(component) }
-    }
-
-    visit(busy, end - start)
-    start = end
-  }
-}

@@ -1,22 +1,35 @@
+import ./paging
 import ./plain { Night, Step, Ticks }
 
-fn runs_of(night: Night, longest: Ticks) -> List<Run> {
+fn runs_of(night: Night, page_length: PageLength, most_words: Size = sort_words) -> List<Run> {
   var tracker = Tracker.new(night.busy.size), found = List<Run>()
-  night.each_stretch(
-    longest,
-    (busy, length) => tracker.advance(busy, length, run => found.push(run)),
-  )
-  tracker.finish(run => found.push(run))
+  for page in paging.pages_of(night, page_length) {
+    tracker.advance(page, ended => found.extend(ended), most_words)
+  }
+
+  tracker.finish(ended => found.extend(ended))
   found
 }
 
-test "runs match the plain pass, however the stretches are cut" (
+fn plain_runs(night: Night) -> List<Run> {
+  night.runs().map(((component, span)) => Run { component, start: span.start, end: span.end })
+}
+
+test "runs match the plain pass, however the pages are cut and sorted" (
   steps: List<(Step, Ticks?)>,
-  longest: Ticks,
+  shortest: Ticks,
 ) {
   night = plain.night_of(0, steps)
-  expect runs_of(night, longest)
-    == night.runs().map(((component, span)) => Run { component, start: span.start, end: span.end })
+  runs = plain_runs(night)
+  for length in paging.page_lengths(shortest) { expect runs_of(night, length) == runs }
+  for most_words in [1, 7] { expect runs_of(night, page_ticks, most_words) == runs }
+}
+
+test "every tick of a page may be an edge" {
+  length = each(page_ticks - 1, page_ticks, page_ticks + 65)
+  busy = List.filled_by(3, component => List.filled_by(length, tick => (tick + component) % 2 == 0))
+  night = Night { settle: 0, busy }
+  expect runs_of(night, page_ticks, each(1, sort_words)) == plain_runs(night)
 }
 
 test "runs may touch both ends of the trace" {
