@@ -2,6 +2,7 @@
 // between the columns. Times are in milliseconds, and an end is the first one after the item.
 import io
 import ./header { Header }
+import ./run_lines { RunLines }
 import ./runs
 import ./sweep { Spell }
 import ./trace
@@ -10,20 +11,15 @@ import ./trace
 pub fn print_runs(edit input: io.Reader, head: Header) {
   io.with_stdout(add => {
     add("component\tstart\tend\n")
-    var tracker = runs.Tracker.new(head.components.size), line = ""
+    var tracker = runs.Tracker.new(head.components.size), lines = RunLines.new(head)
     trace.each_page(edit input, head, page => {
-      tracker.advance(page, ended => for run in ended { print_run(run, head, edit line, add) })
+      tracker.advance(page, ended => lines.add(ended, head, add))
+      lines.flush(add)
     })
 
-    tracker.finish(ended => for run in ended { print_run(run, head, edit line, add) })
+    tracker.finish(ended => lines.add(ended, head, add))
+    lines.flush(add)
   })
-}
-
-// There may be millions of lines, so they're all built in `line`.
-fn print_run(run: runs.Run, head: Header, edit line: Text, add: fn([u8]) fails io.Error) {
-  line.clear()
-  line.add("{head.components[run.component].name}\t{run.start}\t{run.end}\n")
-  add(line)
 }
 
 pub fn print_spells(edit input: io.Reader, head: Header) {

@@ -1,0 +1,111 @@
+// Writes the lines that `runs` prints. A night can have millions, so they're put together from
+// ready-made pieces: a name, the leading digits that nearby times share, and four more from a
+// table.
+import ./header { Header }
+import ./runs { Run }
+
+// The buffer is passed on once it's this full.
+const flush_size = 60 * 1024
+
+// A piece is always copied whole, which is quicker than copying just its `size` bytes.
+const piece_room = 32
+type Piece { bytes: [u8; piece_room], size: Int where 0 <= it <= piece_room }
+
+const line_room = 4 * piece_room
+
+// Times that are in the same block share all but their last four digits.
+const block_ticks = 10_000
+
+const last_digits: List<u32> =
+  List.filled_by(block_ticks, time => time.zero_pad(4).bytes.load_le32(0))
+
+pub type RunLines {
+  names: List<Piece?>,  // none for a name that's too long
+  block: Size = 0,      // the time at which the latest run's block starts
+  leading: Piece,       // a tab, and that block's leading digits
+  buffer: List<u8>,
+  used: Size = 0,
+}
+
+pub fn RunLines.new(head: Header) -> RunLines {
+  RunLines {
+    names: head.components.map(component => piece_of(component.name)),
+    leading: leading_digits(0),
+    buffer: List.filled(flush_size + line_room, 0),
+  }
+}
+
+fn piece_of(text: Str) -> Piece? {
+  if text.size > piece_room { return none }
+  var bytes = [u8(0); piece_room]
+  bytes[..text.size].copy_from(text)
+  Piece { bytes, size: text.size }
+}
+
+fn leading_digits(block: Size) -> Piece {
+  piece_of("\t{block / block_ticks}") else panic("a time has at most 17 digits")
+}
+
+// Adds a line for each run, and passes the lines to `write` whenever there are enough.
+pub fn RunLines.add<E>(edit self, runs: [Run], head: Header, write: fn([u8]) fails E) {
+  var done = @add_quickly(runs)
+  while done < runs.size {
+    if @used >= flush_size {
+      @flush(write)
+    } else {
+      @add_plainly(runs[done], head)
+      done += 1
+    }
+
+    done += @add_quickly(runs[done..])
+  }
+}
+
+// Passes any lines that are left to `write`.
+pub fn RunLines.flush<E>(edit self, write: fn([u8]) fails E) {
+  if @used > 0 { write(@buffer[..@used]) }
+  @used = 0
+}
+
+// Adds lines until the buffer is full or one can't be made from the pieces, and counts them.
+simd fn RunLines.add_quickly(edit self, runs: [Run]) -> Size {
+  // Times in the first block have no leading digits, and may have fewer than four.
+  if @block == 0 { return 0 }
+
+  (block, leading) = (@block, @leading)
+  var used = @used, done: Size = 0
+  for run in runs {
+    (start, end) = (run.start - block, run.end - block)
+    if not (0 <= start < block_ticks and 0 <= end < block_ticks) or used >= flush_size { break }
+    name = @names[run.component] else break
+
+    edit line = @buffer[used..used + line_room]
+    line[..piece_room].copy_from(name.bytes)
+    middle = put_time(edit line, name.size, leading, start)
+    last = put_time(edit line, middle, leading, end)
+    line[last] = '\n'
+    used += last + 1
+    done += 1
+  }
+
+  @used = used
+  done
+}
+
+// Writes a tab and a time at `at`, and returns where they end.
+inline fn put_time(edit line: [u8], at: Size, leading: Piece, in_block: Size) -> Size {
+  line[at..at + piece_room].copy_from(leading.bytes)
+  line.store_le32(at + leading.size, last_digits[in_block])
+  at + leading.size + 4
+}
+
+// Adds any run's line, and moves on to the block that it ends in.
+fn RunLines.add_plainly(edit self, run: Run, head: Header) {
+  line = "{head.components[run.component].name}\t{run.start}\t{run.end}\n"
+  @buffer.grow_to(@used + line.size, 0)
+  @buffer[@used..@used + line.size].copy_from(line)
+  @used += line.size
+
+  block = run.end - run.end % block_ticks
+  if block != @block { (@block, @leading) = (block, leading_digits(block)) }
+}
