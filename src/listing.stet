@@ -5,14 +5,16 @@ import ./header { Header }
 import ./run_lines { RunLines }
 import ./runs
 import ./sweep { Spell }
-import ./trace
+import ./trace { Trace }
 
 // Prints the runs in the order that they end.
-pub fn print_runs(edit input: io.Reader, head: Header) {
+pub fn print_runs(take opened: Trace) {
+  var input = opened
+  head = input.head
   io.with_stdout(add => {
     add("component\tstart\tend\n")
     var tracker = runs.Tracker.new(head.components.size), lines = RunLines.new(head)
-    trace.each_page(edit input, head, page => {
+    input.each_page(page => {
       tracker.advance(page, ended => lines.add(ended, head, add))
       lines.flush(add)
     })
@@ -22,16 +24,25 @@ pub fn print_runs(edit input: io.Reader, head: Header) {
   })
 }
 
-pub fn print_spells(edit input: io.Reader, head: Header) {
-  io.with_stdout(add => {
-    add("start\tend\tbusy\tsettling\tstarted_by\tprolonged_by\tregained\n")
-    var line = ""
-    _ = trace.each_spell(edit input, head, spell => print_spell(spell, head, edit line, add))
-  })
+pub fn print_spells(take opened: Trace) {
+  var input = opened
+  head = input.head
+  io.with_stdout(add => add("start\tend\tbusy\tsettling\tstarted_by\tprolonged_by\tregained\n"))
+  _ = input.fold_spells("", (edit lines, spell) => {
+    add_spell(edit lines, spell, head)
+    if lines.size >= print_size { print_lines(edit lines) }
+  }, print_lines)
 }
 
-fn print_spell(spell: Spell, head: Header, edit line: Text, add: fn([u8]) fails io.Error) {
-  line.clear()
+const print_size = 32 * 1024
+
+fn print_lines(edit lines: Text) {
+  if lines.is_empty() { return }
+  io.with_stdout(add => add(lines))
+  lines.clear()
+}
+
+fn add_spell(edit line: Text, spell: Spell, head: Header) {
   line.add("{spell.start}\t{spell.end()}\t{spell.busy}\t{spell.settling}\t")
   add_names(edit line, spell, head, part => part.started)
   line.push('\t')
@@ -47,7 +58,6 @@ fn print_spell(spell: Spell, head: Header, edit line: Text, add: fn([u8]) fails 
   )
 
   line.push('\n')
-  add(line)
 }
 
 // Adds the names of the chosen components, with commas between them, or "-" if there are none.

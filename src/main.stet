@@ -2,11 +2,11 @@
 // option or a file that can't be read.
 import cli
 import io
-import ./header { Header }
+import ./batches
 import ./listing
 import ./phone
 import ./report
-import ./trace
+import ./trace { Trace }
 
 // Finds what kept a phone from deep sleep. A TRACE of - is standard input.
 type Command =
@@ -23,35 +23,23 @@ data Invent {
 Command is cli.Cli
 Invent is cli.Cli
 
-fn open(file: cli.FileOrDash) -> (io.Reader, Header) {
-  var input = io.reader_or_stdin(file.path())
-  head = trace.read_header(edit input)
-  (input, head)
-}
-
-fn run(command: Command) {
+fn run(command: Command, batch_bytes: Size) {
   match command {
     :report(file) => {
-      var (input, head) = open(file)
-      text = report.of_trace(edit input, head)
+      text = report.of_trace(Trace.open(file.path(), batch_bytes))
       io.with_stdout(add => add(text))
     }
-    :spells(file) => {
-      var (input, head) = open(file)
-      listing.print_spells(edit input, head)
-    }
-    :runs(file) => {
-      var (input, head) = open(file)
-      listing.print_runs(edit input, head)
-    }
+    :spells(file) => listing.print_spells(Trace.open(file.path(), batch_bytes))
+    :runs(file) => listing.print_runs(Trace.open(file.path(), batch_bytes))
     :invent(night) =>
       io.with_stdout(add => phone.record(Int(night.minutes) * 60_000, night.seed, add))
   }
 }
 
-fn main() -> u8 {
+// Tests pass a small `batch_bytes`, so that a short file is read on several cores.
+fn run_tool(batch_bytes: Size) -> u8 {
   command = cli.read<Command>("broken-sleep") catch e { return cli.report(e) }
-  run(command) catch e {
+  run(command, batch_bytes) catch e {
     return match e {
       trace.Damage(damage) => io.report(1, "broken-sleep: {damage}")
       io.Error(error) => io.report(2, "broken-sleep: {error}")
@@ -60,3 +48,5 @@ fn main() -> u8 {
 
   0
 }
+
+fn main() -> u8 { run_tool(batches.usual_bytes) }

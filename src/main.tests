@@ -1,6 +1,6 @@
 // These tests run the real main on a simulated machine.
 import random
-import server/scenarios { CommandResult, run_command, start_command }
+import server/scenarios { CommandResult, run_command, start_command, write_file }
 import ./plain { Night }
 
 // Has every part of the format, apart from a second page. The radio has two quiet states.
@@ -102,10 +102,12 @@ fn invented(length: Size, seed: Int) -> List<u8> {
 }
 
 fn expect_refusal(input: [u8], message: Str) {
+  write_file("damaged", input)
   for command in ["report", "spells", "runs"] {
     ran = run_command("{command} -", input: input)
     expect ran.exit_code == 1 and ran.stderr == "broken-sleep: {message}\n"
     if command == "report" { expect ran.stdout == "" }
+    expect run_command("{command} damaged") == ran
   }
 }
 
@@ -211,13 +213,17 @@ fn plain_spells(night: Night) -> Text {
   text
 }
 
+// Reads the night from a pipe, and from a file in batches of one page or two.
 fn expect_plain_answers(edit rng: random.Rng, night: Night) {
   file = encode(edit rng, night)
-  runs = night.runs().map(((component, span)) => "c{component}\t{span.start}\t{span.end}\n")
-  with_tool(() => {
-    expect run_command("spells -", input: file) == CommandResult { stdout: plain_spells(night) }
-    expect run_command("runs -", input: file)
-      == CommandResult { stdout: "component\tstart\tend\n" + runs.join("") }
+  spells = CommandResult { stdout: plain_spells(night) }
+  lines = night.runs().map(((component, span)) => "c{component}\t{span.start}\t{span.end}\n")
+  runs = CommandResult { stdout: "component\tstart\tend\n" + lines.join("") }
+  batch_bytes = rng.between(1, 2) * night.busy.size * 4096
+  scenarios.run(() => run_tool(batch_bytes), autostart: false, files: [("night", file)], () => {
+    expect run_command("spells -", input: file) == spells and run_command("spells night") == spells
+    expect run_command("runs -", input: file) == runs and run_command("runs night") == runs
+    expect run_command("report night") == run_command("report -", input: file)
   })
 }
 

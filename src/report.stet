@@ -1,17 +1,17 @@
 // The report for people: where the night went, each component's part, and the longest spells.
-import io
 import unicode
 import ./header { Header }
 import ./listing
 import ./sweep { Spell, Summary }
-import ./trace
+import ./trace { Trace }
 
 const spells_shown = 10
 
 // Reads the whole trace first, so a damaged one gives no report.
-pub fn of_trace(edit input: io.Reader, head: Header) -> Text {
-  var longest = List<Spell>()
-  summary = trace.each_spell(edit input, head, spell => keep_if_long(edit longest, spell))
+pub fn of_trace(take opened: Trace) -> Text {
+  var input = opened
+  (longest, summary) = input.fold_spells(List<Spell>(), keep_if_long, (edit _) => {})
+  head = input.head
 
   sections = [
     times_section(head, summary),

@@ -1,8 +1,10 @@
-// Reads a trace as a stream, so that its length doesn't affect the memory that's needed.
+// Reads a trace a few pages at a time, so that its length doesn't affect the memory that's needed.
+// A file is read on all cores, and anything else in order.
 //
 // After the header come pages of 4,096 ticks, and a shorter one for any that are left. A page has
 // the first component's states for all of its ticks, then the second's, and so on.
 import io
+import ./batches { Batches }
 import ./header { Header }
 import ./page { Page, page_ticks }
 import ./sweep { Spell, Summary, Sweep }
@@ -25,8 +27,29 @@ Damage is Shown {
   }
 }
 
+// An open trace, whose header has been read. If it has `batches`, its pages can be read from those.
+pub type Trace {
+  pub readonly head: Header,
+  pub readonly batches: Batches?,
+  input: io.Reader,
+  file: io.File?,
+}
+
+// Opens standard input if there's no path.
+pub fn Trace.open(path: Path?, batch_bytes: Size) -> Trace {
+  file = if path is some(name) { io.open(name) } else { io.open_stdin() }
+  var input = if file is some(opened) { opened.reader() } else { io.stdin() }
+  head = read_header(edit input)
+  Trace {
+    batches: Batches.of(head, input.position(), input.size(), batch_bytes),
+    head,
+    input,
+    file,
+  }
+}
+
 // Leaves `input` at the first page.
-pub fn read_header(edit input: io.Reader) -> Header {
+fn read_header(edit input: io.Reader) -> Header {
   // Checking this first keeps some other large file from being read in as one line.
   _ = input.fill(header.signature.size)
   if not input.buffered().starts_with(header.signature) { fail Damage.not_a_trace }
@@ -41,32 +64,56 @@ pub fn read_header(edit input: io.Reader) -> Header {
   }
 }
 
-// Reads all the pages, and calls `visit` with each.
-pub fn each_page<E>(edit input: io.Reader, head: Header, visit: fn(Page) fails E) {
+// Reads all the pages in order, and calls `visit` with each.
+pub fn Trace.each_page<E>(edit self, visit: fn(Page) fails E) {
   var current = Page.new()
-  for start in 0..head.length by page_ticks {
-    ticks = min(page_ticks, head.length - start)
+  for start in 0..@head.length by page_ticks {
+    ticks = min(page_ticks, @head.length - start)
     current.reset(ticks)
-    for index, component in head.components {
-      if input.fill(ticks) < ticks { fail Damage.cut_short(start, head.length) }
-      current.mark(index, component.busy_states, input.buffered()[..ticks])
-      input.skip(ticks)
+    for index, component in @head.components {
+      if @input.fill(ticks) < ticks { fail Damage.cut_short(start, @head.length) }
+      current.mark(index, component.busy_states, @input.buffered()[..ticks])
+      @input.skip(ticks)
     }
 
     visit(current)
   }
 
-  if input.fill(1) > 0 { fail Damage.left_over(head.length) }
+  if @input.fill(1) > 0 { fail Damage.left_over(@head.length) }
 }
 
-// Reads all the pages, and calls `visit` with each spell.
-pub fn each_spell<E>(edit input: io.Reader, head: Header, visit: fn(Spell) fails E) -> Summary {
-  claim if succeeds { result.times.total() == head.length }
+// Reads all the pages, and calls `visit` with each spell. It calls `caught_up` before it may have
+// to wait for more of the trace. Those calls come one at a time, but on any core.
+pub fn Trace.fold_spells<S: Owned, E: Copy>(
+  edit self,
+  take initial: S,
+  visit: concurrent fn(edit S, Spell) fails E,
+  caught_up: concurrent fn(edit S) fails E,
+) -> (S, Summary) {
+  tested claim if succeeds { result.1.times.total() == @head.length }
 
-  var state = Sweep.new(head.settle, head.components.size)
-  each_page(edit input, head, page => state.advance(page, visit))
+  var sweep = Sweep.new(@head.settle, @head.components.size), state = initial
+  if (@batches, @file) is (some(batches), some(file)) {
+    (sweep, state) = batches.fold(
+      file,
+      @head,
+      (sweep, state),
+      batch => batch.pages(),
+      (edit both, take pages) => {
+        for page in pages { both.0.advance(page, spell => visit(edit both.1, spell)) }
+        caught_up(edit both.1)
+      },
+    )
+  } else {
+    @each_page(page => {
+      sweep.advance(page, spell => visit(edit state, spell))
+      caught_up(edit state)
+    })
+  }
 
   // Checked on every run, because only tests show that the pages cover the trace.
-  if state.timer.now != head.length { panic("the pages don't add up to the trace's length") }
-  state.finish(visit)
+  if sweep.timer.now != @head.length { panic("the pages don't add up to the trace's length") }
+  summary = sweep.finish(spell => visit(edit state, spell))
+  caught_up(edit state)
+  (state, summary)
 }

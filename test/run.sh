@@ -32,3 +32,12 @@ expect_text err 'no such file or folder'
 
 expect_exit 0 "$PROGRAM" --help
 expect_text out usage
+
+# Standard input may be a file, and a name may be a pipe's.
+printf 'sleep-trace 1\nlength 6\nsettle 1\ncomponent cpu 35\ndata\n..##..' > trace
+expect_exit 0 "$PROGRAM" runs - < trace
+diff expected out
+mkfifo pipe
+cat trace > pipe &
+expect_exit 0 "$PROGRAM" runs pipe
+diff expected out

@@ -1,0 +1,69 @@
+import system { FakeDisk }
+import ./header { Component }
+import ./states { StateSet }
+
+with Fs, Disk, FileInfo, FileControl = FakeDisk.new()
+
+fn header_of(length: Size, count: Size) -> Header {
+  component = Component { name: "c", busy_states: StateSet.of([1]) }
+  Header { length, settle: 0, components: List.filled(count, component) }
+}
+
+test "only a file of the right size, with more than one batch, is divided" {
+  head = header_of(10_000, 2)
+  expect Batches.of(head, 7, 20_007, 1) == Batches { offset: 7, ticks: page_ticks }
+  expect Batches.of(head, 7, each(none, 0, 20_006, 20_008), 1) is none
+  expect Batches.of(head, 7, 20_007, usual_bytes) is none
+  expect Batches.of(header_of(1 << 56, 256), 7, 7, 1) is none
+}
+
+// Saves pages in which component `c` is busy at just the tick `c`, counted from each page's end.
+fn save_pages(head: Header) -> Batches {
+  var contents = List<u8>()
+  for start in 0..head.length by page_ticks {
+    for component in 0..head.components.size {
+      contents.grow_by(min(page_ticks, head.length - start), 0)
+      contents[contents.size - 1 - component] = 1
+    }
+  }
+
+  Fs.files["night"] = contents
+  Batches.of(head, 0, contents.size, 1) else panic("the trace is too short")
+}
+
+// Returns each page's start, and how many components are busy where `save_pages` put them.
+fn read_pages(batches: Batches, head: Header) -> List<(Int, Int)> {
+  batches.fold(
+    io.open("night"),
+    head,
+    List<(Int, Int)>(),
+    batch => batch.pages().map(each => {
+      (
+        Int(batch.start),
+        each.lanes.count(lane => page.has_tick(lane.busy, each.length - 1 - lane.component)),
+      )
+    }),
+    (edit all, take some_pages) => all.append(some_pages),
+  )
+}
+
+test "a short page's lanes may be cut by the end of a read" {
+  head = header_of(page_ticks + 4000, 40)
+  expect read_pages(save_pages(head), head) == [(0, 40), (page_ticks, 40)]
+}
+
+test "batches are added in order, whichever core finishes first" {
+  head = header_of(5 * page_ticks, 1)
+  batches = save_pages(head)
+  simulate(only: [], () => {
+    expect read_pages(batches, head) == List.filled_by(5, number => (number * page_ticks, 1))
+  })
+}
+
+test "a file that shrinks while it's read is refused" {
+  head = header_of(3 * page_ticks, 2)
+  batches = save_pages(head)
+  size = each(0, page_ticks, 6 * page_ticks - 1)
+  Fs.files["night"].truncate(size)
+  expect read_pages(batches, head) fails io.Error { reason: :busy, .. }
+}
