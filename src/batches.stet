@@ -63,10 +63,13 @@ pub fn Batches.fold<S: Owned, R: Copy + Owned, E: Copy>(
   state
 }
 
+// Returns how many bytes of the file the batch takes.
+pub fn Batch.size(self) -> Size { (@end - @start) * @head.components.size }
+
 pub fn Batch.each_page<E>(self, visit: fn(Page) fails E) {
   var buffer = List.filled(read_bytes, u8(0)), from: Size = 0, to: Size = 0
   var offset = @offset, current = Page.new()
-  end_offset = @offset + (@end - @start) * @head.components.size
+  end_offset = @offset + @size()
   for start in @start..@end by page_ticks {
     ticks = min(page_ticks, @end - start)
     current.reset(ticks)

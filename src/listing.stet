@@ -1,28 +1,9 @@
-// Lists that other programs can read: a line of headings, and then a line for each item, with tabs
-// between the columns. Times are in milliseconds, and an end is the first one after the item.
+// Lists the spells for other programs to read: a line of headings, and then a line for each, with
+// tabs between the columns. Times are in milliseconds, and an end is the first one after the spell.
 import io
 import ./header { Header }
-import ./run_lines { RunLines }
-import ./runs
 import ./sweep { Spell }
 import ./trace { Trace }
-
-// Prints the runs in the order that they end.
-pub fn print_runs(take opened: Trace) {
-  var input = opened
-  head = input.head
-  io.with_stdout(add => {
-    add("component\tstart\tend\n")
-    var tracker = runs.Tracker.new(head.components.size), lines = RunLines.new(head)
-    input.each_page(page => {
-      tracker.advance(page, ended => lines.add(ended, head, add))
-      lines.flush(add)
-    })
-
-    tracker.finish(ended => lines.add(ended, head, add))
-    lines.flush(add)
-  })
-}
 
 pub fn print_spells(take opened: Trace) {
   var input = opened

@@ -6,6 +6,7 @@ import ./batches
 import ./listing
 import ./phone
 import ./report
+import ./run_list
 import ./trace { Trace }
 
 // Finds what kept a phone from deep sleep. A TRACE of - is standard input.
@@ -30,7 +31,7 @@ fn run(command: Command, batch_bytes: Size) {
       io.with_stdout(add => add(text))
     }
     :spells(file) => listing.print_spells(Trace.open(file.path(), batch_bytes))
-    :runs(file) => listing.print_runs(Trace.open(file.path(), batch_bytes))
+    :runs(file) => run_list.print(Trace.open(file.path(), batch_bytes))
     :invent(night) =>
       io.with_stdout(add => phone.record(Int(night.minutes) * 60_000, night.seed, add))
   }

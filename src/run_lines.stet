@@ -5,7 +5,7 @@ import ./header { Header }
 import ./runs { Run }
 
 // The buffer is passed on once it's this full.
-const flush_size = 60 * 1024
+const flush_size = 8 * 1024
 
 // A piece is always copied whole, which is quicker than copying just its `size` bytes.
 const piece_room = 32
@@ -19,16 +19,25 @@ const block_ticks = 10_000
 const last_digits: List<u32> =
   List.filled_by(block_ticks, time => time.zero_pad(4).bytes.load_le32(0))
 
+// A run that may have begun in an earlier batch, and where its line belongs among those written.
+pub data Gap { at: Size, run: Run }
+
 pub type RunLines {
   names: List<Piece?>,  // none for a name that's too long
   block: Size = 0,      // the time at which the latest run's block starts
   leading: Piece,       // a tab, and that block's leading digits
   buffer: List<u8>,
   used: Size = 0,
+  line: Text = "",  // scratch space for `add_plainly`
+  written: Size = 0,
+  leaves_gaps: Bool,
+  pub readonly gaps: List<Gap> = [],
 }
 
-pub fn RunLines.new(head: Header) -> RunLines {
+// With `leaves_gaps`, a run that starts at 0 gets a gap in place of a line.
+pub fn RunLines.new(head: Header, leaves_gaps: Bool = false) -> RunLines {
   RunLines {
+    leaves_gaps,
     names: head.components.map(component => piece_of(component.name)),
     leading: leading_digits(0),
     buffer: List.filled(flush_size + line_room, 0),
@@ -64,6 +73,7 @@ pub fn RunLines.add<E>(edit self, runs: [Run], head: Header, write: fn([u8]) fai
 // Passes any lines that are left to `write`.
 pub fn RunLines.flush<E>(edit self, write: fn([u8]) fails E) {
   if @used > 0 { write(@buffer[..@used]) }
+  @written += @used
   @used = 0
 }
 
@@ -101,10 +111,16 @@ inline fn put_time(edit line: [u8], at: Size, leading: Piece, in_block: Size) ->
 
 // Adds any run's line, and moves on to the block that it ends in.
 fn RunLines.add_plainly(edit self, run: Run, head: Header) {
-  line = "{head.components[run.component].name}\t{run.start}\t{run.end}\n"
-  @buffer.grow_to(@used + line.size, 0)
-  @buffer[@used..@used + line.size].copy_from(line)
-  @used += line.size
+  if @leaves_gaps and run.start == 0 {
+    @gaps.push(Gap { at: @written + @used, run })
+    return
+  }
+
+  @line.clear()
+  @line.add("{head.components[run.component].name}\t{run.start}\t{run.end}\n")
+  @buffer.grow_to(@used + @line.size, 0)
+  @buffer[@used..@used + @line.size].copy_from(@line)
+  @used += @line.size
 
   block = run.end - run.end % block_ticks
   if block != @block { (@block, @leading) = (block, leading_digits(block)) }

@@ -6,16 +6,41 @@ import ./states { word_ticks }
 // `end` is the first tick after the run.
 pub data Run { component: Size, start: Size, end: Size }
 
+// Counts the runs that begin in a lane. Call it from a `simd fn`.
+pub inline fn count_starts(busy: Masks, was_busy: Bool) -> Int {
+  var count = (busy[0] & states.edges(busy[0], u64(was_busy) << 63)).count_ones()
+  for word in 1..page_words {
+    count += (busy[word] & states.edges(busy[word], busy[word - 1])).count_ones()
+  }
+
+  count
+}
+
 // Remembers the runs that go on from one page into the next.
 pub type Carry {
   pub readonly now: Size = 0,  // where the next page starts
   latest: List<Run>,           // each component's last run to reach the end of a page, if any has
 }
 
-pub fn Carry.new(component_count: Size) -> Carry {
+// If `now` is partway through the trace, what came before is unknown, and every component is taken
+// to have been busy since 0. `complete` later gives those runs their real starts.
+pub fn Carry.new(component_count: Size, now: Size = 0) -> Carry {
   Carry {
-    latest: List.filled_by(component_count, component => Run { component, start: 0, end: 0 }),
+    now,
+    latest: List.filled_by(component_count, component => Run { component, start: 0, end: now }),
   }
+}
+
+// Takes a run that was found by starting at `@now`, and returns the real one, if there is one.
+pub fn Carry.complete(self, run: Run) -> Run? {
+  if run.start > 0 { return run }
+  start = @start_of_open(run.component)
+  if start < run.end { Run { ..run, start } } else { none }
+}
+
+// Returns where a run began, if it's going on at the next page's first tick.
+inline fn Carry.start_of_open(self, component: Size) -> Size {
+  if @was_busy(component) { @latest[component].start } else { @now }
 }
 
 // Returns whether the component was busy at the tick before the next page.
@@ -29,10 +54,7 @@ pub inline fn Carry.start_of(self, lane: Lane, tick: Tick) -> Size {
   var word = tick / word_ticks
   var quiet = ~lane.busy[word] & (~u64(0) >> (word_ticks - 1 - tick % word_ticks))
   while quiet == 0 {
-    if word == 0 {
-      return if @was_busy(lane.component) { @latest[lane.component].start } else { @now }
-    }
-
+    if word == 0 { return @start_of_open(lane.component) }
     word -= 1
     quiet = ~lane.busy[word]
   }
@@ -78,15 +100,26 @@ const bits_at_once = 8
 
 // Lists the runs in the order that they end, and by component in a tie. All but `carry` is scratch.
 pub type Tracker {
-  carry: Carry,
+  pub readonly carry: Carry,
   edges: List<u16> = [],       // a start and an end for each run, lane by lane
   lane_ends: List<Size> = [],  // where each lane's edges end
   places: List<u32>,           // where in `sorted` the next run that ends at each tick goes
   sorted: List<Run> = [],
 }
 
-pub fn Tracker.new(component_count: Size) -> Tracker {
-  Tracker { carry: Carry.new(component_count), places: List.filled(page_ticks, 0) }
+// See `Carry.new` for a tracker that starts partway through the trace.
+pub fn Tracker.new(component_count: Size, now: Size = 0) -> Tracker {
+  Tracker { carry: Carry.new(component_count, now), places: List.filled(page_ticks, 0) }
+}
+
+// Moves past the pages that another tracker has been through, which started where this one is.
+// Before that, `complete` that one's runs.
+pub fn Tracker.skip(edit self, later: Carry) {
+  for run in later.latest {
+    if @carry.complete(run) is some(real) { @carry.latest[run.component] = real }
+  }
+
+  @carry.now = later.now
 }
 
 // Moves past the next page, and calls `ended` with the runs that end in it, some at a time. A run

@@ -40,3 +40,31 @@ test "runs may touch both ends of the trace" {
     Run { component: 1, start: 2, end: 3 },
   ]
 }
+
+// Finds the runs of every `batch_pages` pages by themselves, and then joins those.
+fn runs_by_batches(night: Night, page_length: PageLength, batch_pages: Int) -> List<Run> {
+  var whole = Tracker.new(night.busy.size), found = List<Run>()
+  for batch in paging.pages_of(night, page_length).chunks(batch_pages) {
+    var tracker = Tracker.new(night.busy.size, whole.carry.now)
+    for page in batch {
+      tracker.advance(
+        page,
+        ended => found.append(ended.filter_map(run => whole.carry.complete(run))),
+      )
+    }
+
+    whole.skip(tracker.carry)
+  }
+
+  whole.finish(ended => found.extend(ended))
+  found
+}
+
+test "runs match the plain pass, when trackers start partway through" (
+  steps: List<(Step, Ticks?)>,
+  page_length: Ticks,
+  batch_pages: Ticks,
+) {
+  night = plain.night_of(0, steps)
+  expect runs_by_batches(night, page_length, batch_pages) == plain_runs(night)
+}

@@ -1,8 +1,7 @@
 // Follows a trace a page at a time, finds its waking spells, and says who's responsible for each.
 import cpu/simd512
-import ./page { Masks, Page, Tick, page_words }
+import ./page { Masks, Page, Tick }
 import ./runs { Carry }
-import ./states
 import ./stretches { Outline }
 import ./timer { Busy, Timer }
 
@@ -147,15 +146,11 @@ fn Spell.blame(edit self, page: Page, tick: Tick, carry: Carry, edit starts: Lis
 simd fn Tally.add_lane(edit self, busy: Masks, was_busy: Bool) {
   simd512.enable()
 
-  var ticks = busy[0].count_ones()
-  var runs = (busy[0] & states.edges(busy[0], u64(was_busy) << 63)).count_ones()
-  for word in 1..page_words {
-    ticks += busy[word].count_ones()
-    runs += (busy[word] & states.edges(busy[word], busy[word - 1])).count_ones()
-  }
+  var ticks = 0
+  for word in busy { ticks += word.count_ones() }
 
   @busy += ticks
-  @runs += runs
+  @runs += runs.count_starts(busy, was_busy)
 }
 
 // Reports the spell, if there is one, adds it to the summary, and clears it for reuse.

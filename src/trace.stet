@@ -32,7 +32,7 @@ pub type Trace {
   pub readonly head: Header,
   pub readonly batches: Batches?,
   input: io.Reader,
-  file: io.File?,
+  pub readonly file: io.File?,
 }
 
 // Opens standard input if there's no path.
