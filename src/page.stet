@@ -18,7 +18,26 @@ pub type Word = Int where 0 <= it < page_words
 pub type Masks = [u64; page_words]
 
 // The ticks at which one component is busy. None are marked past the page's length.
-pub data Lane { component: Size, busy: Masks }
+// `quiet_words` has a bit for each word in which some tick isn't marked.
+pub type Lane { pub readonly component: Size, pub readonly busy: Masks, quiet_words: u64 }
+
+pub inline fn Lane.new(component: Size, busy: Masks) -> Lane {
+  Lane { component, busy, quiet_words: masks.bitmask_x64(word => busy[word] != ~u64(0)) }
+}
+
+// Returns the tick after the last quiet one up to `tick`, or none if they're all busy. It's called
+// for lane after lane, so it looks back with no loop, whose length would be hard to predict.
+pub inline fn Lane.busy_since(self, tick: Tick) -> Size? {
+  word = tick / word_ticks
+  up_to_tick = ~u64(0) >> (word_ticks - 1 - tick % word_ticks)
+  earlier_words = @quiet_words & ((u64(1) << word) - 1)
+  words = earlier_words | (u64((~@busy[word] & up_to_tick) != 0) << word)
+  if words == 0 { return none }
+
+  last = words.bit_width() - 1
+  in_reach = up_to_tick | (u64(0) -% u64(last < word))
+  last * word_ticks + (~@busy[last] & in_reach).bit_width()
+}
 
 pub inline fn has_tick(marks: Masks, tick: Tick) -> Bool {
   ((marks[tick / word_ticks] >> (tick % word_ticks)) & 1) == 1
@@ -68,7 +87,7 @@ simd fn mark_whole(component: Size, busy_states: StateSet, states: [u8], edit la
 
   // Most components stay in one state for a whole page, and then one lookup does for all of it.
   if is_steady(states) {
-    if busy_states.has(states[0]) { lanes.push(Lane { component, busy: [~u64(0); page_words] }) }
+    if busy_states.has(states[0]) { lanes.push(Lane(component, [~u64(0); page_words])) }
     return
   }
 
@@ -78,7 +97,7 @@ simd fn mark_whole(component: Size, busy_states: StateSet, states: [u8], edit la
     seen |= busy[word]
   }
 
-  if seen != 0 { lanes.push(Lane { component, busy }) }
+  if seen != 0 { lanes.push(Lane(component, busy)) }
 }
 
 // A lane that isn't steady usually shows it early, so it's tested in blocks.
@@ -109,8 +128,10 @@ fn mark_short(component: Size, busy_states: StateSet, states: [u8], edit lanes: 
   mark_whole(component, busy_states, padded, edit lanes)
 
   if edit lanes.last() is some(lane) and lane.component == component {
+    var busy = copy lane.busy
     last_word = states.size / word_ticks
-    lane.busy[last_word] &= (u64(1) << (states.size % word_ticks)) - 1
-    lane.busy[last_word + 1..].fill(0)
+    busy[last_word] &= (u64(1) << (states.size % word_ticks)) - 1
+    busy[last_word + 1..].fill(0)
+    lane = Lane(component, busy)
   }
 }

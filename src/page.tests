@@ -71,3 +71,16 @@ test "only a component that's busy at some tick has a lane" {
   expect page.lanes.map(lane => lane.component) == [1]
   expect page.lanes[0].busy.sum(word => word.count_ones()) == length
 }
+
+test "a run's start is found, however many words back it is" (seed: u32, noise: Noise) {
+  var rng = random.new(seed), page = Page.new()
+  states = random_lane(edit rng, page_ticks, noise)
+  page.mark(0, StateSet.of(List.filled_by(200, state => u8(state))), states)
+  for lane in page.lanes {
+    var since: Size? = none
+    for tick, state in states {
+      if state >= 200 { since = tick + 1 }
+      expect lane.busy_since(tick) == since
+    }
+  }
+}

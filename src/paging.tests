@@ -14,7 +14,7 @@ pub fn pages_of(night: Night, longest: PageLength) -> List<Page> {
       if not flags[start..start + page.length].has(true) { continue }
       var busy = [u64(0); page_words]
       for tick in 0..page.length { busy[tick / 64] |= u64(flags[start + tick]) << (tick % 64) }
-      page.lanes.push(Lane { component, busy })
+      page.lanes.push(Lane(component, busy))
     }
 
     pages.push(page)

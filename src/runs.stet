@@ -51,15 +51,8 @@ pub inline fn Carry.was_busy(self, component: Size) -> Bool {
 // Takes a lane of the next page, and returns where its run at `tick` began, counting from the start
 // of the trace. If the component is quiet at `tick`, that's the tick after.
 pub inline fn Carry.start_of(self, lane: Lane, tick: Tick) -> Size {
-  var word = tick / word_ticks
-  var quiet = ~lane.busy[word] & (~u64(0) >> (word_ticks - 1 - tick % word_ticks))
-  while quiet == 0 {
-    if word == 0 { return @start_of_open(lane.component) }
-    word -= 1
-    quiet = ~lane.busy[word]
-  }
-
-  @now + word * word_ticks + quiet.bit_width()
+  since = lane.busy_since(tick) else return @start_of_open(lane.component)
+  @now + since
 }
 
 // Moves past the next page.
