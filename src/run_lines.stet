@@ -4,8 +4,8 @@
 import ./header { Header }
 import ./runs { Run }
 
-// The buffer is passed on once it's this full.
-const flush_size = 8 * 1024
+// Sheets are all of one size, so that one that's freed can be used for the next.
+const sheet_size = 32 * 1024
 
 // A piece is always copied whole, which is quicker than copying just its `size` bytes.
 const piece_room = 32
@@ -19,19 +19,21 @@ const block_ticks = 10_000
 const last_digits: List<u32> =
   List.filled_by(block_ticks, time => time.zero_pad(4).bytes.load_le32(0))
 
-// A run that may have begun in an earlier batch, and where its line belongs among those written.
+// A run that may have begun in an earlier batch, and where its line belongs in its sheet.
 pub data Gap { at: Size, run: Run }
+
+// Some whole lines, which are the first `used` bytes.
+pub data Sheet { bytes: List<u8> = [], used: Size = 0, gaps: List<Gap> = [] }
+
+fn Sheet.is_full(self) -> Bool { @used > sheet_size - line_room }
 
 pub type RunLines {
   names: List<Piece?>,  // none for a name that's too long
   block: Size = 0,      // the time at which the latest run's block starts
   leading: Piece,       // a tab, and that block's leading digits
-  buffer: List<u8>,
-  used: Size = 0,
-  line: Text = "",  // scratch space for `add_plainly`
-  written: Size = 0,
+  sheet: Sheet = Sheet {},
   leaves_gaps: Bool,
-  pub readonly gaps: List<Gap> = [],
+  line: Text = "",  // scratch space for `add_plainly`
 }
 
 // With `leaves_gaps`, a run that starts at 0 gets a gap in place of a line.
@@ -40,7 +42,6 @@ pub fn RunLines.new(head: Header, leaves_gaps: Bool = false) -> RunLines {
     leaves_gaps,
     names: head.components.map(component => piece_of(component.name)),
     leading: leading_digits(0),
-    buffer: List.filled(flush_size + line_room, 0),
   }
 }
 
@@ -55,41 +56,43 @@ fn leading_digits(block: Size) -> Piece {
   piece_of("\t{block / block_ticks}") else panic("a time has at most 17 digits")
 }
 
-// Adds a line for each run, and passes the lines to `write` whenever there are enough.
-pub fn RunLines.add<E>(edit self, runs: [Run], head: Header, write: fn([u8]) fails E) {
-  var done = @add_quickly(runs)
+// Adds a line for each run, and passes each sheet that fills up to `write`, which may take it.
+pub fn RunLines.add<E>(edit self, runs: [Run], head: Header, write: fn(edit Sheet) fails E) {
+  var done: Size = 0
   while done < runs.size {
-    if @used >= flush_size {
-      @flush(write)
-    } else {
+    if @sheet.is_full() { @flush(write) }
+    @sheet.bytes.grow_to(sheet_size, 0)
+    done += @add_quickly(runs[done..])
+    if done < runs.size and not @sheet.is_full() {
       @add_plainly(runs[done], head)
       done += 1
     }
-
-    done += @add_quickly(runs[done..])
   }
 }
 
-// Passes any lines that are left to `write`.
-pub fn RunLines.flush<E>(edit self, write: fn([u8]) fails E) {
-  if @used > 0 { write(@buffer[..@used]) }
-  @written += @used
-  @used = 0
+// Passes on the sheet that's being filled, unless it's blank.
+pub fn RunLines.flush<E>(edit self, write: fn(edit Sheet) fails E) {
+  if @sheet.used == 0 and @sheet.gaps.is_empty() { return }
+  write(edit @sheet)
+  @sheet.used = 0
+  @sheet.gaps.clear()
 }
 
-// Adds lines until the buffer is full or one can't be made from the pieces, and counts them.
+// Adds lines until the sheet is full or one can't be made from the pieces, and counts them.
 simd fn RunLines.add_quickly(edit self, runs: [Run]) -> Size {
   // Times in the first block have no leading digits, and may have fewer than four.
   if @block == 0 { return 0 }
 
   (block, leading) = (@block, @leading)
-  var used = @used, done: Size = 0
+  edit bytes = @sheet.bytes[..sheet_size]
+  var used = @sheet.used, done: Size = 0
   for run in runs {
     (start, end) = (run.start - block, run.end - block)
-    if not (0 <= start < block_ticks and 0 <= end < block_ticks) or used >= flush_size { break }
+    if not (0 <= start < block_ticks and 0 <= end < block_ticks) { break }
+    if used > sheet_size - line_room { break }
     name = @names[run.component] else break
 
-    edit line = @buffer[used..used + line_room]
+    edit line = bytes[used..used + line_room]
     line[..piece_room].copy_from(name.bytes)
     middle = put_time(edit line, name.size, leading, start)
     last = put_time(edit line, middle, leading, end)
@@ -98,7 +101,7 @@ simd fn RunLines.add_quickly(edit self, runs: [Run]) -> Size {
     done += 1
   }
 
-  @used = used
+  @sheet.used = used
   done
 }
 
@@ -112,15 +115,15 @@ inline fn put_time(edit line: [u8], at: Size, leading: Piece, in_block: Size) ->
 // Adds any run's line, and moves on to the block that it ends in.
 fn RunLines.add_plainly(edit self, run: Run, head: Header) {
   if @leaves_gaps and run.start == 0 {
-    @gaps.push(Gap { at: @written + @used, run })
+    @sheet.gaps.push(Gap { at: @sheet.used, run })
     return
   }
 
   @line.clear()
   @line.add("{head.components[run.component].name}\t{run.start}\t{run.end}\n")
-  @buffer.grow_to(@used + @line.size, 0)
-  @buffer[@used..@used + @line.size].copy_from(@line)
-  @used += @line.size
+  @sheet.bytes.grow_to(@sheet.used + @line.size, 0)
+  @sheet.bytes[@sheet.used..@sheet.used + @line.size].copy_from(@line)
+  @sheet.used += @line.size
 
   block = run.end - run.end % block_ticks
   if block != @block { (@block, @leading) = (block, leading_digits(block)) }

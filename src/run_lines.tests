@@ -12,8 +12,11 @@ fn header_of(name_sizes: [Int]) -> Header {
 
 fn expect_plain_lines(head: Header, runs: [Run]) {
   var lines = RunLines.new(head), written = List<u8>(), expected = ""
-  for some_runs in runs.chunks(700) { lines.add(some_runs, head, text => written.extend(text)) }
-  lines.flush(text => written.extend(text))
+  for some_runs in runs.chunks(700) {
+    lines.add(some_runs, head, (edit sheet) => written.extend(sheet.bytes[..sheet.used]))
+  }
+
+  lines.flush((edit sheet) => written.extend(sheet.bytes[..sheet.used]))
 
   for run in runs {
     expected.add("{head.components[run.component].name}\t{run.start}\t{run.end}\n")
@@ -49,7 +52,7 @@ test "times are right at the borders of blocks" {
   expect_plain_lines(header_of([3]), runs)
 }
 
-test "no line is lost when the buffer fills, even one that's longer than the buffer" {
+test "no line is lost when a sheet fills, even one that's longer than a sheet" {
   expect_plain_lines(header_of([piece_room]), random_runs(1, 4000, 1 << 55, 1))
-  expect_plain_lines(header_of([2, 2 * flush_size]), random_runs(1, 6, 50_000, 2))
+  expect_plain_lines(header_of([2, 2 * sheet_size]), random_runs(1, 6, 50_000, 2))
 }

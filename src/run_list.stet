@@ -5,8 +5,8 @@ import cpu/simd512
 import ./batches { Batch }
 import ./header { Header }
 import ./page { Page }
-import ./run_lines { Gap, RunLines }
-import ./runs { Carry, Tracker }
+import ./run_lines { RunLines, Sheet }
+import ./runs { Carry, Run, Tracker }
 import ./trace { Trace }
 
 pub fn print(take opened: Trace) {
@@ -37,54 +37,61 @@ fn Printer.new(head: Header) -> Printer {
 }
 
 fn Printer.add_page<E>(edit self, page: Page, head: Header, add: fn([u8]) fails E) {
-  @tracker.advance(page, ended => @lines.add(ended, head, add))
-  @lines.flush(add)
+  @tracker.advance(page, ended => print_runs(edit @lines, ended, head, add))
 }
 
 fn Printer.add_draft<E>(edit self, draft: Draft, head: Header, add: fn([u8]) fails E) {
-  var from: Size = 0
-  for gap in draft.gaps {
-    run = @tracker.carry.complete(gap.run) else continue
-    add(draft.text[from..gap.at])
-    @lines.add([run], head, add)
-    @lines.flush(add)
-    from = gap.at
+  for sheet in draft.sheets {
+    var from: Size = 0
+    for gap in sheet.gaps {
+      run = @tracker.carry.complete(gap.run) else continue
+      add(sheet.bytes[from..gap.at])
+      print_runs(edit @lines, [run], head, add)
+      from = gap.at
+    }
+
+    add(sheet.bytes[from..sheet.used])
   }
 
-  add(draft.text[from..])
   @tracker.skip(draft.carry)
   for page in draft.rest { @add_page(page, head, add) }
 }
 
 fn Printer.finish<E>(take self, head: Header, add: fn([u8]) fails E) {
   var lines = take @lines
-  @tracker.finish(ended => lines.add(ended, head, add))
-  lines.flush(add)
+  @tracker.finish(ended => print_runs(edit lines, ended, head, add))
+}
+
+fn print_runs<E>(edit lines: RunLines, ended: [Run], head: Header, add: fn([u8]) fails E) {
+  lines.add(ended, head, (edit sheet) => add(sheet.bytes[..sheet.used]))
+  lines.flush((edit sheet) => add(sheet.bytes[..sheet.used]))
 }
 
 // A batch's lines, as far as they can be written without the batches before it. Pages whose lines
 // might make the text larger than the batch are left in `rest`, and `carry` is from before those.
-data Draft { text: List<u8>, gaps: List<Gap>, carry: Carry, rest: List<Page> }
+data Draft { sheets: List<Sheet>, carry: Carry, rest: List<Page> }
 
 fn Draft.of(batch: Batch, head: Header) -> Draft {
-  var printer = Printer {
-    tracker: Tracker.new(head.components.size, batch.start),
-    lines: RunLines.new(head, leaves_gaps: true),
-  }
-
-  var text = List<u8>(), rest = List<Page>()
-  line_size = longest_line(head)
+  var tracker = Tracker.new(head.components.size, batch.start)
+  var lines = RunLines.new(head, leaves_gaps: true), sheets = List<Sheet>(), rest = List<Page>()
+  var lines_left = batch.size() / longest_line(head) - head.components.size
   batch.each_page(page => {
-    most_runs = head.components.size + count_starts(page)
-    if rest.is_empty() and most_runs <= (batch.size() - text.size) / line_size {
-      printer.add_page(page, head, piece => text.extend(piece))
-    } else {
+    lines_left -= count_starts(page)
+    if lines_left < 0 {
       rest.push(page)
+    } else {
+      tracker.advance(
+        page,
+        ended => lines.add(ended, head, (edit sheet) => keep(edit sheet, edit sheets)),
+      )
     }
   })
 
-  Draft { text, gaps: printer.lines.gaps, carry: printer.tracker.carry, rest }
+  lines.flush((edit sheet) => keep(edit sheet, edit sheets))
+  Draft { sheets, carry: tracker.carry, rest }
 }
+
+fn keep(edit sheet: Sheet, edit sheets: List<Sheet>) { sheets.push(replace(edit sheet, Sheet {})) }
 
 fn longest_line(head: Header) -> Int {
   var longest_name: Size = 0
