@@ -36,64 +36,101 @@ pub type Batch {
   head: read Header,
 }
 
-// Calls `work` for each batch, on all cores, and passes its results to `add` in order.
-pub fn Batches.fold<S: Owned, R: Copy + Owned, E: Copy>(
+// Memory that one core allocates and another frees is slow to be used again, so it's kept here.
+port Spares<W: Owned, R: Owned> {
+  take_scratch() -> W?
+  take_result() -> R?
+  keep_scratch(take scratch: W)
+  keep_result(take result: R)
+}
+
+locked type Shelf<W: Owned, R: Owned> { scratch: List<W> = [], results: List<R> = [] }
+
+Shelf<W: Owned, R: Owned> is Spares<W, R> {
+  fn take_scratch(edit self) -> W? { @scratch.pop() }
+  fn take_result(edit self) -> R? { @results.pop() }
+  fn keep_scratch(edit self, take scratch: W) { @scratch.push(scratch) }
+  fn keep_result(edit self, take result: R) { @results.push(result) }
+}
+
+// Calls `work` for each batch, on all cores, and passes its results to `add` in order. `work` gets
+// scratch space and a result to overwrite, each of which is a copy of the blank one or has been
+// used.
+pub fn Batches.fold<S: Owned, W: Copy + Owned, R: Copy + Owned, E: Copy>(
   self,
   file: io.File,
   head: Header,
   take initial: S,
-  work: concurrent fn(Batch) -> R fails E | io.Error,
-  add: concurrent fn(edit S, take R) fails E | io.Error,
+  blank_scratch: W,
+  blank_result: R,
+  work: concurrent fn(Batch, edit W, edit R) fails E | io.Error,
+  add: concurrent fn(edit S, R) fails E | io.Error,
 ) -> S {
-  (state, _) = cores.fold_stream(
-    0,
-    (edit next) => if next < head.length { replace(edit next, next + @ticks) } else { none },
-    :in_order,
-    initial,
-    start => work(Batch {
-      start,
-      end: min(start + @ticks, head.length),
-      offset: @offset + start * head.components.size,
-      file,
-      head,
-    }),
-    add,
-  )
+  with Spares<W, R> = Shelf<W, R> {} {
+    (state, _) = cores.fold_stream(
+      0,
+      (edit next) => if next < head.length { replace(edit next, next + @ticks) } else { none },
+      :in_order,
+      initial,
+      start => {
+        end = min(start + @ticks, head.length)
+        batch = Batch { start, end, offset: @offset + start * head.components.size, file, head }
+        var scratch = Spares<W, R>.take_scratch() else blank_scratch
+        var result = Spares<W, R>.take_result() else blank_result
+        work(batch, edit scratch, edit result)
+        Spares<W, R>.keep_scratch(scratch)
+        result
+      },
+      (edit state, take result) => {
+        add(edit state, result)
+        Spares<W, R>.keep_result(result)
+      },
+    )
 
-  state
+    state
+  }
 }
 
 // Returns how many bytes of the file the batch takes.
 pub fn Batch.size(self) -> Size { (@end - @start) * @head.components.size }
 
-pub fn Batch.each_page<E>(self, visit: fn(Page) fails E) {
-  var buffer = List.filled(read_bytes, u8(0)), from: Size = 0, to: Size = 0
-  var offset = @offset, current = Page.new()
-  end_offset = @offset + @size()
+// Scratch space for reading a batch.
+pub data Reading { bytes: List<u8> = [], page: Page = Page {} }
+
+// Calls `visit` with each page, which it may swap for another.
+pub fn Batch.each_page<E>(self, edit reading: Reading, visit: fn(edit Page) fails E) {
+  reading.bytes.grow_to(read_bytes, 0)
+  var offset = @offset, from: Size = 0, to: Size = 0
   for start in @start..@end by page_ticks {
     ticks = min(page_ticks, @end - start)
-    current.reset(ticks)
+    reading.page.reset(ticks)
     for index, component in @head.components {
       if to - from < ticks {
         // Only a short page can leave part of a lane over, which is then read again.
         offset -= to - from
-        (from, to) = (0, min(read_bytes, end_offset - offset))
+        (from, to) = (0, min(read_bytes, @offset + @size() - offset))
 
         // The file has become shorter since it was opened.
-        if @file.read_at(offset, edit buffer[..to]) < to { fail @file.error(:busy) }
+        if @file.read_at(offset, edit reading.bytes[..to]) < to { fail @file.error(:busy) }
         offset += to
       }
 
-      current.mark(index, component.busy_states, buffer[from..from + ticks])
+      reading.page.mark(index, component.busy_states, reading.bytes[from..from + ticks])
       from += ticks
     }
 
-    visit(current)
+    visit(edit reading.page)
   }
 }
 
-pub fn Batch.pages(self) -> List<Page> {
-  var pages = List<Page>()
-  @each_page(page => pages.push(page))
-  pages
+// Replaces `pages` with the batch's, and uses their memory again.
+pub fn Batch.read_pages(self, edit reading: Reading, edit pages: List<Page>) {
+  var count: Size = 0
+  @each_page(edit reading, (edit page) => {
+    pages.grow_to(count + 1, Page {})
+    swap(edit pages[count], edit page)
+    count += 1
+  })
+
+  pages.truncate(count)
 }

@@ -37,13 +37,16 @@ fn read_pages(batches: Batches, head: Header) -> List<(Int, Int)> {
     io.open("night"),
     head,
     List<(Int, Int)>(),
-    batch => batch.pages().map(each => {
-      (
-        Int(batch.start),
-        each.lanes.count(lane => page.has_tick(lane.busy, each.length - 1 - lane.component)),
-      )
-    }),
-    (edit all, take some_pages) => all.append(some_pages),
+    Reading {},
+    (0, List<Page>()),
+    (batch, edit reading, edit result) => {
+      result.0 = batch.start
+      batch.read_pages(edit reading, edit result.1)
+    },
+    (edit all, (start, pages)) => for each in pages {
+      count = each.lanes.count(lane => page.has_tick(lane.busy, each.length - 1 - lane.component))
+      all.push((start, count))
+    },
   )
 }
 

@@ -4,9 +4,6 @@
 import ./header { Header }
 import ./runs { Run }
 
-// Sheets are all of one size, so that one that's freed can be used for the next.
-const sheet_size = 32 * 1024
-
 // A piece is always copied whole, which is quicker than copying just its `size` bytes.
 const piece_room = 32
 type Piece { bytes: [u8; piece_room], size: Int where 0 <= it <= piece_room }
@@ -22,24 +19,38 @@ const last_digits: List<u32> =
 // A run that may have begun in an earlier batch, and where its line belongs in its sheet.
 pub data Gap { at: Size, run: Run }
 
-// Some whole lines, which are the first `used` bytes.
-pub data Sheet { bytes: List<u8> = [], used: Size = 0, gaps: List<Gap> = [] }
+// Some whole lines, which are the first `used` bytes. With `leaves_gaps`, a run that starts at 0
+// gets a gap in place of a line.
+pub type Sheet {
+  leaves_gaps: Bool,
+  bytes: List<u8> = [],
+  used: Size = 0,
+  pub readonly gaps: List<Gap> = [],
+}
 
-fn Sheet.is_full(self) -> Bool { @used > sheet_size - line_room }
+pub fn Sheet.new(leaves_gaps: Bool) -> Sheet { Sheet { leaves_gaps } }
+
+pub fn Sheet.text(self) -> [u8] { @bytes[..@used] }
+
+pub fn Sheet.clear(edit self) {
+  @used = 0
+  @gaps.clear()
+}
+
+// A sheet grows by this much when it's full.
+const sheet_step = 32 * 1024
+
+fn Sheet.is_full(self) -> Bool { @used > @bytes.size - line_room }
 
 pub type RunLines {
   names: List<Piece?>,  // none for a name that's too long
   block: Size = 0,      // the time at which the latest run's block starts
   leading: Piece,       // a tab, and that block's leading digits
-  sheet: Sheet = Sheet {},
-  leaves_gaps: Bool,
-  line: Text = "",  // scratch space for `add_plainly`
+  line: Text = "",      // scratch space for `add_plainly`
 }
 
-// With `leaves_gaps`, a run that starts at 0 gets a gap in place of a line.
-pub fn RunLines.new(head: Header, leaves_gaps: Bool = false) -> RunLines {
+pub fn RunLines.new(head: Header) -> RunLines {
   RunLines {
-    leaves_gaps,
     names: head.components.map(component => piece_of(component.name)),
     leading: leading_digits(0),
   }
@@ -56,40 +67,39 @@ fn leading_digits(block: Size) -> Piece {
   piece_of("\t{block / block_ticks}") else panic("a time has at most 17 digits")
 }
 
-// Adds a line for each run, and passes each sheet that fills up to `write`, which may take it.
-pub fn RunLines.add<E>(edit self, runs: [Run], head: Header, write: fn(edit Sheet) fails E) {
+// Adds a line for each run. Each time that the sheet is full, it's passed to `make_room`, and it
+// grows unless that clears it.
+pub fn RunLines.add<E>(
+  edit self,
+  runs: [Run],
+  head: Header,
+  edit sheet: Sheet,
+  make_room: fn(edit Sheet) fails E,
+) {
   var done: Size = 0
   while done < runs.size {
-    if @sheet.is_full() { @flush(write) }
-    @sheet.bytes.grow_to(sheet_size, 0)
-    done += @add_quickly(runs[done..])
-    if done < runs.size and not @sheet.is_full() {
-      @add_plainly(runs[done], head)
+    if sheet.is_full() { make_room(edit sheet) }
+    if sheet.is_full() { sheet.bytes.grow_by(sheet_step, 0) }
+    done += @add_quickly(runs[done..], edit sheet)
+    if done < runs.size and not sheet.is_full() {
+      @add_plainly(runs[done], head, edit sheet)
       done += 1
     }
   }
 }
 
-// Passes on the sheet that's being filled, unless it's blank.
-pub fn RunLines.flush<E>(edit self, write: fn(edit Sheet) fails E) {
-  if @sheet.used == 0 and @sheet.gaps.is_empty() { return }
-  write(edit @sheet)
-  @sheet.used = 0
-  @sheet.gaps.clear()
-}
-
 // Adds lines until the sheet is full or one can't be made from the pieces, and counts them.
-simd fn RunLines.add_quickly(edit self, runs: [Run]) -> Size {
+simd fn RunLines.add_quickly(edit self, runs: [Run], edit sheet: Sheet) -> Size {
   // Times in the first block have no leading digits, and may have fewer than four.
   if @block == 0 { return 0 }
 
   (block, leading) = (@block, @leading)
-  edit bytes = @sheet.bytes[..sheet_size]
-  var used = @sheet.used, done: Size = 0
+  edit bytes = sheet.bytes[..]
+  var used = sheet.used, done: Size = 0
   for run in runs {
     (start, end) = (run.start - block, run.end - block)
     if not (0 <= start < block_ticks and 0 <= end < block_ticks) { break }
-    if used > sheet_size - line_room { break }
+    if used > bytes.size - line_room { break }
     name = @names[run.component] else break
 
     edit line = bytes[used..used + line_room]
@@ -101,7 +111,7 @@ simd fn RunLines.add_quickly(edit self, runs: [Run]) -> Size {
     done += 1
   }
 
-  @sheet.used = used
+  sheet.used = used
   done
 }
 
@@ -113,17 +123,17 @@ inline fn put_time(edit line: [u8], at: Size, leading: Piece, in_block: Size) ->
 }
 
 // Adds any run's line, and moves on to the block that it ends in.
-fn RunLines.add_plainly(edit self, run: Run, head: Header) {
-  if @leaves_gaps and run.start == 0 {
-    @sheet.gaps.push(Gap { at: @sheet.used, run })
+fn RunLines.add_plainly(edit self, run: Run, head: Header, edit sheet: Sheet) {
+  if sheet.leaves_gaps and run.start == 0 {
+    sheet.gaps.push(Gap { at: sheet.used, run })
     return
   }
 
   @line.clear()
   @line.add("{head.components[run.component].name}\t{run.start}\t{run.end}\n")
-  @sheet.bytes.grow_to(@sheet.used + @line.size, 0)
-  @sheet.bytes[@sheet.used..@sheet.used + @line.size].copy_from(@line)
-  @sheet.used += @line.size
+  sheet.bytes.grow_to(sheet.used + @line.size, 0)
+  sheet.bytes[sheet.used..sheet.used + @line.size].copy_from(@line)
+  sheet.used += @line.size
 
   block = run.end - run.end % block_ticks
   if block != @block { (@block, @leading) = (block, leading_digits(block)) }

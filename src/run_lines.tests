@@ -12,17 +12,21 @@ fn header_of(name_sizes: [Int]) -> Header {
 
 fn expect_plain_lines(head: Header, runs: [Run]) {
   var lines = RunLines.new(head), written = List<u8>(), expected = ""
+  var growing = Sheet.new(leaves_gaps: false), flushed = Sheet.new(leaves_gaps: false)
   for some_runs in runs.chunks(700) {
-    lines.add(some_runs, head, (edit sheet) => written.extend(sheet.bytes[..sheet.used]))
+    lines.add(some_runs, head, edit growing, (edit _) => {})
+    lines.add(some_runs, head, edit flushed, (edit sheet) => {
+      written.extend(sheet.text())
+      sheet.clear()
+    })
   }
 
-  lines.flush((edit sheet) => written.extend(sheet.bytes[..sheet.used]))
-
+  written.extend(flushed.text())
   for run in runs {
     expected.add("{head.components[run.component].name}\t{run.start}\t{run.end}\n")
   }
 
-  expect written.utf8() == expected
+  expect written.utf8() == expected and growing.text().utf8() == expected
 }
 
 fn random_runs(seed: Int, count: Size, first_tick: Size, component_count: Size) -> List<Run> {
@@ -54,5 +58,5 @@ test "times are right at the borders of blocks" {
 
 test "no line is lost when a sheet fills, even one that's longer than a sheet" {
   expect_plain_lines(header_of([piece_room]), random_runs(1, 4000, 1 << 55, 1))
-  expect_plain_lines(header_of([2, 2 * sheet_size]), random_runs(1, 6, 50_000, 2))
+  expect_plain_lines(header_of([2, 2 * sheet_step]), random_runs(1, 6, 50_000, 2))
 }

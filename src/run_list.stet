@@ -2,11 +2,12 @@
 // drafts the lines of its own batches.
 import io
 import cpu/simd512
-import ./batches { Batch }
+import ./batches { Batch, Reading }
 import ./header { Header }
 import ./page { Page }
 import ./run_lines { RunLines, Sheet }
-import ./runs { Carry, Run, Tracker }
+import ./run_order { Sorter }
+import ./runs { Carry, Run }
 import ./trace { Trace }
 
 pub fn print(take opened: Trace) {
@@ -19,8 +20,10 @@ pub fn print(take opened: Trace) {
       file,
       head,
       printer,
-      batch => Draft.of(batch, head),
-      (edit state, take draft) => io.with_stdout(add => state.add_draft(draft, head, add)),
+      Desk.new(head),
+      Draft.new(head),
+      (batch, edit desk, edit draft) => draft.write(batch, head, edit desk),
+      (edit state, draft) => io.with_stdout(add => state.add_draft(draft, head, add)),
     )
   } else {
     input.each_page(page => io.with_stdout(add => printer.add_page(page, head, add)))
@@ -30,68 +33,82 @@ pub fn print(take opened: Trace) {
 }
 
 // Prints the runs of one page or draft after another.
-type Printer { tracker: Tracker, lines: RunLines }
+type Printer { carry: Carry, sorter: Sorter, output: Output }
 
 fn Printer.new(head: Header) -> Printer {
-  Printer { tracker: Tracker.new(head.components.size), lines: RunLines.new(head) }
+  Printer {
+    carry: Carry.new(head.components.size),
+    sorter: Sorter.new(),
+    output: Output { lines: RunLines.new(head), sheet: Sheet.new(leaves_gaps: false) },
+  }
 }
 
 fn Printer.add_page<E>(edit self, page: Page, head: Header, add: fn([u8]) fails E) {
-  @tracker.advance(page, ended => print_runs(edit @lines, ended, head, add))
+  @sorter.list_runs(page, edit @carry, ended => @output.print(ended, head, add))
 }
 
 fn Printer.add_draft<E>(edit self, draft: Draft, head: Header, add: fn([u8]) fails E) {
-  for sheet in draft.sheets {
-    var from: Size = 0
-    for gap in sheet.gaps {
-      run = @tracker.carry.complete(gap.run) else continue
-      add(sheet.bytes[from..gap.at])
-      print_runs(edit @lines, [run], head, add)
-      from = gap.at
-    }
-
-    add(sheet.bytes[from..sheet.used])
+  var from: Size = 0
+  for gap in draft.sheet.gaps {
+    run = @carry.complete(gap.run) else continue
+    add(draft.sheet.text()[from..gap.at])
+    @output.print([run], head, add)
+    from = gap.at
   }
 
-  @tracker.skip(draft.carry)
+  add(draft.sheet.text()[from..])
+  @carry.skip(draft.carry)
   for page in draft.rest { @add_page(page, head, add) }
 }
 
-fn Printer.finish<E>(take self, head: Header, add: fn([u8]) fails E) {
-  var lines = take @lines
-  @tracker.finish(ended => print_runs(edit lines, ended, head, add))
+fn Printer.finish<E>(edit self, head: Header, add: fn([u8]) fails E) {
+  @carry.finish(ended => @output.print(ended, head, add))
 }
 
-fn print_runs<E>(edit lines: RunLines, ended: [Run], head: Header, add: fn([u8]) fails E) {
-  lines.add(ended, head, (edit sheet) => add(sheet.bytes[..sheet.used]))
-  lines.flush((edit sheet) => add(sheet.bytes[..sheet.used]))
+type Output { lines: RunLines, sheet: Sheet }
+
+fn Output.print<E>(edit self, ended: [Run], head: Header, add: fn([u8]) fails E) {
+  @lines.add(ended, head, edit @sheet, (edit sheet) => flush(edit sheet, add))
+  flush(edit @sheet, add)
+}
+
+fn flush<E>(edit sheet: Sheet, add: fn([u8]) fails E) {
+  add(sheet.text())
+  sheet.clear()
+}
+
+// A core's scratch space.
+data Desk { reading: Reading, sorter: Sorter, lines: RunLines }
+
+fn Desk.new(head: Header) -> Desk {
+  Desk { reading: Reading {}, sorter: Sorter.new(), lines: RunLines.new(head) }
 }
 
 // A batch's lines, as far as they can be written without the batches before it. Pages whose lines
 // might make the text larger than the batch are left in `rest`, and `carry` is from before those.
-data Draft { sheets: List<Sheet>, carry: Carry, rest: List<Page> }
+data Draft { sheet: Sheet, carry: Carry, rest: List<Page> }
 
-fn Draft.of(batch: Batch, head: Header) -> Draft {
-  var tracker = Tracker.new(head.components.size, batch.start)
-  var lines = RunLines.new(head, leaves_gaps: true), sheets = List<Sheet>(), rest = List<Page>()
-  var lines_left = batch.size() / longest_line(head) - head.components.size
-  batch.each_page(page => {
-    lines_left -= count_starts(page)
-    if lines_left < 0 {
-      rest.push(page)
-    } else {
-      tracker.advance(
-        page,
-        ended => lines.add(ended, head, (edit sheet) => keep(edit sheet, edit sheets)),
-      )
-    }
-  })
-
-  lines.flush((edit sheet) => keep(edit sheet, edit sheets))
-  Draft { sheets, carry: tracker.carry, rest }
+fn Draft.new(head: Header) -> Draft {
+  Draft { sheet: Sheet.new(leaves_gaps: true), carry: Carry.new(head.components.size), rest: [] }
 }
 
-fn keep(edit sheet: Sheet, edit sheets: List<Sheet>) { sheets.push(replace(edit sheet, Sheet {})) }
+fn Draft.write(edit self, batch: Batch, head: Header, edit desk: Desk) {
+  @sheet.clear()
+  @carry.restart(batch.start)
+  @rest.clear()
+
+  var lines_left = batch.size() / longest_line(head) - head.components.size
+  batch.each_page(edit desk.reading, (edit page) => {
+    lines_left -= count_starts(page)
+    if lines_left < 0 {
+      @rest.push(page)
+    } else {
+      desk.sorter.list_runs(page, edit @carry, ended => {
+        desk.lines.add(ended, head, edit @sheet, (edit _) => {})
+      })
+    }
+  })
+}
 
 fn longest_line(head: Header) -> Int {
   var longest_name: Size = 0

@@ -4,7 +4,7 @@
 // After the header come pages of 4,096 ticks, and a shorter one for any that are left. A page has
 // the first component's states for all of its ticks, then the second's, and so on.
 import io
-import ./batches { Batches }
+import ./batches { Batches, Reading }
 import ./header { Header }
 import ./page { Page, page_ticks }
 import ./sweep { Spell, Summary, Sweep }
@@ -98,8 +98,10 @@ pub fn Trace.fold_spells<S: Owned, E: Copy>(
       file,
       @head,
       (sweep, state),
-      batch => batch.pages(),
-      (edit both, take pages) => {
+      Reading {},
+      List<Page>(),
+      (batch, edit reading, edit pages) => batch.read_pages(edit reading, edit pages),
+      (edit both, pages) => {
         for page in pages { both.0.advance(page, spell => visit(edit both.1, spell)) }
         caught_up(edit both.1)
       },

@@ -2,12 +2,12 @@ import ./paging
 import ./plain { Night, Step, Ticks }
 
 fn runs_of(night: Night, page_length: PageLength, most_words: Size = sort_words) -> List<Run> {
-  var tracker = Tracker.new(night.busy.size), found = List<Run>()
+  var sorter = Sorter.new(), carry = Carry.new(night.busy.size), found = List<Run>()
   for page in paging.pages_of(night, page_length) {
-    tracker.advance(page, ended => found.extend(ended), most_words)
+    sorter.list_runs(page, edit carry, ended => found.extend(ended), most_words)
   }
 
-  tracker.finish(ended => found.extend(ended))
+  carry.finish(ended => found.extend(ended))
   found
 }
 
@@ -43,24 +43,26 @@ test "runs may touch both ends of the trace" {
 
 // Finds the runs of every `batch_pages` pages by themselves, and then joins those.
 fn runs_by_batches(night: Night, page_length: PageLength, batch_pages: Int) -> List<Run> {
-  var whole = Tracker.new(night.busy.size), found = List<Run>()
+  var sorter = Sorter.new(), found = List<Run>()
+  var whole = Carry.new(night.busy.size), part = Carry.new(night.busy.size)
   for batch in paging.pages_of(night, page_length).chunks(batch_pages) {
-    var tracker = Tracker.new(night.busy.size, whole.carry.now)
+    part.restart(whole.now)
     for page in batch {
-      tracker.advance(
+      sorter.list_runs(
         page,
-        ended => found.append(ended.filter_map(run => whole.carry.complete(run))),
+        edit part,
+        ended => found.append(ended.filter_map(run => whole.complete(run))),
       )
     }
 
-    whole.skip(tracker.carry)
+    whole.skip(part)
   }
 
   whole.finish(ended => found.extend(ended))
   found
 }
 
-test "runs match the plain pass, when trackers start partway through" (
+test "runs match the plain pass, when carries start partway through" (
   steps: List<(Step, Ticks?)>,
   page_length: Ticks,
   batch_pages: Ticks,
