@@ -33,8 +33,9 @@ pub fn Sorter.list_runs<E>(
   carry.end_runs(page.lanes, ended)
   if not page.lanes.is_empty() {
     step = max(most_words / page.lanes.size, 1)
-    for from in 0..page_words by step {
-      count = @sort_runs(page, carry, from, min(from + step, page_words))
+    words = page.length.ceil_div(word_ticks)
+    for from in 0..words by step {
+      count = @sort_runs(page, carry, from, min(from + step, words))
       if count > 0 { ended(@sorted[..count]) }
     }
   }
@@ -82,18 +83,20 @@ inline fn list_edges(
   length: PageLength,
   edit edges: [u16],
 ) -> (Size, u64) {
-  require to <= page_words
+  require from < to <= page_words
 
-  var before = if from == 0 { busy[0] <<% 63 } else { busy[from - 1] }
-  var count: Size = Int(before >> 63), words: u64 = 0
-  for word in from..to {
-    bits = states.edges(busy[word], before)
-    before = busy[word]
-    if bits == 0 { continue }
-    list_bits(bits, word, edit edges[count..])
-    count += bits.count_ones()
-    words |= u64(1) << word
-  }
+  first = if from == 0 { busy[0] <<% 63 } else { busy[from - 1] }
+  var bits = [u64(0); page_words]
+  for word in 1..page_words { bits[word] = states.edges(busy[word], busy[word - 1]) }
+  bits[from] = states.edges(busy[from], first)
+  in_range = (~u64(0) <<% from) & (~u64(0) >> (page_words - to))
+  words = masks.bitmask_x64(word => bits[word] != 0) & in_range
+
+  var count: Size = Int(first >> 63)
+  each_word(words, word => {
+    list_bits(bits[word], word, edit edges[count..])
+    count += bits[word].count_ones()
+  })
 
   if words != 0 and edges[count - 1] == length { count -= 1 }
   (count - count % 2, words)
@@ -147,11 +150,16 @@ inline fn place_runs(
 ) {
   require places.size == page_ticks
 
+  if edges.is_empty() { return }
   (component, now) = (lane.component, carry.now)
-  for run in 0..edges.size / 2 {
-    end = Int(edges[2 * run + 1])
-    start = if run == 0 { carry.start_of(lane, end - 1) } else { now + edges[2 * run] }
-    sorted[Int(places[end])] = Run { component, start, end: now + end }
-    places[end] += 1
+  var start = carry.start_of(lane, edges[1] - 1), at: Size = 1
+  loop {
+    end = Int(edges[at])
+    place = places[end]
+    places[end] = place + 1
+    sorted[Int(place)] = Run { component, start, end: now + end }
+    at += 2
+    if at >= edges.size { break }
+    start = now + edges[at - 1]
   }
 }
