@@ -1,7 +1,7 @@
 // Cuts a page into the stretches that the settling timer takes. A stretch in which several
 // components are busy goes on however they come and go, so even a restless page has few.
 import cpu/simd512
-import ./page { Masks, Page, Tick, has_tick, page_words }
+import ./page { Lane, Masks, Page, Tick, has_tick, page_words }
 import ./timer { Busy }
 
 // The ticks at which at least one component is busy, and at least two.
@@ -21,15 +21,31 @@ pub simd fn Outline.of(page: Page) -> Outline {
   Outline { one, two }
 }
 
-// Returns who's busy at `from`, and the first tick after the stretch that begins there.
-pub inline fn Outline.stretch_at(self, page: Page, from: Tick) -> (Busy, Size) {
+// `end` is the first tick after the stretch. Every component that's busy in it is among `suspects`.
+pub data Stretch { busy: Busy, end: Size, suspects: [Lane] }
+
+// Returns the stretch that begins at `from`.
+pub inline fn Outline.stretch_at(self, page: Page, from: Tick) -> Stretch {
   require from < page.length
-  tested claim result.1 <= page.length
+  tested claim result.end <= page.length
 
-  if has_tick(@two, from) { return (:several, page.find_tick(from, word => ~@two[word])) }
-  if not has_tick(@one, from) { return (:nobody, page.find_tick(from, word => @one[word])) }
+  if has_tick(@two, from) {
+    return Stretch {
+      busy: :several,
+      end: page.find_tick(from, word => ~@two[word]),
+      suspects: page.lanes,
+    }
+  }
 
-  lane = page.lanes.first_where(lane => has_tick(lane.busy, from))
-    else panic("the outline is of another page")
-  (:only(lane.component), page.find_tick(from, word => ~lane.busy[word] | @two[word]))
+  if not has_tick(@one, from) {
+    return Stretch { busy: :nobody, end: page.find_tick(from, word => @one[word]), suspects: [] }
+  }
+
+  // Just one lane is busy, so this sum is its index. A search would be hard to predict.
+  var index: Size = 0
+  for at, lane in page.lanes { index += at * Int(has_tick(lane.busy, from)) }
+
+  lane = page.lanes[index]
+  end = page.find_tick(from, word => ~lane.busy[word] | @two[word])
+  Stretch { busy: :only(lane.component), end, suspects: page.lanes[index..index + 1] }
 }

@@ -19,7 +19,10 @@ test "a stretch says who's busy, and goes on until that changes" (steps: List<(S
   var end = page.length
   for tick in reverse 0..page.length {
     busy = plain_busy(night, tick)
-    expect outline.stretch_at(page, tick) == (busy, end)
+    stretch = outline.stretch_at(page, tick)
+    expect stretch.busy == busy and stretch.end == end
+    expect stretch.suspects.count(lane => has_tick(lane.busy, tick))
+      == night.busy.count(lane => lane[tick])
     if tick > 0 and plain_busy(night, tick - 1) != busy { end = tick }
   }
 }

@@ -1,6 +1,6 @@
 // Follows a trace a page at a time, finds its waking spells, and says who's responsible for each.
 import cpu/simd512
-import ./page { Masks, Page, Tick }
+import ./page { Lane, Masks, Page, Tick }
 import ./runs { Carry }
 import ./stretches { Outline }
 import ./timer { Busy, Timer }
@@ -73,15 +73,14 @@ fn Sweep.pass_stretches<E>(edit self, page: Page, ended: fn(Spell) fails E) {
   outline = Outline.of(page)
   var from: Size = 0, blamed_until: Size = 0
   while from < page.length {
-    (busy, to) = outline.stretch_at(page, from)
-    @pass(busy, to - from, ended)
-    if busy is not :nobody {
-      while blamed_until < to {
-        blamed_until = @spell.blame(page, max(from, blamed_until), @carry, edit @starts)
-      }
+    stretch = outline.stretch_at(page, from)
+    @pass(stretch.busy, stretch.end - from, ended)
+    while stretch.busy is not :nobody and blamed_until < stretch.end {
+      tick = max(from, blamed_until)
+      blamed_until = @spell.blame(page, stretch.suspects, tick, @carry, edit @starts)
     }
 
-    from = to
+    from = stretch.end
   }
 }
 
@@ -121,10 +120,17 @@ pub fn Sweep.finish<E>(take self, ended: fn(Spell) fails E) -> Summary {
 // Blames the oldest of the runs that are going on at a busy tick, and returns the tick by which
 // they've all ended. Any others have begun during those, and only prolong the spell if they outlast
 // them, so nobody else can be to blame before that tick.
-fn Spell.blame(edit self, page: Page, tick: Tick, carry: Carry, edit starts: List<Size>) -> Size {
-  starts.grow_to(page.lanes.size, 0)
+fn Spell.blame(
+  edit self,
+  page: Page,
+  suspects: [Lane],
+  tick: Tick,
+  carry: Carry,
+  edit starts: List<Size>,
+) -> Size {
+  starts.grow_to(suspects.size, 0)
   var oldest = Int.max_value()
-  for index, lane in page.lanes {
+  for index, lane in suspects {
     starts[index] = carry.start_of(lane, tick)
     oldest = min(oldest, starts[index])
   }
@@ -132,7 +138,7 @@ fn Spell.blame(edit self, page: Page, tick: Tick, carry: Carry, edit starts: Lis
   // The trace doesn't show who started a spell that's under way at its first tick.
   woke_phone = oldest == @start and @start > 0
   var all_ended: Size = tick
-  for index, lane in page.lanes {
+  for index, lane in suspects {
     if starts[index] != oldest { continue }
     edit part = @parts[lane.component]
     if woke_phone { part.started = true } else { part.prolonged = true }
