@@ -62,7 +62,7 @@ type Phone {
   planned: List<Planned> = [],  // bursts that haven't ended yet
 }
 
-// Passes a whole trace to `add`, a piece at a time. The same seed gives the same trace.
+// Passes a whole trace to `add`, a page at a time. The same seed gives the same trace.
 pub fn record<E>(length: Size, seed: Int, add: fn([u8]) fails E) {
   add("{header.signature}length {length}\nsettle {settle}\n")
   for each in Component.all { add("component {each.name} {each.lowest}-{each.highest}\n") }
@@ -70,14 +70,15 @@ pub fn record<E>(length: Size, seed: Int, add: fn([u8]) fails E) {
 
   var rng = random.new(seed)
   due = Habit.all.map(habit => rng.below(habit.period))
-  var phone = Phone { rng, due }, lane = [idle; page_ticks]
+  var phone = Phone { rng, due }, states = List.filled(Component.all.size * page_ticks, idle)
   for start in 0..length by page_ticks {
     ticks = min(page_ticks, length - start)
     phone.plan(start, start + ticks)
-    for component in Component.all {
-      phone.draw(component, start, edit lane[..ticks])
-      add(lane[..ticks])
+    for index, component in Component.all {
+      phone.draw(component, start, edit states.chunk(index, ticks))
     }
+
+    add(states[..Component.all.size * ticks])
   }
 }
 
