@@ -51,7 +51,7 @@ pub fn Page.new() -> Page { Page {} }
 // Returns the first tick from `from` on that has a bit in `marks`, or else the page's length.
 // `marks` gives a mask's words.
 pub inline fn Page.find_tick(self, from: Tick, marks: fn(Word) -> u64) -> Size {
-  tested claim result <= @length
+  claim result <= @length
 
   var word = from / word_ticks
   var bits = marks(word) & (~u64(0) <<% (from % word_ticks))

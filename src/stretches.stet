@@ -27,7 +27,7 @@ pub data Stretch { busy: Busy, end: Size, suspects: [Lane] }
 // Returns the stretch that begins at `from`.
 pub inline fn Outline.stretch_at(self, page: Page, from: Tick) -> Stretch {
   require from < page.length
-  tested claim result.end <= page.length
+  claim result.end <= page.length
 
   if has_tick(@two, from) {
     return Stretch {

@@ -37,10 +37,10 @@ pub type Sweep {
   summary: Summary,
   starts: List<Size> = [],  // scratch space for `blame`
 }
-  tested claim @summary.times.total() == @timer.now
+  claim @summary.times.total() == @timer.now
 
 pub fn Sweep.new(settle: Size, component_count: Size) -> Sweep {
-  tested claim result.timer.now == 0
+  claim result.timer.now == 0
 
   Sweep {
     timer: Timer.new(settle),
@@ -52,7 +52,7 @@ pub fn Sweep.new(settle: Size, component_count: Size) -> Sweep {
 
 // Moves past the next page, and calls `ended` with each spell that ends in it.
 pub fn Sweep.advance<E>(edit self, page: Page, ended: fn(Spell) fails E) {
-  tested claim if succeeds { @timer.now == old @timer.now + page.length }
+  claim if succeeds { @timer.now == old @timer.now + page.length }
 
   if page.lanes.is_empty() {
     @pass(:nobody, page.length, ended)
@@ -68,7 +68,7 @@ pub fn Sweep.advance<E>(edit self, page: Page, ended: fn(Spell) fails E) {
 }
 
 fn Sweep.pass_stretches<E>(edit self, page: Page, ended: fn(Spell) fails E) {
-  tested claim if succeeds { @timer.now == old @timer.now + page.length }
+  claim if succeeds { @timer.now == old @timer.now + page.length }
 
   outline = Outline.of(page)
   var from: Size = 0, blamed_until: Size = 0
@@ -87,7 +87,7 @@ fn Sweep.pass_stretches<E>(edit self, page: Page, ended: fn(Spell) fails E) {
 // Moves past one stretch, and calls `ended` with the spell if the phone falls asleep in it.
 fn Sweep.pass<E>(edit self, busy: Busy, length: Size, ended: fn(Spell) fails E) {
   require length > 0
-  tested claim @timer.now == old @timer.now + length
+  claim @timer.now == old @timer.now + length
 
   if @spell.length() == 0 { @spell.start = @timer.now }
   outcome = @timer.advance(busy, length)
@@ -109,7 +109,7 @@ fn Sweep.pass<E>(edit self, busy: Busy, length: Size, ended: fn(Spell) fails E) 
 
 // Ends the trace, and calls `ended` with the spell if the phone is still awake.
 pub fn Sweep.finish<E>(take self, ended: fn(Spell) fails E) -> Summary {
-  tested claim if succeeds { result.times.total() == old @timer.now }
+  claim if succeeds { result.times.total() == old @timer.now }
 
   Sweep { spell: last_spell, summary: so_far, .. } = take self
   var spell = last_spell, summary = so_far

@@ -46,9 +46,9 @@ pub type Timer {
   straggler: Straggler? = none,
   pub readonly past: ProofOnly<List<Stretch>> = proof_only([]),
 }
-  tested claim @settle <= @settled <= @now + @settle
-  tested claim if @straggler is some(last) { @settle <= last.others_settled <= @settled }
-  tested claim every tick: Int, silenced: Size? {
+  claim @settle <= @settled <= @now + @settle
+  claim if @straggler is some(last) { @settle <= last.others_settled <= @settled }
+  claim every tick: Int, silenced: Size? {
     if tick >= @now {
       is_awake(@past, @settle, tick, silenced)
         == (tick < settled_without(silenced, @straggler, @settled))
@@ -60,7 +60,7 @@ spec fn settled_without(silenced: Size?, straggler: Straggler?, settled: Int) ->
 }
 
 pub fn Timer.new(settle: Size) -> Timer {
-  tested claim result.settle == settle and result.now == 0 and result.past.is_empty()
+  claim result.settle == settle and result.now == 0 and result.past.is_empty()
 
   Timer { settle, settled: settle }
 }
@@ -68,23 +68,23 @@ pub fn Timer.new(settle: Size) -> Timer {
 // Moves past `length` ticks during which `busy` stays the same.
 pub fn Timer.advance(edit self, busy: Busy, length: Size) -> Outcome {
   require length > 0
-  tested claim @now == old @now + length and @settle == old @settle
-  tested claim @past == old @past + [Stretch { start: old @now, end: @now, busy }]
-  tested claim result.awake <= length
+  claim @now == old @now + length and @settle == old @settle
+  claim @past == old @past + [Stretch { start: old @now, end: @now, busy }]
+  claim result.awake <= length
 
-  tested claim every tick in old @now..@now {
+  claim every tick in old @now..@now {
     (tick < old @now + result.awake) == is_awake(@past, @settle, tick, none)
   }
 
   // A component is credited with just the ticks that silencing it would turn into sleep.
-  tested claim if result.credit is some(credit) { old @now <= credit.from and credit.to <= @now }
-  tested claim every tick in old @now..@now, component: Size {
+  claim if result.credit is some(credit) { old @now <= credit.from and credit.to <= @now }
+  claim every tick in old @now..@now, component: Size {
     result.credits(component, tick)
       == (is_awake(@past, @settle, tick, none) and not is_awake(@past, @settle, tick, component))
   }
 
   // The harm: credit for a tick at which another component was busy, or hadn't settled yet.
-  tested claim if result.credit is some(credit) {
+  claim if result.credit is some(credit) {
     every stretch in @past {
       if stretch.busy != :nobody and stretch.busy != :only(credit.component) {
         every tick in credit.from..credit.to { not (stretch.start <= tick < stretch.end + @settle) }

@@ -90,7 +90,7 @@ pub fn Trace.fold_spells<S: Owned, E: Copy>(
   visit: concurrent fn(edit S, Spell) fails E,
   caught_up: concurrent fn(edit S) fails E,
 ) -> (S, Summary) {
-  tested claim if succeeds { result.1.times.total() == @head.length }
+  claim if succeeds { result.1.times.total() == @head.length }
 
   var sweep = Sweep.new(@head.settle, @head.components.size), state = initial
   if (@batches, @file) is (some(batches), some(file)) {
