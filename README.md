@@ -55,28 +55,46 @@ Pages of 4,096 ms follow, and then a shorter one for any time that's left. A pag
 component's state bytes for all of that time, then the second's, and so on.
 
 ## Speed
-A trace is read as a stream, so memory doesn't grow with its length. On one core of a Xeon, the
-invented night takes 0.05 s, of which 0.04 s is reading the file. If all eight components change at
-every millisecond, the report takes 1.2 s, and listing the 115 million runs takes 3.2 s.
+A trace is read a few pages at a time, so memory doesn't grow with its length. A file is read on all
+cores, and `STET_CORES=1` limits that to one. A pipe is read in order, and so is a file that's
+damaged or has more than 1,024 components.
+
+These are the times for a night of eight hours on four cores of a Xeon, with the file in the system's
+cache and the output thrown away. `slow/week.sh` measures them.
+
+| Night | From a file | From a pipe |
+|-|-|-|
+| the invented one (8 components, 230 MB) | 0.02 s, in 3.5 MB | 0.15 s, in 2.4 MB |
+| a restless one (32 components, 920 MB, 4 million runs): `report` and `spells` | 0.07 s, in 4 MB | 0.6 s, in 2.4 MB |
+| the same: `runs` | 0.08 s, in 6 MB | 0.6 s, in 2.4 MB |
+
+Most of a file's time goes to copying its bytes from the system, and a pipe goes as fast as `cat` can
+fill it. If eight components change at every millisecond, the report takes 1.5 s, and listing the
+115 million runs takes 1.4 s and 26 MB.
 
 ## What's proved, and what's tested
-The vector code cuts a trace into *stretches*, in each of which the same components are busy. The
-settling timer takes those one at a time.
+The vector code turns each page into masks, with a bit for each busy millisecond. Those are cut into
+*stretches*, in each of which nobody is busy, or one component is, or several are. The settling timer
+takes the stretches one at a time.
 
 **Proved**
 - The vector lookup marks just the states that are in a component's busy set, and the edge mask
   marks just the milliseconds that differ from the one before. Both are proved for 64 ms at a time.
 - For any stretches that it's given, the timer calls the phone awake exactly when the rule above does.
-- It credits a component with exactly the milliseconds that silencing it would turn into sleep, and
-  never with one in which another component was busy or hadn't settled.
-- The asleep, settling and busy times add up to the total length of the stretches.
+- It credits a component with exactly the milliseconds that silencing it would turn into sleep. It
+  never credits one that's in a stretch of another component or of several, or in the settling
+  period after such a stretch.
+- Each page adds exactly its length to the sum of the asleep, settling and busy times.
 - No header line can make its parser panic.
 
-**Checked on every run** of `report` and `spells`: the stretches add up to the length in the header.
+**Checked on every run** of `report` and `spells`: the pages add up to the length in the header.
 
 **Only tested**
-- Against a plain tick-by-tick pass: cutting pages into stretches, the runs, the spells, who started
-  and prolonged them, and adding up the times and credits.
+- Against a plain tick-by-tick pass: a whole page's masks, including the shortcut for a component
+  that stays in one state; cutting them into stretches, and who's busy in each; the runs, their order
+  and their lines; the spells, and who started and prolonged them; and adding up the times and credits.
+- Against that pass, and against reading in order: dividing a file among the cores, and joining
+  their results.
 - On a whole night: silencing each component regains just the sleep that was promised.
 - By examples: what a header means, the report's text, and refusing a trace that's cut short or has
   bytes left over.
