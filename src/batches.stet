@@ -95,7 +95,7 @@ pub fn Batches.fold<S: Owned, W: Copy + Owned, R: Copy + Owned, E: Copy>(
 pub fn Batch.size(self) -> Size { (@end - @start) * @head.components.size }
 
 // Scratch space for reading a batch.
-pub data Reading { bytes: List<u8> = [], page: Page = Page {} }
+pub data Reading { bytes: List<u8> = [], page: Page = Page.new() }
 
 // Calls `visit` with each page, which it may swap for another.
 pub fn Batch.each_page<E>(self, edit reading: Reading, visit: fn(edit Page) fails E) {
@@ -127,7 +127,7 @@ pub fn Batch.each_page<E>(self, edit reading: Reading, visit: fn(edit Page) fail
 pub fn Batch.read_pages(self, edit reading: Reading, edit pages: List<Page>) {
   var count: Size = 0
   @each_page(edit reading, (edit page) => {
-    pages.grow_to(count + 1, Page {})
+    pages.grow_to(count + 1, Page.new())
     swap(edit pages[count], edit page)
     count += 1
   })

@@ -17,36 +17,95 @@ pub type Word = Int where 0 <= it < page_words
 // A bit for each tick of a page.
 pub type Masks = [u64; page_words]
 
-// The ticks at which one component is busy. None are marked past the page's length.
+pub spec fn is_marked(marks: Masks, tick: Int) -> Bool {
+  0 <= tick < page_ticks and has_bit(marks[tick / word_ticks], tick % word_ticks)
+}
+
+// The ticks at which one component is busy.
 // `quiet_words` has a bit for each word in which some tick isn't marked.
 pub type Lane { pub readonly component: Size, pub readonly busy: Masks, quiet_words: u64 }
+  claim every word in 0..page_words { has_bit(@quiet_words, word) == (@busy[word] != ~u64(0)) }
 
 pub inline fn Lane.new(component: Size, busy: Masks) -> Lane {
+  claim result.component == component and result.busy == busy
+
   Lane { component, busy, quiet_words: masks.bitmask_x64(word => busy[word] != ~u64(0)) }
 }
 
 // Returns the tick after the last quiet one up to `tick`, or none if they're all busy. It's called
 // for lane after lane, so it looks back with no loop, whose length would be hard to predict.
 pub inline fn Lane.busy_since(self, tick: Tick) -> Size? {
+  claim every later in (result else 0)..tick + 1 { is_marked(@busy, later) }
+  claim if result is some(since) { 0 < since <= tick + 1 and not is_marked(@busy, since - 1) }
+
   word = tick / word_ticks
   up_to_tick = ~u64(0) >> (word_ticks - 1 - tick % word_ticks)
   earlier_words = @quiet_words & ((u64(1) << word) - 1)
   words = earlier_words | (u64((~@busy[word] & up_to_tick) != 0) << word)
+  prove every k in 0..word_ticks { has_bit(up_to_tick, k) == (k <= tick % word_ticks) }
+  prove every other in 0..page_words {
+    has_bit(words, other)
+      == if other == word {
+        (~@busy[word] & up_to_tick) != 0
+      } else {
+        other < word and has_bit(@quiet_words, other)
+      }
+  }
+
   if words == 0 { return none }
 
   last = words.bit_width() - 1
   in_reach = up_to_tick | (u64(0) -% u64(last < word))
-  last * word_ticks + (~@busy[last] & in_reach).bit_width()
+  quiet = ~@busy[last] & in_reach
+  proof highest_bit(words)
+  prove last <= word
+  prove in_reach == if last < word { ~u64(0) } else { up_to_tick }
+  prove quiet != 0
+  proof highest_bit(quiet)
+  prove every k in 0..word_ticks {
+    has_bit(quiet, k) == (last * word_ticks + k <= tick and not has_bit(@busy[last], k))
+  }
+
+  last * word_ticks + quiet.bit_width()
+}
+
+proof fn highest_bit(bits: u64) {
+  require bits != 0
+  claim has_bit(bits, bits.bit_width() - 1)
+  claim every k in bits.bit_width()..word_ticks { not has_bit(bits, k) }
 }
 
 pub inline fn has_tick(marks: Masks, tick: Tick) -> Bool {
+  claim result == is_marked(marks, tick)
+
   ((marks[tick / word_ticks] >> (tick % word_ticks)) & 1) == 1
 }
 
-// Only the components that are busy at some tick have a lane. They're in rising order.
-pub data Page { length: PageLength = page_ticks, lanes: List<Lane> = [] }
+// Only the components that are busy at some tick have a lane.
+pub type Page { pub readonly length: PageLength, pub readonly lanes: List<Lane> }
+  claim are_rising(@lanes) and all_end_by(@lanes, @length)
 
-pub fn Page.new() -> Page { Page {} }
+pub spec fn are_rising(lanes: [Lane]) -> Bool {
+  every later in 0..lanes.size {
+    every earlier in 0..later { lanes[earlier].component < lanes[later].component }
+  }
+}
+
+pub spec fn all_end_by(lanes: [Lane], length: Int) -> Bool {
+  every lane in lanes {
+    every tick in length..page_ticks { not is_marked(lane.busy, tick) }
+  }
+}
+
+pub fn Page.new(length: PageLength = page_ticks, take lanes: List<Lane> = []) -> Page {
+  proved require are_rising(lanes) and all_end_by(lanes, length)
+
+  Page { length, lanes }
+}
+
+pub spec fn Page.is_busy(self, component: Int, tick: Int) -> Bool {
+  any lane in @lanes { lane.component == component and is_marked(lane.busy, tick) }
+}
 
 // Returns the first tick from `from` on that has a bit in `marks`, or else the page's length.
 // `marks` gives a mask's words.
@@ -66,12 +125,23 @@ pub inline fn Page.find_tick(self, from: Tick, marks: fn(Word) -> u64) -> Size {
 
 // Begins the next page. Then call `mark` for each component, in rising order.
 pub fn Page.reset(edit self, length: PageLength) {
+  claim @length == length and @lanes.is_empty()
+
   @length = length
   @lanes.clear()
 }
 
 pub fn Page.mark(edit self, component: Size, busy_states: StateSet, states: [u8]) {
   require states.size == @length
+  proved require every lane in @lanes { lane.component < component }
+  claim @length == old @length
+  claim every lane in @lanes { lane.component <= component }
+
+  // The component is busy at just the ticks that have a busy state, and no other is affected.
+  claim every tick in 0..@length { @is_busy(component, tick) == busy_states.has(states[tick]) }
+  claim every other: Int, tick: Int {
+    other == component or @is_busy(other, tick) == (old self).is_busy(other, tick)
+  }
 
   if states.size == page_ticks {
     mark_whole(component, busy_states, states, edit @lanes)
@@ -80,8 +150,28 @@ pub fn Page.mark(edit self, component: Size, busy_states: StateSet, states: [u8]
   }
 }
 
+// Whether `after` is `before` and a lane for these states, which may be left out if it has no
+// marks.
+spec fn adds_lane(
+  before: [Lane],
+  after: [Lane],
+  component: Int,
+  busy_states: StateSet,
+  states: [u8],
+) -> Bool {
+  if after.size <= before.size {
+    return after == before and every state in states { not busy_states.has(state) }
+  }
+
+  lane = after[before.size]
+  after == before + [lane] and lane.component == component and every tick in 0..page_ticks {
+    is_marked(lane.busy, tick) == (tick < states.size and busy_states.has(states[tick]))
+  }
+}
+
 simd fn mark_whole(component: Size, busy_states: StateSet, states: [u8], edit lanes: List<Lane>) {
   require states.size == page_ticks
+  claim adds_lane(old lanes, lanes, component, busy_states, states)
 
   simd512.enable()
 
@@ -93,6 +183,14 @@ simd fn mark_whole(component: Size, busy_states: StateSet, states: [u8], edit la
 
   var busy = [u64(0); page_words], seen: u64 = 0
   for word in 0..page_words {
+    invariant every tick in 0..word * word_ticks {
+      is_marked(busy, tick) == busy_states.has(states[tick])
+    }
+
+    invariant if seen == 0 {
+      every earlier in 0..word { busy[earlier] == 0 }
+    }
+
     busy[word] = busy_states.mark(states[word * word_ticks..(word + 1) * word_ticks])
     seen |= busy[word]
   }
@@ -105,12 +203,27 @@ const block_ticks = 512
 
 inline fn is_steady(states: [u8]) -> Bool {
   require states.size == page_ticks
+  claim if result {
+    every state in states { state == states[0] }
+  }
 
   first = states[0]
   for block in 0..page_ticks by block_ticks {
+    invariant every tick in 0..block { states[tick] == first }
+
     var changes = [u8(0); word_ticks]
     for word in 0..block_ticks / word_ticks {
-      for k in 0..word_ticks { changes[k] |= states[block + word * word_ticks + k] ^ first }
+      invariant every tick in block..block + word * word_ticks {
+        changes[tick % word_ticks] != 0 or states[tick] == first
+      }
+
+      for k in 0..word_ticks {
+        invariant every tick in block..block + word * word_ticks + k {
+          changes[tick % word_ticks] != 0 or states[tick] == first
+        }
+
+        changes[k] |= states[block + word * word_ticks + k] ^ first
+      }
     }
 
     if masks.bitmask_x64(k => changes[k] != 0) != 0 { return false }
@@ -121,6 +234,8 @@ inline fn is_steady(states: [u8]) -> Bool {
 
 fn mark_short(component: Size, busy_states: StateSet, states: [u8], edit lanes: List<Lane>) {
   require 0 < states.size < page_ticks
+  proved require every lane in lanes { lane.component < component }
+  claim adds_lane(old lanes, lanes, component, busy_states, states)
 
   // Repeating the last state can't give a quiet component a lane.
   var padded = [states[states.size - 1]; page_ticks]

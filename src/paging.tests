@@ -9,15 +9,16 @@ pub fn page_lengths(shortest: Ticks) -> [PageLength; 3] { [shortest, 62 + shorte
 pub fn pages_of(night: Night, longest: PageLength) -> List<Page> {
   var pages = List<Page>()
   for start in 0..night.length() by longest {
-    var page = Page { length: min(longest, night.length() - start) }
+    length = min(longest, night.length() - start)
+    var lanes = List<Lane>()
     for component, flags in night.busy {
-      if not flags[start..start + page.length].has(true) { continue }
+      if not flags[start..start + length].has(true) { continue }
       var busy = [u64(0); page_words]
-      for tick in 0..page.length { busy[tick / 64] |= u64(flags[start + tick]) << (tick % 64) }
-      page.lanes.push(Lane(component, busy))
+      for tick in 0..length { busy[tick / 64] |= u64(flags[start + tick]) << (tick % 64) }
+      lanes.push(Lane(component, busy))
     }
 
-    pages.push(page)
+    pages.push(Page(length, lanes))
   }
 
   pages
