@@ -103,18 +103,29 @@ pub fn Page.new(length: PageLength = page_ticks, take lanes: List<Lane> = []) ->
   Page { length, lanes }
 }
 
-pub spec fn Page.is_busy(self, component: Int, tick: Int) -> Bool {
+pub spec fn Page.is_busy(self, component: Size, tick: Int) -> Bool {
   any lane in @lanes { lane.component == component and is_marked(lane.busy, tick) }
 }
 
 // Returns the first tick from `from` on that has a bit in `marks`, or else the page's length.
 // `marks` gives a mask's words.
 pub inline fn Page.find_tick(self, from: Tick, marks: fn(Word) -> u64) -> Size {
-  claim result <= @length
+  claim min(from, @length) <= result <= @length
+  claim every tick in from..result { not has_bit(marks(tick / word_ticks), tick % word_ticks) }
+  claim result == @length or has_bit(marks(result / word_ticks), result % word_ticks)
 
   var word = from / word_ticks
   var bits = marks(word) & (~u64(0) <<% (from % word_ticks))
   while bits == 0 {
+    invariant word >= from / word_ticks
+    invariant every tick in from..word * word_ticks {
+      not has_bit(marks(tick / word_ticks), tick % word_ticks)
+    }
+
+    invariant every k in 0..word_ticks {
+      has_bit(bits, k) == (word * word_ticks + k >= from and has_bit(marks(word), k))
+    }
+
     if word == page_words - 1 { return @length }
     word += 1
     bits = marks(word)
@@ -139,7 +150,7 @@ pub fn Page.mark(edit self, component: Size, busy_states: StateSet, states: [u8]
 
   // The component is busy at just the ticks that have a busy state, and no other is affected.
   claim every tick in 0..@length { @is_busy(component, tick) == busy_states.has(states[tick]) }
-  claim every other: Int, tick: Int {
+  claim every other: Size, tick: Int {
     other == component or @is_busy(other, tick) == (old self).is_busy(other, tick)
   }
 
@@ -155,7 +166,7 @@ pub fn Page.mark(edit self, component: Size, busy_states: StateSet, states: [u8]
 spec fn adds_lane(
   before: [Lane],
   after: [Lane],
-  component: Int,
+  component: Size,
   busy_states: StateSet,
   states: [u8],
 ) -> Bool {
