@@ -1,6 +1,7 @@
 // Finds the runs in a page's masks. A run is one component's unbroken time in busy states.
-import ./page { Lane, Masks, Page, Tick, has_tick, page_words }
+import ./page { Lane, Masks, Page, Tick, has_tick, is_marked, page_words }
 import ./states
+import ./timeline { Timeline }
 
 // `end` is the first tick after the run.
 pub data Run { component: Size, start: Size, end: Size }
@@ -15,13 +16,41 @@ pub inline fn count_starts(busy: Masks, was_busy: Bool) -> Int {
   count
 }
 
+// Whether a component's last run to reach the end of a page goes on up to `now`.
+inline fn Run.reaches(self, now: Size) -> Bool { now > 0 and @end == now }
+
+// Takes that same run, and returns where the one that's going on at `now` began, if there is one.
+inline fn Run.start_of_open(self, now: Size) -> Size {
+  if @reaches(now) { @start } else { now }
+}
+
 // Remembers the runs that go on from one page into the next.
 pub type Carry {
   pub readonly now: Size = 0,  // where the next page starts
+  origin: Size = 0,            // where it was last restarted
   latest: List<Run>,           // each component's last run to reach the end of a page, if any has
+  pub readonly past: ProofOnly<Timeline> = proof_only(Timeline {}),
+}
+  claim @origin <= @now and @now == @past.length()
+  claim every component, run in @latest { is_latest(run, component, @past) }
+  claim every component: Size {
+    component < @latest.size or not @past.is_busy(component, @now - 1)
+  }
+  claim every component, _ in @latest {
+    every tick in 0..@origin { @past.is_busy(component, tick) }
+  }
+
+spec fn is_latest(run: Run, component: Size, past: Timeline) -> Bool {
+  now = past.length()
+  run.component == component
+    and run.end <= now
+    and (now > 0 and run.end == now) == past.is_busy(component, now - 1)
+    and (run.end < now or run.start == past.busy_since(component, now))
 }
 
 pub fn Carry.new(component_count: Size) -> Carry {
+  claim result.now == 0
+
   Carry {
     latest: List.filled_by(component_count, component => Run { component, start: 0, end: 0 }),
   }
@@ -30,55 +59,137 @@ pub fn Carry.new(component_count: Size) -> Carry {
 // Starts again at `now`. What came before is unknown, so every component is taken to have been busy
 // since 0. A carry that has really reached `now` can `complete` the runs that are then found.
 pub fn Carry.restart(edit self, now: Size) {
-  @now = now
+  claim @now == now and @origin == now
+
+  (@now, @origin) = (now, now)
+  @past = proof_only(Timeline.always_busy(@latest.size, now))
   for edit run in @latest { (run.start, run.end) = (0, now) }
 }
 
 // Moves past the pages that a carry has been through since it was restarted at `@now`.
 pub fn Carry.skip(edit self, later: Carry) {
-  for run in later.latest {
-    if @complete(run) is some(real) { @latest[run.component] = real }
+  require later.origin == @now and later.latest.size == @latest.size
+  claim @past == (old @past).with_rest_of(later.past)
+
+  spec (earlier, whole) = (@past, @past.with_rest_of(later.past))
+  for component, run in later.latest {
+    invariant @latest.size == later.latest.size
+    invariant every done in 0..component { is_latest(@latest[done], done, whole) }
+    invariant every left in component..@latest.size { is_latest(@latest[left], left, earlier) }
+
+    proof joined_start(earlier, later.past, component, later.now)
+    if completed(run, @latest[component], @now) is some(real) { @latest[component] = real }
   }
 
   @now = later.now
+  @past = proof_only(whole)
 }
 
 // Takes a run that was found by starting at `@now`, and returns the real one, if there is one.
 pub fn Carry.complete(self, run: Run) -> Run? {
+  // If `run` is in a restarted carry's past, then the result is what it was in the real one.
+  claim every later: Timeline, start: Int {
+    if is_restarted(later, run.component, @now)
+        and later.is_run(run.component, run.start, run.end) {
+      @past.with_rest_of(later).is_run(run.component, start, run.end)
+        == (result is some(real) and real.start == start)
+    }
+  } by {
+    joined_start(@past, later, run.component, run.end)
+  }
+
+  claim if result is some(real) { real.component == run.component and real.end == run.end }
+
+  completed(run, @latest[run.component], @now)
+}
+
+inline fn completed(run: Run, latest: Run, now: Size) -> Run? {
   if run.start > 0 { return run }
-  start = @start_of_open(run.component)
+  start = latest.start_of_open(now)
   if start < run.end { Run { ..run, start } } else { none }
 }
 
-// Returns where a run began, if it's going on at the next page's first tick.
-inline fn Carry.start_of_open(self, component: Size) -> Size {
-  if @was_busy(component) { @latest[component].start } else { @now }
+spec fn is_restarted(later: Timeline, component: Size, now: Int) -> Bool {
+  now <= later.length() and every tick in 0..now { later.is_busy(component, tick) }
+}
+
+// After a restart, just the runs that seem to start at 0 have the wrong start.
+proof fn joined_start(past: Timeline, later: Timeline, component: Size, end: Int) {
+  claim if is_restarted(later, component, past.length()) and past.length() <= end {
+    seeming = later.busy_since(component, end)
+    past.with_rest_of(later).busy_since(component, end)
+      == if seeming > 0 { seeming } else { past.busy_since(component, past.length()) }
+  }
 }
 
 // Returns whether the component was busy at the tick before the next page.
 pub inline fn Carry.was_busy(self, component: Size) -> Bool {
-  @now > 0 and @latest[component].end == @now
+  claim result == @past.is_busy(component, @now - 1)
+
+  @latest[component].reaches(@now)
 }
 
 // Takes a lane of the next page, and returns where its run at `tick` began, counting from the start
 // of the trace. If the component is quiet at `tick`, that's the tick after.
 pub inline fn Carry.start_of(self, lane: Lane, tick: Tick) -> Size {
-  since = lane.busy_since(tick) else return @start_of_open(lane.component)
-  @now + since
+  claim every whole: Timeline {
+    if whole.extends(@past) and whole.shows(lane, @now) {
+      result == whole.busy_since(lane.component, @now + tick + 1)
+    }
+  }
+
+  start_in(lane, tick, @latest, @now, @past)
+}
+
+inline fn start_in(
+  lane: Lane,
+  tick: Tick,
+  latest: [Run],
+  now: Size,
+  past: ProofOnly<Timeline>,
+) -> Size {
+  proved require now == past.length()
+  proved require if latest.get(lane.component) is some(run) { is_latest(run, lane.component, past) }
+  claim every whole: Timeline {
+    if whole.extends(past) and whole.shows(lane, now) {
+      result == whole.busy_since(lane.component, now + tick + 1)
+    }
+  }
+
+  since = lane.busy_since(tick) else return latest[lane.component].start_of_open(now)
+  now + since
 }
 
 // Moves past the next page.
 pub fn Carry.advance(edit self, page: Page) {
+  claim @past == (old @past).with_page(page) and @now == old @now + page.length
+
+  spec whole = @past.with_page(page)
   last = page.length - 1
   end = @now + page.length
-  for lane in page.lanes {
+  for at, lane in page.lanes {
+    invariant @latest.size == old @latest.size
+    invariant every component: Size {
+      if any done in page.lanes[..at] {
+        done.component == component and is_marked(done.busy, last)
+      } {
+        component < @latest.size
+          and is_latest(@latest[component], component, whole)
+          and @latest[component].end == end
+      } else {
+        component >= @latest.size or @latest[component] == (old @latest)[component]
+      }
+    }
+
+    proof timeline.lane_is_shown(whole, @past, page, lane)
     if has_tick(lane.busy, last) {
-      start = @start_of(lane, last)
+      start = start_in(lane, last, @latest, @now, @past)
       @latest[lane.component] = Run { component: lane.component, start, end }
     }
   }
 
   @now = end
+  @past = proof_only(whole)
 }
 
 // Calls `ended` with each run that reached the end of the last page, and doesn't go on in the next
