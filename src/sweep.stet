@@ -1,9 +1,12 @@
 // Follows a trace a page at a time, finds its waking spells, and says who's responsible for each.
+part proofs/sweep
+
 import cpu/simd512
 import ./page { Lane, Masks, Page, Tick }
 import ./runs { Carry }
 import ./stretches { Outline }
-import ./timer { Busy, Timer }
+import ./timeline { Timeline }
+import ./timer { Busy, Outcome, Timer }
 
 // One component's part in a spell. `regained` is the sleep that silencing it alone would win back.
 pub data Part { started: Bool = false, prolonged: Bool = false, regained: Size = 0 }
@@ -14,6 +17,31 @@ pub data Spell { start: Size = 0, busy: Size = 0, settling: Size = 0, parts: Lis
 pub fn Spell.length(self) -> Size { @busy + @settling }
 
 pub fn Spell.end(self) -> Size { @start + @length() }
+
+spec fn end_of(spell: Spell) -> Int { spell.start + spell.busy + spell.settling }
+
+// Whether a spell's times are the night's, as far as it goes.
+spec fn Spell.is_timed(self, night: Timeline, settle: Int) -> Bool {
+  opaque
+
+  end = end_of(self)
+  (@start == 0 or not night.is_awake(settle, @start - 1, none))
+    and (every tick in @start..end { night.is_awake(settle, tick, none) })
+    and @busy == night.busy_time(@start, end)
+    and every component, part in @parts {
+      part.regained == night.regained(settle, component, @start, end)
+    }
+}
+
+// Whether this is one of the night's spells, from its start to its end.
+pub spec fn Spell.is_in(self, night: Timeline, settle: Int) -> Bool {
+  opaque
+
+  end = end_of(self)
+  @start < end <= night.length()
+    and (end == night.length() or not night.is_awake(settle, end, none))
+    and @is_timed(night, settle)
+}
 
 // One component's totals for the whole trace. `started` and `prolonged` count spells.
 pub data Tally {
@@ -28,7 +56,50 @@ pub data Times { asleep: Size = 0, settling: Size = 0, busy: Size = 0 }
 
 pub spec fn Times.total(self) -> Int { @asleep + @settling + @busy }
 
-pub data Summary { times: Times = Times {}, spells: Size = 0, tallies: List<Tally> }
+// Whether these are the night's times before `until`.
+pub spec fn Times.are_right(self, night: Timeline, settle: Int, until: Int) -> Bool {
+  @asleep == night.asleep_time(settle, 0, until)
+    and @settling == night.settling_time(settle, 0, until)
+    and @busy == night.busy_time(0, until)
+}
+
+// `reported` has the spells that were passed to the callback.
+pub data Summary {
+  times: Times = Times {},
+  spells: Size = 0,
+  tallies: List<Tally>,
+  reported: ProofOnly<List<Spell>> = proof_only([]),
+}
+
+// Whether these are all of the night's spells before `until`, each once and in order.
+pub spec fn are_spells(
+  spells: [Spell],
+  count: Int,
+  night: Timeline,
+  settle: Int,
+  until: Int,
+) -> Bool {
+  opaque
+
+  (every spell in spells {
+    spell.is_in(night, settle) and spell.parts.size == count and end_of(spell) <= until
+  })
+    and (every at in 1..spells.size { end_of(spells[at - 1]) <= spells[at].start })
+    and every tick in 0..until {
+      if night.is_awake(settle, tick, none) {
+        any spell in spells { spell.start <= tick < end_of(spell) }
+      }
+    }
+}
+
+// Whether the spells before `until` have been reported, and added to the right components' totals.
+pub spec fn Summary.has_spells(self, night: Timeline, settle: Int, until: Int) -> Bool {
+  are_spells(@reported, @tallies.size, night, settle, until)
+    and @spells == @reported.size
+    and every component, tally in @tallies {
+      tally.regained == night.regained(settle, component, 0, until)
+    }
+}
 
 pub type Sweep {
   pub readonly timer: Timer,
@@ -38,9 +109,31 @@ pub type Sweep {
   starts: List<Size> = [],  // scratch space for `blame`
 }
   claim @summary.times.total() == @timer.now
+  claim @carry.now <= @timer.now and @spell.parts.size == @summary.tallies.size
+  claim if @is_between_pages() { @follows(@carry.past) }
+
+// That's false while a page is under way, and for good if the callback fails then.
+fn Sweep.is_between_pages(self) -> Bool { @timer.now == @carry.now }
+
+// Whether all that the sweep has worked out is true of the night, as far as the timer has got.
+spec fn Sweep.follows(self, night: Timeline) -> Bool {
+  (settle, now) = (@timer.settle, @timer.now)
+  start = now - @spell.busy - @spell.settling
+  now <= night.length()
+    and were_true(@timer.past, night, now)
+    and @summary.times.are_right(night, settle, now)
+    and @summary.has_spells(night, settle, start)
+    and (every spell in @summary.reported { end_of(spell) < now })
+    and if start < now {
+      @spell.start == start and @spell.is_timed(night, settle)
+    } else {
+      (now == 0 or not night.is_awake(settle, now - 1, none))
+        and every part in @spell.parts { part == Part {} }
+    }
+}
 
 pub fn Sweep.new(settle: Size, component_count: Size) -> Sweep {
-  claim result.timer.now == 0
+  claim result.timer.now == 0 and result.timer.settle == settle
 
   Sweep {
     timer: Timer.new(settle),
@@ -52,30 +145,58 @@ pub fn Sweep.new(settle: Size, component_count: Size) -> Sweep {
 
 // Moves past the next page, and calls `ended` with each spell that ends in it.
 pub fn Sweep.advance<E>(edit self, page: Page, ended: fn(Spell) fails E) {
+  require @is_between_pages()
   claim if succeeds { @timer.now == old @timer.now + page.length }
+  claim if succeeds { @carry.past == (old @carry.past).with_page(page) }
+  claim @timer.settle == old @timer.settle
 
+  night: ProofOnly<Timeline> = proof_only(@carry.past.with_page(page))
+  proof still_follows(self, night)
   if page.lanes.is_empty() {
-    @pass(:nobody, page.length, ended)
+    proof stretch_tells_truth(:nobody, night, @carry.past, page, 0, page.length)
+    @pass(:nobody, page.length, night, ended)
   } else {
-    @pass_stretches(page, ended)
+    @pass_stretches(page, night, ended)
   }
 
+  spec passed = @summary
   for lane in page.lanes {
+    invariant @summary.tallies.size == passed.tallies.size
+    invariant every component, tally in @summary.tallies {
+      tally.regained == passed.tallies[component].regained
+    }
+
     @summary.tallies[lane.component].add_lane(lane.busy, @carry.was_busy(lane.component))
   }
 
   @carry.advance(page)
 }
 
-fn Sweep.pass_stretches<E>(edit self, page: Page, ended: fn(Spell) fails E) {
-  claim if succeeds { @timer.now == old @timer.now + page.length }
+fn Sweep.pass_stretches<E>(
+  edit self,
+  page: Page,
+  night: ProofOnly<Timeline>,
+  ended: fn(Spell) fails E,
+) {
+  proved require @is_between_pages() and night.adds_page(@carry.past, page) and @follows(night)
+  claim if succeeds {
+    @timer.now == old @timer.now + page.length and @follows(night)
+  }
+
+  claim @timer.settle == old @timer.settle and identical(@carry, old @carry)
 
   outline = Outline.of(page)
   var from: Size = 0, blamed_until: Size = 0
   while from < page.length {
+    invariant from <= page.length and @timer.now == @carry.now + from and @follows(night)
+    invariant @timer.settle == old @timer.settle and identical(@carry, old @carry)
+
     stretch = outline.stretch_at(page, from)
-    @pass(stretch.busy, stretch.end - from, ended)
+    proof stretch_tells_truth(stretch.busy, night, @carry.past, page, from, stretch.end)
+    @pass(stretch.busy, stretch.end - from, night, ended)
     while stretch.busy is not :nobody and blamed_until < stretch.end {
+      invariant @follows(night) and @spell.parts.size == @summary.tallies.size
+
       tick = max(from, blamed_until)
       blamed_until = @spell.blame(page, stretch.suspects, tick, @carry, edit @starts)
     }
@@ -85,12 +206,41 @@ fn Sweep.pass_stretches<E>(edit self, page: Page, ended: fn(Spell) fails E) {
 }
 
 // Moves past one stretch, and calls `ended` with the spell if the phone falls asleep in it.
-fn Sweep.pass<E>(edit self, busy: Busy, length: Size, ended: fn(Spell) fails E) {
+fn Sweep.pass<E>(
+  edit self,
+  busy: Busy,
+  length: Size,
+  night: ProofOnly<Timeline>,
+  ended: fn(Spell) fails E,
+) {
   require length > 0
+  proved require @follows(night) and @timer.now + length <= night.length()
+  proved require tells_truth(busy, night, @timer.now, @timer.now + length)
   claim @timer.now == old @timer.now + length
+  claim @timer.settle == old @timer.settle and identical(@carry, old @carry)
+  claim if succeeds { @follows(night) }
+  claim busy is :nobody or (@spell.busy > 0 and @spell.start <= old @timer.now)
 
+  spec (settle, from, to) = (@timer.settle, @timer.now, @timer.now + length)
   if @spell.length() == 0 { @spell.start = @timer.now }
+  spec before = @spell
+  prove before.is_timed(night, settle) and end_of(before) == from
+
   outcome = @timer.advance(busy, length)
+  prove were_true(@timer.past, night, to) by {
+    one_more_stretch(old @timer.past, busy, night, from, to)
+  }
+
+  prove every tick in from..to, silenced: Size? {
+    timer.is_awake(@timer.past, settle, tick, silenced) == night.is_awake(settle, tick, silenced)
+  } by {
+    timer_knows_night(@timer.past, night, settle, to, tick, silenced)
+  }
+
+  prove is_outcome(outcome, night, settle, from, to)
+  proof outcome_times(outcome, busy, night, settle, from, to)
+  proof times_add(night, settle, 0, from, to)
+
   if outcome.credit is some(credit) {
     @spell.parts[credit.component].regained += credit.to - credit.from
   }
@@ -104,16 +254,39 @@ fn Sweep.pass<E>(edit self, busy: Busy, length: Size, ended: fn(Spell) fails E) 
     @spell.busy += outcome.awake
   }
 
-  if outcome.awake < length { end_spell(edit @spell, edit @summary, ended) }
+  proof spell_goes_on(before, @spell, outcome, night, settle, from, to)
+  if outcome.awake < length {
+    end_spell(
+      edit @spell,
+      edit @summary,
+      night,
+      proof_only(settle),
+      proof_only(from + outcome.awake),
+      ended,
+    )
+    proof sleep_adds_nothing(@summary, night, settle, from + outcome.awake, to)
+  }
 }
 
 // Ends the trace, and calls `ended` with the spell if the phone is still awake.
 pub fn Sweep.finish<E>(take self, ended: fn(Spell) fails E) -> Summary {
+  require @is_between_pages()
+  spec night = old @carry.past
+  spec settle = old @timer.settle
   claim if succeeds { result.times.total() == old @timer.now }
+  claim if succeeds { result.times.are_right(night, settle, night.length()) }
+  claim if succeeds { result.has_spells(night, settle, night.length()) }
 
   Sweep { spell: last_spell, summary: so_far, .. } = take self
   var spell = last_spell, summary = so_far
-  end_spell(edit spell, edit summary, ended)
+  end_spell(
+    edit spell,
+    edit summary,
+    proof_only(night),
+    proof_only(settle),
+    proof_only(night.length()),
+    ended,
+  )
   summary
 }
 
@@ -128,6 +301,10 @@ fn Spell.blame(
   carry: Carry,
   edit starts: List<Size>,
 ) -> Size {
+  claim @start == old @start and @busy == old @busy and @settling == old @settling
+  claim @parts.size == old @parts.size
+  claim every component, part in @parts { part.regained == (old @parts)[component].regained }
+
   starts.grow_to(suspects.size, 0)
   var oldest = Int.max_value()
   for index, lane in suspects {
@@ -160,12 +337,49 @@ simd fn Tally.add_lane(edit self, busy: Masks, was_busy: Bool) {
 }
 
 // Reports the spell, if there is one, adds it to the summary, and clears it for reuse.
-fn end_spell<E>(edit spell: Spell, edit summary: Summary, ended: fn(Spell) fails E) {
+fn end_spell<E>(
+  edit spell: Spell,
+  edit summary: Summary,
+  night: ProofOnly<Timeline>,
+  settle: ProofOnly<Size>,
+  until: ProofOnly<Int>,
+  ended: fn(Spell) fails E,
+) {
+  spec length = old spell.busy + old spell.settling
+  proved require spell.parts.size == summary.tallies.size
+  proved require summary.has_spells(night, settle, until - length)
+  proved require if length > 0 {
+    end_of(spell) == until and spell.is_in(night, settle)
+  } else {
+    every part in spell.parts { part == Part {} }
+  }
+
+  claim summary.times == old summary.times
+  claim spell.parts.size == old spell.parts.size
+    and summary.tallies.size == old summary.tallies.size
+  claim if succeeds { summary.has_spells(night, settle, until) }
+  claim if succeeds {
+    every each in summary.reported { end_of(each) <= until }
+  }
+
+  claim if succeeds {
+    spell.busy + spell.settling == 0 and every part in spell.parts { part == Part {} }
+  }
+
   if spell.length() == 0 { return }
   ended(spell)
+  proof one_more_spell(summary.reported, spell, night, settle)
+  proof times_add(night, settle, 0, spell.start, until)
+  summary.reported = proof_only(summary.reported + [spell])
 
   summary.spells += 1
   for component, part in spell.parts {
+    invariant summary.tallies.size == spell.parts.size
+    invariant every other, tally in summary.tallies {
+      tally.regained
+        == night.regained(settle, other, 0, if other < component { until } else { spell.start })
+    }
+
     edit tally = summary.tallies[component]
     tally.started += Int(part.started)
     tally.prolonged += Int(part.prolonged)

@@ -51,7 +51,11 @@ test "the summary matches the plain pass" (settle: Settle, steps: List<(Step, Ti
     }),
   }
 
-  for length in paging.page_lengths(6) { expect sweep_of(night, length).1 == summary }
+  for length in paging.page_lengths(6) {
+    (_, found) = sweep_of(night, length)
+    expect found.times == summary.times and found.spells == summary.spells
+    expect found.tallies == summary.tallies
+  }
 }
 
 test "no lost sleep goes unexplained" (settle: Settle, steps: List<(Step, Ticks?)>) {

@@ -1,5 +1,7 @@
 // Who was busy at each tick of a trace. Claims are stated in these terms, and none of this is
 // built.
+part rules
+
 import ./page { Lane, Page, is_marked, page_ticks }
 
 // `ticks[tick]` lists the components that were busy then.

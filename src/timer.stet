@@ -5,7 +5,7 @@
 pub type Busy = nobody | only(Size) | several
 
 // Whether some component would be busy, had `silenced` stayed quiet.
-spec fn Busy.has_other_than(self, silenced: Size?) -> Bool {
+pub spec fn Busy.has_other_than(self, silenced: Size?) -> Bool {
   match self {
     :nobody => false
     :only(component) => silenced != component

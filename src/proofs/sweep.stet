@@ -1,0 +1,299 @@
+// Why a sweep's totals stay right, from one stretch and one page to the next.
+part of sweep
+
+// Whether `busy` tells the timer the truth about these ticks.
+spec fn tells_truth(busy: Busy, night: Timeline, from: Int, to: Int) -> Bool {
+  every tick in from..to, silenced: Size? {
+    busy.has_other_than(silenced) == night.has_busy(tick, silenced)
+  }
+}
+
+proof fn stretch_tells_truth(
+  busy: Busy,
+  night: Timeline,
+  past: Timeline,
+  page: Page,
+  from: Int,
+  to: Int,
+) {
+  require night.adds_page(past, page) and 0 <= from and to <= page.length
+  require every tick in from..to { stretches.describes(busy, page, tick) }
+  claim tells_truth(busy, night, past.length() + from, past.length() + to)
+
+  prove every tick in past.length() + from..past.length() + to, silenced: Size? {
+    busy.has_other_than(silenced) == night.has_busy(tick, silenced)
+  } by {
+    prove stretches.describes(busy, page, tick - past.length())
+    prove every component: Size {
+      night.is_busy(component, tick) == page.is_busy(component, tick - past.length())
+    }
+  }
+}
+
+// Whether the stretches that a timer has been given are the night's, up to `now`.
+spec fn were_true(given: [timer.Stretch], night: Timeline, now: Int) -> Bool {
+  opaque
+
+  (every stretch in given {
+    0 <= stretch.start < stretch.end <= now
+      and tells_truth(stretch.busy, night, stretch.start, stretch.end)
+  })
+    and every tick in 0..now {
+      any stretch in given { stretch.start <= tick < stretch.end }
+    }
+}
+
+proof fn timer_knows_night(
+  given: [timer.Stretch],
+  night: Timeline,
+  settle: Size,
+  now: Int,
+  tick: Int,
+  silenced: Size?,
+) {
+  require were_true(given, night, now) and tick < now
+  claim timer.is_awake(given, settle, tick, silenced) == night.is_awake(settle, tick, silenced)
+
+  unfold were_true(given, night, now)
+  unfold night.is_awake(settle, tick, silenced)
+  prove every stretch in given {
+    if stretch.start <= tick < stretch.end + settle and stretch.busy.has_other_than(silenced) {
+      night.has_busy(min(tick, stretch.end - 1), silenced)
+        and night.is_awake(settle, tick, silenced)
+    }
+  }
+}
+
+// Whether the timer's outcome for the ticks `from..to` is the night's.
+spec fn is_outcome(outcome: Outcome, night: Timeline, settle: Int, from: Int, to: Int) -> Bool {
+  outcome.awake <= to - from
+    and (every tick in from..to {
+      night.is_awake(settle, tick, none) == (tick < from + outcome.awake)
+    })
+    and (if outcome.credit is some(credit) { from <= credit.from and credit.to <= to })
+    and every tick in from..to, component: Size {
+      outcome.credits(component, tick)
+        == (night.is_awake(settle, tick, none) and not night.is_awake(settle, tick, component))
+    }
+}
+
+spec fn credit_of(outcome: Outcome, component: Size) -> Int {
+  if outcome.credit is some(credit) and credit.component == component {
+    credit.to - credit.from
+  } else {
+    0
+  }
+}
+
+proof fn count_span(from: Int, to: Int, first: Int, end: Int, is_counted: fn(Int) -> Bool) {
+  require from <= first <= end <= to
+  require every tick in from..to { is_counted(tick) == (first <= tick < end) }
+  decreases to - from
+  claim range_list(from, to).count(is_counted) == end - first
+
+  if from < to {
+    count_span(from, to - 1, min(first, to - 1), min(end, to - 1), is_counted)
+    range_list_join(from, to - 1, to)
+  }
+}
+
+proof fn outcome_times(
+  outcome: Outcome,
+  busy: Busy,
+  night: Timeline,
+  settle: Size,
+  from: Int,
+  to: Int,
+) {
+  require from < to
+    and is_outcome(outcome, night, settle, from, to)
+    and tells_truth(busy, night, from, to)
+
+  spec asleep = from + outcome.awake
+  claim busy is :nobody or asleep == to
+  claim night.asleep_time(settle, from, to) == to - asleep
+  claim night.settling_time(settle, from, to) == if busy is :nobody { outcome.awake } else { 0 }
+  claim night.busy_time(from, to) == if busy is :nobody { 0 } else { outcome.awake }
+  claim night.busy_time(from, asleep) == night.busy_time(from, to)
+
+  prove every tick in from..to { night.has_busy(tick, none) == (busy is not :nobody) }
+  prove busy is :nobody or night.is_awake(settle, to - 1, none) by {
+    unfold night.is_awake(settle, to - 1, none)
+  }
+
+  count_span(from, to, asleep, to, tick => not night.is_awake(settle, tick, none))
+  count_span(
+    from,
+    to,
+    from,
+    if busy is :nobody { asleep } else { from },
+    tick => night.is_awake(settle, tick, none) and not night.has_busy(tick, none),
+  )
+}
+
+proof fn outcome_credit(
+  outcome: Outcome,
+  night: Timeline,
+  settle: Size,
+  from: Int,
+  to: Int,
+  component: Size,
+) {
+  require from < to and is_outcome(outcome, night, settle, from, to)
+  claim night.regained(settle, component, from, from + outcome.awake)
+    == credit_of(outcome, component)
+
+  if outcome.credit is some(credit) and credit.component == component {
+    prove outcome.credits(component, credit.to - 1)
+    count_span(from, from + outcome.awake, credit.from, credit.to, tick => {
+      night.is_awake(settle, tick, none) and not night.is_awake(settle, tick, component)
+    })
+  }
+}
+
+proof fn times_add(night: Timeline, settle: Int, from: Int, middle: Int, to: Int) {
+  require from <= middle <= to
+  claim night.busy_time(from, to) == night.busy_time(from, middle) + night.busy_time(middle, to)
+  claim night.settling_time(settle, from, to)
+    == night.settling_time(settle, from, middle) + night.settling_time(settle, middle, to)
+  claim night.asleep_time(settle, from, to)
+    == night.asleep_time(settle, from, middle) + night.asleep_time(settle, middle, to)
+  claim every component: Size {
+    night.regained(settle, component, from, to)
+      == night.regained(settle, component, from, middle)
+        + night.regained(settle, component, middle, to)
+  }
+}
+
+// What comes later doesn't change who was busy, or whether the phone was awake.
+proof fn same_ticks(night: Timeline, past: Timeline, settle: Int) {
+  require night.extends(past)
+  claim every tick in 0..past.length(), silenced: Size? {
+    night.has_busy(tick, silenced) == past.has_busy(tick, silenced)
+  }
+
+  claim every tick in 0..past.length(), silenced: Size? {
+    night.is_awake(settle, tick, silenced) == past.is_awake(settle, tick, silenced)
+  } by {
+    unfold night.is_awake(settle, tick, silenced)
+    unfold past.is_awake(settle, tick, silenced)
+  }
+}
+
+proof fn same_times(night: Timeline, past: Timeline, settle: Int, from: Int, to: Int) {
+  require night.extends(past) and 0 <= from <= to <= past.length()
+  claim night.busy_time(from, to) == past.busy_time(from, to)
+  claim night.settling_time(settle, from, to) == past.settling_time(settle, from, to)
+  claim night.asleep_time(settle, from, to) == past.asleep_time(settle, from, to)
+  claim every component: Size {
+    night.regained(settle, component, from, to) == past.regained(settle, component, from, to)
+  }
+
+  same_ticks(night, past, settle)
+}
+
+proof fn one_more_stretch(given: [timer.Stretch], busy: Busy, night: Timeline, from: Int, to: Int) {
+  require were_true(given, night, from) and 0 <= from < to and tells_truth(busy, night, from, to)
+  claim were_true(given + [timer.Stretch { start: from, end: to, busy }], night, to)
+}
+
+proof fn spell_goes_on(
+  before: Spell,
+  after: Spell,
+  outcome: Outcome,
+  night: Timeline,
+  settle: Size,
+  from: Int,
+  to: Int,
+) {
+  require from < to and is_outcome(outcome, night, settle, from, to)
+  require before.is_timed(night, settle) and end_of(before) == from
+  require after.start == before.start and end_of(after) == from + outcome.awake
+  require after.busy == before.busy + night.busy_time(from, end_of(after))
+  require after.parts.size == before.parts.size
+  require every component, part in after.parts {
+    part.regained == before.parts[component].regained + credit_of(outcome, component)
+  }
+
+  claim after.is_timed(night, settle)
+
+  times_add(night, settle, before.start, from, end_of(after))
+  prove every component, part in after.parts {
+    part.regained == night.regained(settle, component, after.start, end_of(after))
+  } by {
+    outcome_credit(outcome, night, settle, from, to, component)
+  }
+}
+
+proof fn one_more_spell(spells: [Spell], spell: Spell, night: Timeline, settle: Int) {
+  require are_spells(spells, spell.parts.size, night, settle, spell.start)
+    and spell.is_in(night, settle)
+  claim are_spells(spells + [spell], spell.parts.size, night, settle, end_of(spell))
+}
+
+proof fn sleep_adds_nothing(summary: Summary, night: Timeline, settle: Int, from: Int, to: Int) {
+  require 0 <= from <= to and summary.has_spells(night, settle, from)
+  require every tick in from..to { not night.is_awake(settle, tick, none) }
+  claim summary.has_spells(night, settle, to)
+
+  times_add(night, settle, 0, from, to)
+  prove every component: Size { night.regained(settle, component, from, to) == 0 }
+}
+
+proof fn still_timed(spell: Spell, night: Timeline, past: Timeline, settle: Int) {
+  require night.extends(past) and spell.is_timed(past, settle) and end_of(spell) <= past.length()
+  claim spell.is_timed(night, settle)
+
+  same_ticks(night, past, settle)
+  same_times(night, past, settle, spell.start, end_of(spell))
+}
+
+proof fn still_in(spell: Spell, night: Timeline, past: Timeline, settle: Int) {
+  require night.extends(past) and spell.is_in(past, settle) and end_of(spell) < past.length()
+  claim spell.is_in(night, settle)
+
+  same_ticks(night, past, settle)
+  still_timed(spell, night, past, settle)
+}
+
+proof fn still_spells(
+  spells: [Spell],
+  count: Int,
+  night: Timeline,
+  past: Timeline,
+  settle: Int,
+  until: Int,
+) {
+  require night.extends(past)
+    and until <= past.length()
+    and are_spells(spells, count, past, settle, until)
+  require every spell in spells { end_of(spell) < past.length() }
+  claim are_spells(spells, count, night, settle, until)
+
+  same_ticks(night, past, settle)
+  prove every spell in spells { spell.is_in(night, settle) } by {
+    still_in(spell, night, past, settle)
+  }
+}
+
+proof fn still_true(given: [timer.Stretch], night: Timeline, past: Timeline) {
+  require night.extends(past) and were_true(given, past, past.length())
+  claim were_true(given, night, past.length())
+
+  same_ticks(night, past, 0)
+}
+
+// A longer night leaves true what was worked out from the start of it.
+proof fn still_follows(sweep: Sweep, night: Timeline) {
+  require sweep.timer.now == sweep.carry.now and night.extends(sweep.carry.past)
+  claim sweep.follows(night)
+
+  (past, settle, now) = (sweep.carry.past, sweep.timer.settle, sweep.timer.now)
+  start = now - sweep.spell.busy - sweep.spell.settling
+  same_ticks(night, past, settle)
+  same_times(night, past, settle, 0, now)
+  same_times(night, past, settle, 0, start)
+  still_true(sweep.timer.past, night, past)
+  still_spells(sweep.summary.reported, sweep.summary.tallies.size, night, past, settle, start)
+  if start < now { still_timed(sweep.spell, night, past, settle) }
+}

@@ -1,0 +1,34 @@
+// The README's words, defined tick by tick. The program is proved against these, so they use none
+// of its code.
+part of timeline
+
+// Whether some component was busy, had `silenced` stayed quiet.
+pub spec fn Timeline.has_busy(self, tick: Int, silenced: Size?) -> Bool {
+  any component: Size { @is_busy(component, tick) and silenced != component }
+}
+
+// The phone sleeps at a quiet tick that has a whole settling period of quiet ticks before it.
+pub spec fn Timeline.is_awake(self, settle: Int, tick: Int, silenced: Size?) -> Bool {
+  opaque
+
+  tick < settle or any earlier in tick - settle..tick + 1 { @has_busy(earlier, silenced) }
+}
+
+// These count ticks in `from..to`.
+pub spec fn Timeline.busy_time(self, from: Int, to: Int) -> Int {
+  range_list(from, to).count(tick => @has_busy(tick, none))
+}
+
+pub spec fn Timeline.settling_time(self, settle: Int, from: Int, to: Int) -> Int {
+  range_list(from, to).count(tick => @is_awake(settle, tick, none) and not @has_busy(tick, none))
+}
+
+pub spec fn Timeline.asleep_time(self, settle: Int, from: Int, to: Int) -> Int {
+  range_list(from, to).count(tick => not @is_awake(settle, tick, none))
+}
+
+pub spec fn Timeline.regained(self, settle: Int, component: Size, from: Int, to: Int) -> Int {
+  range_list(from, to).count(tick => {
+    @is_awake(settle, tick, none) and not @is_awake(settle, tick, component)
+  })
+}
