@@ -32,3 +32,24 @@ pub spec fn Timeline.regained(self, settle: Int, component: Size, from: Int, to:
     @is_awake(settle, tick, none) and not @is_awake(settle, tick, component)
   })
 }
+
+// Whether the component is busy, in a run that no other that's going on began before.
+pub spec fn Timeline.is_oldest(self, component: Size, tick: Int) -> Bool {
+  @is_busy(component, tick) and every other: Size {
+    @busy_since(other, tick + 1) >= @busy_since(component, tick + 1)
+  }
+}
+
+// These two are about a spell that begins at `start`, as far as `until`. The trace doesn't show who
+// started a spell at 0.
+pub spec fn Timeline.starts(self, component: Size, start: Int, until: Int) -> Bool {
+  0 < start < until and @is_busy(component, start)
+}
+
+pub spec fn Timeline.prolongs(self, component: Size, start: Int, until: Int) -> Bool {
+  opaque
+
+  any tick in start..until {
+    @is_oldest(component, tick) and (start == 0 or @busy_since(component, tick + 1) != start)
+  }
+}

@@ -1,8 +1,8 @@
 // Follows a trace a page at a time, finds its waking spells, and says who's responsible for each.
-part proofs/sweep
+part proofs/blame, proofs/sweep
 
 import cpu/simd512
-import ./page { Lane, Masks, Page, Tick }
+import ./page { Lane, Masks, Page, Tick, is_marked }
 import ./runs { Carry }
 import ./stretches { Outline }
 import ./timeline { Timeline }
@@ -33,6 +33,14 @@ spec fn Spell.is_timed(self, night: Timeline, settle: Int) -> Bool {
     }
 }
 
+// Whether these parts name just those who started and prolonged a spell, as far as `until`.
+spec fn are_blamed(parts: [Part], night: Timeline, start: Int, until: Int) -> Bool {
+  every component, part in parts {
+    part.started == night.starts(component, start, until)
+      and part.prolonged == night.prolongs(component, start, until)
+  }
+}
+
 // Whether this is one of the night's spells, from its start to its end.
 pub spec fn Spell.is_in(self, night: Timeline, settle: Int) -> Bool {
   opaque
@@ -41,6 +49,7 @@ pub spec fn Spell.is_in(self, night: Timeline, settle: Int) -> Bool {
   @start < end <= night.length()
     and (end == night.length() or not night.is_awake(settle, end, none))
     and @is_timed(night, settle)
+    and are_blamed(@parts, night, @start, end)
 }
 
 // One component's totals for the whole trace. `started` and `prolonged` count spells.
@@ -92,12 +101,22 @@ pub spec fn are_spells(
     }
 }
 
+spec fn times_started(spells: [Spell], component: Size) -> Int {
+  spells.count(spell => spell.parts.get(component) is some(part) and part.started)
+}
+
+spec fn times_prolonged(spells: [Spell], component: Size) -> Int {
+  spells.count(spell => spell.parts.get(component) is some(part) and part.prolonged)
+}
+
 // Whether the spells before `until` have been reported, and added to the right components' totals.
 pub spec fn Summary.has_spells(self, night: Timeline, settle: Int, until: Int) -> Bool {
   are_spells(@reported, @tallies.size, night, settle, until)
     and @spells == @reported.size
     and every component, tally in @tallies {
       tally.regained == night.regained(settle, component, 0, until)
+        and tally.started == times_started(@reported, component)
+        and tally.prolonged == times_prolonged(@reported, component)
     }
 }
 
@@ -110,15 +129,23 @@ pub type Sweep {
 }
   claim @summary.times.total() == @timer.now
   claim @carry.now <= @timer.now and @spell.parts.size == @summary.tallies.size
-  claim if @is_between_pages() { @follows(@carry.past) }
+  claim if @is_between_pages() {
+    @follows(@carry.past) and @has_blamed(@carry.past, @timer.now)
+  }
 
 // That's false while a page is under way, and for good if the callback fails then.
 fn Sweep.is_between_pages(self) -> Bool { @timer.now == @carry.now }
 
+spec fn Sweep.spell_start(self) -> Int { @timer.now - @spell.busy - @spell.settling }
+
+spec fn Sweep.has_blamed(self, night: Timeline, until: Int) -> Bool {
+  are_blamed(@spell.parts, night, @spell_start(), until)
+}
+
 // Whether all that the sweep has worked out is true of the night, as far as the timer has got.
 spec fn Sweep.follows(self, night: Timeline) -> Bool {
   (settle, now) = (@timer.settle, @timer.now)
-  start = now - @spell.busy - @spell.settling
+  start = @spell_start()
   now <= night.length()
     and were_true(@timer.past, night, now)
     and @summary.times.are_right(night, settle, now)
@@ -163,7 +190,10 @@ pub fn Sweep.advance<E>(edit self, page: Page, ended: fn(Spell) fails E) {
   for lane in page.lanes {
     invariant @summary.tallies.size == passed.tallies.size
     invariant every component, tally in @summary.tallies {
-      tally.regained == passed.tallies[component].regained
+      was = passed.tallies[component]
+      tally.regained == was.regained
+        and tally.started == was.started
+        and tally.prolonged == was.prolonged
     }
 
     @summary.tallies[lane.component].add_lane(lane.busy, @carry.was_busy(lane.component))
@@ -179,9 +209,9 @@ fn Sweep.pass_stretches<E>(
   ended: fn(Spell) fails E,
 ) {
   proved require @is_between_pages() and night.adds_page(@carry.past, page) and @follows(night)
-  claim if succeeds {
-    @timer.now == old @timer.now + page.length and @follows(night)
-  }
+  proved require @has_blamed(night, @timer.now)
+  claim if succeeds { @timer.now == old @timer.now + page.length }
+  claim if succeeds { @follows(night) and @has_blamed(night, @timer.now) }
 
   claim @timer.settle == old @timer.settle and identical(@carry, old @carry)
 
@@ -190,15 +220,28 @@ fn Sweep.pass_stretches<E>(
   while from < page.length {
     invariant from <= page.length and @timer.now == @carry.now + from and @follows(night)
     invariant @timer.settle == old @timer.settle and identical(@carry, old @carry)
+    invariant blamed_until <= page.length
+      and @has_blamed(night, @carry.now + max(from, blamed_until))
+    invariant from >= blamed_until or night.has_busy(@carry.now + from, none)
+    invariant every tick in @carry.now + from..@carry.now + blamed_until {
+      night.has_busy(tick, none)
+    }
 
     stretch = outline.stretch_at(page, from)
     proof stretch_tells_truth(stretch.busy, night, @carry.past, page, from, stretch.end)
+    prove night.has_busy(@timer.now, none) == (stretch.busy is not :nobody)
     @pass(stretch.busy, stretch.end - from, night, ended)
     while stretch.busy is not :nobody and blamed_until < stretch.end {
       invariant @follows(night) and @spell.parts.size == @summary.tallies.size
+      invariant blamed_until <= page.length
+        and @has_blamed(night, @carry.now + max(from, blamed_until))
+      invariant every tick in @carry.now + from..@carry.now + blamed_until {
+        night.has_busy(tick, none)
+      }
 
       tick = max(from, blamed_until)
-      blamed_until = @spell.blame(page, stretch.suspects, tick, @carry, edit @starts)
+      proof quiet_before(@spell, night, @timer.settle)
+      blamed_until = @spell.blame(page, stretch.suspects, tick, @carry, night, edit @starts)
     }
 
     from = stretch.end
@@ -216,10 +259,18 @@ fn Sweep.pass<E>(
   require length > 0
   proved require @follows(night) and @timer.now + length <= night.length()
   proved require tells_truth(busy, night, @timer.now, @timer.now + length)
+  proved require if busy is :nobody { @has_blamed(night, @timer.now) }
   claim @timer.now == old @timer.now + length
   claim @timer.settle == old @timer.settle and identical(@carry, old @carry)
   claim if succeeds { @follows(night) }
-  claim busy is :nobody or (@spell.busy > 0 and @spell.start <= old @timer.now)
+
+  // Blame for a busy stretch is left to the caller.
+  claim if succeeds and busy is :nobody { @has_blamed(night, @timer.now) }
+  claim if busy is not :nobody {
+    @spell.busy > 0
+      and @spell_start() == (old self).spell_start()
+      and same_blame(@spell.parts, old @spell.parts)
+  }
 
   spec (settle, from, to) = (@timer.settle, @timer.now, @timer.now + length)
   if @spell.length() == 0 { @spell.start = @timer.now }
@@ -255,6 +306,10 @@ fn Sweep.pass<E>(
   }
 
   proof spell_goes_on(before, @spell, outcome, night, settle, from, to)
+  proof if busy is :nobody {
+    quiet_adds_no_blame(before.parts, @spell.parts, night, before.start, from, from + outcome.awake)
+  }
+
   if outcome.awake < length {
     end_spell(
       edit @spell,
@@ -265,6 +320,7 @@ fn Sweep.pass<E>(
       ended,
     )
     proof sleep_adds_nothing(@summary, night, settle, from + outcome.awake, to)
+    proof nobody_is_blamed(@spell.parts, night, to)
   }
 }
 
@@ -299,27 +355,90 @@ fn Spell.blame(
   suspects: [Lane],
   tick: Tick,
   carry: Carry,
+  night: ProofOnly<Timeline>,
   edit starts: List<Size>,
 ) -> Size {
+  spec now = carry.now + tick
+  proved require night.adds_page(carry.past, page) and night.has_busy(now, none)
+  proved require every lane in suspects { page.lanes.has(lane) }
+  proved require every lane in page.lanes {
+    if is_marked(lane.busy, tick) { suspects.has(lane) }
+  }
+
+  proved require @start <= now and not night.has_busy(@start - 1, none)
+  proved require are_blamed(@parts, night, @start, now)
+  claim tick < result <= page.length and are_blamed(@parts, night, @start, carry.now + result)
+  claim every later in now..carry.now + result { night.has_busy(later, none) }
   claim @start == old @start and @busy == old @busy and @settling == old @settling
   claim @parts.size == old @parts.size
   claim every component, part in @parts { part.regained == (old @parts)[component].regained }
 
+  prove every lane in suspects { night.shows(lane, carry.now) } by {
+    timeline.lane_is_shown(night, carry.past, page, lane)
+  }
+
+  prove every component: Size {
+    if night.is_busy(component, now) {
+      any lane in suspects { lane.component == component }
+    }
+  }
+
   starts.grow_to(suspects.size, 0)
   var oldest = Int.max_value()
+  spec var first = 0
   for index, lane in suspects {
+    invariant starts.size >= suspects.size
+    invariant every at in 0..index {
+      oldest <= starts[at] and starts[at] == night.busy_since(suspects[at].component, now + 1)
+    }
+
+    invariant if index == 0 {
+      oldest == Int.max_value()
+    } else {
+      0 <= first < index and oldest == starts[first]
+    }
+
     starts[index] = carry.start_of(lane, tick)
+    spec first = if starts[index] < oldest { index } else { first }
     oldest = min(oldest, starts[index])
   }
+
+  prove suspects.size > 0 and oldest <= now
+  prove every component: Size { night.busy_since(component, now + 1) >= oldest }
 
   // The trace doesn't show who started a spell that's under way at its first tick.
   woke_phone = oldest == @start and @start > 0
   var all_ended: Size = tick
+  spec var leader = suspects[first].component
   for index, lane in suspects {
+    invariant tick <= all_ended <= page.length and (index <= first or tick < all_ended)
+    invariant night.busy_since(leader, now + 1) == oldest
+    invariant every later in now..carry.now + all_ended { night.is_busy(leader, later) }
+    invariant @parts.size == old @parts.size
+    invariant every component, part in @parts {
+      was = (old @parts)[component]
+      is_blamed = night.busy_since(component, now + 1) == oldest
+        and any at in 0..index { suspects[at].component == component }
+      part.started == (was.started or (is_blamed and woke_phone))
+        and part.prolonged == (was.prolonged or (is_blamed and not woke_phone))
+        and part.regained == was.regained
+    }
+
     if starts[index] != oldest { continue }
     edit part = @parts[lane.component]
     if woke_phone { part.started = true } else { part.prolonged = true }
-    all_ended = max(all_ended, page.find_tick(tick, word => ~lane.busy[word]))
+    end = page.find_tick(tick, word => ~lane.busy[word])
+    prove every later in tick..end { is_marked(lane.busy, later) }
+    prove night.is_busy(lane.component, now) and is_marked(lane.busy, tick) and tick < end
+    spec leader = if end > all_ended { lane.component } else { leader }
+    all_ended = max(all_ended, end)
+  }
+
+  prove every component, part in @parts {
+    part.started == night.starts(component, @start, carry.now + all_ended)
+      and part.prolonged == night.prolongs(component, @start, carry.now + all_ended)
+  } by {
+    blame_until(night, leader, @start, now, carry.now + all_ended, component)
   }
 
   all_ended
@@ -370,6 +489,7 @@ fn end_spell<E>(
   ended(spell)
   proof one_more_spell(summary.reported, spell, night, settle)
   proof times_add(night, settle, 0, spell.start, until)
+  spec earlier = summary.reported
   summary.reported = proof_only(summary.reported + [spell])
 
   summary.spells += 1
@@ -378,6 +498,12 @@ fn end_spell<E>(
     invariant every other, tally in summary.tallies {
       tally.regained
         == night.regained(settle, other, 0, if other < component { until } else { spell.start })
+    }
+
+    invariant every other, tally in summary.tallies {
+      counted = if other < component { earlier + [spell] } else { earlier }
+      tally.started == times_started(counted, other)
+        and tally.prolonged == times_prolonged(counted, other)
     }
 
     edit tally = summary.tallies[component]

@@ -254,6 +254,7 @@ proof fn still_in(spell: Spell, night: Timeline, past: Timeline, settle: Int) {
 
   same_ticks(night, past, settle)
   still_timed(spell, night, past, settle)
+  still_blamed(spell.parts, night, past, spell.start, end_of(spell))
 }
 
 proof fn still_spells(
@@ -286,10 +287,11 @@ proof fn still_true(given: [timer.Stretch], night: Timeline, past: Timeline) {
 // A longer night leaves true what was worked out from the start of it.
 proof fn still_follows(sweep: Sweep, night: Timeline) {
   require sweep.timer.now == sweep.carry.now and night.extends(sweep.carry.past)
-  claim sweep.follows(night)
+  claim sweep.follows(night) and sweep.has_blamed(night, sweep.timer.now)
 
   (past, settle, now) = (sweep.carry.past, sweep.timer.settle, sweep.timer.now)
-  start = now - sweep.spell.busy - sweep.spell.settling
+  start = sweep.spell_start()
+  still_blamed(sweep.spell.parts, night, past, start, now)
   same_ticks(night, past, settle)
   same_times(night, past, settle, 0, now)
   same_times(night, past, settle, 0, start)

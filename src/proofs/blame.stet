@@ -1,0 +1,115 @@
+// Why it's enough to blame the oldest runs, and then skip to where they end.
+part of sweep
+
+spec fn same_blame(parts: [Part], others: [Part]) -> Bool {
+  parts.size == others.size and every component, part in parts {
+    part.started == others[component].started and part.prolonged == others[component].prolonged
+  }
+}
+
+proof fn nobody_is_blamed(parts: [Part], night: Timeline, start: Int) {
+  claim if every part in parts { part == Part {} } { are_blamed(parts, night, start, start) }
+}
+
+proof fn quiet_adds_no_blame(
+  before: [Part],
+  after: [Part],
+  night: Timeline,
+  start: Int,
+  from: Int,
+  to: Int,
+) {
+  require start <= from <= to
+    and are_blamed(before, night, start, from)
+    and same_blame(after, before)
+  require every tick in from..to { not night.has_busy(tick, none) }
+  claim are_blamed(after, night, start, to)
+
+  prove every component: Size {
+    night.prolongs(component, start, to) == night.prolongs(component, start, from)
+  }
+}
+
+// While one of the oldest runs goes on, no other run becomes the oldest.
+proof fn oldest_stay_oldest(
+  night: Timeline,
+  leader: Size,
+  from: Int,
+  to: Int,
+  component: Size,
+  tick: Int,
+) {
+  require night.is_oldest(leader, from) and from <= tick < to
+  require every each in from..to { night.is_busy(leader, each) }
+  claim if night.is_oldest(component, tick) {
+    night.is_oldest(component, from)
+      and night.busy_since(component, tick + 1) == night.busy_since(leader, from + 1)
+  }
+
+  prove night.busy_since(leader, tick + 1) == night.busy_since(leader, from + 1)
+
+  if night.is_oldest(component, tick) {
+    prove night.busy_since(component, tick + 1) == night.busy_since(component, from + 1)
+  }
+}
+
+proof fn blame_until(
+  night: Timeline,
+  leader: Size,
+  start: Int,
+  from: Int,
+  to: Int,
+  component: Size,
+) {
+  require night.is_oldest(leader, from) and 0 <= start <= from < to
+  require every each in from..to { night.is_busy(leader, each) }
+  require not night.has_busy(start - 1, none)
+
+  spec oldest = night.busy_since(leader, from + 1)
+  spec is_blamed = night.busy_since(component, from + 1) == oldest
+  spec woke_phone = oldest == start and start > 0
+  claim night.starts(component, start, to)
+    == (night.starts(component, start, from) or (is_blamed and woke_phone))
+  claim night.prolongs(component, start, to)
+    == (night.prolongs(component, start, from) or (is_blamed and not woke_phone))
+
+  prove not night.is_busy(leader, start - 1) and not night.is_busy(component, start - 1)
+  prove is_blamed == night.is_oldest(component, from)
+  prove every tick in from..to {
+    if night.is_oldest(component, tick) {
+      is_blamed and night.busy_since(component, tick + 1) == oldest
+    }
+  } by {
+    oldest_stay_oldest(night, leader, from, to, component, tick)
+  }
+
+  unfold night.prolongs(component, start, to)
+  unfold night.prolongs(component, start, from)
+}
+
+proof fn quiet_before(spell: Spell, night: Timeline, settle: Size) {
+  require spell.is_timed(night, settle)
+  claim not night.has_busy(spell.start - 1, none)
+
+  unfold night.is_awake(settle, spell.start - 1, none)
+}
+
+proof fn still_blamed(parts: [Part], night: Timeline, past: Timeline, start: Int, until: Int) {
+  require night.extends(past)
+    and 0 <= start
+    and until <= past.length()
+    and are_blamed(parts, past, start, until)
+  claim are_blamed(parts, night, start, until)
+
+  timeline.same_starts(night, past)
+  prove every tick in start..until, component: Size {
+    night.is_oldest(component, tick) == past.is_oldest(component, tick)
+  }
+
+  prove every component: Size {
+    night.prolongs(component, start, until) == past.prolongs(component, start, until)
+  } by {
+    unfold night.prolongs(component, start, until)
+    unfold past.prolongs(component, start, until)
+  }
+}
