@@ -1,0 +1,119 @@
+// Checks rules.stet's definitions against what NOTES.md promises, in other words than theirs.
+import ./timeline { Timeline }
+
+// Rule 1: every tick is just one of asleep, settling and busy.
+pub proof fn times_add_up(night: Timeline, settle: Size, until: Int) {
+  require until >= 0
+  decreases until
+  claim night.asleep_time(settle, 0, until)
+      + night.settling_time(settle, 0, until)
+      + night.busy_time(0, until)
+    == until
+
+  if until > 0 {
+    times_add_up(night, settle, until - 1)
+    range_list_join(0, until - 1, until)
+    unfold night.is_awake(settle, until - 1, none)
+  }
+}
+
+// Rule 2: the phone sleeps once every component has been quiet for the whole settling period.
+pub proof fn sleep_needs_quiet(night: Timeline, settle: Size, tick: Int) {
+  claim (not night.is_awake(settle, tick, none))
+    == (tick >= settle and every earlier in tick - settle..tick + 1, component: Size {
+      not night.is_busy(component, earlier)
+    })
+}
+
+// Rule 3: no component is credited with any of the time that another's busy tick keeps awake.
+pub proof fn no_credit_for_others(
+  night: Timeline,
+  settle: Size,
+  component: Size,
+  other: Size,
+  tick: Int,
+) {
+  require other != component and night.is_busy(other, tick)
+  claim night.regained(settle, component, tick, tick + settle + 1) == 0
+
+  prove every later in tick..tick + settle + 1 { night.is_awake(settle, later, component) } by {
+    prove night.has_busy(tick, component)
+    unfold night.is_awake(settle, later, component)
+  }
+}
+
+// Rule 4: `regained` is how much more the same night would sleep with that component quiet.
+pub proof fn silence_regains_it(
+  night: Timeline,
+  quieter: Timeline,
+  settle: Size,
+  component: Size,
+  until: Int,
+) {
+  require until >= 0
+  require every tick in 0..until, each: Size {
+    quieter.is_busy(each, tick) == (each != component and night.is_busy(each, tick))
+  }
+
+  decreases until
+  claim quieter.asleep_time(settle, 0, until)
+    == night.asleep_time(settle, 0, until) + night.regained(settle, component, 0, until)
+
+  if until > 0 {
+    last = until - 1
+    silence_regains_it(night, quieter, settle, component, last)
+    range_list_join(0, last, until)
+    prove every tick in 0..until {
+      quieter.has_busy(tick, none) == night.has_busy(tick, component)
+    }
+
+    prove quieter.is_awake(settle, last, none) == night.is_awake(settle, last, component)
+    prove if night.is_awake(settle, last, component) { night.is_awake(settle, last, none) }
+  }
+}
+
+// Rule 5: a run is at some time the oldest just if it outlasts every run that began before it,
+// which is how the README says that a run prolongs a spell.
+pub proof fn oldest_outlasts(night: Timeline, component: Size, start: Int, end: Int) {
+  require night.is_run(component, start, end)
+  claim (any tick in start..end { night.is_oldest(component, tick) })
+    == outlasts_earlier(night, start, end)
+
+  prove every tick in start..end { night.busy_since(component, tick + 1) == start }
+  prove if outlasts_earlier(night, start, end) { night.is_oldest(component, end - 1) } by {
+    prove every other: Size { night.busy_since(other, end) >= start } by {
+      last = run_end(night, other, end)
+      prove night.busy_since(other, last) == night.busy_since(other, end)
+      prove if night.busy_since(other, end) < start {
+        night.is_run(other, night.busy_since(other, last), last)
+      }
+    }
+  }
+
+  prove every tick in start..end {
+    if night.is_oldest(component, tick) { outlasts_earlier(night, start, end) }
+  } by {
+    prove every other_end in end..night.length() + 1, other: Size {
+      night.busy_since(other, other_end) >= start
+    } by {
+      prove night.busy_since(other, tick + 1) >= start
+    }
+  }
+}
+
+// Whether no run that began before `start` lasts until `end`.
+spec fn outlasts_earlier(night: Timeline, start: Int, end: Int) -> Bool {
+  every other_end in end..night.length() + 1, other: Size {
+    other_start = night.busy_since(other, other_end)
+    if night.is_run(other, other_start, other_end) { other_start >= start }
+  }
+}
+
+// The first tick from `from` on at which the component is quiet.
+spec fn run_end(night: Timeline, component: Size, from: Int) -> Int {
+  decreases max(night.length() - from, 0)
+  claim from <= result <= max(from, night.length()) and not night.is_busy(component, result)
+  claim every tick in from..result { night.is_busy(component, tick) }
+
+  if night.is_busy(component, from) { run_end(night, component, from + 1) } else { from }
+}
