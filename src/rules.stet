@@ -53,3 +53,13 @@ pub spec fn Timeline.prolongs(self, component: Size, start: Int, until: Int) -> 
     @is_oldest(component, tick) and (start == 0 or @busy_since(component, tick + 1) != start)
   }
 }
+
+// These count one component's busy ticks in `from..to`, and its runs that begin there.
+pub spec fn Timeline.time_of(self, component: Size, from: Int, to: Int) -> Int {
+  range_list(from, to).count(tick => @is_busy(component, tick))
+}
+
+pub spec fn Timeline.runs_of(self, component: Size, from: Int, to: Int) -> Int {
+  range_list(from, to)
+    .count(tick => @is_busy(component, tick) and not @is_busy(component, tick - 1))
+}

@@ -1,19 +1,85 @@
 // Finds the runs in a page's masks. A run is one component's unbroken time in busy states.
-import ./page { Lane, Masks, Page, Tick, has_tick, is_marked, page_words }
-import ./states
+import ./page { Lane, Masks, Page, Tick, has_tick, is_marked, page_ticks, page_words }
+import ./states { word_ticks }
 import ./timeline { Timeline }
 
 // `end` is the first tick after the run.
 pub data Run { component: Size, start: Size, end: Size }
 
-// Counts the runs that begin in a lane. Call it from a `simd fn`.
-pub inline fn count_starts(busy: Masks, was_busy: Bool) -> Int {
-  var count = (busy[0] & states.edges(busy[0], u64(was_busy) << 63)).count_ones()
-  for word in 1..page_words {
-    count += (busy[word] & states.edges(busy[word], busy[word - 1])).count_ones()
+// These count a lane's marks before a tick, and the runs that begin before it.
+pub spec fn marks_before(busy: Masks, end: Int) -> Int {
+  range_list(0, end).count(tick => is_marked(busy, tick))
+}
+
+pub spec fn starts_before(busy: Masks, was_busy: Bool, end: Int) -> Int {
+  range_list(0, end).count(tick => is_start(busy, was_busy, tick))
+}
+
+spec fn is_start(busy: Masks, was_busy: Bool, tick: Int) -> Bool {
+  is_marked(busy, tick) and not (if tick == 0 { was_busy } else { is_marked(busy, tick - 1) })
+}
+
+// Counts a lane's busy ticks. Call it from a `simd fn`.
+pub inline fn count_marks(busy: Masks) -> Int {
+  claim result == marks_before(busy, page_ticks)
+
+  var count = 0
+  for word, bits in busy {
+    invariant count == marks_before(busy, word * word_ticks)
+
+    proof count_word(bits, word, tick => is_marked(busy, tick))
+    count += bits.count_ones()
   }
 
   count
+}
+
+// Counts the runs that begin in a lane. Call it from a `simd fn`.
+pub inline fn count_starts(busy: Masks, was_busy: Bool) -> Int {
+  claim result == starts_before(busy, was_busy, page_ticks)
+
+  first_starts = busy[0] & states.edges(busy[0], u64(was_busy) << 63)
+  proof count_word(first_starts, 0, tick => is_start(busy, was_busy, tick))
+  var count = first_starts.count_ones()
+  for word in 1..page_words {
+    invariant count == starts_before(busy, was_busy, word * word_ticks)
+
+    starts = busy[word] & states.edges(busy[word], busy[word - 1])
+    proof count_word(starts, word, tick => is_start(busy, was_busy, tick))
+    count += starts.count_ones()
+  }
+
+  count
+}
+
+proof fn count_word(bits: u64, word: Int, is_counted: fn(Int) -> Bool) {
+  spec first = word * word_ticks
+
+  require word >= 0 and every k in 0..word_ticks { has_bit(bits, k) == is_counted(first + k) }
+
+  claim range_list(0, first + word_ticks).count(is_counted)
+    == range_list(0, first).count(is_counted) + bits.count_ones()
+
+  prove bits.count_ones() == range_list(0, word_ticks).count(k => has_bit(bits, k))
+  count_shifted(first, word_ticks, is_counted, k => has_bit(bits, k))
+}
+
+proof fn count_shifted(
+  first: Int,
+  size: Int,
+  is_counted: fn(Int) -> Bool,
+  is_set: fn(Int) -> Bool,
+) {
+  require first >= 0 and size >= 0 and every k in 0..size { is_set(k) == is_counted(first + k) }
+  decreases size
+  claim range_list(0, first + size).count(is_counted)
+    == range_list(0, first).count(is_counted) + range_list(0, size).count(is_set)
+
+  if size > 0 {
+    count_shifted(first, size - 1, is_counted, is_set)
+    range_list_join(0, size - 1, size)
+    range_list_join(0, first + size - 1, first + size)
+  }
 }
 
 // Whether a component's last run to reach the end of a page goes on up to `now`.

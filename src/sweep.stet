@@ -1,8 +1,8 @@
 // Follows a trace a page at a time, finds its waking spells, and says who's responsible for each.
-part proofs/blame, proofs/sweep
+part proofs/blame, proofs/sweep, proofs/tally
 
 import cpu/simd512
-import ./page { Lane, Masks, Page, Tick, is_marked }
+import ./page { Lane, Masks, Page, Tick, is_marked, page_ticks }
 import ./runs { Carry }
 import ./stretches { Outline }
 import ./timeline { Timeline }
@@ -120,6 +120,16 @@ pub spec fn Summary.has_spells(self, night: Timeline, settle: Int, until: Int) -
     }
 }
 
+// Whether each component's busy time and number of runs are the night's.
+pub spec fn Summary.has_runs(self, night: Timeline) -> Bool {
+  every component, tally in @tallies { tally.has_runs(night, component) }
+}
+
+spec fn Tally.has_runs(self, night: Timeline, component: Size) -> Bool {
+  @busy == night.time_of(component, 0, night.length())
+    and @runs == night.runs_of(component, 0, night.length())
+}
+
 pub type Sweep {
   pub readonly timer: Timer,
   carry: Carry,
@@ -129,6 +139,7 @@ pub type Sweep {
 }
   claim @summary.times.total() == @timer.now
   claim @carry.now <= @timer.now and @spell.parts.size == @summary.tallies.size
+  claim @summary.has_runs(@carry.past)
   claim if @is_between_pages() {
     @follows(@carry.past) and @has_blamed(@carry.past, @timer.now)
   }
@@ -186,20 +197,38 @@ pub fn Sweep.advance<E>(edit self, page: Page, ended: fn(Spell) fails E) {
     @pass_stretches(page, night, ended)
   }
 
-  spec passed = @summary
-  for lane in page.lanes {
-    invariant @summary.tallies.size == passed.tallies.size
-    invariant every component, tally in @summary.tallies {
-      was = passed.tallies[component]
-      tally.regained == was.regained
-        and tally.started == was.started
-        and tally.prolonged == was.prolonged
+  @summary.add_lanes(page, @carry, night)
+  @carry.advance(page)
+}
+
+fn Summary.add_lanes(edit self, page: Page, carry: Carry, night: ProofOnly<Timeline>) {
+  proved require night.adds_page(carry.past, page) and @has_runs(carry.past)
+  claim @has_runs(night)
+  claim identical(self, Summary { ..old self, tallies: @tallies })
+    and same_spells(@tallies, old @tallies)
+
+  for at, lane in page.lanes {
+    invariant same_spells(@tallies, old @tallies)
+    invariant every component, tally in @tallies {
+      if any done in 0..at { page.lanes[done].component == component } {
+        tally.has_runs(night, component)
+      } else {
+        tally.has_runs(carry.past, component)
+      }
     }
 
-    @summary.tallies[lane.component].add_lane(lane.busy, @carry.was_busy(lane.component))
+    proof {
+      timeline.lane_is_shown(night, carry.past, page, lane)
+      lane_counts(night, lane, carry.now, page_ticks)
+      page_counts(night, carry.past, lane.component)
+    }
+
+    @tallies[lane.component].add_lane(lane.busy, carry.was_busy(lane.component))
   }
 
-  @carry.advance(page)
+  prove every component, tally in @tallies { tally.has_runs(night, component) } by {
+    no_lane_counts(night, carry.past, page, component)
+  }
 }
 
 fn Sweep.pass_stretches<E>(
@@ -331,7 +360,9 @@ pub fn Sweep.finish<E>(take self, ended: fn(Spell) fails E) -> Summary {
   spec settle = old @timer.settle
   claim if succeeds { result.times.total() == old @timer.now }
   claim if succeeds { result.times.are_right(night, settle, night.length()) }
-  claim if succeeds { result.has_spells(night, settle, night.length()) }
+  claim if succeeds {
+    result.has_spells(night, settle, night.length()) and result.has_runs(night)
+  }
 
   Sweep { spell: last_spell, summary: so_far, .. } = take self
   var spell = last_spell, summary = so_far
@@ -446,12 +477,12 @@ fn Spell.blame(
 
 // Counts a lane's busy ticks, and the runs that begin in it.
 simd fn Tally.add_lane(edit self, busy: Masks, was_busy: Bool) {
+  claim @busy == old @busy + runs.marks_before(busy, page_ticks)
+  claim @runs == old @runs + runs.starts_before(busy, was_busy, page_ticks)
+
   simd512.enable()
 
-  var ticks = 0
-  for word in busy { ticks += word.count_ones() }
-
-  @busy += ticks
+  @busy += runs.count_marks(busy)
   @runs += runs.count_starts(busy, was_busy)
 }
 
@@ -473,7 +504,7 @@ fn end_spell<E>(
     every part in spell.parts { part == Part {} }
   }
 
-  claim summary.times == old summary.times
+  claim summary.times == old summary.times and same_runs(summary.tallies, old summary.tallies)
   claim spell.parts.size == old spell.parts.size
     and summary.tallies.size == old summary.tallies.size
   claim if succeeds { summary.has_spells(night, settle, until) }
@@ -494,7 +525,7 @@ fn end_spell<E>(
 
   summary.spells += 1
   for component, part in spell.parts {
-    invariant summary.tallies.size == spell.parts.size
+    invariant same_runs(summary.tallies, old summary.tallies)
     invariant every other, tally in summary.tallies {
       tally.regained
         == night.regained(settle, other, 0, if other < component { until } else { spell.start })
