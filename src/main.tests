@@ -132,6 +132,16 @@ test "a trace is refused wherever it's cut" with scenarios {
   })
 }
 
+test "a header's last line feed can't be cut off, even if no pages follow" with scenarios {
+  with_tool(() => {
+    expect_refusal(
+      "sleep-trace 1\nlength 0\nsettle 0\ncomponent cpu 35\ndata",
+      "line 5: the trace ends inside its header",
+    )
+    expect_refusal("sleep-trace 1\nlength 1", "line 2: the trace ends inside its header")
+  })
+}
+
 test "a wrong command line or a missing file exits with 2" with scenarios {
   with_tool(() => {
     expect run_command("runs x")
@@ -248,4 +258,45 @@ test "they match with more components than a mask has bits" with scenarios {
   var rng = random.new(1)
   night = random_night(edit rng, 300, 10, 70)
   expect_plain_answers(edit rng, night)
+}
+
+// Rule 6, from a pipe and from a file that would be read in batches of a page if it were whole.
+fn expect_only_whole_passes(night: Night, file: [u8], change: Int) {
+  damaged = if change < 0 {
+    copy file[..file.size + change]
+  } else {
+    concat([file, file[..change]])
+  }
+
+  data_left = night.length() * night.busy.size + change
+  whole_ticks = data_left / (night.busy.size * 4096) * 4096
+  scenarios.run(() => run_tool(1), autostart: false, () => {
+    if change > 0 {
+      expect_refusal(damaged, "there are bytes left over after the trace's {night.length()} ms")
+    } else {
+      expect_refusal(damaged, "the trace is cut short, after {whole_ticks} of {night.length()} ms")
+    }
+  })
+}
+
+test "a trace that has lost or gained any bytes is refused" (
+  seed: u32,
+  length: TraceLength,
+  is_cut: Bool,
+) with scenarios {
+  var rng = random.new(seed)
+  component_count = 1 + rng.below(3)
+  night = random_night(edit rng, length, 2000, component_count)
+  size = rng.between(1, max(length * component_count, 1))
+  expect_only_whole_passes(
+    night,
+    encode(edit rng, night),
+    if is_cut and length > 0 { -size } else { size },
+  )
+}
+
+test "it's refused if the difference is a byte, a lane, a tick or a page" with scenarios {
+  var rng = random.new(1)
+  night = random_night(edit rng, each(8192, 8193), 2000, 2)
+  expect_only_whole_passes(night, encode(edit rng, night), each(-1, 1) * each(1, 2, 4096, 8192))
 }

@@ -58,7 +58,11 @@ fn read_header(edit input: io.Reader) -> Header {
   var line_number = 1
   header.parse(() => {
     line_number += 1
-    input.read_until('\n')
+    start = input.position()
+    line = try input.read_until('\n')
+
+    // A line that has no line feed was cut short.
+    if input.position() > start + line.size { line } else { none }
   }) catch header.Problem(problem) {
     fail Damage.bad_header(line_number, problem)
   }
