@@ -2,6 +2,7 @@
 import cores
 import io
 import ./header { Header }
+import ./layout
 import ./page { Page, page_ticks }
 
 // A core takes about this many bytes at a time.
@@ -14,11 +15,18 @@ const most_components = 1024
 const read_bytes = 16 * page_ticks
 
 // How a file is divided. `offset` is where its first page is, and `ticks` is a batch's length.
-pub type Batches { offset: Size, ticks: Size where it > 0 }
+pub type Batches { pub readonly offset: Size, ticks: Size where it > 0 }
+  claim @ticks % page_ticks == 0
 
 // Returns none if the trace should be read in order. That includes one whose size is wrong, so that
 // there's one place that finds such damage.
 pub fn Batches.of(head: Header, offset: Size, file_size: Size?, batch_bytes: Size) -> Batches? {
+  claim if result is some(batches) {
+    batches.offset == offset
+      and file_size is some(size)
+      and size == offset + head.length * head.components.size
+  }
+
   count = head.components.size
   if count > most_components { return none }
   if (try file_size) - offset != (try head.length.checked_mul(count)) { return none }
@@ -99,28 +107,85 @@ pub data Reading { bytes: List<u8> = [], page: Page = Page.new() }
 
 // Calls `visit` with each page, which it may swap for another.
 pub fn Batch.each_page<E>(self, edit reading: Reading, visit: fn(edit Page) fails E) {
-  reading.bytes.grow_to(read_bytes, 0)
-  var offset = @offset, from: Size = 0, to: Size = 0
-  for start in @start..@end by page_ticks {
-    ticks = min(page_ticks, @end - start)
-    reading.page.reset(ticks)
-    for index, component in @head.components {
-      if to - from < ticks {
-        // Only a short page can leave part of a lane over, which is then read again.
-        offset -= to - from
-        (from, to) = (0, min(read_bytes, @offset + @size() - offset))
+  spec count = @head.components.size
+  claim never uses files except [files.read, visit]
 
-        // The file has become shorter since it was opened.
-        if @file.read_at(offset, edit reading.bytes[..to]) < to { fail @file.error(:busy) }
-        offset += to
+  // Each page is passed on once and in order, and is what the file's bytes say.
+  claim before hand_over(page, start, _) {
+    start == @start + hand_over.calls.size * page_ticks
+      and page.length == min(page_ticks, @end - start)
+      and every contents: List<u8> {
+        if io.holds(@file.name, contents) {
+          layout.is_page_at(page, @head, contents, @offset + (start - @start) * count)
+        }
       }
+  }
 
-      reading.page.mark(index, component.busy_states, reading.bytes[from..from + ticks])
-      from += ticks
+  claim if succeeds { @start + hand_over.calls.size * page_ticks >= @end }
+
+  reading.bytes.grow_to(read_bytes, 0)
+  var window = Window { end: @offset }, start = @start
+  while start < @end {
+    invariant start == min(@start + hand_over.calls.size * page_ticks, max(@start, @end))
+    invariant window.position() == @offset + (start - @start) * count
+    invariant every contents: List<u8> {
+      if io.holds(@file.name, contents) { window.shows(reading.bytes, contents) }
     }
 
-    visit(edit reading.page)
+    ticks = min(page_ticks, @end - start)
+    reading.page.reset(ticks)
+    for index in 0..@head.components.size {
+      spec offset = @offset + (start - @start) * count
+
+      invariant start == @start + hand_over.calls.size * page_ticks
+      invariant reading.page.length == ticks and window.position() == offset + index * ticks
+      invariant every lane in reading.page.lanes { lane.component < index }
+      invariant every contents: List<u8> {
+        if io.holds(@file.name, contents) {
+          window.shows(reading.bytes, contents)
+            and layout.has_components(reading.page, @head, contents, offset, index)
+        }
+      }
+
+      if window.to - window.from < ticks { window = @refill(window, edit reading.bytes) }
+      prove window.to - window.from >= ticks
+      layout.mark_next(
+        edit reading.page,
+        @head,
+        index,
+        reading.bytes[window.from..window.from + ticks],
+      )
+      window.from += ticks
+    }
+
+    hand_over(edit reading.page, start, visit)
+    start += ticks
   }
+}
+
+// A claim can't name the calls of `visit`, so it names these.
+inline fn hand_over<E>(edit page: Page, _start: Size, visit: fn(edit Page) fails E) {
+  visit(edit page)
+}
+
+// The bytes `from..to` of a buffer are yet to be marked. `end` is where they end in the file.
+data Window { end: Size, from: Size = 0, to: Size = 0 }
+
+spec fn Window.position(self) -> Int { @end - (@to - @from) }
+
+spec fn Window.shows(self, bytes: [u8], contents: [u8]) -> Bool {
+  @from <= @to <= bytes.size
+    and (@from == @to or appears_at(contents, bytes[@from..@to], @position()))
+}
+
+// Only a short page can leave part of a lane over, which is then read again.
+fn Batch.refill(self, window: Window, edit bytes: [u8]) -> Window {
+  offset = window.end - (window.to - window.from)
+  size = min(read_bytes, @offset + @size() - offset)
+
+  // The file has become shorter since it was opened.
+  if @file.read_at(offset, edit bytes[..size]) < size { fail @file.error(:busy) }
+  Window { end: offset + size, to: size }
 }
 
 // Replaces `pages` with the batch's, and uses their memory again.

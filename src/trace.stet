@@ -4,8 +4,10 @@
 // After the header come pages of 4,096 ticks, and a shorter one for any that are left. A page has
 // the first component's states for all of its ticks, then the second's, and so on.
 import io
+import system
 import ./batches { Batches, Reading }
 import ./header { Header }
+import ./layout
 import ./page { Page, page_ticks }
 import ./sweep { Spell, Summary, Sweep }
 
@@ -34,9 +36,17 @@ pub type Trace {
   input: io.Reader,
   pub readonly file: io.File?,
 }
+  claim @input.end == system.no_limit
 
 // Opens standard input if there's no path.
 pub fn Trace.open(path: Path?, batch_bytes: Size) -> Trace {
+  // Rule 6: only a file of just the right size skips the checks of `each_page`.
+  claim if succeeds and result.batches is some(batches) {
+    batches.offset == result.input.position()
+      and result.input.size() is some(size)
+      and size == batches.offset + result.head.length * result.head.components.size
+  }
+
   file = if path is some(name) { io.open(name) } else { io.open_stdin() }
   var input = if file is some(opened) { opened.reader() } else { io.stdin() }
   head = read_header(edit input)
@@ -70,20 +80,79 @@ fn read_header(edit input: io.Reader) -> Header {
 
 // Reads all the pages in order, and calls `visit` with each.
 pub fn Trace.each_page<E>(edit self, visit: fn(Page) fails E) {
-  var current = Page.new()
-  for start in 0..@head.length by page_ticks {
-    ticks = min(page_ticks, @head.length - start)
-    current.reset(ticks)
-    for index, component in @head.components {
-      if @input.fill(ticks) < ticks { fail Damage.cut_short(start, @head.length) }
-      current.mark(index, component.busy_states, @input.buffered()[..ticks])
-      @input.skip(ticks)
+  spec name = old @input.name
+  spec first = old @input.position()
+  spec count = old @head.components.size
+  spec length = old @head.length
+  claim never uses files except [files.read, visit]
+
+  // Rule 6: the input is refused as damaged just if its size isn't what the header says.
+  claim every contents: List<u8> {
+    if io.holds(name, contents) and first <= contents.size {
+      (if succeeds { contents.size == first + length * count })
+        and (if fails Damage(_) { contents.size != first + length * count })
+    }
+  }
+
+  // Each page is read once, in order, and from its own place.
+  claim before read_page(input, _, start, _) {
+    start == read_page.calls.size * page_ticks and input.position() == first + start * count
+  }
+
+  claim if succeeds { read_page.calls.size * page_ticks >= length }
+
+  var current = Page.new(), start: Size = 0
+  while start < @head.length {
+    invariant start == min(read_page.calls.size * page_ticks, length)
+      and identical(@head, old @head)
+    invariant @input.name == name and @input.end == old @input.end
+    invariant @input.position() == first + start * count
+    invariant every contents: List<u8> {
+      if io.holds(name, contents) and first <= contents.size { @input.position() <= contents.size }
     }
 
+    read_page(edit @input, @head, start, edit current)
     visit(current)
+    start += current.length
   }
 
   if @input.fill(1) > 0 { fail Damage.left_over(@head.length) }
+}
+
+// Replaces `page` with the one that comes next in the input, and whose first tick is `start`.
+fn read_page(edit input: io.Reader, head: Header, start: Size, edit page: Page) {
+  require start < head.length
+  spec offset = old input.position()
+  spec size = min(page_ticks, head.length - start) * head.components.size
+  claim never uses files except [files.read]
+  claim input.name == old input.name and input.end == old input.end
+  claim page.length == min(page_ticks, head.length - start)
+  claim if succeeds { input.position() == offset + size }
+  claim every contents: List<u8> {
+    if input.end == system.no_limit and io.holds(input.name, contents) {
+      (if succeeds {
+        offset + size <= contents.size and layout.is_page_at(page, head, contents, offset)
+      }) and (if fails Damage(_) { offset + size > contents.size })
+    }
+  }
+
+  ticks = min(page_ticks, head.length - start)
+  page.reset(ticks)
+  for index in 0..head.components.size {
+    invariant input.name == old input.name and input.end == old input.end
+    invariant page.length == ticks and input.position() == offset + index * ticks
+    invariant every lane in page.lanes { lane.component < index }
+    invariant every contents: List<u8> {
+      if input.end == system.no_limit and io.holds(input.name, contents) {
+        (index == 0 or input.position() <= contents.size)
+          and layout.has_components(page, head, contents, offset, index)
+      }
+    }
+
+    if input.fill(ticks) < ticks { fail Damage.cut_short(start, head.length) }
+    layout.mark_next(edit page, head, index, input.buffered()[..ticks])
+    input.skip(ticks)
+  }
 }
 
 // Reads all the pages, and calls `visit` with each spell. It calls `caught_up` before it may have
