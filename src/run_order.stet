@@ -1,6 +1,8 @@
 // Lists a page's runs in the order that they end, and by component in a tie.
+part proofs/edges
+
 import masks
-import ./page { Lane, Masks, Page, PageLength, Word, page_ticks, page_words }
+import ./page { Lane, Masks, Page, PageLength, Word, is_marked, page_ticks, page_words }
 import ./runs { Carry, Run }
 import ./states { word_ticks }
 
@@ -84,31 +86,91 @@ inline fn list_edges(
   edit edges: [u16],
 ) -> (Size, u64) {
   require from < to <= page_words
+  proved require every tick in length..page_ticks { not is_marked(busy, tick) }
+  claim result.0 <= edges.size
+  claim are_pairs(edges[..result.0], busy, max(from * word_ticks, 1), min(to * word_ticks, length))
+  claim every end in ends_of(edges[..result.0]) { has_bit(result.1, end / word_ticks) }
 
   first = if from == 0 { busy[0] <<% 63 } else { busy[from - 1] }
   var bits = [u64(0); page_words]
-  for word in 1..page_words { bits[word] = states.edges(busy[word], busy[word - 1]) }
-  bits[from] = states.edges(busy[from], first)
-  in_range = (~u64(0) <<% from) & (~u64(0) >> (page_words - to))
-  words = masks.bitmask_x64(word => bits[word] != 0) & in_range
+  for word in 1..page_words {
+    invariant every tick in word_ticks..word * word_ticks {
+      is_marked(bits, tick) == is_edge(busy, tick)
+    }
 
-  var count: Size = Int(first >> 63)
-  each_word(words, word => {
+    bits[word] = states.edges(busy[word], busy[word - 1])
+  }
+
+  bits[from] = states.edges(busy[from], first)
+  prove has_bit(first, 63) == is_marked(busy, max(from * word_ticks, 1) - 1)
+  prove every tick in from * word_ticks..to * word_ticks {
+    is_marked(bits, tick) == is_edge(busy, tick)
+  }
+
+  in_range = (~u64(0) <<% from) & (~u64(0) >> (page_words - to))
+  prove every word in 0..page_words { has_bit(in_range, word) == (from <= word < to) }
+  words = masks.bitmask_x64(word => bits[word] != 0) & in_range
+  prove every word in 0..page_words {
+    has_bit(words, word) == (from <= word < to and bits[word] != 0)
+  }
+
+  var count: Size = Int(first >> 63), left = words
+  spec missing = count
+  prove missing == Int(has_bit(first, 63))
+  spec var next: Int = from
+  spec var ticks: List<Int> = []
+  while left != 0 {
+    invariant from <= next <= to and is_rest(left, words, next)
+    invariant lists_marks(ticks, bits, from * word_ticks, next * word_ticks)
+    invariant count == missing + ticks.size and (ticks.size == 0) == (left == words)
+    invariant ticks.size == 0 or (count <= edges.size and words != 0)
+    invariant every at, tick in ticks {
+      edges[missing + at] == tick and has_bit(words, tick / word_ticks)
+    }
+
+    word: Word = masks.first_set_bit(left)
+    prove has_bit(left, word) and bits[word] != 0
+    proof one_more_word(ticks, bits, from, next, word)
     list_bits(bits[word], word, edit edges[count..])
     count += bits[word].count_ones()
-  })
+    left = masks.clear_first_set_bit(left)
+    spec next = word + 1
+    spec ticks = ticks + ticks_of(bits[word], word * word_ticks)
+  }
 
+  proof edge_marks(ticks, bits, busy, from, next, to)
   if words != 0 and edges[count - 1] == length { count -= 1 }
-  (count - count % 2, words)
+  count -= count % 2
+  proof edges_pair_up(
+    edges[..count],
+    ticks,
+    busy,
+    max(from * word_ticks, 1),
+    to * word_ticks,
+    length,
+  )
+  prove every run, end in ends_of(edges[..count]) { end == ticks[2 * run + 1 - missing] }
+  (count, words)
 }
 
 // Lists the ticks of a word's bits. Doing several at a time, even past the last, means that the
 // loop usually makes one pass, which is easy to predict.
 inline fn list_bits(bits: u64, word: Word, edit ticks: [u16]) {
+  spec wanted = ticks_of(bits, word * word_ticks)
+  claim wanted.size <= ticks.size and every at, tick in wanted { ticks[at] == tick }
+
   var left = bits, at: Size = 0
   while left != 0 {
+    invariant at <= ticks.size
+      and ticks_of(left, word * word_ticks) == wanted[min(at, wanted.size)..]
+    invariant every done in 0..min(at, wanted.size) { ticks[done] == wanted[done] }
+
     edit group = ticks[at..at + bits_at_once]
     for k in 0..bits_at_once {
+      invariant ticks_of(left, word * word_ticks) == wanted[min(at + k, wanted.size)..]
+      invariant every done in at..min(at + k, wanted.size) { group[done - at] == wanted[done] }
+
+      proof unfold ticks_of(left, word * word_ticks)
       group[k] = u16(word * word_ticks + left.trailing_zeros())
       left &= left -% 1
     }
