@@ -6,6 +6,35 @@ import ./timeline { Timeline }
 // `end` is the first tick after the run.
 pub data Run { component: Size, start: Size, end: Size }
 
+// Whether these are just the night's runs that end in `from..to`, each once and in order.
+pub spec fn are_runs(runs: [Run], night: Timeline, from: Int, to: Int) -> Bool {
+  opaque
+
+  (every run in runs {
+    from <= run.end < to and night.is_run(run.component, run.start, run.end)
+  })
+    and are_in_order(runs)
+    and every component: Size { has_all_of(runs, night, component, from, to) }
+}
+
+pub spec fn has_all_of(runs: [Run], night: Timeline, component: Size, from: Int, to: Int) -> Bool {
+  every end in from..to {
+    if night.is_run_end(component, end) {
+      any run in runs { run.component == component and run.end == end }
+    }
+  }
+}
+
+pub spec fn are_in_order(runs: [Run]) -> Bool {
+  every later in 0..runs.size {
+    every earlier in 0..later { runs[earlier].comes_before(runs[later]) }
+  }
+}
+
+pub spec fn Run.comes_before(self, other: Run) -> Bool {
+  @end < other.end or (@end == other.end and @component < other.component)
+}
+
 // These count a lane's marks before a tick, and the runs that begin before it.
 pub spec fn marks_before(busy: Masks, end: Int) -> Int {
   range_list(0, end).count(tick => is_marked(busy, tick))

@@ -35,6 +35,10 @@ pub spec fn Timeline.is_run(self, component: Size, start: Int, end: Int) -> Bool
   start < end and start == @busy_since(component, end) and not @is_busy(component, end)
 }
 
+pub spec fn Timeline.is_run_end(self, component: Size, end: Int) -> Bool {
+  @is_busy(component, end - 1) and not @is_busy(component, end)
+}
+
 // Whether this timeline begins with all of `earlier`.
 pub spec fn Timeline.extends(self, earlier: Timeline) -> Bool {
   earlier.length() <= @length() and every component: Size {
