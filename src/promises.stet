@@ -1,4 +1,5 @@
 // Checks rules.stet's definitions against what NOTES.md promises, in other words than theirs.
+import ./runs { Run }
 import ./timeline { Timeline }
 
 // Rule 1: every tick is just one of asleep, settling and busy.
@@ -116,4 +117,25 @@ spec fn run_end(night: Timeline, component: Size, from: Int) -> Int {
   claim every tick in from..result { night.is_busy(component, tick) }
 
   if night.is_busy(component, from) { run_end(night, component, from + 1) } else { from }
+}
+
+// The runs that each page passes on, one page after another, are all of the night's.
+pub proof fn pages_list_every_run(
+  so_far: [Run],
+  next: [Run],
+  past: Timeline,
+  night: Timeline,
+  to: Int,
+) {
+  require night.extends(past) and past.length() <= to
+  require runs.are_runs(so_far, past, 0, past.length())
+    and runs.are_runs(next, night, past.length(), to)
+  claim runs.are_runs(so_far + next, night, 0, to)
+
+  timeline.same_starts(night, past)
+  prove every end in 0..past.length(), component: Size {
+    night.is_run_end(component, end) == past.is_run_end(component, end)
+  }
+
+  runs.join_runs(so_far, next, night, 0, past.length(), to)
 }

@@ -3,7 +3,7 @@ part proofs/edges, proofs/places
 
 import masks
 import ./page { Lane, Masks, Page, PageLength, Word, is_marked, page_ticks, page_words }
-import ./runs { Carry, Run }
+import ./runs { Carry, Passed, Run }
 import ./states { word_ticks }
 import ./timeline { Timeline }
 
@@ -33,16 +33,40 @@ pub fn Sorter.list_runs<E>(
   ended: fn([Run]) fails E,
   most_words: Size = sort_words,
 ) {
-  carry.end_runs(page.lanes, ended)
-  if not page.lanes.is_empty() {
+  claim if succeeds { carry.past == (old carry.past).with_page(page) }
+
+  spec (night, now) = (carry.past.with_page(page), carry.now)
+  var passed: Passed = proof_only([])
+  prove runs.goes_on_with(night, carry.past, page.lanes)
+  carry.end_runs(page.lanes, edit passed, ended)
+  if page.lanes.is_empty() {
+    proof no_runs([], [], page, night, carry.past, 1, page.length)
+    proof runs.join_runs(passed, [], night, now, now + 1, now + page.length)
+  } else {
     step = max(most_words / page.lanes.size, 1)
     words = page.length.ceil_div(word_ticks)
-    for from in 0..words by step {
-      count = @sort_runs(page, carry, from, min(from + step, words))
-      if count > 0 { ended(@sorted[..count]) }
+    var from: Size = 0
+    while from < words {
+      spec listed_until = now + min(max(from * word_ticks, 1), page.length)
+
+      invariant runs.are_runs(passed, night, now, listed_until)
+
+      to = min(from + step, words)
+      count = @sort_runs(page, carry, from, to)
+      proof runs.join_runs(
+        passed,
+        @sorted[..count],
+        night,
+        now,
+        listed_until,
+        now + min(to * word_ticks, page.length),
+      )
+      if count > 0 { runs.pass_on(@sorted[..count], edit passed, ended) }
+      from = to
     }
   }
 
+  runs.passed_all(passed, proof_only(night), proof_only(now), proof_only(now + page.length))
   carry.advance(page)
 }
 

@@ -289,18 +289,97 @@ pub fn Carry.advance(edit self, page: Page) {
 
 // Calls `ended` with each run that reached the end of the last page, and doesn't go on in the next
 // one's lanes.
-pub fn Carry.end_runs<E>(self, next_lanes: [Lane], ended: fn([Run]) fails E) {
+pub fn Carry.end_runs<E>(self, next_lanes: [Lane], edit passed: Passed, ended: fn([Run]) fails E) {
+  proved require page.are_rising(next_lanes) and passed.is_empty()
+  claim every night: Timeline {
+    if succeeds and goes_on_with(night, @past, next_lanes) {
+      are_runs(passed, night, @now, @now + 1)
+    }
+  } by {
+    if succeeds and goes_on_with(night, @past, next_lanes) { timeline.same_starts(night, @past) }
+  }
+
   var next: Size = 0
   for component, run in @latest {
+    invariant next <= next_lanes.size
+    invariant every at, lane in next_lanes { (at < next) == (lane.component < component) }
+    invariant are_in_order(passed) and every each in passed {
+      each.component < component
+        and each == @latest[each.component]
+        and @past.is_busy(each.component, @now - 1)
+        and not starts_busy(next_lanes, each.component)
+    }
+
+    invariant every done in 0..component {
+      if @past.is_busy(done, @now - 1) and not starts_busy(next_lanes, done) {
+        passed.has(@latest[done])
+      }
+    }
+
     var goes_on = false
     if next_lanes.get(next) is some(lane) and lane.component == component {
       goes_on = has_tick(lane.busy, 0)
       next += 1
     }
 
-    if @was_busy(component) and not goes_on { ended([run]) }
+    prove goes_on == starts_busy(next_lanes, component)
+    if @was_busy(component) and not goes_on { pass_on([run], edit passed, ended) }
+  }
+}
+
+spec fn starts_busy(lanes: [Lane], component: Size) -> Bool {
+  any lane in lanes { lane.component == component and is_marked(lane.busy, 0) }
+}
+
+// Whether the night begins with `past`, and its next tick is the first of these lanes.
+pub spec fn goes_on_with(night: Timeline, past: Timeline, lanes: [Lane]) -> Bool {
+  night.extends(past) and every component: Size {
+    night.is_busy(component, past.length()) == starts_busy(lanes, component)
   }
 }
 
 // Calls `ended` with the runs that the end of the trace cuts off.
-pub fn Carry.finish<E>(self, ended: fn([Run]) fails E) { @end_runs([], ended) }
+pub fn Carry.finish<E>(self, ended: fn([Run]) fails E) {
+  var passed: Passed = proof_only([])
+  @end_runs([], edit passed, ended)
+  prove goes_on_with(@past, @past, [])
+  passed_all(passed, @past, proof_only(@now), proof_only(@now + 1))
+}
+
+// The runs that a callback has been given. A claim can't name its calls, so they go through
+// `pass_on`.
+pub type Passed = ProofOnly<List<Run>>
+
+pub inline fn pass_on<E>(runs: [Run], edit passed: Passed, ended: fn([Run]) fails E) {
+  claim if succeeds { passed == old passed + runs }
+
+  ended(runs)
+  passed = proof_only(passed + runs)
+}
+
+// A function that calls this has to prove that it passed on just the runs that end in `from..to`.
+pub inline fn passed_all(
+  passed: Passed,
+  night: ProofOnly<Timeline>,
+  from: ProofOnly<Int>,
+  to: ProofOnly<Int>,
+) {
+  proved require are_runs(passed, night, from, to)
+}
+
+pub proof fn join_runs(
+  earlier: [Run],
+  later: [Run],
+  night: Timeline,
+  from: Int,
+  middle: Int,
+  to: Int,
+) {
+  require from <= middle <= to
+    and are_runs(earlier, night, from, middle)
+    and are_runs(later, night, middle, to)
+  claim are_runs(earlier + later, night, from, to)
+
+  prove every run in earlier { (earlier + later).has(run) }
+  prove every run in later { (earlier + later).has(run) }
+}
