@@ -223,23 +223,87 @@ fn plain_spells(night: Night) -> Text {
   text
 }
 
+fn plain_runs(night: Night) -> Text {
+  lines = night.runs().map(((component, span)) => "c{component}\t{span.start}\t{span.end}\n")
+  "component\tstart\tend\n" + lines.join("")
+}
+
+// These nights are shorter than a minute.
+fn plain_clock(ms: Int) -> Text { "0:00:{(ms / 1000).zero_pad(2)}.{(ms % 1000).zero_pad(3)}" }
+
+// The report's lines, without blank ones, and with one space between columns.
+fn plain_report(night: Night) -> List<Text> {
+  (length, count, spells) = (night.length(), night.busy.size, night.spells())
+  awake = night.awake().count(is_awake => is_awake)
+  busy = spells.sum(spell => spell.busy)
+  var lines: List<Text> = [
+    "A trace of {plain_clock(length)}, with a settling period of {night.settle.with_commas()} ms",
+  ]
+
+  for (name, time) in [("asleep", length - awake), ("settling", awake - busy), ("busy", busy)] {
+    share = if length == 0 { "-" } else { "{(F64(100 * time) / F64(length)).to_fixed(1)}%" }
+    lines.push("{name} {plain_clock(time)} {share}")
+  }
+
+  regained =
+    List.filled_by(count, c => awake - night.silenced(c).awake().count(is_awake => is_awake))
+  lines.push("component runs busy started prolonged regained")
+  for c in List.filled_by(count, c => c).sorted_by(c => (-regained[c], c)) {
+    cells = [
+      plain.spans(night.busy[c]).size.with_commas(),
+      plain_clock(night.busy[c].count(is_busy => is_busy)),
+      spells.count(spell => spell.started[c]).with_commas(),
+      spells.count(spell => spell.prolonged[c]).with_commas(),
+      plain_clock(regained[c]),
+    ]
+
+    lines.push("c{c} " + cells.join(" "))
+  }
+
+  rest = plain_clock(awake - regained.sum())
+  lines.push("Of {plain_clock(awake)} awake, {rest} can't be regained by silencing one component.")
+
+  total = "{spells.size.with_commas()} waking spell{if spells.size == 1 { "" } else { "s" }}"
+  lines.push(if spells.size > 10 { "The 10 longest of {total}" } else { total })
+  if not spells.is_empty() { lines.push("at length started by prolonged by") }
+  ranked = spells.sorted_by(spell => (spell.span.start - spell.span.end, spell.span.start))
+  for spell in ranked.first_items(10) {
+    cells = [
+      plain_clock(spell.span.start),
+      plain_clock(spell.span.end - spell.span.start),
+      cell(count, c => if spell.started[c] { "c{c}" } else { none }),
+      cell(count, c => if spell.prolonged[c] { "c{c}" } else { none }),
+    ]
+
+    lines.push(cells.join(" "))
+  }
+
+  lines
+}
+
+fn without_layout(text: Str) -> List<Text> {
+  text.lines().map(line => line.words().list().join(" ")).filter(line => not line.is_empty())
+}
+
 // Reads the night from a pipe, and from a file in batches of one page or two.
 fn expect_plain_answers(edit rng: random.Rng, night: Night) {
   file = encode(edit rng, night)
   spells = CommandResult { stdout: plain_spells(night) }
-  lines = night.runs().map(((component, span)) => "c{component}\t{span.start}\t{span.end}\n")
-  runs = CommandResult { stdout: "component\tstart\tend\n" + lines.join("") }
+  runs = CommandResult { stdout: plain_runs(night) }
+  report_lines = plain_report(night)
   batch_bytes = rng.between(1, 2) * night.busy.size * 4096
   scenarios.run(() => run_tool(batch_bytes), autostart: false, files: [("night", file)], () => {
     expect run_command("spells -", input: file) == spells and run_command("spells night") == spells
     expect run_command("runs -", input: file) == runs and run_command("runs night") == runs
-    expect run_command("report night") == run_command("report -", input: file)
+    reported = run_command("report night")
+    expect reported == run_command("report -", input: file)
+    expect without_layout(reported.stdout) == report_lines
   })
 }
 
 type TraceLength = Int where 0 <= it <= 3 * 4096
 
-test "spells and runs match the plain pass" (seed: u32, length: TraceLength, pace: Pace)
+test "spells, runs and the report match the plain pass" (seed: u32, length: TraceLength, pace: Pace)
     with scenarios {
   var rng = random.new(seed)
   component_count = 1 + rng.below(4)
@@ -252,6 +316,12 @@ test "they match at the borders of pages" with scenarios {
   var rng = random.new(length)
   night = random_night(edit rng, length, each(3, 100, 2000), 3)
   expect_plain_answers(edit rng, night)
+}
+
+test "they match with about as many spells as the report shows, and with thousands" with scenarios {
+  var rng = random.new(1)
+  lane = List.filled_by(2 * each(1, 9, 10, 11, 2000), tick => tick % 2 == 1)
+  expect_plain_answers(edit rng, Night { settle: 0, busy: [lane, lane] })
 }
 
 test "they match with more components than a mask has bits" with scenarios {
