@@ -132,6 +132,15 @@ test "a trace is refused wherever it's cut" with scenarios {
   })
 }
 
+test "spells and runs are printed as they're read, before any damage is found" with scenarios {
+  with_tool(() => {
+    cut = "sleep-trace 1\nlength 5000\nsettle 0\ncomponent cpu 35\ndata\n.#" + ".".repeat(4500)
+    (spells, runs) = (run_command("spells -", input: cut), run_command("runs -", input: cut))
+    expect spells.exit_code == 1 and spells.stdout.ends_with("\n1\t2\t1\t0\tcpu\t-\tcpu=1\n")
+    expect runs.exit_code == 1 and runs.stdout == "component\tstart\tend\ncpu\t1\t2\n"
+  })
+}
+
 test "a header's last line feed can't be cut off, even if no pages follow" with scenarios {
   with_tool(() => {
     expect_refusal(
@@ -328,6 +337,51 @@ test "they match with more components than a mask has bits" with scenarios {
   var rng = random.new(1)
   night = random_night(edit rng, 300, 10, 70)
   expect_plain_answers(edit rng, night)
+}
+
+// What a component does for a whole page. One that's restless has more runs than a core will draft.
+table Mood | change: F64 {
+  quiet    | 0.0
+  busy     | 0.0
+  calm     | 0.001
+  restless | 0.9
+}
+
+// A page's mood is drawn from `moods`. There are enough pages that the cores reuse their results.
+fn long_night(edit rng: random.Rng, moods: [Mood]) -> Night {
+  length = rng.between(9 * 4096, 12 * 4096)
+  busy = List.filled_by(2, _ => {
+    var lane = List<Bool>(), is_busy = false
+    for start in 0..length by 4096 {
+      mood = moods[rng.below(moods.size)]
+      if mood is :quiet | :busy { is_busy = mood is :busy }
+      for _ in start..min(start + 4096, length) {
+        if rng.chance(mood.change) { is_busy = not is_busy }
+        lane.push(is_busy)
+      }
+    }
+
+    lane
+  })
+
+  Night { settle: rng.below(500), busy }
+}
+
+test "they match over many batches" (seed: u32) with scenarios {
+  var rng = random.new(seed)
+  night = long_night(edit rng, [:quiet, :busy, :calm, :calm])
+  expect_plain_answers(edit rng, night)
+}
+
+// The plain pass is too slow to find the spells among this many runs.
+test "runs match when some batches have too many to draft" (seed: u32) with scenarios {
+  var rng = random.new(seed)
+  night = long_night(edit rng, [:quiet, :quiet, :busy, :calm, :calm, :restless])
+  batch_bytes = rng.between(1, 3) * night.busy.size * 4096
+  file = encode(edit rng, night)
+  scenarios.run(() => run_tool(batch_bytes), autostart: false, files: [("night", file)], () => {
+    expect run_command("runs night") == CommandResult { stdout: plain_runs(night) }
+  })
 }
 
 // Rule 6, from a pipe and from a file that would be read in batches of a page if it were whole.
