@@ -42,15 +42,6 @@ pub inline fn Lane.busy_since(self, tick: Tick) -> Size? {
   up_to_tick = ~u64(0) >> (word_ticks - 1 - tick % word_ticks)
   earlier_words = @quiet_words & ((u64(1) << word) - 1)
   words = earlier_words | (u64((~@busy[word] & up_to_tick) != 0) << word)
-  prove every k in 0..word_ticks { has_bit(up_to_tick, k) == (k <= tick % word_ticks) }
-  prove every other in 0..page_words {
-    has_bit(words, other)
-      == if other == word {
-        (~@busy[word] & up_to_tick) != 0
-      } else {
-        other < word and has_bit(@quiet_words, other)
-      }
-  }
 
   if words == 0 { return none }
 
@@ -58,9 +49,7 @@ pub inline fn Lane.busy_since(self, tick: Tick) -> Size? {
   in_reach = up_to_tick | (u64(0) -% u64(last < word))
   quiet = ~@busy[last] & in_reach
   proof highest_bit(words)
-  prove last <= word
   prove in_reach == if last < word { ~u64(0) } else { up_to_tick }
-  prove quiet != 0
   proof highest_bit(quiet)
   prove every k in 0..word_ticks {
     has_bit(quiet, k) == (last * word_ticks + k <= tick and not has_bit(@busy[last], k))
@@ -220,8 +209,6 @@ inline fn is_steady(states: [u8]) -> Bool {
 
   first = states[0]
   for block in 0..page_ticks by block_ticks {
-    invariant every tick in 0..block { states[tick] == first }
-
     var changes = [u8(0); word_ticks]
     for word in 0..block_ticks / word_ticks {
       invariant every tick in block..block + word * word_ticks {

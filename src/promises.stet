@@ -11,11 +11,7 @@ pub proof fn times_add_up(night: Timeline, settle: Size, until: Int) {
       + night.busy_time(0, until)
     == until
 
-  if until > 0 {
-    times_add_up(night, settle, until - 1)
-    range_list_join(0, until - 1, until)
-    unfold night.is_awake(settle, until - 1, none)
-  }
+  if until > 0 { times_add_up(night, settle, until - 1) }
 }
 
 // Rule 2: the phone sleeps once every component has been quiet for the whole settling period.
@@ -36,11 +32,6 @@ pub proof fn no_credit_for_others(
 ) {
   require other != component and night.is_busy(other, tick)
   claim night.regained(settle, component, tick, tick + settle + 1) == 0
-
-  prove every later in tick..tick + settle + 1 { night.is_awake(settle, later, component) } by {
-    prove night.has_busy(tick, component)
-    unfold night.is_awake(settle, later, component)
-  }
 }
 
 // Rule 4: `regained` is how much more the same night would sleep with that component quiet.
@@ -63,13 +54,8 @@ pub proof fn silence_regains_it(
   if until > 0 {
     last = until - 1
     silence_regains_it(night, quieter, settle, component, last)
-    range_list_join(0, last, until)
-    prove every tick in 0..until {
-      quieter.has_busy(tick, none) == night.has_busy(tick, component)
-    }
 
     prove quieter.is_awake(settle, last, none) == night.is_awake(settle, last, component)
-    prove if night.is_awake(settle, last, component) { night.is_awake(settle, last, none) }
   }
 }
 
@@ -131,11 +117,4 @@ pub proof fn pages_list_every_run(
   require runs.are_runs(so_far, past, 0, past.length())
     and runs.are_runs(next, night, past.length(), to)
   claim runs.are_runs(so_far + next, night, 0, to)
-
-  timeline.same_starts(night, past)
-  prove every end in 0..past.length(), component: Size {
-    night.is_run_end(component, end) == past.is_run_end(component, end)
-  }
-
-  runs.join_runs(so_far, next, night, 0, past.length(), to)
 }

@@ -37,12 +37,8 @@ pub fn Sorter.list_runs<E>(
 
   spec (night, now) = (carry.past.with_page(page), carry.now)
   var passed: Passed = proof_only([])
-  prove runs.goes_on_with(night, carry.past, page.lanes)
   carry.end_runs(page.lanes, edit passed, ended)
-  if page.lanes.is_empty() {
-    proof no_runs([], [], page, night, carry.past, 1, page.length)
-    proof runs.join_runs(passed, [], night, now, now + 1, now + page.length)
-  } else {
+  if not page.lanes.is_empty() {
     step = max(most_words / page.lanes.size, 1)
     words = page.length.ceil_div(word_ticks)
     var from: Size = 0
@@ -180,23 +176,9 @@ inline fn list_lanes(
     invariant are_listed(edges[..listed], lane_ends, page.lanes, low, high)
     invariant every run in 0..listed / 2 { has_bit(edged_words, edges[2 * run + 1] / word_ticks) }
 
-    spec before = edges[..listed]
     edges.grow_to(listed + 1 + (to - from) * word_ticks + bits_at_once, 0)
     (count, words) = list_edges(lane.busy, from, to, page.length, edit edges[listed..])
-    prove edges[..listed + count][listed..] == edges[listed..][..count] and count % 2 == 0
-    prove every run in listed / 2..(listed + count) / 2 {
-      edges[2 * run + 1] == ends_of(edges[listed..][..count])[run - listed / 2]
-    }
 
-    proof one_more_lane(
-      before,
-      edges[..listed + count],
-      lane_ends,
-      listed + count,
-      page.lanes,
-      low,
-      high,
-    )
     listed += count
     edged_words |= words
     lane_ends.push(listed)
@@ -233,12 +215,8 @@ inline fn list_edges(
 
   bits[from] = states.edges(busy[from], first)
   prove has_bit(first, 63) == is_marked(busy, max(from * word_ticks, 1) - 1)
-  prove every tick in from * word_ticks..to * word_ticks {
-    is_marked(bits, tick) == is_edge(busy, tick)
-  }
 
   in_range = (~u64(0) <<% from) & (~u64(0) >> (page_words - to))
-  prove every word in 0..page_words { has_bit(in_range, word) == (from <= word < to) }
   words = masks.bitmask_x64(word => bits[word] != 0) & in_range
   prove every word in 0..page_words {
     has_bit(words, word) == (from <= word < to and bits[word] != 0)
@@ -246,14 +224,11 @@ inline fn list_edges(
 
   var count: Size = Int(first >> 63), left = words
   spec missing = count
-  prove missing == Int(has_bit(first, 63))
   spec var next: Int = from
   spec var ticks: List<Int> = []
   while left != 0 {
     invariant from <= next <= to and is_rest(left, words, next)
-    invariant lists_marks(ticks, bits, from * word_ticks, next * word_ticks)
     invariant count == missing + ticks.size and (ticks.size == 0) == (left == words)
-    invariant ticks.size == 0 or (count <= edges.size and words != 0)
     invariant every at, tick in ticks {
       edges[missing + at] == tick and has_bit(words, tick / word_ticks)
     }
@@ -279,7 +254,6 @@ inline fn list_edges(
     to * word_ticks,
     length,
   )
-  prove every run, end in ends_of(edges[..count]) { end == ticks[2 * run + 1 - missing] }
   (count, words)
 }
 
@@ -336,7 +310,6 @@ inline fn find_places(edges: [u16], words: u64, edit places: [u32]) {
     }
 
     proof one_more_end(ends, run)
-    prove ends[run] == edges[2 * run + 1]
     places[Int(edges[2 * run + 1])] += 1
   }
 
@@ -348,12 +321,10 @@ inline fn find_places(edges: [u16], words: u64, edit places: [u32]) {
     invariant are_summed(places, ends, words, next * word_ticks)
 
     word: Word = masks.first_set_bit(left)
-    prove has_bit(words, word) and every skipped in next..word { not has_bit(words, skipped) }
     proof none_between(ends, next * word_ticks, word * word_ticks)
     for tick in word * word_ticks..(word + 1) * word_ticks {
       invariant before == ending_before(ends, tick) and are_summed(places, ends, words, tick)
 
-      proof one_more_tick(ends, tick)
       (places[tick], before) = (before, before + places[tick])
     }
 

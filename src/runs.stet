@@ -54,8 +54,6 @@ pub inline fn count_marks(busy: Masks) -> Int {
 
   var count = 0
   for word, bits in busy {
-    invariant count == marks_before(busy, word * word_ticks)
-
     proof count_word(bits, word, tick => is_marked(busy, tick))
     count += bits.count_ones()
   }
@@ -104,11 +102,7 @@ proof fn count_shifted(
   claim range_list(0, first + size).count(is_counted)
     == range_list(0, first).count(is_counted) + range_list(0, size).count(is_set)
 
-  if size > 0 {
-    count_shifted(first, size - 1, is_counted, is_set)
-    range_list_join(0, size - 1, size)
-    range_list_join(0, first + size - 1, first + size)
-  }
+  if size > 0 { count_shifted(first, size - 1, is_counted, is_set) }
 }
 
 // Whether a component's last run to reach the end of a page goes on up to `now`.
@@ -166,13 +160,17 @@ pub fn Carry.skip(edit self, later: Carry) {
   require later.origin == @now and later.latest.size == @latest.size
   claim @past == (old @past).with_rest_of(later.past)
 
-  spec (earlier, whole) = (@past, @past.with_rest_of(later.past))
+  spec whole = @past.with_rest_of(later.past)
   for component, run in later.latest {
-    invariant @latest.size == later.latest.size
-    invariant every done in 0..component { is_latest(@latest[done], done, whole) }
-    invariant every left in component..@latest.size { is_latest(@latest[left], left, earlier) }
+    // Just a run that seems to start at 0 has the wrong start, and the real carry knows the right
+    // one.
+    prove whole.busy_since(component, later.now)
+      == if later.past.busy_since(component, later.now) > 0 {
+        later.past.busy_since(component, later.now)
+      } else {
+        @past.busy_since(component, @now)
+      }
 
-    proof joined_start(earlier, later.past, component, later.now)
     if completed(run, @latest[component], @now) is some(real) { @latest[component] = real }
   }
 
@@ -189,8 +187,6 @@ pub fn Carry.complete(self, run: Run) -> Run? {
       @past.with_rest_of(later).is_run(run.component, start, run.end)
         == (result is some(real) and real.start == start)
     }
-  } by {
-    joined_start(@past, later, run.component, run.end)
   }
 
   claim if result is some(real) { real.component == run.component and real.end == run.end }
@@ -206,15 +202,6 @@ inline fn completed(run: Run, latest: Run, now: Size) -> Run? {
 
 spec fn is_restarted(later: Timeline, component: Size, now: Int) -> Bool {
   now <= later.length() and every tick in 0..now { later.is_busy(component, tick) }
-}
-
-// After a restart, just the runs that seem to start at 0 have the wrong start.
-proof fn joined_start(past: Timeline, later: Timeline, component: Size, end: Int) {
-  claim if is_restarted(later, component, past.length()) and past.length() <= end {
-    seeming = later.busy_since(component, end)
-    past.with_rest_of(later).busy_since(component, end)
-      == if seeming > 0 { seeming } else { past.busy_since(component, past.length()) }
-  }
 }
 
 // Returns whether the component was busy at the tick before the next page.
@@ -263,7 +250,6 @@ pub fn Carry.advance(edit self, page: Page) {
   last = page.length - 1
   end = @now + page.length
   for at, lane in page.lanes {
-    invariant @latest.size == old @latest.size
     invariant every component: Size {
       if any done in page.lanes[..at] {
         done.component == component and is_marked(done.busy, last)
@@ -276,7 +262,6 @@ pub fn Carry.advance(edit self, page: Page) {
       }
     }
 
-    proof timeline.lane_is_shown(whole, @past, page, lane)
     if has_tick(lane.busy, last) {
       start = start_in(lane, last, @latest, @now, @past)
       @latest[lane.component] = Run { component: lane.component, start, end }
@@ -295,13 +280,10 @@ pub fn Carry.end_runs<E>(self, next_lanes: [Lane], edit passed: Passed, ended: f
     if succeeds and goes_on_with(night, @past, next_lanes) {
       are_runs(passed, night, @now, @now + 1)
     }
-  } by {
-    if succeeds and goes_on_with(night, @past, next_lanes) { timeline.same_starts(night, @past) }
   }
 
   var next: Size = 0
   for component, run in @latest {
-    invariant next <= next_lanes.size
     invariant every at, lane in next_lanes { (at < next) == (lane.component < component) }
     invariant are_in_order(passed) and every each in passed {
       each.component < component
@@ -322,7 +304,6 @@ pub fn Carry.end_runs<E>(self, next_lanes: [Lane], edit passed: Passed, ended: f
       next += 1
     }
 
-    prove goes_on == starts_busy(next_lanes, component)
     if @was_busy(component) and not goes_on { pass_on([run], edit passed, ended) }
   }
 }
@@ -342,7 +323,6 @@ pub spec fn goes_on_with(night: Timeline, past: Timeline, lanes: [Lane]) -> Bool
 pub fn Carry.finish<E>(self, ended: fn([Run]) fails E) {
   var passed: Passed = proof_only([])
   @end_runs([], edit passed, ended)
-  prove goes_on_with(@past, @past, [])
   passed_all(passed, @past, proof_only(@now), proof_only(@now + 1))
 }
 
@@ -379,7 +359,4 @@ pub proof fn join_runs(
     and are_runs(earlier, night, from, middle)
     and are_runs(later, night, middle, to)
   claim are_runs(earlier + later, night, from, to)
-
-  prove every run in earlier { (earlier + later).has(run) }
-  prove every run in later { (earlier + later).has(run) }
 }

@@ -191,7 +191,6 @@ pub fn Sweep.advance<E>(edit self, page: Page, ended: fn(Spell) fails E) {
   night: ProofOnly<Timeline> = proof_only(@carry.past.with_page(page))
   proof still_follows(self, night)
   if page.lanes.is_empty() {
-    proof stretch_tells_truth(:nobody, night, @carry.past, page, 0, page.length)
     @pass(:nobody, page.length, night, ended)
   } else {
     @pass_stretches(page, night, ended)
@@ -208,7 +207,6 @@ fn Summary.add_lanes(edit self, page: Page, carry: Carry, night: ProofOnly<Timel
     and same_spells(@tallies, old @tallies)
 
   for at, lane in page.lanes {
-    invariant same_spells(@tallies, old @tallies)
     invariant every component, tally in @tallies {
       if any done in 0..at { page.lanes[done].component == component } {
         tally.has_runs(night, component)

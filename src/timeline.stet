@@ -100,16 +100,6 @@ pub spec fn Timeline.with_rest_of(self, later: Timeline) -> Timeline {
   Timeline { ticks: @ticks + later.ticks[@length()..] }
 }
 
-// What comes later doesn't change where a run began.
-pub proof fn same_starts(timeline: Timeline, earlier: Timeline) {
-  require timeline.extends(earlier)
-  claim every component: Size {
-    every end in 0..earlier.length() + 1 {
-      timeline.busy_since(component, end) == earlier.busy_since(component, end)
-    }
-  }
-}
-
 // A lane has all of its component's busy ticks.
 pub proof fn lane_is_shown(timeline: Timeline, earlier: Timeline, page: Page, lane: Lane) {
   require timeline.adds_page(earlier, page) and page.lanes.has(lane)

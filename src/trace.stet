@@ -105,7 +105,6 @@ pub fn Trace.each_page<E>(edit self, visit: fn(Page) fails E) {
   while start < @head.length {
     invariant start == min(read_page.calls.size * page_ticks, length)
       and identical(@head, old @head)
-    invariant @input.name == name and @input.end == old @input.end
     invariant @input.position() == first + start * count
     invariant every contents: List<u8> {
       if io.holds(name, contents) and first <= contents.size { @input.position() <= contents.size }
@@ -139,9 +138,7 @@ fn read_page(edit input: io.Reader, head: Header, start: Size, edit page: Page) 
   ticks = min(page_ticks, head.length - start)
   page.reset(ticks)
   for index in 0..head.components.size {
-    invariant input.name == old input.name and input.end == old input.end
     invariant page.length == ticks and input.position() == offset + index * ticks
-    invariant every lane in page.lanes { lane.component < index }
     invariant every contents: List<u8> {
       if input.end == system.no_limit and io.holds(input.name, contents) {
         (index == 0 or input.position() <= contents.size)

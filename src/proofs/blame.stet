@@ -24,35 +24,9 @@ proof fn quiet_adds_no_blame(
     and same_blame(after, before)
   require every tick in from..to { not night.has_busy(tick, none) }
   claim are_blamed(after, night, start, to)
-
-  prove every component: Size {
-    night.prolongs(component, start, to) == night.prolongs(component, start, from)
-  }
 }
 
 // While one of the oldest runs goes on, no other run becomes the oldest.
-proof fn oldest_stay_oldest(
-  night: Timeline,
-  leader: Size,
-  from: Int,
-  to: Int,
-  component: Size,
-  tick: Int,
-) {
-  require night.is_oldest(leader, from) and from <= tick < to
-  require every each in from..to { night.is_busy(leader, each) }
-  claim if night.is_oldest(component, tick) {
-    night.is_oldest(component, from)
-      and night.busy_since(component, tick + 1) == night.busy_since(leader, from + 1)
-  }
-
-  prove night.busy_since(leader, tick + 1) == night.busy_since(leader, from + 1)
-
-  if night.is_oldest(component, tick) {
-    prove night.busy_since(component, tick + 1) == night.busy_since(component, from + 1)
-  }
-}
-
 proof fn blame_until(
   night: Timeline,
   leader: Size,
@@ -72,26 +46,11 @@ proof fn blame_until(
     == (night.starts(component, start, from) or (is_blamed and woke_phone))
   claim night.prolongs(component, start, to)
     == (night.prolongs(component, start, from) or (is_blamed and not woke_phone))
-
-  prove not night.is_busy(leader, start - 1) and not night.is_busy(component, start - 1)
-  prove is_blamed == night.is_oldest(component, from)
-  prove every tick in from..to {
-    if night.is_oldest(component, tick) {
-      is_blamed and night.busy_since(component, tick + 1) == oldest
-    }
-  } by {
-    oldest_stay_oldest(night, leader, from, to, component, tick)
-  }
-
-  unfold night.prolongs(component, start, to)
-  unfold night.prolongs(component, start, from)
 }
 
 proof fn quiet_before(spell: Spell, night: Timeline, settle: Size) {
   require spell.is_timed(night, settle)
   claim not night.has_busy(spell.start - 1, none)
-
-  unfold night.is_awake(settle, spell.start - 1, none)
 }
 
 proof fn still_blamed(parts: [Part], night: Timeline, past: Timeline, start: Int, until: Int) {
@@ -100,16 +59,4 @@ proof fn still_blamed(parts: [Part], night: Timeline, past: Timeline, start: Int
     and until <= past.length()
     and are_blamed(parts, past, start, until)
   claim are_blamed(parts, night, start, until)
-
-  timeline.same_starts(night, past)
-  prove every tick in start..until, component: Size {
-    night.is_oldest(component, tick) == past.is_oldest(component, tick)
-  }
-
-  prove every component: Size {
-    night.prolongs(component, start, until) == past.prolongs(component, start, until)
-  } by {
-    unfold night.prolongs(component, start, until)
-    unfold past.prolongs(component, start, until)
-  }
 }

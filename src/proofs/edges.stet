@@ -58,9 +58,6 @@ proof fn one_more_word(ticks: [Int], marks: Masks, from: Int, next: Int, word: I
   )
 
   prove every tick in next * word_ticks..word * word_ticks { not is_marked(marks, tick) }
-  prove every tick in word * word_ticks..(word + 1) * word_ticks {
-    is_marked(marks, tick) == has_bit(marks[word], tick - word * word_ticks)
-  }
 }
 
 spec fn is_edge(busy: Masks, tick: Int) -> Bool {
@@ -87,13 +84,6 @@ proof fn edge_marks(ticks: [Int], marks: Masks, busy: Masks, from: Int, next: In
   }
 
   claim lists_edges(ticks, busy, max(from * word_ticks, 1), to * word_ticks)
-
-  prove every tick in next * word_ticks..to * word_ticks { not is_marked(marks, tick) }
-}
-
-proof fn steady_between(busy: Masks, from: Int, to: Int) {
-  require from >= 0 and every tick in from + 1..to { not is_edge(busy, tick) }
-  claim every tick in from..to { is_marked(busy, tick) == is_marked(busy, from) }
 }
 
 // Starts and ends take turns, and a lane doesn't change between them.
@@ -109,8 +99,6 @@ proof fn edges_alternate(ticks: [Int], busy: Masks, from: Int, to: Int, at: Int)
 
   unfold lists_edges(ticks, busy, from, to)
   if at > 0 { edges_alternate(ticks, busy, from, to, at - 1) }
-  prove every tick in since + 1..ticks[at] { not ticks.has(tick) }
-  steady_between(busy, since, ticks[at])
 }
 
 proof fn edges_pair_up(edges: [u16], ticks: [Int], busy: Masks, from: Int, to: Int, length: Int) {
@@ -124,16 +112,12 @@ proof fn edges_pair_up(edges: [u16], ticks: [Int], busy: Masks, from: Int, to: I
 
   claim are_pairs(edges, busy, from, min(to, length))
 
-  unfold lists_edges(ticks, busy, from, to)
-  prove every at, tick in ticks { tick <= length and (tick < length) == (missing + at < count) }
   prove every at, tick in ticks { is_run_end(busy, tick) == ((missing + at) % 2 == 1) } by {
     edges_alternate(ticks, busy, from, to, at)
   }
 
   ends = ends_of(edges)
   prove every run, end in ends { end == ticks[2 * run + 1 - missing] }
-  prove is_rising(ends)
-  prove every end in ends { from <= end < min(to, length) and is_run_end(busy, end) }
   prove every at, tick in ticks {
     if tick < length and is_run_end(busy, tick) {
       ends[(missing + at) / 2] == tick and ends.has(tick)
@@ -141,7 +125,6 @@ proof fn edges_pair_up(edges: [u16], ticks: [Int], busy: Masks, from: Int, to: I
   }
 
   prove every run in 1..ends.size { is_run(busy, edges[2 * run], ends[run]) } by {
-    edges_alternate(ticks, busy, from, to, 2 * run - missing)
     edges_alternate(ticks, busy, from, to, 2 * run + 1 - missing)
   }
 }

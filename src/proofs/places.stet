@@ -35,11 +35,6 @@ proof fn one_more_end(ends: [Int], done: Int) {
   }
 }
 
-proof fn one_more_tick(ends: [Int], tick: Int) {
-  claim ending_before(ends, tick + 1)
-    == ending_before(ends, tick) + ending_at(ends, ends.size, tick)
-}
-
 proof fn none_between(ends: [Int], from: Int, to: Int) {
   require from <= to and every end in ends { not (from <= end < to) }
   claim ending_before(ends, to) == ending_before(ends, from)
@@ -49,9 +44,6 @@ proof fn place_is_in_group(ends: [Int], run: Int) {
   require 0 <= run < ends.size
   claim ending_before(ends, ends[run]) <= place_of(ends, run) < ending_before(ends, ends[run] + 1)
   claim place_of(ends, run) < ends.size
-
-  one_more_tick(ends, ends[run])
-  prove ending_at(ends, run, ends[run]) < ending_at(ends, ends.size, ends[run])
 }
 
 // A run comes first if it ends first, or in a tie if it's from an earlier lane.
@@ -62,10 +54,7 @@ proof fn places_are_ordered(ends: [Int], one: Int, other: Int) {
   }
 
   place_is_in_group(ends, one)
-  place_is_in_group(ends, other)
-  if ends[one] < ends[other] {
-    prove ending_before(ends, ends[one] + 1) <= ending_before(ends, ends[other])
-  } else if ends[one] == ends[other] and one < other {
+  if ends[one] < ends[other] {} else if ends[one] == ends[other] and one < other {
     prove ending_at(ends, one, ends[one]) < ending_at(ends, other, ends[one])
   }
 }
@@ -142,10 +131,6 @@ proof fn sorted_in_order(
   } by {
     places_are_ordered(ends, other, one)
   }
-
-  prove every run in sorted { placed.has(run) }
-  prove every run in placed { sorted.has(run) }
-  prove runs.are_in_order(sorted)
 }
 
 // Whether `edges` has the pairs of the first few lanes, which end where `lane_ends` says.
@@ -163,28 +148,6 @@ spec fn lane_start(lane_ends: [Size], index: Int) -> Int {
   require 0 <= index <= lane_ends.size
 
   if index == 0 { 0 } else { lane_ends[index - 1] }
-}
-
-proof fn one_more_lane(
-  before: [u16],
-  edges: [u16],
-  lane_ends: [Size],
-  end: Size,
-  lanes: [Lane],
-  from: Int,
-  to: Int,
-) {
-  require are_listed(before, lane_ends, lanes, from, to) and lane_ends.size < lanes.size
-  require before.size == lane_start(lane_ends, lane_ends.size)
-    and before.size <= end
-    and end == edges.size
-  require edges[..before.size] == before
-    and are_pairs(edges[before.size..], lanes[lane_ends.size].busy, from, to)
-  claim are_listed(edges, lane_ends + [end], lanes, from, to)
-
-  prove every index, each in lane_ends {
-    edges[lane_start(lane_ends, index)..each] == before[lane_start(lane_ends, index)..each]
-  }
 }
 
 // A lane's pairs are the runs that its component has in the night.
@@ -206,12 +169,7 @@ proof fn pairs_are_runs(edges: [u16], lane: Lane, night: Timeline, now: Int, fro
 
   claim every run in 1..ends.size {
     now + edges[2 * run] == night.busy_since(lane.component, now + ends[run])
-  } by {
-    prove is_run(lane.busy, edges[2 * run], ends[run])
-    prove not night.is_busy(lane.component, now + edges[2 * run] - 1)
   }
-
-  unfold are_pairs(edges, lane.busy, from, to)
 }
 
 // Whether the ticks before `until` have their first places, and the others still have their counts.
@@ -267,10 +225,6 @@ proof fn lane_is_placed(
     if other == component or runs.has_all_of(earlier, night, other, now + from, now + to) {
       runs.has_all_of(placed, night, other, now + from, now + to)
     }
-  }
-
-  prove every at, end in ends {
-    placed[earlier.size + at].end == now + end and placed[earlier.size + at].component == component
   }
 }
 

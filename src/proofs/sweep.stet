@@ -23,7 +23,6 @@ proof fn stretch_tells_truth(
   prove every tick in past.length() + from..past.length() + to, silenced: Size? {
     busy.has_other_than(silenced) == night.has_busy(tick, silenced)
   } by {
-    prove stretches.describes(busy, page, tick - past.length())
     prove every component: Size {
       night.is_busy(component, tick) == page.is_busy(component, tick - past.length())
     }
@@ -53,15 +52,6 @@ proof fn timer_knows_night(
 ) {
   require were_true(given, night, now) and tick < now
   claim timer.is_awake(given, settle, tick, silenced) == night.is_awake(settle, tick, silenced)
-
-  unfold were_true(given, night, now)
-  unfold night.is_awake(settle, tick, silenced)
-  prove every stretch in given {
-    if stretch.start <= tick < stretch.end + settle and stretch.busy.has_other_than(silenced) {
-      night.has_busy(min(tick, stretch.end - 1), silenced)
-        and night.is_awake(settle, tick, silenced)
-    }
-  }
 }
 
 // Whether the timer's outcome for the ticks `from..to` is the night's.
@@ -93,7 +83,6 @@ proof fn count_span(from: Int, to: Int, first: Int, end: Int, is_counted: fn(Int
 
   if from < to {
     count_span(from, to - 1, min(first, to - 1), min(end, to - 1), is_counted)
-    range_list_join(from, to - 1, to)
   }
 }
 
@@ -116,19 +105,7 @@ proof fn outcome_times(
   claim night.busy_time(from, to) == if busy is :nobody { 0 } else { outcome.awake }
   claim night.busy_time(from, asleep) == night.busy_time(from, to)
 
-  prove every tick in from..to { night.has_busy(tick, none) == (busy is not :nobody) }
-  prove busy is :nobody or night.is_awake(settle, to - 1, none) by {
-    unfold night.is_awake(settle, to - 1, none)
-  }
-
   count_span(from, to, asleep, to, tick => not night.is_awake(settle, tick, none))
-  count_span(
-    from,
-    to,
-    from,
-    if busy is :nobody { asleep } else { from },
-    tick => night.is_awake(settle, tick, none) and not night.has_busy(tick, none),
-  )
 }
 
 proof fn outcome_credit(
@@ -144,7 +121,6 @@ proof fn outcome_credit(
     == credit_of(outcome, component)
 
   if outcome.credit is some(credit) and credit.component == component {
-    prove outcome.credits(component, credit.to - 1)
     count_span(from, from + outcome.awake, credit.from, credit.to, tick => {
       night.is_awake(settle, tick, none) and not night.is_awake(settle, tick, component)
     })
@@ -174,9 +150,6 @@ proof fn same_ticks(night: Timeline, past: Timeline, settle: Int) {
 
   claim every tick in 0..past.length(), silenced: Size? {
     night.is_awake(settle, tick, silenced) == past.is_awake(settle, tick, silenced)
-  } by {
-    unfold night.is_awake(settle, tick, silenced)
-    unfold past.is_awake(settle, tick, silenced)
   }
 }
 
@@ -217,7 +190,6 @@ proof fn spell_goes_on(
 
   claim after.is_timed(night, settle)
 
-  times_add(night, settle, before.start, from, end_of(after))
   prove every component, part in after.parts {
     part.regained == night.regained(settle, component, after.start, end_of(after))
   } by {
@@ -236,7 +208,6 @@ proof fn sleep_adds_nothing(summary: Summary, night: Timeline, settle: Int, from
   require every tick in from..to { not night.is_awake(settle, tick, none) }
   claim summary.has_spells(night, settle, to)
 
-  times_add(night, settle, 0, from, to)
   prove every component: Size { night.regained(settle, component, from, to) == 0 }
 }
 
@@ -245,7 +216,6 @@ proof fn still_timed(spell: Spell, night: Timeline, past: Timeline, settle: Int)
   claim spell.is_timed(night, settle)
 
   same_ticks(night, past, settle)
-  same_times(night, past, settle, spell.start, end_of(spell))
 }
 
 proof fn still_in(spell: Spell, night: Timeline, past: Timeline, settle: Int) {
@@ -253,7 +223,6 @@ proof fn still_in(spell: Spell, night: Timeline, past: Timeline, settle: Int) {
   claim spell.is_in(night, settle)
 
   same_ticks(night, past, settle)
-  still_timed(spell, night, past, settle)
   still_blamed(spell.parts, night, past, spell.start, end_of(spell))
 }
 
@@ -271,7 +240,6 @@ proof fn still_spells(
   require every spell in spells { end_of(spell) < past.length() }
   claim are_spells(spells, count, night, settle, until)
 
-  same_ticks(night, past, settle)
   prove every spell in spells { spell.is_in(night, settle) } by {
     still_in(spell, night, past, settle)
   }
@@ -280,8 +248,6 @@ proof fn still_spells(
 proof fn still_true(given: [timer.Stretch], night: Timeline, past: Timeline) {
   require night.extends(past) and were_true(given, past, past.length())
   claim were_true(given, night, past.length())
-
-  same_ticks(night, past, 0)
 }
 
 // A longer night leaves true what was worked out from the start of it.
@@ -294,7 +260,6 @@ proof fn still_follows(sweep: Sweep, night: Timeline) {
   still_blamed(sweep.spell.parts, night, past, start, now)
   same_ticks(night, past, settle)
   same_times(night, past, settle, 0, now)
-  same_times(night, past, settle, 0, start)
   still_true(sweep.timer.past, night, past)
   still_spells(sweep.summary.reported, sweep.summary.tallies.size, night, past, settle, start)
   if start < now { still_timed(sweep.spell, night, past, settle) }

@@ -10,7 +10,6 @@ proof fn lane_counts(night: Timeline, lane: Lane, start: Int, ticks: Int) {
 
   if ticks > 0 {
     lane_counts(night, lane, start, ticks - 1)
-    range_list_join(0, ticks - 1, ticks)
     range_list_join(start, start + ticks - 1, start + ticks)
   }
 }
@@ -27,10 +26,6 @@ proof fn page_counts(night: Timeline, past: Timeline, component: Size) {
 
   range_list_join(0, now, night.length())
   range_list_join(now, night.length(), now + page_ticks)
-  prove night.time_of(component, 0, now) == past.time_of(component, 0, now)
-  prove night.runs_of(component, 0, now) == past.runs_of(component, 0, now)
-  prove night.time_of(component, night.length(), now + page_ticks) == 0
-  prove night.runs_of(component, night.length(), now + page_ticks) == 0
 }
 
 proof fn no_lane_counts(night: Timeline, past: Timeline, next: Page, component: Size) {
