@@ -1,5 +1,5 @@
 // Follows a trace a page at a time, finds its waking spells, and says who's responsible for each.
-part proofs/blame, proofs/sweep, proofs/tally
+part sweep_rules, proofs/blame, proofs/sweep, proofs/tally
 
 import cpu/simd512
 import ./page { Lane, Masks, Page, Tick, is_marked, page_ticks }
@@ -18,40 +18,6 @@ pub fn Spell.length(self) -> Size { @busy + @settling }
 
 pub fn Spell.end(self) -> Size { @start + @length() }
 
-spec fn end_of(spell: Spell) -> Int { spell.start + spell.busy + spell.settling }
-
-// Whether a spell's times are the night's, as far as it goes.
-spec fn Spell.is_timed(self, night: Timeline, settle: Int) -> Bool {
-  opaque
-
-  end = end_of(self)
-  (@start == 0 or not night.is_awake(settle, @start - 1, none))
-    and (every tick in @start..end { night.is_awake(settle, tick, none) })
-    and @busy == night.busy_time(@start, end)
-    and every component, part in @parts {
-      part.regained == night.regained(settle, component, @start, end)
-    }
-}
-
-// Whether these parts name just those who started and prolonged a spell, as far as `until`.
-spec fn are_blamed(parts: [Part], night: Timeline, start: Int, until: Int) -> Bool {
-  every component, part in parts {
-    part.started == night.starts(component, start, until)
-      and part.prolonged == night.prolongs(component, start, until)
-  }
-}
-
-// Whether this is one of the night's spells, from its start to its end.
-pub spec fn Spell.is_in(self, night: Timeline, settle: Int) -> Bool {
-  opaque
-
-  end = end_of(self)
-  @start < end <= night.length()
-    and (end == night.length() or not night.is_awake(settle, end, none))
-    and @is_timed(night, settle)
-    and are_blamed(@parts, night, @start, end)
-}
-
 // One component's totals for the whole trace. `started` and `prolonged` count spells.
 pub data Tally {
   runs: Size = 0,
@@ -63,71 +29,12 @@ pub data Tally {
 
 pub data Times { asleep: Size = 0, settling: Size = 0, busy: Size = 0 }
 
-pub spec fn Times.total(self) -> Int { @asleep + @settling + @busy }
-
-// Whether these are the night's times before `until`.
-pub spec fn Times.are_right(self, night: Timeline, settle: Int, until: Int) -> Bool {
-  @asleep == night.asleep_time(settle, 0, until)
-    and @settling == night.settling_time(settle, 0, until)
-    and @busy == night.busy_time(0, until)
-}
-
 // `reported` has the spells that were passed to the callback.
 pub data Summary {
   times: Times = Times {},
   spells: Size = 0,
   tallies: List<Tally>,
   reported: ProofOnly<List<Spell>> = proof_only([]),
-}
-
-// Whether these are all of the night's spells before `until`, each once and in order.
-pub spec fn are_spells(
-  spells: [Spell],
-  count: Int,
-  night: Timeline,
-  settle: Int,
-  until: Int,
-) -> Bool {
-  opaque
-
-  (every spell in spells {
-    spell.is_in(night, settle) and spell.parts.size == count and end_of(spell) <= until
-  })
-    and (every at in 1..spells.size { end_of(spells[at - 1]) <= spells[at].start })
-    and every tick in 0..until {
-      if night.is_awake(settle, tick, none) {
-        any spell in spells { spell.start <= tick < end_of(spell) }
-      }
-    }
-}
-
-spec fn times_started(spells: [Spell], component: Size) -> Int {
-  spells.count(spell => spell.parts.get(component) is some(part) and part.started)
-}
-
-spec fn times_prolonged(spells: [Spell], component: Size) -> Int {
-  spells.count(spell => spell.parts.get(component) is some(part) and part.prolonged)
-}
-
-// Whether the spells before `until` have been reported, and added to the right components' totals.
-pub spec fn Summary.has_spells(self, night: Timeline, settle: Int, until: Int) -> Bool {
-  are_spells(@reported, @tallies.size, night, settle, until)
-    and @spells == @reported.size
-    and every component, tally in @tallies {
-      tally.regained == night.regained(settle, component, 0, until)
-        and tally.started == times_started(@reported, component)
-        and tally.prolonged == times_prolonged(@reported, component)
-    }
-}
-
-// Whether each component's busy time and number of runs are the night's.
-pub spec fn Summary.has_runs(self, night: Timeline) -> Bool {
-  every component, tally in @tallies { tally.has_runs(night, component) }
-}
-
-spec fn Tally.has_runs(self, night: Timeline, component: Size) -> Bool {
-  @busy == night.time_of(component, 0, night.length())
-    and @runs == night.runs_of(component, 0, night.length())
 }
 
 pub type Sweep {
@@ -146,29 +53,6 @@ pub type Sweep {
 
 // That's false while a page is under way, and for good if the callback fails then.
 fn Sweep.is_between_pages(self) -> Bool { @timer.now == @carry.now }
-
-spec fn Sweep.spell_start(self) -> Int { @timer.now - @spell.busy - @spell.settling }
-
-spec fn Sweep.has_blamed(self, night: Timeline, until: Int) -> Bool {
-  are_blamed(@spell.parts, night, @spell_start(), until)
-}
-
-// Whether all that the sweep has worked out is true of the night, as far as the timer has got.
-spec fn Sweep.follows(self, night: Timeline) -> Bool {
-  (settle, now) = (@timer.settle, @timer.now)
-  start = @spell_start()
-  now <= night.length()
-    and were_true(@timer.past, night, now)
-    and @summary.times.are_right(night, settle, now)
-    and @summary.has_spells(night, settle, start)
-    and (every spell in @summary.reported { end_of(spell) < now })
-    and if start < now {
-      @spell.start == start and @spell.is_timed(night, settle)
-    } else {
-      (now == 0 or not night.is_awake(settle, now - 1, none))
-        and every part in @spell.parts { part == Part {} }
-    }
-}
 
 pub fn Sweep.new(settle: Size, component_count: Size) -> Sweep {
   claim result.timer.now == 0 and result.timer.settle == settle
@@ -200,6 +84,7 @@ pub fn Sweep.advance<E>(edit self, page: Page, ended: fn(Spell) fails E) {
   @carry.advance(page)
 }
 
+// Adds each component's busy time and runs in the next page to its totals.
 fn Summary.add_lanes(edit self, page: Page, carry: Carry, night: ProofOnly<Timeline>) {
   proved require night.adds_page(carry.past, page) and @has_runs(carry.past)
   claim @has_runs(night)
@@ -239,7 +124,6 @@ fn Sweep.pass_stretches<E>(
   proved require @has_blamed(night, @timer.now)
   claim if succeeds { @timer.now == old @timer.now + page.length }
   claim if succeeds { @follows(night) and @has_blamed(night, @timer.now) }
-
   claim @timer.settle == old @timer.settle and identical(@carry, old @carry)
 
   outline = Outline.of(page)
@@ -259,6 +143,7 @@ fn Sweep.pass_stretches<E>(
     prove night.has_busy(@timer.now, none) == (stretch.busy is not :nobody)
     @pass(stretch.busy, stretch.end - from, night, ended)
     while stretch.busy is not :nobody and blamed_until < stretch.end {
+      decreases page.length - blamed_until
       invariant @follows(night) and @spell.parts.size == @summary.tallies.size
       invariant blamed_until <= page.length
         and @has_blamed(night, @carry.now + max(from, blamed_until))
@@ -357,6 +242,8 @@ pub fn Sweep.finish<E>(take self, ended: fn(Spell) fails E) -> Summary {
   spec night = old @carry.past
   spec settle = old @timer.settle
   claim if succeeds { result.times.total() == old @timer.now }
+
+  // Rules 1 to 5: the spells and the totals are those of the pages that the sweep was given.
   claim if succeeds { result.times.are_right(night, settle, night.length()) }
   claim if succeeds {
     result.has_spells(night, settle, night.length()) and result.has_runs(night)
