@@ -25,6 +25,8 @@ SPEC.md leaves these open. Each has the answer that the program gives today.
 ## Other rules
 - `report` prints nothing for a damaged trace. `spells` and `runs` print as they read, so they may
   print some lines before they find the damage and exit with 1.
+- A file is judged by the size that it has when it's opened. Bytes that are added later aren't read,
+  and if it shrinks before it has been read, the exit code is 2.
 - A run or a spell that's still going on when the trace ends is listed as ending there.
 - The report lists components by the sleep regained, most first, and in the header's order in a tie.
   Of two spells that are as long, it lists the earlier first.

@@ -75,26 +75,51 @@ fill it. If eight components change at every millisecond, the report takes 1.5 s
 ## What's proved, and what's tested
 The vector code turns each page into masks, with a bit for each busy millisecond. Those are cut into
 *stretches*, in each of which nobody is busy, or one component is, or several are. The settling timer
-takes the stretches one at a time.
+takes the stretches one at a time, and the runs are found from the masks' edges.
 
-**Proved**
-- The vector lookup marks just the states that are in a component's busy set, and the edge mask
-  marks just the milliseconds that differ from the one before. Both are proved for 64 ms at a time.
-- For any stretches that it's given, the timer calls the phone awake exactly when the rule above does.
-- It credits a component with exactly the milliseconds that silencing it would turn into sleep. It
-  never credits one that's in a stretch of another component or of several, or in the settling
-  period after such a stretch.
-- Each page adds exactly its length to the sum of the asleep, settling and busy times.
+The claims compare all that with the words above, which src/rules.stet and src/timeline.stet define
+tick by tick. src/sweep_rules.stet says what a right spell is, and src/promises.stet checks the
+definitions against the rules in NOTES.md. The proofs cover calls that return, and take the standard
+library's claims as given.
+
+**Proved, from bytes to pages,** if the input doesn't change while it's read
+- A page marks a component as busy at just the milliseconds when its state is in its busy set. That
+  includes a component that stays in one state, and a short last page.
+- A trace that's read in order has each page read once, in order, from the right bytes. So does each
+  core's batch, given where that batch is in the file.
+- After its header, a trace that's read in order is refused as damaged exactly when it's shorter or
+  longer than the header says. A file is only divided among the cores if the system says that it has
+  just that size.
 - No header line can make its parser panic.
 
-**Checked on every run** of `report` and `spells`: the pages add up to the length in the header.
+**Proved, from pages to answers,** for any pages and any number of components
+- Each stretch is right about who's busy in it.
+- The asleep, settling and busy times are each the number of such milliseconds, and add up to the
+  length of the pages.
+- Every awake millisecond is in just one spell, and the spells come in order. Each has the right
+  start, end, busy and settling times, and names just those who started and prolonged it.
+- A component is credited, in each spell and in its total, with exactly the sleep that silencing it
+  would win back. It gets none of the time when another was busy, or hadn't settled yet.
+- Each component's busy time, and its numbers of runs and of spells started and prolonged, are right.
+- The runs are found once each and in order, with their true starts and ends, across any pages.
+- A core that starts partway through doesn't know where the open runs began. Completing such a run
+  gives its true start, or drops it if it never was one, and the runs that are still open after the
+  core's batch are carried on rightly.
+
+**Where the proofs stop.** Each stage is proved up to where it calls the next with a page, a spell or
+some runs. No claim spans two stages, or reaches the printed text. The claims take a busy set to mean
+what `StateSet.has` says, and that's proved to be the states that the set was made from.
+
+**Checked on every run**
+- For `report` and `spells`, the pages add up to the length in the header.
+- For `runs`, each core's batch begins where the one before it ended.
 
 **Only tested**
-- Against a plain tick-by-tick pass: a whole page's masks, including the shortcut for a component
-  that stays in one state; cutting them into stretches, and who's busy in each; the runs, their order
-  and their lines; the spells, and who started and prolonged them; and adding up the times and credits.
-- Against that pass, and against reading in order: dividing a file among the cores, and joining
-  their results.
-- On a whole night: silencing each component regains just the sleep that was promised.
-- By examples: what a header means, the report's text, and refusing a trace that's cut short or has
-  bytes left over.
+- The whole program against a plain tick-by-tick pass, from a pipe and from a file, on nights of up
+  to twelve pages. This is what covers the calls between the stages; dividing a file into batches,
+  and taking their results in order; fitting the completed runs into each core's lines; and the
+  text of all three commands, with the report's order and its choice of spells.
+- On generated traces: one that has lost or gained bytes gets exit code 1, the reason and no report.
+- With the built program: all the cores agree with reading in order, and on a whole night, silencing
+  each component regains just the sleep that was promised.
+- By examples: what a header means, refusing one that's wrong or cut short, and the report's layout.
