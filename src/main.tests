@@ -151,6 +151,15 @@ test "a header's last line feed can't be cut off, even if no pages follow" with 
   })
 }
 
+test "a header that has lost its last line is refused at that line" with scenarios {
+  with_tool(() => {
+    expect_refusal(
+      sample.replace("data\n", ""),
+      "line 6: expected \"component NAME STATES\", or \"data\" after the last one",
+    )
+  })
+}
+
 test "a wrong command line or a missing file exits with 2" with scenarios {
   with_tool(() => {
     expect run_command("runs x")

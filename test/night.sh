@@ -43,6 +43,13 @@ done
 code=0
 head -c 200000000 night | "$PROGRAM" report - > out 2> err || code=$?
 expect_equal "a night that's cut short" "$code $(cat out)" "1 "
+
+# A night whose header is damaged is refused there, and isn't read into memory first.
+unread=$({
+  head -c "$((header_size - 5))" night
+  tail -c "+$((header_size + 1))" night
+} | { "$PROGRAM" report - > out 2> err || echo $? > code; wc -c; })
+expect_equal "a night with no data line" "$(cat code) $((unread > 230000000))" "1 1"
 rm night
 
 # The most runs and spells that a night can have: every component is busy at every other tick.
