@@ -160,6 +160,39 @@ test "a header that has lost its last line is refused at that line" with scenari
   })
 }
 
+// Whether a header that begins like this could go on with any number of this byte. A name may be of
+// any length, and a number may begin with zeros.
+fn may_repeat(head: Str, byte: u8) -> Bool {
+  line = head.split('\n').last() else panic("a split has a part")
+  match line.split(' ').list() {
+    ["component", name] =>
+      byte.is_letter() or (not name.is_empty() and (byte.is_digit() or "_.-".has(byte)))
+    [_] => false
+    else => byte == '0' and line.trim_chars("0").bytes.last() is some(' ' | ',' | '-')
+  }
+}
+
+// The input is never closed, so a tool that read on past the damage would wait for ever.
+fn expect_prompt_refusals(state: u8) {
+  head = "sleep-trace 1\nlength 24\nsettle 0\ncomponent radio 0-9,65\ncomponent cpu 35\ndata\n"
+  with_tool(() => {
+    for size in 0..head.size {
+      process = start_command("report -")
+      process.type_bytes(concat([head[..size], List.filled(64, state)]))
+      if may_repeat(head[..size], state) { process.type_text("#") }
+      expect process.wait_for_exit(1m) == 1 and process.stdout() == ""
+    }
+  })
+}
+
+test "wherever a header breaks off, the pages that follow aren't read" (state: u8) with scenarios {
+  expect_prompt_refusals(state)
+}
+
+test "nor are they if their states look like part of a header" with scenarios {
+  expect_prompt_refusals(each(0, '\n', ' ', ',', '-', '.', '0', '1', 'a'))
+}
+
 test "a wrong command line or a missing file exits with 2" with scenarios {
   with_tool(() => {
     expect run_command("runs x")
