@@ -1,6 +1,6 @@
 fn parse_text(text: Str) -> Header {
-  var lines = text.bytes.split('\n')
-  parse(() => lines.next().map(line => copy line))
+  var rest = concat([text, "\n"]).reversed(), line_number = 1
+  parse(edit line_number, () => rest.pop() else fail Problem.unfinished)
 }
 
 fn with_components(lines: Str) -> Header { parse_text("length 5\nsettle 2\n{lines}\ndata") }

@@ -60,19 +60,16 @@ pub fn Trace.open(path: Path?, batch_bytes: Size) -> Trace {
 
 // Leaves `input` at the first page.
 fn read_header(edit input: io.Reader) -> Header {
-  // Checking this first keeps some other large file from being read in as one line.
   _ = input.fill(header.signature.size)
   if not input.buffered().starts_with(header.signature) { fail Damage.not_a_trace }
   input.skip(header.signature.size)
 
   var line_number = 1
-  header.parse(() => {
-    line_number += 1
-    start = input.position()
-    line = try input.read_until('\n')
-
-    // A line that has no line feed was cut short.
-    if input.position() > start + line.size { line } else { none }
+  header.parse(edit line_number, () => {
+    if input.fill(1) == 0 { fail header.Problem.unfinished }
+    byte = input.buffered()[0]
+    input.skip(1)
+    byte
   }) catch header.Problem(problem) {
     fail Damage.bad_header(line_number, problem)
   }
