@@ -91,16 +91,22 @@ pub fn Trace.each_page<E>(edit self, visit: fn(Page) fails E) {
     }
   }
 
-  // Each page is read once, in order, and from its own place.
-  claim before read_page(input, _, start, _) {
-    start == read_page.calls.size * page_ticks and input.position() == first + start * count
+  // Each page is passed on once and in order, and is what the input's bytes say.
+  claim before hand_over(page, start, _) {
+    start == hand_over.calls.size * page_ticks
+      and page.length == min(page_ticks, length - start)
+      and every contents: List<u8> {
+        if io.holds(name, contents) {
+          layout.is_page_at(page, old @head, contents, first + start * count)
+        }
+      }
   }
 
-  claim if succeeds { read_page.calls.size * page_ticks >= length }
+  claim if succeeds { hand_over.calls.size * page_ticks >= length }
 
   var current = Page.new(), start: Size = 0
   while start < @head.length {
-    invariant start == min(read_page.calls.size * page_ticks, length)
+    invariant start == min(hand_over.calls.size * page_ticks, length)
       and identical(@head, old @head)
     invariant @input.position() == first + start * count
     invariant every contents: List<u8> {
@@ -108,12 +114,15 @@ pub fn Trace.each_page<E>(edit self, visit: fn(Page) fails E) {
     }
 
     read_page(edit @input, @head, start, edit current)
-    visit(current)
+    hand_over(current, start, visit)
     start += current.length
   }
 
   if @input.fill(1) > 0 { fail Damage.left_over(@head.length) }
 }
+
+// A claim can't name the calls of `visit`, so it names these.
+inline fn hand_over<E>(page: Page, _start: Size, visit: fn(Page) fails E) { visit(page) }
 
 // Replaces `page` with the one that comes next in the input, and whose first tick is `start`.
 fn read_page(edit input: io.Reader, head: Header, start: Size, edit page: Page) {
