@@ -91,6 +91,11 @@ pub fn Trace.each_page<E>(edit self, visit: fn(Page) fails E) {
     }
   }
 
+  // It has no other way to turn a trace down.
+  claim if fails {
+    fails Damage(_) or io.Reader.fill failed _ or hand_over failed _
+  }
+
   // Each page is passed on once and in order, and is what the input's bytes say.
   claim before hand_over(page, start, _) {
     start == hand_over.calls.size * page_ticks
