@@ -35,11 +35,11 @@ pub fn Batches.of(head: Header, offset: Size, file_size: Size?, batch_bytes: Siz
   if head.length <= ticks { none } else { Batches { offset, ticks } }
 }
 
-// The pages for the ticks `start..end`, which are at `offset` in the file.
+// The pages for the ticks `start..end`. `first_page` is where the file's pages begin.
 pub type Batch {
   pub readonly start: Size,
   end: Size,
-  offset: Size,
+  first_page: Size,
   file: read io.File,
   head: read Header,
 }
@@ -82,7 +82,7 @@ pub fn Batches.fold<S: Owned, W: Copy + Owned, R: Copy + Owned, E: Copy>(
       initial,
       start => {
         end = min(start + @ticks, head.length)
-        batch = Batch { start, end, offset: @offset + start * head.components.size, file, head }
+        batch = Batch { start, end, first_page: @offset, file, head }
         var scratch = Spares<W, R>.take_scratch() else blank_scratch
         var result = Spares<W, R>.take_result() else blank_result
         work(batch, edit scratch, edit result)
@@ -102,6 +102,9 @@ pub fn Batches.fold<S: Owned, W: Copy + Owned, R: Copy + Owned, E: Copy>(
 // Returns how many bytes of the file the batch takes.
 pub fn Batch.size(self) -> Size { (@end - @start) * @head.components.size }
 
+// Returns where in the file the pages from this tick on begin.
+fn Batch.offset_of(self, tick: Size) -> Size { @first_page + tick * @head.components.size }
+
 // Scratch space for reading a batch.
 pub data Reading { bytes: List<u8> = [], page: Page = Page.new() }
 
@@ -116,7 +119,7 @@ pub fn Batch.each_page<E>(self, edit reading: Reading, visit: fn(edit Page) fail
       and page.length == min(page_ticks, @end - start)
       and every contents: List<u8> {
         if io.holds(@file.name, contents) {
-          layout.is_page_at(page, @head, contents, @offset + (start - @start) * count)
+          layout.is_page_at(page, @head, contents, @first_page + start * count)
         }
       }
   }
@@ -124,10 +127,10 @@ pub fn Batch.each_page<E>(self, edit reading: Reading, visit: fn(edit Page) fail
   claim if succeeds { @start + hand_over.calls.size * page_ticks >= @end }
 
   reading.bytes.grow_to(read_bytes, 0)
-  var window = Window { end: @offset }, start = @start
+  var window = Window { end: @offset_of(@start) }, start = @start
   while start < @end {
     invariant start == min(@start + hand_over.calls.size * page_ticks, max(@start, @end))
-    invariant window.position() == @offset + (start - @start) * count
+    invariant window.position() == @first_page + start * count
     invariant every contents: List<u8> {
       if io.holds(@file.name, contents) { window.shows(reading.bytes, contents) }
     }
@@ -135,7 +138,7 @@ pub fn Batch.each_page<E>(self, edit reading: Reading, visit: fn(edit Page) fail
     ticks = min(page_ticks, @end - start)
     reading.page.reset(ticks)
     for index in 0..@head.components.size {
-      spec offset = @offset + (start - @start) * count
+      spec offset = @first_page + start * count
 
       invariant start == @start + hand_over.calls.size * page_ticks
       invariant reading.page.length == ticks and window.position() == offset + index * ticks
@@ -181,7 +184,7 @@ spec fn Window.shows(self, bytes: [u8], contents: [u8]) -> Bool {
 // Only a short page can leave part of a lane over, which is then read again.
 fn Batch.refill(self, window: Window, edit bytes: [u8]) -> Window {
   offset = window.end - (window.to - window.from)
-  size = min(read_bytes, @offset + @size() - offset)
+  size = min(read_bytes, @offset_of(@end) - offset)
 
   // The file has become shorter since it was opened.
   if @file.read_at(offset, edit bytes[..size]) < size { fail @file.error(:busy) }
