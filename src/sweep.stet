@@ -401,8 +401,16 @@ fn end_spell<E>(
     spell.busy + spell.settling == 0 and every part in spell.parts { part == Part {} }
   }
 
+  // The callback gets just the spells that the summary has, so none is counted and left unlisted.
+  claim before hand_over(passed, _) { passed == old spell }
+  claim if succeeds {
+    hand_over.calls.size == Int(length > 0)
+      and summary.reported
+        == if length > 0 { old summary.reported + [old spell] } else { old summary.reported }
+  }
+
   if spell.length() == 0 { return }
-  ended(spell)
+  hand_over(spell, ended)
   proof one_more_spell(summary.reported, spell, night, settle)
   proof times_add(night, settle, 0, spell.start, until)
   spec earlier = summary.reported
@@ -432,3 +440,6 @@ fn end_spell<E>(
   spell.busy = 0
   spell.settling = 0
 }
+
+// A claim can't name the calls of `ended`, so it names these.
+inline fn hand_over<E>(spell: Spell, ended: fn(Spell) fails E) { ended(spell) }
