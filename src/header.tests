@@ -46,3 +46,60 @@ test "no line may be missing" {
     each("length 1", "length 1\nsettle 1", "length 1\nsettle 1\ncomponent a 1")
   ) fails Problem.unfinished
 }
+
+// A component's line has a range for each pair, or a single state if the two are the same.
+type Ranges = List<(u8, u8)> where not it.is_empty()
+
+fn lines_of(length: Size, settle: Size, components: [Ranges]) -> List<Text> {
+  var lines: List<Text> = ["length {length}", "settle {settle}"]
+  for number, ranges in components {
+    items = ranges.map(((a, b)) => if a == b { "{a}" } else { "{min(a, b)}-{max(a, b)}" })
+    lines.push("component c{number} " + items.join(","))
+  }
+
+  lines + ["data"]
+}
+
+test "any header means what it says" (
+  length: Size,
+  settle: Size,
+  first: Ranges,
+  rest: List<Ranges>,
+) {
+  components = [first] + rest
+  parsed = parse_text(lines_of(length, settle, components).join("\n"))
+  expect parsed.length == length and parsed.settle == settle
+  expect parsed.components.size == components.size
+  for number, component in parsed.components {
+    expect component.name == "c{number}"
+    for state in 0..256 {
+      expect component.busy_states.has(u8(state))
+        == components[number].any(((a, b)) => min(a, b) <= state <= max(a, b))
+    }
+  }
+}
+
+// Returns what's wrong with these lines, which follow the signature, and where.
+fn fault_in(lines: [Text]) -> (Int, Problem)? {
+  var rest = concat([lines.join("\n"), "\n"]).reversed(), line_number = 1
+  _ = parse(edit line_number, () => rest.pop() else fail Problem.unfinished) catch problem {
+    return (line_number, problem)
+  }
+
+  none
+}
+
+fn four_components() -> List<Text> { lines_of(5, 2, List.filled(4, [(1, 2)])) }
+
+test "a wrong line is named by its number" {
+  var lines = four_components()
+  at = each(0..7)
+  lines[at].add(each("x", " ", "\r"))
+  expect fault_in(lines)?.0 == at + 2
+}
+
+test "a name may not repeat any earlier one" {
+  var lines = four_components()
+  lines.insert(6, "component c{each(0..4)} 9")
+  expect fault_in(lines) == (8, Problem.repeated_name)
+}
