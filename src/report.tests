@@ -1,6 +1,7 @@
 expect clock(0) == "0:00:00.000"
 expect clock(3_599_999) == "0:59:59.999"
 expect clock(90_061_007) == "25:01:01.007"
+expect clock(1 << 56) == "20015998343:52:07.936"
 
 expect percent(2, 3) == "66.7%"
 expect percent(0, 0) == "-"

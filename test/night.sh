@@ -52,6 +52,16 @@ unread=$({
 expect_equal "a night with no data line" "$(cat code) $((unread > 230000000))" "1 1"
 rm night
 
+# A settling period that's longer than any of the nights in src/, and than a core's batch.
+{
+  printf 'sleep-trace 1\nlength %s\nsettle 5400000\ncomponent cpu 35\ndata\n' "$length"
+  head -c 21600000 /dev/zero
+  printf '#'
+  head -c 7199999 /dev/zero
+} > night
+expect_equal "a long settling period" "$("$PROGRAM" spells night | tail -n +2 | tr '\t\n' ' ;')" \
+  "0 5400000 0 5400000 - - -;21600000 27000001 1 5400000 cpu - cpu=5400001;"
+
 # The most runs and spells that a night can have: every component is busy at every other tick.
 restless() {
   printf 'sleep-trace 1\nlength %s\nsettle 0\n' "$length"
