@@ -13,6 +13,13 @@ SPEC.md leaves these open. Each has the answer that the program gives today.
   named. None of them is credited with time that they share.
 - **What does a trace look like?** No format is given, so the program has its own. A state that
   the header doesn't list as busy is quiet.
+- **Should a trace have a checksum?** It has none, so damage to the pages is only noticed if it
+  changes their size. If a crash leaves the end of a file as zeros, and state 0 is quiet, that time
+  is reported as sleep. The alternative is a new format, with a checksum for each page.
+- **Should names be limited in length?** They aren't, so memory grows with the header. The report
+  pads every row to the longest name: one name of 100 KB among 20,000 components takes 3.8 GB. And
+  a header that breaks off inside a name is read on for as long as the states could be part of that
+  name. A limit would end both, but would refuse traces that are accepted today.
 
 ## Rules that must always hold
 1. The asleep, settling and busy times add up exactly to the length of my trace.

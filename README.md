@@ -13,7 +13,7 @@ Finds the runs in a phone's power trace, and says which components cost it its d
 | `invent [--minutes N] [--seed N]` | a trace of an invented phone: by default 8 hours, which is 230 MB |
 
 A TRACE of `-` is standard input. The exit code is 1 for a damaged trace, and 2 for a wrong option
-or a failure to read or write.
+or a failure to read or write. If the output's reader goes away, as `head` does, it's 141.
 
 ## What the words mean
 - A **run** is one component's unbroken time in busy states.
@@ -85,11 +85,11 @@ library's claims as given.
 **Proved, from bytes to pages,** if the input doesn't change while it's read
 - A page marks a component as busy at just the milliseconds when its state is in its busy set. That
   includes a component that stays in one state, and a short last page.
-- A trace that's read in order has each page read once, in order, from the right bytes. So does each
-  core's batch, given where that batch is in the file.
+- A trace that's read in order has each page passed on once, in order, from the right bytes. So does
+  each core's batch, given its first and last millisecond and where the header ends.
 - After its header, a trace that's read in order is refused as damaged exactly when it's shorter or
-  longer than the header says. A file is only divided among the cores if the system says that it has
-  just that size.
+  longer than the header says, unless a read or a later stage fails first. A file is only divided
+  among the cores if the system says that it has just that size.
 - No header line can make its parser panic.
 
 **Proved, from pages to answers,** for any pages and any number of components
@@ -97,7 +97,8 @@ library's claims as given.
 - The asleep, settling and busy times are each the number of such milliseconds, and add up to the
   length of the pages.
 - Every awake millisecond is in just one spell, and the spells come in order. Each has the right
-  start, end, busy and settling times, and names just those who started and prolonged it.
+  start, end, busy and settling times, and names just those who started and prolonged it. A spell is
+  passed on once as it's counted.
 - A component is credited, in each spell and in its total, with exactly the sleep that silencing it
   would win back. It gets none of the time when another was busy, or hadn't settled yet.
 - Each component's busy time, and its numbers of runs and of spells started and prolonged, are right.
@@ -120,6 +121,8 @@ what `StateSet.has` says, and that's proved to be the states that the set was ma
   and taking their results in order; fitting the completed runs into each core's lines; and the
   text of all three commands, with the report's order and its choice of spells.
 - On generated traces: one that has lost or gained bytes gets exit code 1, the reason and no report.
+- On generated headers: what a header means, and that one that breaks off is refused without
+  reading the pages after it, unless they could be the rest of a name or a number.
 - With the built program: all the cores agree with reading in order, and on a whole night, silencing
   each component regains just the sleep that was promised.
-- By examples: what a header means, refusing one that's wrong or cut short, and the report's layout.
+- By examples: the reason and the line that are given for a wrong header, and the report's layout.
