@@ -1,25 +1,7 @@
 # Notes
 
 ## Open questions
-SPEC.md leaves these open. Each has the answer that the program gives today.
-
-- **Was the phone asleep when the recording began?** The trace can't tell, so the first settling
-  period never counts as sleep, and no component is credited with it. A spell that's under way at
-  0 ms has no starter.
-- **What is it to prolong a spell?** A run prolongs a spell if it isn't one of those that started
-  it, and it outlasts every run that began before it. So a run that's hidden inside an earlier one
-  prolongs nothing, and a starter is only named again if it comes back with another run.
-- **Who is responsible in a tie?** All components whose runs begin in the same millisecond are
-  named. None of them is credited with time that they share.
-- **What does a trace look like?** No format is given, so the program has its own. A state that
-  the header doesn't list as busy is quiet.
-- **Should a trace have a checksum?** It has none, so damage to the pages is only noticed if it
-  changes their size. If a crash leaves the end of a file as zeros, and state 0 is quiet, that time
-  is reported as sleep. The alternative is a new format, with a checksum for each page.
-- **Should names be limited in length?** They aren't, so memory grows with the header. The report
-  pads every row to the longest name: one name of 100 KB among 20,000 components takes 3.8 GB. And
-  a header that breaks off inside a name is read on for as long as the states could be part of that
-  name. A limit would end both, but would refuse traces that are accepted today.
+There are none.
 
 ## Rules that must always hold
 1. The asleep, settling and busy times add up exactly to the length of my trace.
@@ -28,10 +10,30 @@ SPEC.md leaves these open. Each has the answer that the program gives today.
 4. The sleep that I'm told I'd regain is just what I'd get from the same trace with that component quiet.
 5. Every spell, with who started it and who prolonged it, is what a plain tick-by-tick pass finds.
 6. A trace that's cut short, or has bytes left over, is refused, and never passes for a whole night.
+7. The held times that `groups` prints, with its `more` and `opening` lines, add up exactly to the
+   report's settling and busy times.
+8. The sleep that I'm told a group would regain is just what I'd get from the same trace with all of
+   its members quiet.
+9. With `--silence`, every answer is what the same trace would give with those components quiet,
+   apart from the report's added line.
 
 ## Other rules
-- `report` prints nothing for a damaged trace. `spells` and `runs` print as they read, so they may
-  print some lines before they find the damage and exit with 1.
+- The trace can't tell whether the phone was asleep when it began, so the first settling period never
+  counts as sleep, and no component or group is credited with it. A spell that's under way at 0 ms
+  has no starter.
+- A run prolongs a spell if it isn't one of those that started it, and it outlasts every run that
+  began before it. So a run that's hidden inside an earlier one prolongs nothing, and a starter is
+  only named again if it comes back with another run.
+- In a tie, all components whose runs begin in the same millisecond are named. None of them alone is
+  credited with time that they share.
+- A trace has the program's own format, which README.md gives. A state that the header doesn't list
+  as busy is quiet.
+- A trace has no checksum, so damage to the pages is only noticed if it changes their size.
+- Names may be of any length, so memory grows with the header, and the report pads every row to the
+  longest name. A header that breaks off inside a name is read on for as long as the states could be
+  part of that name.
+- `report` and `groups` print nothing for a damaged trace. `spells` and `runs` print as they read, so
+  they may print some lines before they find the damage and exit with 1.
 - A file is judged by the size that it has when it's opened. Bytes that are added later aren't read,
   and if it shrinks before it has been read, the exit code is 2.
 - A run or a spell that's still going on when the trace ends is listed as ending there.
@@ -41,3 +43,11 @@ SPEC.md leaves these open. Each has the answer that the program gives today.
 - Component names must differ. Each starts with a letter, and has only ASCII letters, digits and `_.-`.
 - A trace needs at least one component, and may have any number. Its length and its settling period
   may each be from 0 to 2^56 ms.
+- `groups` lists the most held first. In a tie the smaller group comes first, and then the one with
+  the earlier component in the header, at the first member where they differ.
+- A group's `regained` includes the time of the groups within it that `--top` leaves out.
+- `--silence` matches names exactly, with their case and any spaces. A name that's given twice counts
+  once, and every component may be silenced.
+- An empty name or a wrong `--top` exits with 2 before the trace is opened. A name that isn't in the
+  header exits with 2 once the header has been read, so a damaged header is reported before it, and
+  damaged pages aren't. Nothing is printed, and the message gives the first unknown name.
