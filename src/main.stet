@@ -7,14 +7,21 @@ import ./listing
 import ./phone
 import ./report
 import ./run_list
+import ./silence
 import ./trace { Trace }
 
 // Finds what kept a phone from deep sleep. A TRACE of - is standard input.
 type Command =
   | report(trace: cli.FileOrDash)  // sum up the lost sleep, and who's responsible
-  | spells(trace: cli.FileOrDash)  // list every waking spell
-  | runs(trace: cli.FileOrDash)    // list every run of busy states
-  | invent(Invent)                 // write a trace of an invented phone to standard output
+  | spells(trace: cli.FileOrDash, Silencing)  // list every waking spell
+  | runs(trace: cli.FileOrDash, Silencing)  // list every run of busy states
+  | invent(Invent)  // write a trace of an invented phone to standard output
+
+data Silencing {
+  silence: List<Names>,  // answer as if these components, joined by commas, had stayed quiet
+}
+
+type Names = Text where not it.split(',').any(name => name.is_empty()), "has an empty name"
 
 data Invent {
   minutes: u32 = 480,  // how long to record
@@ -22,16 +29,22 @@ data Invent {
 }
 
 Command is cli.Cli
+Silencing is cli.Cli { silence as "--silence NAMES" }
 Invent is cli.Cli
+
+fn open(path: Path?, silenced: [Names], batch_bytes: Size) -> Trace {
+  names = silenced.flat_map(joined => joined.split(',').map(name => "{name}"))
+  Trace.open(path, names, batch_bytes)
+}
 
 fn run(command: Command, batch_bytes: Size) {
   match command {
     :report(file) => {
-      text = report.of_trace(Trace.open(file.path(), batch_bytes))
+      text = report.of_trace(open(file.path(), [], batch_bytes))
       io.with_stdout(add => add(text))
     }
-    :spells(file) => listing.print_spells(Trace.open(file.path(), batch_bytes))
-    :runs(file) => run_list.print(Trace.open(file.path(), batch_bytes))
+    :spells(file, options) => listing.print_spells(open(file.path(), options.silence, batch_bytes))
+    :runs(file, options) => run_list.print(open(file.path(), options.silence, batch_bytes))
     :invent(night) =>
       io.with_stdout(add => phone.record(Int(night.minutes) * 60_000, night.seed, add))
   }
@@ -43,6 +56,7 @@ fn run_tool(batch_bytes: Size) -> u8 {
   run(command, batch_bytes) catch e {
     return match e {
       trace.Damage(damage) => io.report(1, "broken-sleep: {damage}")
+      silence.UnknownName(unknown) => io.report(2, "broken-sleep: {unknown}")
       io.Error(error) => io.report(2, "broken-sleep: {error}")
     }
   }

@@ -101,6 +101,69 @@ fn invented(length: Size, seed: Int) -> List<u8> {
   file
 }
 
+const four_components = """
+  sleep-trace 1
+  length 30
+  settle 2
+  component radio 35
+  component cpu 35
+  component sensors 35
+  component gps 35
+  data
+
+  """
+  + "....############.............."
+  + ".....#......#.........##......"
+  + "............##........##......"
+  + "..............###...........#."
+
+test "silencing a component splits its spell, which others then start" with scenarios {
+  with_tool(() => {
+    expect run_command("spells --silence radio -", input: four_components) == CommandResult {
+      stdout: """
+        start\tend\tbusy\tsettling\tstarted_by\tprolonged_by\tregained
+        0\t2\t0\t2\t-\t-\t-
+        5\t8\t1\t2\tcpu\t-\tcpu=3
+        12\t19\t5\t2\tcpu,sensors\tgps\tgps=3
+        22\t26\t2\t2\tcpu,sensors\t-\t-
+        28\t30\t1\t1\tgps\t-\tgps=2
+
+        """,
+    }
+  })
+}
+
+const silencing_commands: List<Text> = ["spells", "runs"]
+
+test "an unknown or empty name prints nothing, and exits with 2" with scenarios {
+  with_tool(
+    () => for command in silencing_commands {
+      expect run_command("{command} - --silence cpu,modem,Radio", input: four_components)
+        == CommandResult {
+          exit_code: 2,
+          stderr: "broken-sleep: the trace has no component named modem\n",
+        }
+
+      for names in ["", ",", "cpu,", ",cpu", "cpu,,radio", "cpu --silence="] {
+        ran = run_command("{command} sample --silence={names}")
+        expect ran.exit_code == 2 and ran.stdout == "" and ran.stderr.contains("has an empty name")
+      }
+    }
+  )
+}
+
+test "an unknown name is reported after a damaged header, and before damaged pages" with scenarios {
+  with_tool(
+    () => for command in silencing_commands {
+      write_file("bad_header", sample.replace("settle", "settle?"))
+      write_file("bad_pages", sample + ".")
+      expect run_command("{command} bad_header --silence modem").exit_code == 1
+      expect run_command("{command} bad_pages --silence modem").exit_code == 2
+      expect run_command("{command} bad_pages --silence radio,cpu").exit_code == 1
+    }
+  )
+}
+
 fn expect_refusal(input: [u8], message: Str) {
   write_file("damaged", input)
   for command in ["report", "spells", "runs"] {
@@ -424,6 +487,46 @@ test "runs match when some batches have too many to draft" (seed: u32) with scen
   scenarios.run(() => run_tool(batch_bytes), autostart: false, files: [("night", file)], () => {
     expect run_command("runs night") == CommandResult { stdout: plain_runs(night) }
   })
+}
+
+// Rule 9. The names come in any order, in one option or several, and some of them more than once.
+fn expect_silence_is_quiet(edit rng: random.Rng, night: Night) {
+  var quieter = night, options = ""
+  for index in 0..rng.between(1, night.busy.size + 1) {
+    component = rng.below(night.busy.size)
+    quieter = quieter.silenced(component)
+    options.add(if index == 0 or rng.chance(0.5) { " --silence " } else { "," })
+    options.add("c{component}")
+  }
+
+  (file, quieter_file) = (encode(edit rng, night), encode(edit rng, quieter))
+  batch_bytes = rng.between(1, 2) * night.busy.size * 4096
+  scenarios.run(() => run_tool(batch_bytes), autostart: false, files: [("night", file)], () => {
+    for command in silencing_commands {
+      expected = CommandResult { stdout: run_command("{command} -", input: quieter_file).stdout }
+      expect run_command("{command} night{options}") == expected
+      expect run_command("{command}{options} -", input: file) == expected
+    }
+  })
+}
+
+test "silenced components might as well have been quiet" (
+  seed: u32,
+  length: TraceLength,
+  pace: Pace,
+) with scenarios {
+  var rng = random.new(seed)
+  component_count = 1 + rng.below(4)
+  night = random_night(edit rng, length, pace, component_count)
+  expect_silence_is_quiet(edit rng, night)
+}
+
+test "that holds for many components, and for batches with too many runs to draft" with scenarios {
+  var rng = random.new(each(0..4))
+  wide = random_night(edit rng, 300, 10, 70)
+  expect_silence_is_quiet(edit rng, wide)
+  long = long_night(edit rng, [:quiet, :busy, :calm, :restless])
+  expect_silence_is_quiet(edit rng, long)
 }
 
 // Rule 6, from a pipe and from a file that would be read in batches of a page if it were whole.

@@ -96,6 +96,11 @@ pub spec fn Page.is_busy(self, component: Size, tick: Int) -> Bool {
   any lane in @lanes { lane.component == component and is_marked(lane.busy, tick) }
 }
 
+// Returns the same page, had these components stayed quiet.
+pub fn Page.without(self, silenced: Set<Size>) -> Page {
+  Page { length: @length, lanes: @lanes.filter(lane => not silenced.has(lane.component)) }
+}
+
 // Returns the first tick from `from` on that has a bit in `marks`, or else the page's length.
 // `marks` gives a mask's words.
 pub inline fn Page.find_tick(self, from: Tick, marks: fn(Word) -> u64) -> Size {

@@ -8,11 +8,12 @@ import ./page { Page }
 import ./run_lines { RunLines, Sheet }
 import ./run_order { Sorter }
 import ./runs { Carry, Run }
+import ./silence { Silence }
 import ./trace { Trace }
 
 pub fn print(take opened: Trace) {
   var input = opened
-  head = input.head
+  (head, silence) = (input.head, input.silence)
   var printer = Printer.new(head)
   io.with_stdout(add => add("component\tstart\tend\n"))
   if (input.batches, input.file) is (some(batches), some(file)) {
@@ -22,11 +23,13 @@ pub fn print(take opened: Trace) {
       printer,
       Desk.new(head),
       Draft.new(head),
-      (batch, edit desk, edit draft) => draft.write(batch, head, edit desk),
+      (batch, edit desk, edit draft) => draft.write(batch, head, silence, edit desk),
       (edit state, draft) => io.with_stdout(add => state.add_draft(draft, head, add)),
     )
   } else {
-    input.each_page(page => io.with_stdout(add => printer.add_page(page, head, add)))
+    input.each_page(recorded => silence.apply(recorded, page => {
+      io.with_stdout(add => printer.add_page(page, head, add))
+    }))
   }
 
   io.with_stdout(add => printer.finish(head, add))
@@ -92,13 +95,13 @@ fn Draft.new(head: Header) -> Draft {
   Draft { sheet: Sheet.new(leaves_gaps: true), carry: Carry.new(head.components.size), rest: [] }
 }
 
-fn Draft.write(edit self, batch: Batch, head: Header, edit desk: Desk) {
+fn Draft.write(edit self, batch: Batch, head: Header, silence: Silence, edit desk: Desk) {
   @sheet.clear()
   @carry.restart(batch.start)
   @rest.clear()
 
   var lines_left = batch.size() / longest_line(head) - head.components.size
-  batch.each_page(edit desk.reading, (edit page) => {
+  batch.each_page(edit desk.reading, (edit recorded) => silence.apply(recorded, page => {
     lines_left -= count_starts(page)
     if lines_left < 0 {
       @rest.push(page)
@@ -107,7 +110,7 @@ fn Draft.write(edit self, batch: Batch, head: Header, edit desk: Desk) {
         desk.lines.add(ended, head, edit @sheet, (edit _) => {})
       })
     }
-  })
+  }))
 }
 
 fn longest_line(head: Header) -> Int {

@@ -9,6 +9,7 @@ import ./batches { Batches, Reading }
 import ./header { Header }
 import ./layout
 import ./page { Page, page_ticks }
+import ./silence { Silence }
 import ./sweep { Spell, Summary, Sweep }
 
 pub type Damage =
@@ -30,8 +31,10 @@ Damage is Shown {
 }
 
 // An open trace, whose header has been read. If it has `batches`, its pages can be read from those.
+// Pages are read as they were recorded, so `silence` has to be applied to each.
 pub type Trace {
   pub readonly head: Header,
+  pub readonly silence: Silence,
   pub readonly batches: Batches?,
   input: io.Reader,
   pub readonly file: io.File?,
@@ -39,7 +42,7 @@ pub type Trace {
   claim @input.end == system.no_limit
 
 // Opens standard input if there's no path.
-pub fn Trace.open(path: Path?, batch_bytes: Size) -> Trace {
+pub fn Trace.open(path: Path?, silenced: [Text], batch_bytes: Size) -> Trace {
   // Rule 6: only a file of just the right size skips the checks of `each_page`.
   claim if succeeds and result.batches is some(batches) {
     batches.offset == result.input.position()
@@ -52,6 +55,7 @@ pub fn Trace.open(path: Path?, batch_bytes: Size) -> Trace {
   head = read_header(edit input)
   Trace {
     batches: Batches.of(head, input.position(), input.size(), batch_bytes),
+    silence: Silence.of(head, silenced),
     head,
     input,
     file,
@@ -173,6 +177,7 @@ pub fn Trace.fold_spells<S: Owned, E: Copy>(
 ) -> (S, Summary) {
   claim if succeeds { result.1.times.total() == @head.length }
 
+  silence = @silence
   var sweep = Sweep.new(@head.settle, @head.components.size), state = initial
   if (@batches, @file) is (some(batches), some(file)) {
     (sweep, state) = batches.fold(
@@ -183,13 +188,16 @@ pub fn Trace.fold_spells<S: Owned, E: Copy>(
       List<Page>(),
       (batch, edit reading, edit pages) => batch.read_pages(edit reading, edit pages),
       (edit both, pages) => {
-        for page in pages { both.0.advance(page, spell => visit(edit both.1, spell)) }
+        for recorded in pages {
+          silence.apply(recorded, page => both.0.advance(page, spell => visit(edit both.1, spell)))
+        }
+
         caught_up(edit both.1)
       },
     )
   } else {
-    @each_page(page => {
-      sweep.advance(page, spell => visit(edit state, spell))
+    @each_page(recorded => {
+      silence.apply(recorded, page => sweep.advance(page, spell => visit(edit state, spell)))
       caught_up(edit state)
     })
   }
