@@ -9,10 +9,15 @@ pub fn print_spells(take opened: Trace) {
   var input = opened
   head = input.head
   io.with_stdout(add => add("start\tend\tbusy\tsettling\tstarted_by\tprolonged_by\tregained\n"))
-  _ = input.fold_spells("", (edit lines, spell) => {
-    add_spell(edit lines, spell, head)
-    if lines.size >= print_size { print_lines(edit lines) }
-  }, print_lines)
+  _ = input.fold_spells(
+    "",
+    (edit lines, spell) => {
+      add_spell(edit lines, spell, head)
+      if lines.size >= print_size { print_lines(edit lines) }
+    },
+    print_lines,
+    (edit _, _) => {},
+  )
 }
 
 const print_size = 32 * 1024

@@ -12,7 +12,7 @@ import ./trace { Trace }
 
 // Finds what kept a phone from deep sleep. A TRACE of - is standard input.
 type Command =
-  | report(trace: cli.FileOrDash)  // sum up the lost sleep, and who's responsible
+  | report(trace: cli.FileOrDash, Silencing)  // sum up the lost sleep, and who's responsible
   | spells(trace: cli.FileOrDash, Silencing)  // list every waking spell
   | runs(trace: cli.FileOrDash, Silencing)  // list every run of busy states
   | invent(Invent)  // write a trace of an invented phone to standard output
@@ -39,8 +39,8 @@ fn open(path: Path?, silenced: [Names], batch_bytes: Size) -> Trace {
 
 fn run(command: Command, batch_bytes: Size) {
   match command {
-    :report(file) => {
-      text = report.of_trace(open(file.path(), [], batch_bytes))
+    :report(file, options) => {
+      text = report.of_trace(open(file.path(), options.silence, batch_bytes))
       io.with_stdout(add => add(text))
     }
     :spells(file, options) => listing.print_spells(open(file.path(), options.silence, batch_bytes))

@@ -133,7 +133,42 @@ test "silencing a component splits its spell, which others then start" with scen
   })
 }
 
-const silencing_commands: List<Text> = ["spells", "runs"]
+test "the report says what silencing regains, and keeps the silenced rows" with scenarios {
+  with_tool(() => {
+    write_file("night", four_components)
+    expect run_command("report night --silence sensors,cpu --silence sensors") == CommandResult {
+      stdout: """
+        A trace of 0:00:00.030, with a settling period of 2 ms
+        Silencing cpu,sensors regains 0:00:00.004
+
+        asleep    0:00:00.011  36.7%
+        settling  0:00:00.005  16.7%
+        busy      0:00:00.014  46.7%
+
+        component  runs         busy  started  prolonged     regained
+        radio         1  0:00:00.012        1          0  0:00:00.010
+        gps           2  0:00:00.004        1          1  0:00:00.003
+        cpu           0  0:00:00.000        0          0  0:00:00.000
+        sensors       0  0:00:00.000        0          0  0:00:00.000
+
+        Of 0:00:00.019 awake, 0:00:00.006 can't be regained by silencing one component.
+
+        3 waking spells
+
+                 at       length  started by  prolonged by
+        0:00:00.004  0:00:00.015  radio       gps
+        0:00:00.000  0:00:00.002  -           -
+        0:00:00.028  0:00:00.002  gps         -
+
+        """,
+    }
+
+    expect run_command("report night --silence gps,sensors,cpu,radio").stdout.lines()[1]
+      == "Silencing radio,cpu,sensors,gps regains 0:00:00.021"
+  })
+}
+
+const silencing_commands: List<Text> = ["report", "spells", "runs"]
 
 test "an unknown or empty name prints nothing, and exits with 2" with scenarios {
   with_tool(
@@ -491,19 +526,26 @@ test "runs match when some batches have too many to draft" (seed: u32) with scen
 
 // Rule 9. The names come in any order, in one option or several, and some of them more than once.
 fn expect_silence_is_quiet(edit rng: random.Rng, night: Night) {
-  var quieter = night, options = ""
+  var quieter = night, options = "", is_silenced = night.busy.map(_ => false)
   for index in 0..rng.between(1, night.busy.size + 1) {
     component = rng.below(night.busy.size)
     quieter = quieter.silenced(component)
+    is_silenced[component] = true
     options.add(if index == 0 or rng.chance(0.5) { " --silence " } else { "," })
     options.add("c{component}")
   }
+
+  names = cell(night.busy.size, c => if is_silenced[c] { "c{c}" } else { none })
+  regained = night.awake_time() - quieter.awake_time()
+  added_line = "Silencing {names} regains {plain_clock(regained)}"
 
   (file, quieter_file) = (encode(edit rng, night), encode(edit rng, quieter))
   batch_bytes = rng.between(1, 2) * night.busy.size * 4096
   scenarios.run(() => run_tool(batch_bytes), autostart: false, files: [("night", file)], () => {
     for command in silencing_commands {
-      expected = CommandResult { stdout: run_command("{command} -", input: quieter_file).stdout }
+      var stdout = run_command("{command} -", input: quieter_file).stdout
+      if command == "report" { stdout.insert(stdout.find_or_end('\n'), "\n" + added_line) }
+      expected = CommandResult { stdout }
       expect run_command("{command} night{options}") == expected
       expect run_command("{command}{options} -", input: file) == expected
     }

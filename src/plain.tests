@@ -68,6 +68,8 @@ pub fn Night.awake(self) -> List<Bool> {
   awake
 }
 
+pub fn Night.awake_time(self) -> Size { @awake().count(is_awake => is_awake) }
+
 // The last three lists have an item for each component.
 pub data Waking {
   span: Span,

@@ -2,18 +2,40 @@
 import unicode
 import ./header { Header }
 import ./listing
-import ./sweep { Spell, Summary }
+import ./silence { Silence }
+import ./sweep { Spell, Summary, Sweep }
 import ./trace { Trace }
 
 const spells_shown = 10
 
+// A pipe can't be read twice, so if components are silenced, `recorded` follows the night that
+// still has them at the same time.
+data Findings { longest: List<Spell> = [], recorded: Sweep? }
+
 // Reads the whole trace first, so a damaged one gives no report.
 pub fn of_trace(take opened: Trace) -> Text {
   var input = opened
-  (longest, summary) = input.fold_spells(List<Spell>(), keep_if_long, (edit _) => {})
-  head = input.head
+  (head, silence) = (input.head, input.silence)
+  is_silenced = not silence.components.is_empty()
+  (Findings { longest, recorded }, summary) = input.fold_spells(
+    Findings {
+      recorded: if is_silenced { Sweep.new(head.settle, head.components.size) } else { none },
+    },
+    (edit found, spell) => keep_if_long(edit found.longest, spell),
+    (edit _) => {},
+    (edit found, page) => if edit found.recorded is some(night) {
+      night.advance(page, _ => {})
+    },
+  )
+
+  var title =
+    "A trace of {clock(head.length)}, with a settling period of {head.settle.with_commas()} ms\n"
+  if recorded is some(night) {
+    title.add(silence_line(head, silence, summary, night.finish(_ => {})))
+  }
 
   sections = [
+    title,
     times_section(head, summary),
     components_section(head, summary),
     spells_section(head, summary.spells, longest),
@@ -32,14 +54,18 @@ fn keep_if_long(edit longest: List<Spell>, spell: Spell) {
   longest.truncate(spells_shown)
 }
 
+fn silence_line(head: Header, silence: Silence, silenced: Summary, recorded: Summary) -> Text {
+  names = silence.components.map(component => head.components[component].name).join(",")
+  "Silencing {names} regains {clock(silenced.times.asleep - recorded.times.asleep)}\n"
+}
+
 fn times_section(head: Header, summary: Summary) -> Text {
   times = summary.times
   rows = [("asleep", times.asleep), ("settling", times.settling), ("busy", times.busy)]
-  "A trace of {clock(head.length)}, with a settling period of {head.settle.with_commas()} ms\n\n"
-    + unicode.format_table(
-      rows.map(((name, time)) => ["{name}", clock(time), percent(time, head.length)]),
-      [:left, :right, :right],
-    )
+  unicode.format_table(
+    rows.map(((name, time)) => ["{name}", clock(time), percent(time, head.length)]),
+    [:left, :right, :right],
+  )
 }
 
 // Lists the components that cost the most sleep first.

@@ -167,40 +167,59 @@ fn read_page(edit input: io.Reader, head: Header, start: Size, edit page: Page) 
   }
 }
 
-// Reads all the pages, and calls `visit` with each spell. It calls `caught_up` before it may have
-// to wait for more of the trace. Those calls come one at a time, but on any core.
+// Reads all the pages, on all cores if it can, and calls `visit` with each in order. It calls
+// `caught_up` before it may have to wait for more of the trace. Those calls come one at a time, but
+// on any core.
+pub fn Trace.fold_pages<S: Owned, E: Copy>(
+  edit self,
+  take initial: S,
+  visit: concurrent fn(edit S, Page) fails E,
+  caught_up: concurrent fn(edit S) fails E,
+) -> S {
+  if (@batches, @file) is (some(batches), some(file)) {
+    return batches.fold(
+      file,
+      @head,
+      initial,
+      Reading {},
+      List<Page>(),
+      (batch, edit reading, edit pages) => batch.read_pages(edit reading, edit pages),
+      (edit state, pages) => {
+        for page in pages { visit(edit state, page) }
+        caught_up(edit state)
+      },
+    )
+  }
+
+  var state = initial
+  @each_page(page => {
+    visit(edit state, page)
+    caught_up(edit state)
+  })
+
+  state
+}
+
+// Like `fold_pages`, but calls `visit` with each spell of the silenced night. `visit_recorded` gets
+// each page before it's silenced.
 pub fn Trace.fold_spells<S: Owned, E: Copy>(
   edit self,
   take initial: S,
   visit: concurrent fn(edit S, Spell) fails E,
   caught_up: concurrent fn(edit S) fails E,
+  visit_recorded: concurrent fn(edit S, Page) fails E,
 ) -> (S, Summary) {
   claim if succeeds { result.1.times.total() == @head.length }
 
-  silence = @silence
-  var sweep = Sweep.new(@head.settle, @head.components.size), state = initial
-  if (@batches, @file) is (some(batches), some(file)) {
-    (sweep, state) = batches.fold(
-      file,
-      @head,
-      (sweep, state),
-      Reading {},
-      List<Page>(),
-      (batch, edit reading, edit pages) => batch.read_pages(edit reading, edit pages),
-      (edit both, pages) => {
-        for recorded in pages {
-          silence.apply(recorded, page => both.0.advance(page, spell => visit(edit both.1, spell)))
-        }
-
-        caught_up(edit both.1)
-      },
-    )
-  } else {
-    @each_page(recorded => {
-      silence.apply(recorded, page => sweep.advance(page, spell => visit(edit state, spell)))
-      caught_up(edit state)
-    })
-  }
+  silence = copy @silence
+  var (sweep, state) = @fold_pages(
+    (Sweep.new(@head.settle, @head.components.size), initial),
+    (edit both, recorded) => {
+      visit_recorded(edit both.1, recorded)
+      silence.apply(recorded, page => both.0.advance(page, spell => visit(edit both.1, spell)))
+    },
+    (edit both) => caught_up(edit both.1),
+  )
 
   // Checked on every run, because only tests show that the pages cover the trace.
   if sweep.timer.now != @head.length { panic("the pages don't add up to the trace's length") }
