@@ -70,6 +70,21 @@ pub fn Night.awake(self) -> List<Bool> {
 
 pub fn Night.awake_time(self) -> Size { @awake().count(is_awake => is_awake) }
 
+// Returns the components that hold each tick: those that are busy at it, or in the settling period
+// before it.
+pub fn Night.holders(self) -> List<List<Int>> {
+  var holders = List.filled(@length(), List<Int>())
+  for component, lane in @busy {
+    var last_busy: Int? = none
+    for tick, is_busy in lane {
+      if is_busy { last_busy = tick }
+      if last_busy is some(last) and tick - last <= @settle { holders[tick].push(component) }
+    }
+  }
+
+  holders
+}
+
 // The last three lists have an item for each component.
 pub data Waking {
   span: Span,
