@@ -72,8 +72,8 @@ pub fn Night.awake_time(self) -> Size { @awake().count(is_awake => is_awake) }
 
 // Returns the components that hold each tick: those that are busy at it, or in the settling period
 // before it.
-pub fn Night.holders(self) -> List<List<Int>> {
-  var holders = List.filled(@length(), List<Int>())
+pub fn Night.holders(self) -> List<List<Size>> {
+  var holders = List.filled(@length(), List<Size>())
   for component, lane in @busy {
     var last_busy: Int? = none
     for tick, is_busy in lane {
@@ -83,6 +83,17 @@ pub fn Night.holders(self) -> List<List<Int>> {
   }
 
   holders
+}
+
+// Returns the time that each group holds, after the opening.
+pub fn Night.groups(self) -> Map<List<Size>, Size> {
+  var held = Map<List<Size>, Size>()
+  awake = @awake()
+  for tick, members in @holders() {
+    if tick >= @settle and awake[tick] { held.get_or_insert(members, 0) += 1 }
+  }
+
+  held
 }
 
 // The last three lists have an item for each component.

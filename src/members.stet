@@ -1,0 +1,39 @@
+// Sets of components. Those of one trace all have the same number of words, so equal sets are `==`.
+import masks
+
+// Component `c` is bit `c % 64` of word `c / 64`.
+pub type Members { words: List<u64> }
+
+pub Members is Equal
+
+// Returns the empty set, for a trace with this many components.
+pub fn Members.new(component_count: Size) -> Members {
+  Members { words: List.filled(component_count.ceil_div(64), 0) }
+}
+
+// Becomes the set of the components whose mask has this tick. Call it from a `simd fn`.
+pub inline fn Members.gather(edit self, held: [u64], tick: masks.Lane64) {
+  require held.size == 64 * @words.size
+
+  bit = u64(1) << tick
+  for at in 0..@words.size {
+    block = held[64 * at..64 * (at + 1)]
+    @words[at] = masks.bitmask_x64(k => (block[k] & bit) != 0)
+  }
+}
+
+pub inline fn Members.is_empty(self) -> Bool { @words.all(word => word == 0) }
+
+// Returns the members in the header's order.
+pub fn Members.list(self) -> List<Size> {
+  var components = List<Size>()
+  for at, word in @words {
+    var rest = word
+    while rest != 0 {
+      components.push(64 * at + masks.first_set_bit(rest))
+      rest = masks.clear_first_set_bit(rest)
+    }
+  }
+
+  components
+}
