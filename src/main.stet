@@ -3,6 +3,7 @@
 import cli
 import io
 import ./batches
+import ./group_list
 import ./listing
 import ./phone
 import ./report
@@ -11,16 +12,24 @@ import ./silence
 import ./trace { Trace }
 
 // Finds what kept a phone from deep sleep. A TRACE of - is standard input.
+// With --silence NAMES, a TRACE is read as if those components had stayed quiet.
 type Command =
   | report(trace: cli.FileOrDash, Silencing)  // sum up the lost sleep, and who's responsible
   | spells(trace: cli.FileOrDash, Silencing)  // list every waking spell
   | runs(trace: cli.FileOrDash, Silencing)  // list every run of busy states
+  | groups(trace: cli.FileOrDash, Groups)  // list the components that lose sleep together
   | invent(Invent)  // write a trace of an invented phone to standard output
 
 data Silencing {
   silence: List<Names>,  // answer as if these components, joined by commas, had stayed quiet
 }
 
+data Groups {
+  top: Top = 20,         // how many groups to list
+  silence: List<Names>,  // answer as if these components, joined by commas, had stayed quiet
+}
+
+type Top = Int where 1 <= it <= 10_000
 type Names = Text where not it.split(',').any(name => name.is_empty()), "has an empty name"
 
 data Invent {
@@ -30,6 +39,7 @@ data Invent {
 
 Command is cli.Cli
 Silencing is cli.Cli { silence as "--silence NAMES" }
+Groups is cli.Cli { top as "--top N", silence as "--silence NAMES" }
 Invent is cli.Cli
 
 fn open(path: Path?, silenced: [Names], batch_bytes: Size) -> Trace {
@@ -45,6 +55,8 @@ fn run(command: Command, batch_bytes: Size) {
     }
     :spells(file, options) => listing.print_spells(open(file.path(), options.silence, batch_bytes))
     :runs(file, options) => run_list.print(open(file.path(), options.silence, batch_bytes))
+    :groups(file, options) =>
+      group_list.print(open(file.path(), options.silence, batch_bytes), options.top)
     :invent(night) =>
       io.with_stdout(add => phone.record(Int(night.minutes) * 60_000, night.seed, add))
   }

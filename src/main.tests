@@ -168,11 +168,83 @@ test "the report says what silencing regains, and keeps the silenced rows" with 
   })
 }
 
-const silencing_commands: List<Text> = ["report", "spells", "runs"]
+fn groups_result(lines: [Text]) -> CommandResult {
+  CommandResult { stdout: "held\tregained\tcomponents\n" + lines.join("\n") + "\n" }
+}
+
+test "groups lists who holds the awake time, and what silencing them would regain" with scenarios {
+  with_tool(() => {
+    head = "sleep-trace 1\nlength 12\nsettle 2\ncomponent radio 35\ncomponent cpu 35\ndata\n"
+    write_file("night", head + "....###....." + "......###...")
+    expect run_command("groups night")
+      == groups_result(["3\t7\tradio,cpu", "2\t2\tradio", "2\t2\tcpu", "2\t-\t(opening)"])
+
+    write_file("night", head.replace("12\nsettle 2", "3\nsettle 5") + ".#." + "...")
+    expect run_command("groups night") == groups_result(["3\t-\t(opening)"])
+
+    write_file("night", four_components)
+    expect run_command("groups night --silence radio") == groups_result([
+      "6\t9\tcpu,sensors",
+      "5\t5\tgps",
+      "3\t3\tcpu",
+      "1\t6\tsensors,gps",
+      "1\t16\tcpu,sensors,gps",
+      "2\t-\t(opening)",
+    ])
+  })
+}
+
+test "groups breaks ties by size and then by the header, and sums up the rest" with scenarios {
+  with_tool(() => {
+    night = "sleep-trace 1\nlength 30\nsettle 1\n"
+      + "component wifi 35\ncomponent cpu 35\ncomponent gps 35\ndata\n"
+      + "#.......#...#.......#.....#..."
+      + "....#...#.......#...#........."
+      + "............#...#...#..##....."
+    expect run_command("groups - --top 5", input: night) == groups_result([
+      "3\t3\twifi",
+      "3\t3\tgps",
+      "2\t2\tcpu",
+      "2\t7\twifi,cpu",
+      "2\t8\twifi,gps",
+      "4\t-\t(2 more)",
+      "1\t-\t(opening)",
+    ])
+
+    expect run_command("groups - --top 6", input: night).stdout.contains("\t(1 more)\n")
+    expect not run_command("groups - --top 7", input: night).stdout.contains("more")
+  })
+}
+
+test "groups lists from 1 to 10,000" with scenarios {
+  with_tool(() => {
+    for top in ["1", "10000"] {
+      expect run_command("groups sample --top {top}").exit_code == 0
+    }
+
+    for top in ["0", "-1", "10001", "1.5", "x", "", "99999999999999999999"] {
+      ran = run_command("groups sample --top={top}")
+      expect ran.exit_code == 2 and ran.stdout == ""
+    }
+  })
+}
+
+test "the help shows groups and silencing" with scenarios {
+  with_tool(() => {
+    expect run_command("--help").stdout.contains("groups")
+    expect run_command("--help").stdout.contains("--silence")
+    expect run_command("groups --help").stdout.contains("--top N")
+    for command in trace_commands {
+      expect run_command("{command} --help").stdout.contains("--silence NAMES")
+    }
+  })
+}
+
+const trace_commands: List<Text> = ["report", "spells", "runs", "groups"]
 
 test "an unknown or empty name prints nothing, and exits with 2" with scenarios {
   with_tool(
-    () => for command in silencing_commands {
+    () => for command in trace_commands {
       expect run_command("{command} - --silence cpu,modem,Radio", input: four_components)
         == CommandResult {
           exit_code: 2,
@@ -189,7 +261,7 @@ test "an unknown or empty name prints nothing, and exits with 2" with scenarios 
 
 test "an unknown name is reported after a damaged header, and before damaged pages" with scenarios {
   with_tool(
-    () => for command in silencing_commands {
+    () => for command in trace_commands {
       write_file("bad_header", sample.replace("settle", "settle?"))
       write_file("bad_pages", sample + ".")
       expect run_command("{command} bad_header --silence modem").exit_code == 1
@@ -199,12 +271,20 @@ test "an unknown name is reported after a damaged header, and before damaged pag
   )
 }
 
+test "groups prints nothing for a silenced trace that's cut short" with scenarios {
+  with_tool(() => {
+    write_file("night", four_components[..four_components.size - 1])
+    ran = run_command("groups night --silence gps")
+    expect ran.exit_code == 1 and ran.stdout == ""
+  })
+}
+
 fn expect_refusal(input: [u8], message: Str) {
   write_file("damaged", input)
-  for command in ["report", "spells", "runs"] {
+  for command in trace_commands {
     ran = run_command("{command} -", input: input)
     expect ran.exit_code == 1 and ran.stderr == "broken-sleep: {message}\n"
-    if command == "report" { expect ran.stdout == "" }
+    if command is "report" | "groups" { expect ran.stdout == "" }
     expect run_command("{command} damaged") == ran
   }
 }
@@ -377,6 +457,25 @@ fn plain_runs(night: Night) -> Text {
   "component\tstart\tend\n" + lines.join("")
 }
 
+// What a group regains is found by silencing it, and not from the other groups.
+fn plain_groups(night: Night, top: Size) -> CommandResult {
+  ranked = night.groups().into_list().sorted_by(((members, held)) => (-held, members.size, members))
+  awake = night.awake_time()
+  var lines = List<Text>()
+  for (members, held) in ranked.first_items(top) {
+    var quieter = night
+    for component in members { quieter = quieter.silenced(component) }
+    lines.push("{held}\t{awake - quieter.awake_time()}\t{members.map(c => "c{c}").join(",")}")
+  }
+
+  if ranked.size > top {
+    lines.push("{ranked[top..].sum(((_, held)) => held)}\t-\t({ranked.size - top} more)")
+  }
+
+  lines.push("{min(night.settle, night.length())}\t-\t(opening)")
+  groups_result(lines)
+}
+
 // These nights are shorter than a minute.
 fn plain_clock(ms: Int) -> Text { "0:00:{(ms / 1000).zero_pad(2)}.{(ms % 1000).zero_pad(3)}" }
 
@@ -441,9 +540,13 @@ fn expect_plain_answers(edit rng: random.Rng, night: Night) {
   runs = CommandResult { stdout: plain_runs(night) }
   report_lines = plain_report(night)
   batch_bytes = rng.between(1, 2) * night.busy.size * 4096
+  top = rng.between(1, 20)
+  (groups, top_groups) = (plain_groups(night, 20), plain_groups(night, top))
   scenarios.run(() => run_tool(batch_bytes), autostart: false, files: [("night", file)], () => {
     expect run_command("spells -", input: file) == spells and run_command("spells night") == spells
     expect run_command("runs -", input: file) == runs and run_command("runs night") == runs
+    expect run_command("groups -", input: file) == groups
+    expect run_command("groups night --top {top}") == top_groups
     reported = run_command("report night")
     expect reported == run_command("report -", input: file)
     expect without_layout(reported.stdout) == report_lines
@@ -542,7 +645,7 @@ fn expect_silence_is_quiet(edit rng: random.Rng, night: Night) {
   (file, quieter_file) = (encode(edit rng, night), encode(edit rng, quieter))
   batch_bytes = rng.between(1, 2) * night.busy.size * 4096
   scenarios.run(() => run_tool(batch_bytes), autostart: false, files: [("night", file)], () => {
-    for command in silencing_commands {
+    for command in trace_commands {
       var stdout = run_command("{command} -", input: quieter_file).stdout
       if command == "report" { stdout.insert(stdout.find_or_end('\n'), "\n" + added_line) }
       expected = CommandResult { stdout }

@@ -24,6 +24,30 @@ pub inline fn Members.gather(edit self, held: [u64], tick: masks.Lane64) {
 
 pub inline fn Members.is_empty(self) -> Bool { @words.all(word => word == 0) }
 
+pub fn Members.count(self) -> Size { @words.sum(word => word.count_ones()) }
+
+pub inline fn Members.is_within(self, other: Members) -> Bool {
+  require @words.size == other.words.size
+
+  for at, word in @words {
+    if (word & ~other.words[at]) != 0 { return false }
+  }
+
+  true
+}
+
+// Whether this set has the first component that's in just one of the two.
+pub inline fn Members.comes_before(self, other: Members) -> Bool {
+  require @words.size == other.words.size
+
+  for at, word in @words {
+    differences = word ^ other.words[at]
+    if differences != 0 { return ((word >> masks.first_set_bit(differences)) & 1) == 1 }
+  }
+
+  false
+}
+
 // Returns the members in the header's order.
 pub fn Members.list(self) -> List<Size> {
   var components = List<Size>()

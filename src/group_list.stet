@@ -1,0 +1,30 @@
+// Lists the groups of components that lose sleep together, in the same form as the spells.
+import io
+import ./census { Census }
+import ./ranking { Ranking }
+import ./trace { Trace }
+
+// Reads the whole trace first, so a damaged one prints nothing.
+pub fn print(take opened: Trace, top: Size) {
+  var input = opened
+  (head, silence) = (input.head, input.silence)
+  census = input.fold_pages(
+    Census.new(head.settle, head.components.size),
+    (edit so_far, recorded) => silence.apply(recorded, page => so_far.advance(page)),
+    (edit _) => {},
+  )
+
+  // Checked on every run, because only tests show that the pages cover the trace.
+  if census.holds.now != head.length { panic("the pages don't add up to the trace's length") }
+  ranked = Ranking.of(census.held, top)
+  io.with_stdout(add => {
+    add("held\tregained\tcomponents\n")
+    for row in ranked.listed {
+      names = row.group.members.list().map(component => head.components[component].name)
+      add("{row.group.held}\t{row.regained}\t{names.join(",")}\n")
+    }
+
+    if ranked.more > 0 { add("{ranked.more_held}\t-\t({ranked.more} more)\n") }
+    add("{census.opening()}\t-\t(opening)\n")
+  })
+}
