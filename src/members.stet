@@ -36,6 +36,13 @@ pub inline fn Members.is_within(self, other: Members) -> Bool {
   true
 }
 
+// Keeps just the members that `other` has too.
+pub fn Members.retain(edit self, other: Members) {
+  require @words.size == other.words.size
+
+  for at in 0..@words.size { @words[at] &= other.words[at] }
+}
+
 // Whether this set has the first component that's in just one of the two.
 pub inline fn Members.comes_before(self, other: Members) -> Bool {
   require @words.size == other.words.size
