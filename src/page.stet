@@ -98,6 +98,11 @@ pub spec fn Page.is_busy(self, component: Size, tick: Int) -> Bool {
 
 // Returns the same page, had these components stayed quiet.
 pub fn Page.without(self, silenced: Set<Size>) -> Page {
+  claim result.length == @length
+  claim every component: Size, tick: Int {
+    result.is_busy(component, tick) == (@is_busy(component, tick) and not silenced.has(component))
+  }
+
   Page { length: @length, lanes: @lanes.filter(lane => not silenced.has(lane.component)) }
 }
 

@@ -12,16 +12,26 @@ UnknownName is Shown {
 pub type Silence { pub readonly components: Set<Size> }
 
 pub fn Silence.of(head: Header, names: [Text]) -> Silence {
-  wanted = Set.of(names)
-  var components = Set<Size>(), found = Set<Text>()
-  for index, component in head.components {
-    if not wanted.has(component.name) { continue }
-    components.add(index)
-    found.add(component.name)
+  claim succeeds == every name in names {
+    any component in head.components { component.name == name }
   }
 
+  claim if succeeds {
+    every index: Size {
+      result.components.has(index)
+        == (head.components.get(index) is some(component) and names.has(component.name))
+    }
+  }
+
+  known = Set.of(head.components.map(component => component.name))
   for name in names {
-    if not found.has(name) { fail UnknownName { name } }
+    if not known.has(name) { fail UnknownName { name } }
+  }
+
+  wanted = Set.of(names)
+  var components = Set<Size>()
+  for index, component in head.components {
+    if wanted.has(component.name) { components.add(index) }
   }
 
   Silence { components }
@@ -29,5 +39,21 @@ pub fn Silence.of(head: Header, names: [Text]) -> Silence {
 
 // Calls `visit` with the page as it would have been. It's only copied if something is silenced.
 pub inline fn Silence.apply<E>(self, recorded: Page, visit: fn(Page) fails E) {
-  if @components.is_empty() { visit(recorded) } else { visit(recorded.without(@components)) }
+  // Rule 9: the silenced components are quiet, and the others are just as they were.
+  claim hand_over.calls.size == 1
+  claim before hand_over(page, _) {
+    page.length == recorded.length and every component: Size, tick: Int {
+      page.is_busy(component, tick)
+        == (recorded.is_busy(component, tick) and not @components.has(component))
+    }
+  }
+
+  if @components.is_empty() {
+    hand_over(recorded, visit)
+  } else {
+    hand_over(recorded.without(@components), visit)
+  }
 }
+
+// A claim can't name the calls of `visit`, so it names these.
+inline fn hand_over<E>(page: Page, visit: fn(Page) fails E) { visit(page) }
