@@ -12,7 +12,7 @@ fn expect_plain_holders(night: Night, shortest: Ticks) {
     for page in paging.pages_of(night, length) {
       for word in 0..page.length.ceil_div(word_ticks) {
         start = holds.now
-        changes = holds.advance(page, word)
+        changes = holds.advance(page, word, proof_only(Timeline {}))
         for tick in start..holds.now {
           bit = u64(1) << (tick - start)
           expect [0, 1, 2].filter(c => (holds.masks[c] & bit) != 0) == holders[tick]

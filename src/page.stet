@@ -58,7 +58,7 @@ pub inline fn Lane.busy_since(self, tick: Tick) -> Size? {
   last * word_ticks + quiet.bit_width()
 }
 
-proof fn highest_bit(bits: u64) {
+pub proof fn highest_bit(bits: u64) {
   require bits != 0
   claim has_bit(bits, bits.bit_width() - 1)
   claim every k in bits.bit_width()..word_ticks { not has_bit(bits, k) }

@@ -63,3 +63,10 @@ pub spec fn Timeline.runs_of(self, component: Size, from: Int, to: Int) -> Int {
   range_list(from, to)
     .count(tick => @is_busy(component, tick) and not @is_busy(component, tick - 1))
 }
+
+// A component holds a tick if it's busy at it, or in the settling period before it.
+pub spec fn Timeline.holds(self, settle: Int, component: Size, tick: Int) -> Bool {
+  opaque
+
+  any earlier in tick - settle..tick + 1 { @is_busy(component, earlier) }
+}
