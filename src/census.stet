@@ -1,4 +1,6 @@
 // Follows a trace a page at a time, and adds up the time that each group of components holds.
+part proofs/census
+
 import masks
 import cpu/simd512
 import ./holds { Holds }
@@ -18,6 +20,32 @@ pub type Census {
   claim every component: Size, tick: Int {
     if @past.is_busy(component, tick) { component < @holds.component_count() }
   }
+  claim are_groups(@held, @holders.width(), @past, @holds.settle, @holds.now)
+
+// Whether these are just the night's groups before `until`. Each set has `width` words.
+pub spec fn are_groups(
+  held: Map<Members, Size>,
+  width: Int,
+  night: Timeline,
+  settle: Int,
+  until: Int,
+) -> Bool {
+  (every group, time in held { group.width() == width and time > 0 })
+    and (every group: Members {
+      if group.width() == width {
+        (held.get(group) else 0) == night.held_by(settle, group, until)
+      }
+    })
+    and (every silenced: Members {
+      held_within(held, silenced) == night.regained_by(settle, silenced, until)
+    })
+    and held.values().sum() + min(settle, until) == night.awake_time(settle, until)
+}
+
+// The time of the groups that have no member outside `set`.
+pub spec fn held_within(held: Map<Members, Size>, set: Members) -> Int {
+  held.entry_list().sum(entry => if entry.key.is_subset(set) { entry.value } else { 0 })
+}
 
 pub fn Census.new(settle: Size, component_count: Size) -> Census {
   Census { holds: Holds.new(settle, component_count), holders: Members.new(component_count) }
@@ -33,15 +61,18 @@ pub fn Census.advance(edit self, page: Page) {
 
   night: ProofOnly<Timeline> = proof_only(@past.with_page(page))
   prove @holds.follows(night)
+  proof still_groups(@held, @holders.width(), night, @past, @holds.settle)
   for word in 0..page.length.ceil_div(word_ticks) {
     invariant @holds.now == @past.length() + min(word * word_ticks, page.length)
     invariant @holds.follows(night)
       and @holds.settle == old @holds.settle
       and @holds.component_count() == (old @holds).component_count()
 
+    invariant are_groups(@held, @holders.width(), night, @holds.settle, @holds.now)
+
     start = @holds.now
     changes = @holds.advance(page, word, night)
-    add_word(edit @held, edit @holders, @holds, start, changes)
+    add_word(edit @held, edit @holders, @holds, start, changes, night)
   }
 
   @past = night
@@ -54,17 +85,77 @@ simd fn add_word(
   holds: Holds,
   start: Size,
   changes: u64,
+  night: ProofOnly<Timeline>,
 ) {
-  require holds.now - start <= word_ticks
+  spec settle = holds.settle
+  spec width = old holders.width()
+  require 0 < holds.now - start <= word_ticks
+  proved require are_groups(held, width, night, settle, start)
+  proved require every k in 0..word_ticks, component: Size {
+    night.holds(settle, component, start + k)
+      == (component < holds.masks.size and has_bit(holds.masks[component], k))
+  }
+
+  proved require every k in 1..word_ticks, mask in holds.masks {
+    has_bit(changes, k) or has_bit(mask, k) == has_bit(mask, k - 1)
+  }
+
+  claim holders.width() == width and are_groups(held, width, night, settle, holds.now)
 
   simd512.enable()
 
   length = holds.now - start
-  var tick = max(holds.settle - start, 0)
+  var tick = (holds.settle - start).clamp(0, length)
+  proof opening_adds_nothing(held, width, night, settle, start, start + tick)
   while tick < length {
+    invariant 0 <= tick <= length and (tick == length or start + tick >= settle)
+    invariant holders.width() == width and are_groups(held, width, night, settle, start + tick)
+
     end = min(masks.first_set_bit(changes & (~u64(1) <<% tick)), length)
     holders.gather(holds.masks, tick)
-    if not holders.is_empty() { held.get_or_insert(holders, 0) += end - tick }
+    prove tick < end and every k in tick + 1..end { not has_bit(changes, k) }
+    prove every later in start + tick..start + end, component: Size {
+      night.holds(settle, component, later) == holders.has(component)
+    } by {
+      if component < holds.masks.size { same_bits(holds.masks[component], tick, later - start) }
+    }
+
+    add_stretch(edit held, holders, end - tick, night, proof_only(settle), proof_only(start + tick))
     tick = end
+  }
+}
+
+// Counts `length` ticks that have these holders.
+inline fn add_stretch(
+  edit held: Map<Members, Size>,
+  holders: Members,
+  length: Size,
+  night: ProofOnly<Timeline>,
+  settle: ProofOnly<Size>,
+  from: ProofOnly<Int>,
+) {
+  proved require length > 0 and are_groups(held, holders.width(), night, settle, from)
+  proved require are_holders(holders, night, settle, from, from + length)
+  claim are_groups(held, holders.width(), night, settle, from + length)
+
+  if not holders.is_empty() { held.get_or_insert(holders, 0) += length }
+
+  spec (before, to) = (old held, from + length)
+  spec added = if holders.is_empty() { 0 } else { length }
+  proof stretch_is_awake(holders, night, settle, from, to)
+  prove every group: Members {
+    if group.width() == holders.width() {
+      (held.get(group) else 0) == night.held_by(settle, group, to)
+    }
+  } by {
+    stretch_is_held(holders, night, settle, from, to, group)
+  }
+
+  prove every silenced: Members {
+    held_within(held, silenced) == night.regained_by(settle, silenced, to)
+  } by {
+    prove held_within(held, silenced)
+      == held_within(before, silenced) + if holders.is_subset(silenced) { added } else { 0 }
+    stretch_is_regained(holders, night, settle, from, to, silenced)
   }
 }

@@ -22,7 +22,8 @@ inline fn Members.word(self, at: Size) -> u64 {
 }
 
 pub spec fn Members.has(self, component: Int) -> Bool {
-  0 <= component < 64 * @width() and has_bit(@word(component / 64), component % 64)
+  if component < 64 { return 0 <= component and has_bit(@first, component) }
+  @rest.get(component / 64 - 1) is some(word) and has_bit(word, component % 64)
 }
 
 pub spec fn Members.is_subset(self, other: Members) -> Bool {

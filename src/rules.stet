@@ -1,5 +1,5 @@
 // The README's words, defined tick by tick. The program is proved against these, so they use none
-// of its code.
+// of its code, apart from what it is for a set to have a member.
 part of timeline
 
 // Whether some component was busy, had `silenced` stayed quiet.
@@ -69,4 +69,37 @@ pub spec fn Timeline.holds(self, settle: Int, component: Size, tick: Int) -> Boo
   opaque
 
   any earlier in tick - settle..tick + 1 { @is_busy(component, earlier) }
+}
+
+// Each awake tick after the opening belongs to the group of just the components that hold it.
+pub spec fn Timeline.belongs_to(self, settle: Int, tick: Int, group: Members) -> Bool {
+  opaque
+
+  tick >= settle
+    and @is_awake(settle, tick, none)
+    and every component: Size { group.has(component) == @holds(settle, component, tick) }
+}
+
+// Whether the phone would be awake, had all of these components stayed quiet.
+pub spec fn Timeline.is_awake_without(self, settle: Int, tick: Int, silenced: Members) -> Bool {
+  opaque
+
+  tick < settle or any earlier in tick - settle..tick + 1, component: Size {
+    @is_busy(component, earlier) and not silenced.has(component)
+  }
+}
+
+// These count ticks before `until`.
+pub spec fn Timeline.awake_time(self, settle: Int, until: Int) -> Int {
+  range_list(0, until).count(tick => @is_awake(settle, tick, none))
+}
+
+pub spec fn Timeline.held_by(self, settle: Int, group: Members, until: Int) -> Int {
+  range_list(0, until).count(tick => @belongs_to(settle, tick, group))
+}
+
+pub spec fn Timeline.regained_by(self, settle: Int, group: Members, until: Int) -> Int {
+  range_list(0, until).count(tick => {
+    @is_awake(settle, tick, none) and not @is_awake_without(settle, tick, group)
+  })
 }

@@ -2,6 +2,7 @@
 // built.
 part rules
 
+import ./members { Members }
 import ./page { Lane, Page, is_marked, page_ticks }
 
 // `ticks[tick]` lists the components that were busy then.

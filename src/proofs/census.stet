@@ -1,0 +1,161 @@
+// Why the groups' times stay right, from one stretch and one page to the next.
+part of census
+
+// Whether these ticks come after the opening, and just these components hold each of them.
+spec fn are_holders(holders: Members, night: Timeline, settle: Int, from: Int, to: Int) -> Bool {
+  0 <= settle <= from <= to and every tick in from..to, component: Size {
+    night.holds(settle, component, tick) == holders.has(component)
+  }
+}
+
+proof fn same_bits(mask: u64, first: Int, last: Int) {
+  require 0 <= first <= last < word_ticks
+  require every k in first + 1..last + 1 { has_bit(mask, k) == has_bit(mask, k - 1) }
+  decreases last - first
+  claim has_bit(mask, last) == has_bit(mask, first)
+
+  if first < last { same_bits(mask, first, last - 1) }
+}
+
+proof fn count_on(from: Int, to: Int, are_counted: Bool, is_counted: fn(Int) -> Bool) {
+  require 0 <= from <= to and every tick in from..to { is_counted(tick) == are_counted }
+  decreases to - from
+  claim range_list(0, to).count(is_counted)
+    == range_list(0, from).count(is_counted) + if are_counted { to - from } else { 0 }
+
+  if from < to { count_on(from, to - 1, are_counted, is_counted) }
+}
+
+// After the opening, the phone is awake just if some component that isn't silenced holds the tick.
+proof fn awake_if_held(night: Timeline, settle: Int, tick: Int) {
+  require tick >= settle
+  claim night.is_awake(settle, tick, none)
+    == any component: Size { night.holds(settle, component, tick) }
+  claim every silenced: Members {
+    night.is_awake_without(settle, tick, silenced) == any component: Size {
+      night.holds(settle, component, tick) and not silenced.has(component)
+    }
+  }
+}
+
+proof fn stretch_is_awake(holders: Members, night: Timeline, settle: Int, from: Int, to: Int) {
+  require are_holders(holders, night, settle, from, to)
+
+  spec is_held = any component: Size { holders.has(component) }
+  claim every tick in from..to { night.is_awake(settle, tick, none) == is_held }
+  claim night.awake_time(settle, to)
+    == night.awake_time(settle, from) + if is_held { to - from } else { 0 }
+
+  prove every tick in from..to { night.is_awake(settle, tick, none) == is_held } by {
+    awake_if_held(night, settle, tick)
+  }
+
+  count_on(from, to, is_held, tick => night.is_awake(settle, tick, none))
+}
+
+proof fn stretch_is_held(
+  holders: Members,
+  night: Timeline,
+  settle: Int,
+  from: Int,
+  to: Int,
+  group: Members,
+) {
+  require are_holders(holders, night, settle, from, to) and group.width() == holders.width()
+
+  spec is_theirs = group == holders and any component: Size { holders.has(component) }
+  claim night.held_by(settle, group, to)
+    == night.held_by(settle, group, from) + if is_theirs { to - from } else { 0 }
+
+  stretch_is_awake(holders, night, settle, from, to)
+  prove every tick in from..to { night.belongs_to(settle, tick, group) == is_theirs } by {
+    if night.belongs_to(settle, tick, group) { members.same_members_are_equal(group, holders) }
+  }
+
+  count_on(from, to, is_theirs, tick => night.belongs_to(settle, tick, group))
+}
+
+proof fn stretch_is_regained(
+  holders: Members,
+  night: Timeline,
+  settle: Int,
+  from: Int,
+  to: Int,
+  silenced: Members,
+) {
+  require are_holders(holders, night, settle, from, to)
+
+  spec is_regained = holders.is_subset(silenced) and any component: Size { holders.has(component) }
+  claim night.regained_by(settle, silenced, to)
+    == night.regained_by(settle, silenced, from) + if is_regained { to - from } else { 0 }
+
+  stretch_is_awake(holders, night, settle, from, to)
+  prove every tick in from..to {
+    night.is_awake_without(settle, tick, silenced) != holders.is_subset(silenced)
+  } by {
+    awake_if_held(night, settle, tick)
+  }
+
+  count_on(from, to, is_regained, tick => {
+    night.is_awake(settle, tick, none) and not night.is_awake_without(settle, tick, silenced)
+  })
+}
+
+proof fn opening_adds_nothing(
+  held: Map<Members, Size>,
+  width: Int,
+  night: Timeline,
+  settle: Int,
+  from: Int,
+  to: Int,
+) {
+  require are_groups(held, width, night, settle, from) and 0 <= from <= to <= max(from, settle)
+  claim are_groups(held, width, night, settle, to)
+
+  count_on(from, to, true, tick => night.is_awake(settle, tick, none))
+  prove every group: Members {
+    night.held_by(settle, group, to) == night.held_by(settle, group, from)
+      and night.regained_by(settle, group, to) == night.regained_by(settle, group, from)
+  } by {
+    count_on(from, to, false, tick => night.belongs_to(settle, tick, group))
+    count_on(from, to, false, tick => {
+      night.is_awake(settle, tick, none) and not night.is_awake_without(settle, tick, group)
+    })
+  }
+}
+
+// What comes later doesn't change who held a tick.
+proof fn still_groups(
+  held: Map<Members, Size>,
+  width: Int,
+  night: Timeline,
+  past: Timeline,
+  settle: Int,
+) {
+  spec now = past.length()
+
+  require night.extends(past) and are_groups(held, width, past, settle, now)
+
+  claim are_groups(held, width, night, settle, now)
+
+  prove every tick in 0..now, component: Size {
+    night.holds(settle, component, tick) == past.holds(settle, component, tick)
+  }
+
+  prove every tick in 0..now {
+    night.is_awake(settle, tick, none) == past.is_awake(settle, tick, none)
+  }
+
+  prove every group: Members {
+    night.held_by(settle, group, now) == past.held_by(settle, group, now)
+      and night.regained_by(settle, group, now) == past.regained_by(settle, group, now)
+  } by {
+    prove every tick in 0..now {
+      night.belongs_to(settle, tick, group) == past.belongs_to(settle, tick, group)
+    }
+
+    prove every tick in 0..now {
+      night.is_awake_without(settle, tick, group) == past.is_awake_without(settle, tick, group)
+    }
+  }
+}
