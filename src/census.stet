@@ -48,6 +48,8 @@ pub spec fn held_within(held: Map<Members, Size>, set: Members) -> Int {
 }
 
 pub fn Census.new(settle: Size, component_count: Size) -> Census {
+  claim result.past.length() == 0 and result.holds.settle == settle
+
   Census { holds: Holds.new(settle, component_count), holders: Members.new(component_count) }
 }
 

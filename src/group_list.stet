@@ -16,7 +16,7 @@ pub fn print(take opened: Trace, top: Size) {
 
   // Checked on every run, because only tests show that the pages cover the trace.
   if census.holds.now != head.length { panic("the pages don't add up to the trace's length") }
-  ranked = Ranking.of(census.held, top)
+  ranked = Ranking.of(census, top)
   io.with_stdout(add => {
     add("held\tregained\tcomponents\n")
     for row in ranked.listed {
@@ -25,6 +25,6 @@ pub fn print(take opened: Trace, top: Size) {
     }
 
     if ranked.more > 0 { add("{ranked.more_held}\t-\t({ranked.more} more)\n") }
-    add("{census.opening()}\t-\t(opening)\n")
+    add("{ranked.opening}\t-\t(opening)\n")
   })
 }

@@ -1,4 +1,5 @@
 // Checks rules.stet's definitions against what NOTES.md promises, in other words than theirs.
+import ./members { Members }
 import ./runs { Run }
 import ./timeline { Timeline }
 
@@ -103,6 +104,59 @@ spec fn run_end(night: Timeline, component: Size, from: Int) -> Int {
   claim every tick in from..result { night.is_busy(component, tick) }
 
   if night.is_busy(component, from) { run_end(night, component, from + 1) } else { from }
+}
+
+// Rule 7: the awake time, which the groups add up to, is the report's settling and busy times.
+pub proof fn awake_is_settling_or_busy(night: Timeline, settle: Size, until: Int) {
+  require until >= 0
+  decreases until
+  claim night.awake_time(settle, until)
+    == night.settling_time(settle, 0, until) + night.busy_time(0, until)
+
+  if until > 0 { awake_is_settling_or_busy(night, settle, until - 1) }
+}
+
+// Rule 8: `regained_by` is how much more the same night would sleep with the whole group quiet.
+pub proof fn silencing_a_group_regains_it(
+  night: Timeline,
+  quieter: Timeline,
+  settle: Size,
+  group: Members,
+  until: Int,
+) {
+  require until >= 0
+  require every tick in 0..until, each: Size {
+    quieter.is_busy(each, tick) == (not group.has(each) and night.is_busy(each, tick))
+  }
+
+  decreases until
+  claim quieter.asleep_time(settle, 0, until)
+    == night.asleep_time(settle, 0, until) + night.regained_by(settle, group, until)
+
+  if until > 0 {
+    last = until - 1
+    silencing_a_group_regains_it(night, quieter, settle, group, last)
+
+    prove quieter.is_awake(settle, last, none) == night.is_awake_without(settle, last, group)
+  }
+}
+
+// Rule 3, for a group: it's credited with none of the time that an outsider's busy tick keeps
+// awake.
+pub proof fn no_credit_for_outsiders(
+  night: Timeline,
+  settle: Size,
+  group: Members,
+  outsider: Size,
+  tick: Int,
+) {
+  require not group.has(outsider) and night.is_busy(outsider, tick)
+  claim night.regained_by(settle, group, tick + settle + 1)
+    == night.regained_by(settle, group, tick)
+
+  prove every later in tick..tick + settle + 1 { night.is_awake_without(settle, later, group) }
+
+  range_list_join(0, tick, tick + settle + 1)
 }
 
 // The runs that each page passes on, one page after another, are all of the night's.

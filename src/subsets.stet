@@ -4,19 +4,32 @@ import ./members { Members }
 
 pub data Group { members: Members, held: Size }
 
+// The time of the groups that have no member outside `set`.
+pub spec fn held_within(groups: [Group], set: Members) -> Int {
+  groups.sum(group => if group.members.is_subset(set) { group.held } else { 0 })
+}
+
 // Every one of the groups has all of `shared`, so none is within a set that lacks some of those.
 // Unless they're few, the groups are also divided between two `halves`.
-pub type Tree { groups: [Group], shared: Members, halves: List<Tree> }
+pub type Tree { pub readonly groups: [Group], shared: Members, halves: List<Tree> }
+  claim every group in @groups { @shared.is_subset(group.members) }
+  claim if @halves is [left, right] { @groups == left.groups + right.groups }
 
 const leaf_groups = 8
 
 // Any order gives the same answers, but they come much faster if similar groups are neighbors.
 pub fn Tree.of(groups: [Group]) -> Tree {
   require not groups.is_empty()
+  claim result.groups == groups
 
   if groups.size <= leaf_groups {
     var shared = copy groups[0].members
-    for group in groups { shared.retain(group.members) }
+    for at, group in groups {
+      invariant every done in 0..at { shared.is_subset(groups[done].members) }
+
+      shared.retain(group.members)
+    }
+
     return Tree { groups, shared, halves: [] }
   }
 
@@ -27,7 +40,9 @@ pub fn Tree.of(groups: [Group]) -> Tree {
 }
 
 pub fn Tree.held_within(self, set: Members) -> Int {
+  claim result == held_within(@groups, set)
+
   if not @shared.is_within(set) { return 0 }
   if @halves is [left, right] { return left.held_within(set) + right.held_within(set) }
-  @groups.sum(group => group.held * Int(group.members.is_within(set)))
+  @groups.sum(group => if group.members.is_within(set) { group.held } else { 0 })
 }
