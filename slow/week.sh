@@ -23,7 +23,7 @@ from_file() { for night in $nights; do "$program" "$command" "$folder/$kind$nigh
 from_pipe() { for night in $nights; do cat "$folder/$kind$night" | "$program" "$command" -; done; }
 
 for kind in quiet restless; do
-  for command in report spells runs; do
+  for command in report spells runs groups; do
     expected=
     for source in file pipe; do
       printf '%-9s %-7s %s' "$kind" "$command" "$source"

@@ -216,6 +216,25 @@ test "groups breaks ties by size and then by the header, and sums up the rest" w
   })
 }
 
+test "a tie is settled by the header in any word of a set" with scenarios {
+  var rng = random.new(1)
+  pairs = [(64, 128), (1, 129), (64, 65), (63, 64), (1, 2), (128, 129), (0, 130)]
+  busy = List.filled_by(131, c => pairs.map(((a, b)) => c == a or c == b))
+  file = encode(edit rng, Night { settle: 0, busy })
+  with_tool(() => {
+    expect run_command("groups -", input: file) == groups_result([
+      "1\t1\tc0,c130",
+      "1\t1\tc1,c2",
+      "1\t1\tc1,c129",
+      "1\t1\tc63,c64",
+      "1\t1\tc64,c65",
+      "1\t1\tc64,c128",
+      "1\t1\tc128,c129",
+      "0\t-\t(opening)",
+    ])
+  })
+}
+
 test "groups lists from 1 to 10,000" with scenarios {
   with_tool(() => {
     for top in ["1", "10000"] {

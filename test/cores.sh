@@ -18,12 +18,14 @@ record() {
 
 for states in 10 55 0; do
   record "$states" > night
-  for command in report spells runs; do
-    cat night | "$PROGRAM" "$command" - > expected
-    "$PROGRAM" "$command" night > out
-    cmp expected out
-    STET_CORES=1 "$PROGRAM" "$command" - < night > out
-    cmp expected out
+  for command in report spells runs groups; do
+    for option in "" --silence=always,c; do
+      cat night | "$PROGRAM" "$command" - $option > expected
+      "$PROGRAM" "$command" night $option > out
+      cmp expected out
+      STET_CORES=1 "$PROGRAM" "$command" - $option < night > out
+      cmp expected out
+    done
   done
 done
 

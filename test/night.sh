@@ -37,7 +37,24 @@ for name in cpu modem wifi bluetooth gps sensors audio screen; do
     tail -c "+$((header_size + 1))" night
   } | "$PROGRAM" spells - > silenced
   expect_equal "$name" "$((awake - $(awake_time < silenced)))" "$(regained_by "$name" < spells)"
+  "$PROGRAM" spells night --silence "$name" | cmp - silenced
 done
+
+# The groups add up to the awake time, and silencing each one regains just what was promised.
+expect_true_groups() {
+  "$PROGRAM" groups night --top "$1" > groups
+  awake=$("$PROGRAM" spells night | awake_time)
+  expect_equal "held time" "$(awk 'NR > 1 { sum += $1 } END { print sum }' groups)" "$awake"
+  awk -v step="$2" 'NR > 1 && NR % step == 0 && $2 != "-"' groups > tried
+  while read -r _ regained names; do
+    left=$("$PROGRAM" spells night --silence "$names" | awake_time)
+    expect_equal "$names" "$((awake - left))" "$regained"
+  done < tried
+}
+
+expect_true_groups 20 1
+expect_equal "cpu and sensors" "$("$PROGRAM" report night --silence sensors,cpu | sed -n 2p)" \
+  "Silencing cpu,sensors regains 0:18:31.246"
 
 # A recorder that dies doesn't pass for a shorter night.
 code=0
@@ -61,6 +78,18 @@ rm night
 } > night
 expect_equal "a long settling period" "$("$PROGRAM" spells night | tail -n +2 | tr '\t\n' ' ;')" \
   "0 5400000 0 5400000 - - -;21600000 27000001 1 5400000 cpu - cpu=5400001;"
+expect_equal "its groups" "$("$PROGRAM" groups night | tail -n +2 | tr '\t\n' ' ;')" \
+  "5400001 5400001 cpu;5400000 - (opening);"
+
+# A night of 32 components with far more groups than can be listed. Its states are rising numbers.
+{
+  printf 'sleep-trace 1\nlength 500000\nsettle 1\n'
+  for number in $(seq 32); do echo "component c$number $((48 + number % 10))"; done
+  echo data
+  seq 1 7919 20000000000 | head -c 16000000
+} > night
+expect_true_groups 10000 1000
+expect_equal "lines" "$(wc -l < groups)" 10003
 
 # The most runs and spells that a night can have: every component is busy at every other tick.
 restless() {
@@ -75,3 +104,5 @@ expect_equal "asleep" "$(grep '^asleep' report)" "asleep 4:00:00.000 50.0%"
 expect_equal "h" "$(grep '^h ' report)" "h 14,400,000 4:00:00.000 14,400,000 0 0:00:00.000"
 expect_equal "spells" "$(restless | "$PROGRAM" spells - | wc -l)" 14400001
 expect_equal "runs" "$(restless | "$PROGRAM" runs - | wc -l)" 115200001
+expect_equal "groups" "$(restless | "$PROGRAM" groups - | tail -n +2 | tr '\t\n' ' ;')" \
+  "14400000 14400000 a,b,c,d,e,f,g,h;0 - (opening);"
