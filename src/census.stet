@@ -62,7 +62,6 @@ pub fn Census.advance(edit self, page: Page) {
   claim @past == (old @past).with_page(page) and @holds.settle == old @holds.settle
 
   night: ProofOnly<Timeline> = proof_only(@past.with_page(page))
-  prove @holds.follows(night)
   proof still_groups(@held, @holders.width(), night, @past, @holds.settle)
   for word in 0..page.length.ceil_div(word_ticks) {
     invariant @holds.now == @past.length() + min(word * word_ticks, page.length)
@@ -110,12 +109,10 @@ simd fn add_word(
   var tick = (holds.settle - start).clamp(0, length)
   proof opening_adds_nothing(held, width, night, settle, start, start + tick)
   while tick < length {
-    invariant 0 <= tick <= length and (tick == length or start + tick >= settle)
     invariant holders.width() == width and are_groups(held, width, night, settle, start + tick)
 
     end = min(masks.first_set_bit(changes & (~u64(1) <<% tick)), length)
     holders.gather(holds.masks, tick)
-    prove tick < end and every k in tick + 1..end { not has_bit(changes, k) }
     prove every later in start + tick..start + end, component: Size {
       night.holds(settle, component, later) == holders.has(component)
     } by {

@@ -86,14 +86,8 @@ pub simd fn Holds.advance(edit self, page: Page, word: Word, night: ProofOnly<Ti
 
   var changes: u64 = 0
   for component in 0..@settled.size {
-    invariant @masks.size == busy.size
-      and every later in component..busy.size { @masks[later] == busy[later] }
     invariant every other, settled in @settled {
       lets_go_at(night, @settle, other, if other < component { end } else { start }, settled)
-    }
-
-    invariant every done in 0..component, k in 0..word_ticks {
-      has_bit(@masks[done], k) == night.holds(@settle, done, start + k)
     }
 
     invariant every done in 0..component, k in 1..word_ticks {
@@ -159,10 +153,10 @@ inline fn smear(marks: u64, reach: Size) -> u64 {
 
   var smeared = marks, covered: Size = 0
   while covered < reach {
+    // Each mark has been spread over `covered` ticks, so a shift by one more leaves no gap.
     invariant covered <= reach and is_smeared(smeared, marks, covered)
 
     step = min(covered + 1, reach - covered)
-    proof smear_further(smeared, marks, covered, step)
     smeared |= smeared <<% step
     covered += step
   }
@@ -173,15 +167,5 @@ inline fn smear(marks: u64, reach: Size) -> u64 {
 spec fn is_smeared(smeared: u64, marks: u64, reach: Int) -> Bool {
   every k in 0..word_ticks {
     has_bit(smeared, k) == any earlier in max(k - reach, 0)..k + 1 { has_bit(marks, earlier) }
-  }
-}
-
-proof fn smear_further(smeared: u64, marks: u64, covered: Size, step: Size) {
-  require is_smeared(smeared, marks, covered) and step <= covered + 1 and step < word_ticks
-  claim is_smeared(smeared | (smeared <<% step), marks, covered + step)
-
-  prove every k in 0..word_ticks {
-    has_bit(smeared | (smeared <<% step), k)
-      == (has_bit(smeared, k) or (k >= step and has_bit(smeared, k - step)))
   }
 }

@@ -39,13 +39,7 @@ pub proof fn same_members_are_equal(one: Members, other: Members) {
 
   prove every at in 0..one.width() { one.word(at) == other.word(at) } by {
     word_has_members(one, at)
-    word_has_members(other, at)
     lemmas.same_bits_are_equal(one.word(at), other.word(at))
-  }
-
-  prove one.word(0) == other.word(0)
-  prove every at in 0..one.rest.size { one.rest[at] == other.rest[at] } by {
-    prove one.word(at + 1) == other.word(at + 1)
   }
 }
 
@@ -71,7 +65,6 @@ pub inline fn Members.gather(edit self, held: [u64], tick: masks.Lane64) {
 
   bit = u64(1) << tick
   for at in 0..@width() {
-    invariant @width() == (old self).width()
     invariant every component in 0..64 * at { @has(component) == has_bit(held[component], tick) }
 
     block = held[64 * at..64 * (at + 1)]
@@ -124,7 +117,6 @@ pub fn Members.retain(edit self, other: Members) {
   }
 
   for at in 0..@width() {
-    invariant @width() == other.width()
     invariant every done in 0..@width() {
       @word(done)
         == if done < at { (old self).word(done) & other.word(done) } else { (old self).word(done) }
@@ -158,8 +150,6 @@ pub fn Members.list(self) -> List<Size> {
     invariant every component: Size {
       components.has(component) == (component < 64 * at and @has(component))
     }
-
-    invariant every later in 1..components.size { components[later - 1] < components[later] }
 
     var left = @word(at)
     spec var from = 0

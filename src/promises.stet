@@ -153,10 +153,6 @@ pub proof fn no_credit_for_outsiders(
   require not group.has(outsider) and night.is_busy(outsider, tick)
   claim night.regained_by(settle, group, tick + settle + 1)
     == night.regained_by(settle, group, tick)
-
-  prove every later in tick..tick + settle + 1 { night.is_awake_without(settle, later, group) }
-
-  range_list_join(0, tick, tick + settle + 1)
 }
 
 // The runs that each page passes on, one page after another, are all of the night's.

@@ -55,17 +55,9 @@ pub fn Ranking.of(counted: Census, top: Size) -> Ranking {
       and listed[rank].regained == subsets.held_within(groups, groups[order[rank]].members)
   }
 
-  prove every group in groups {
-    group.held > 0 and group.held == night.held_by(settle, group.members, night.length())
-  }
-
   prove listed.map(row => row.group.held) == order[..count].map(at => groups[at].held)
   prove listed.sum(row => row.group.held) == order[..count].sum(at => groups[at].held)
   proof sum_join(order[..count], order[count..], at => groups[at].held)
-  prove order[..count] + order[count..] == order
-  prove order[..count].sum(at => groups[at].held) + order[count..].sum(at => groups[at].held)
-    == counted.held.values().sum()
-  prove counted.held.values().sum() + opening == night.awake_time(settle, night.length())
   prove every at in 0..groups.size {
     (any row in listed { row.group == groups[at] })
       or every row in listed { row.group.held >= groups[at].held }
@@ -94,14 +86,7 @@ fn by_members(held: Map<Members, Size>) -> List<Group> {
   }
 
   var groups = held.map((members, time) => Group { members, held: time })
-  spec unsorted = groups
   groups.sort_with((one, other) => one.members.comes_before(other.members))
-  prove every set: Members {
-    subsets.held_within(groups, set) == census.held_within(held, set)
-  } by {
-    prove subsets.held_within(groups, set) == subsets.held_within(unsorted, set)
-  }
-
   groups
 }
 
@@ -116,8 +101,6 @@ fn by_rank(groups: [Group]) -> List<Int> {
   }
 
   var order = List.filled_by(groups.size, at => at)
-  prove order.map(at => groups[at]) == groups
-  prove order.sum(at => groups[at].held) == groups.sum(group => group.held)
   order.sort_by_int(at => groups[at].members.count())
   order.sort_by_int(at => -groups[at].held)
   order

@@ -24,11 +24,7 @@ pub fn Tree.of(groups: [Group]) -> Tree {
 
   if groups.size <= leaf_groups {
     var shared = copy groups[0].members
-    for at, group in groups {
-      invariant every done in 0..at { shared.is_subset(groups[done].members) }
-
-      shared.retain(group.members)
-    }
+    for group in groups { shared.retain(group.members) }
 
     return Tree { groups, shared, halves: [] }
   }

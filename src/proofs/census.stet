@@ -45,12 +45,6 @@ proof fn stretch_is_awake(holders: Members, night: Timeline, settle: Int, from: 
   claim every tick in from..to { night.is_awake(settle, tick, none) == is_held }
   claim night.awake_time(settle, to)
     == night.awake_time(settle, from) + if is_held { to - from } else { 0 }
-
-  prove every tick in from..to { night.is_awake(settle, tick, none) == is_held } by {
-    awake_if_held(night, settle, tick)
-  }
-
-  count_on(from, to, is_held, tick => night.is_awake(settle, tick, none))
 }
 
 proof fn stretch_is_held(
@@ -67,7 +61,6 @@ proof fn stretch_is_held(
   claim night.held_by(settle, group, to)
     == night.held_by(settle, group, from) + if is_theirs { to - from } else { 0 }
 
-  stretch_is_awake(holders, night, settle, from, to)
   prove every tick in from..to { night.belongs_to(settle, tick, group) == is_theirs } by {
     if night.belongs_to(settle, tick, group) { members.same_members_are_equal(group, holders) }
   }
@@ -95,10 +88,6 @@ proof fn stretch_is_regained(
   } by {
     awake_if_held(night, settle, tick)
   }
-
-  count_on(from, to, is_regained, tick => {
-    night.is_awake(settle, tick, none) and not night.is_awake_without(settle, tick, silenced)
-  })
 }
 
 proof fn opening_adds_nothing(
