@@ -10,10 +10,17 @@ Finds the runs in a phone's power trace, and says which components cost it its d
 | `report TRACE` | the asleep, settling and busy times, each component's part, and the ten longest spells |
 | `spells TRACE` | every waking spell |
 | `runs TRACE` | every run, in the order that they end |
+| `groups TRACE [--top N]` | the groups of components that lose the most sleep together: 20 by default, or from 1 to 10,000 |
 | `invent [--minutes N] [--seed N]` | a trace of an invented phone: by default 8 hours, which is 230 MB |
 
-A TRACE of `-` is standard input. The exit code is 1 for a damaged trace, and 2 for a wrong option
-or a failure to read or write. If the output's reader goes away, as `head` does, it's 141.
+The first four also take `--silence NAMES`, and then answer as if those components had stayed quiet.
+
+A TRACE of `-` is standard input. The exit code is 1 for a damaged trace, and 2 for a wrong option,
+an unknown name or a failure to read or write. If the output's reader goes away, as `head` does,
+it's 141.
+
+**Damage that keeps a trace's size goes unnoticed,** since there's no checksum. If a crash leaves the
+end of a file as zeros, and state 0 is quiet, that time is reported as sleep.
 
 ## What the words mean
 - A **run** is one component's unbroken time in busy states.
@@ -24,6 +31,9 @@ or a failure to read or write. If the output's reader goes away, as `head` does,
   A spell at 0 ms has no starter, since the trace doesn't show one.
 - **Regained** is the sleep that there would be in addition, had that component alone stayed quiet.
   Time when two components both kept the phone awake is credited to neither.
+- A component **holds** a millisecond if it's busy in it, or in the settling period before it.
+- The **opening** is the trace's first settling period, or the whole trace if that's shorter. Each
+  other awake millisecond belongs to one **group**: exactly the components that hold it.
 
 ## A small example
 Here `#` (state 35) is busy. The radio's 12 states come first, and then the CPU's.
@@ -40,6 +50,35 @@ first one after the spell.
     0      2    0     2         -           -             -
     4      11   5     2         radio       cpu           radio=2,cpu=2
 
+## Groups, and silencing them
+Components that wake together each look harmless in the report. `groups` shows them:
+
+    out/broken-sleep invent > night.trace
+    out/broken-sleep groups night.trace --top 3
+
+    held     regained  components
+    2866460  2866460   gps
+    1077983  1111246   cpu,sensors
+    357814   357814    bluetooth
+    1254558  -         (53 more)
+    2000     -         (opening)
+
+`held` is the group's own milliseconds, and the most held comes first. `regained` is the sleep that
+there would be in addition, had all of its members stayed quiet. So it includes the time of the
+smaller groups within it. The `held` column adds up to the report's settling and busy times.
+
+To see the night without a group, pass its names to `--silence`, before or after TRACE. The option
+may be repeated.
+
+    out/broken-sleep report night.trace --silence cpu,sensors
+
+    A trace of 8:00:00.000, with a settling period of 2,000 ms
+    Silencing cpu,sensors regains 0:18:31.246
+    ...
+
+Spells may then split or vanish, others may start or prolong them, and each `regained` is on top of
+what the silencing won. A silenced component keeps its row in the report, with zeros.
+
 ## The trace format
 The header is these lines in this order, each ending with a line feed.
 
@@ -55,9 +94,9 @@ Pages of 4,096 ms follow, and then a shorter one for any time that's left. A pag
 component's state bytes for all of that time, then the second's, and so on.
 
 ## Speed
-A trace is read a few pages at a time, so memory doesn't grow with its length. A file is read on all
-cores, and `STET_CORES=1` limits that to one. A pipe is read in order, and so is a file that's
-damaged or has more than 1,024 components.
+A trace is read a few pages at a time, so memory doesn't grow with its length, except that `groups`
+keeps each different group. A file is read on all cores, and `STET_CORES=1` limits that to one. A
+pipe is read in order, and so is a file that's damaged or has more than 1,024 components.
 
 These are the times for a night of eight hours on four cores of a Xeon, with the file in the system's
 cache and the output thrown away. `slow/week.sh` measures them.
@@ -67,15 +106,21 @@ cache and the output thrown away. `slow/week.sh` measures them.
 | the invented one (8 components, 230 MB) | 0.02 s, in 3.5 MB | 0.15 s, in 2.4 MB |
 | a restless one (32 components, 920 MB, 4 million runs): `report` and `spells` | 0.07 s, in 4 MB | 0.6 s, in 2.4 MB |
 | the same: `runs` | 0.08 s, in 6 MB | 0.6 s, in 2.4 MB |
+| the same: `groups`, of which it has 12,000 | 0.1 s, in 8 MB | 0.7 s, in 4.4 MB |
 
 Most of a file's time goes to copying its bytes from the system, and a pipe goes as fast as `cat` can
 fill it. If eight components change at every millisecond, the report takes 1.5 s, and listing the
 115 million runs takes 1.4 s and 26 MB.
 
+`groups` slows down as the groups get more varied. With no settling period, the restless night has
+half a million, and takes 1.1 s and 70 MB, or 1.6 s with `--top 10000`. If 32 components are pure
+noise, nearly every millisecond has its own group, and the night takes 30 s and 3.8 GB.
+
 ## What's proved, and what's tested
 The vector code turns each page into masks, with a bit for each busy millisecond. Those are cut into
 *stretches*, in each of which nobody is busy, or one component is, or several are. The settling timer
-takes the stretches one at a time, and the runs are found from the masks' edges.
+takes the stretches one at a time, and the runs are found from the masks' edges. For `groups`, each
+mask is spread over the settling period, which gives the milliseconds that its component holds.
 
 The claims compare all that with the words above, which src/rules.stet and src/timeline.stet define
 tick by tick. src/sweep_rules.stet says what a right spell is, and src/promises.stet checks the
@@ -106,23 +151,37 @@ library's claims as given.
 - A core that starts partway through doesn't know where the open runs began. Completing such a run
   gives its true start, or drops it if it never was one, and the runs that are still open after the
   core's batch are carried on rightly.
+- A listed group's `held` is the number of milliseconds that belong to it, and is never 0. Its
+  `regained` is exactly the sleep that silencing all of its members would win back, so it has none of
+  the time when another component was busy, or hadn't settled yet.
+- The held times of the listed groups, the rest and the opening add up to the settling and busy times.
+- As many groups are listed as were asked for, if there are that many, and the rest are counted. The
+  most held comes first, and none that's left out holds more than one that's listed.
+- Silencing makes just the named components quiet in a page, and leaves the others as they were. A
+  list of names is refused just if one of them isn't in the header.
 
 **Where the proofs stop.** Each stage is proved up to where it calls the next with a page, a spell or
 some runs. No claim spans two stages, or reaches the printed text. The claims take a busy set to mean
-what `StateSet.has` says, and that's proved to be the states that the set was made from.
+what `StateSet.has` says, and that's proved to be the states that the set was made from. They take
+a group to mean what `Members.has` says, and its list of members is proved to have just those, in the
+header's order.
 
 **Checked on every run**
-- For `report` and `spells`, the pages add up to the length in the header.
+- For `report`, `spells` and `groups`, the pages add up to the length in the header.
 - For `runs`, each core's batch begins where the one before it ended.
 
 **Only tested**
 - The whole program against a plain tick-by-tick pass, from a pipe and from a file, on nights of up
   to twelve pages. This is what covers the calls between the stages; dividing a file into batches,
   and taking their results in order; fitting the completed runs into each core's lines; and the
-  text of all three commands, with the report's order and its choice of spells.
+  text of all four commands, with the report's order and its choice of spells, the order of groups
+  that tie, and that none is listed twice.
+- With `--silence`, each command against the same trace with those components quiet. This is what
+  covers splitting the names, silencing every page that's read, and the report's added line.
 - On generated traces: one that has lost or gained bytes gets exit code 1, the reason and no report.
 - On generated headers: what a header means, and that one that breaks off is refused without
   reading the pages after it, unless they could be the rest of a name or a number.
 - With the built program: all the cores agree with reading in order, and on a whole night, silencing
-  each component regains just the sleep that was promised.
-- By examples: the reason and the line that are given for a wrong header, and the report's layout.
+  each component or listed group regains just the sleep that was promised.
+- By examples: the reason and the line that are given for a wrong header, the report's layout,
+  and the refusal of a wrong name or `--top`.
