@@ -1,5 +1,4 @@
 // Sets of components. Those of one trace all have the same number of words, so equal sets are `==`.
-import lemmas
 import masks
 
 // Component `c` is bit `c % 64` of word `c / 64`. The first word is kept apart, so that for most
@@ -39,8 +38,13 @@ pub proof fn same_members_are_equal(one: Members, other: Members) {
 
   prove every at in 0..one.width() { one.word(at) == other.word(at) } by {
     word_has_members(one, at)
-    lemmas.same_bits_are_equal(one.word(at), other.word(at))
+    same_bits_are_equal(one.word(at), other.word(at))
   }
+}
+
+proof fn same_bits_are_equal(one: u64, other: u64) {
+  require every k in 0..64 { has_bit(one, k) == has_bit(other, k) }
+  claim one == other
 }
 
 proof fn word_has_members(set: Members, at: Size) {
