@@ -1,10 +1,15 @@
 # Notes
 
 ## Open questions
-There are none.
+1. Who started and prolonged a spell that's already under way at `--from`? The ticket doesn't say, and
+   none of its cases has one. For now each run that reaches into the part keeps the role that it has
+   in the whole night, as rule 5 asks, and a run that ended before the part isn't named. So the
+   starter is named if its run is still going on at `--from`, and otherwise there's none. The report
+   could instead always name the real starter, or never name one, as at 0 ms.
 
 ## Rules that must always hold
-1. The asleep, settling and busy times add up exactly to the length of my trace.
+1. The asleep, settling and busy times add up exactly to the length of my trace, or of the part that
+   I pick with `--from` and `--to`.
 2. The phone only counts as asleep once every component has been quiet for the whole settling period.
 3. Silencing a component is never credited with time when another one was keeping the phone awake.
 4. The sleep that I'm told I'd regain is just what I'd get from the same trace with that component quiet.
@@ -16,6 +21,9 @@ There are none.
    its members quiet.
 9. With `--silence`, every answer is what the same trace would give with those components quiet,
    apart from the report's added line.
+
+All of these hold for a part too. So what came before the part still decides when the phone can
+sleep in it and who holds it awake, and damage after the part is still refused.
 
 ## Other rules
 - The trace can't tell whether the phone was asleep when it began, so the first settling period never
@@ -51,3 +59,12 @@ There are none.
 - An empty name or a wrong `--top` exits with 2 before the trace is opened. A name that isn't in the
   header exits with 2 once the header has been read, so a damaged header is reported before it, and
   damaged pages aren't. Nothing is printed, and the message gives the first unknown name.
+- A part's `regained` is the sleep won in the part, had the component or group been quiet all night.
+  So a component that's only settling when the part begins may regain some, with no run in the part.
+- A spell that begins just at `--from`, after a millisecond of sleep, has its starters as usual. The
+  report ranks spells by their length within the part.
+- A TIME has only ASCII digits, `:` and `.`, with no sign or spaces, and may begin with zeros. A
+  fraction has exactly three digits.
+- A wrong TIME exits with 2 before the trace is opened. A part that's empty, backwards or past the
+  end exits with 2 once the header has been read, like an unknown name, which is reported first.
+- `--to` may be the trace's length. A trace of 0 ms has no part, so either option is refused for it.
