@@ -106,6 +106,33 @@ pub fn Page.without(self, silenced: Set<Size>) -> Page {
   Page { length: @length, lanes: @lanes.filter(lane => not silenced.has(lane.component)) }
 }
 
+// Returns the ticks `from..to` as a page of their own.
+pub fn Page.slice(self, from: Tick, to: PageLength) -> Page {
+  require from < to <= @length
+  claim result.length == to - from
+  claim every tick in 0..to - from, component: Size {
+    result.is_busy(component, tick) == @is_busy(component, from + tick)
+  }
+
+  lanes = @lanes.map(lane => Lane(lane.component, slice_marks(lane.busy, from, to)))
+  Page { length: to - from, lanes: lanes.filter(lane => lane.busy != [u64(0); page_words]) }
+}
+
+// Moves the marks of `from..to` to the start, and drops the others.
+fn slice_marks(marks: Masks, from: Tick, to: PageLength) -> Masks {
+  claim every tick in 0..page_ticks {
+    is_marked(result, tick) == (from + tick < to and is_marked(marks, from + tick))
+  }
+
+  var sliced = [u64(0); page_words]
+  for word in 0..page_words {
+    first = from + word * word_ticks
+    sliced[word] = masks.bitmask_x64(k => first + k < to and has_tick(marks, first + k))
+  }
+
+  sliced
+}
+
 // Returns the first tick from `from` on that has a bit in `marks`, or else the page's length.
 // `marks` gives a mask's words.
 pub inline fn Page.find_tick(self, from: Tick, marks: fn(Word) -> u64) -> Size {

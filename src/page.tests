@@ -84,3 +84,24 @@ test "a run's start is found, however many words back it is" (seed: u32, noise: 
     }
   }
 }
+
+fn expect_plain_slice(seed: u32, noise: Noise, from: Tick, to: PageLength) {
+  var rng = random.new(seed)
+  busy_states = List.filled_by(3, _ => rng.bytes(100))
+  lanes = List.filled_by(3, _ => random_lane(edit rng, page_ticks, noise))
+  expect plain_page(busy_states, lanes).slice(from, to)
+    == plain_page(busy_states, lanes.map(lane => copy lane[from..to]))
+}
+
+test "a slice is the page that just those ticks would make" (
+  seed: u32,
+  noise: Noise,
+  ends: (Tick, Tick),
+) {
+  expect_plain_slice(seed, noise, min(ends.0, ends.1), max(ends.0, ends.1) + 1)
+}
+
+test "a slice may begin and end at the borders of words and pages" {
+  from = each(0, 1, 63, 64, 65, page_ticks - 65)
+  expect_plain_slice(1, :wild, from, each(from + 1, from + 63, from + 64, page_ticks))
+}
