@@ -3,7 +3,7 @@ import ./paging
 import ./plain { Night, Settle, Step, Ticks }
 
 fn census_of(night: Night, page_length: PageLength) -> Census {
-  var census = Census.new(night.settle, night.busy.size)
+  var census = Census.new(night.settle, night.busy.size, night.from)
   for page in paging.pages_of(night, page_length) { census.advance(page) }
 
   census
@@ -18,7 +18,20 @@ test "groups match the plain pass, however the pages are cut" (
   steps: List<(Step, Ticks?)>,
   shortest: Ticks,
 ) {
+  expect_plain_groups(plain.night_of(settle, steps), shortest)
+}
+
+test "so do the groups of a part, wherever it begins" (
+  settle: Settle,
+  steps: List<(Step, Ticks?)>,
+  shortest: Ticks,
+  place: u16,
+) {
   night = plain.night_of(settle, steps)
+  expect_plain_groups(night.part(place % (night.length() + 1), night.length()), shortest)
+}
+
+fn expect_plain_groups(night: Night, shortest: Ticks) {
   for length in paging.page_lengths(shortest) {
     census = census_of(night, length)
     expect census.as_plain() == night.groups()
@@ -31,6 +44,12 @@ test "the opening belongs to no group, whoever is busy" {
   census = census_of(Night { settle, busy: [List.filled(200, true)] }, 200)
   expect census.opening() == min(settle, 200)
   expect census.held.values() == if settle < 200 { [200 - settle] } else { List<Size>() }
+}
+
+test "a part has just what's left of the trace's opening" {
+  (from, opening, held) = each((1, 99, 100), (64, 36, 100), (100, 0, 100), (101, 0, 99))
+  census = census_of(Night { settle: 100, busy: [List.filled(200, true)], from }, 200)
+  expect census.opening() == opening and census.held.values() == [held]
 }
 
 test "a group may have members from several words" {

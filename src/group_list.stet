@@ -9,7 +9,7 @@ pub fn print(take opened: Trace, top: Size) {
   var input = opened
   (head, silence) = (input.head, input.silence)
   census = input.fold_pages(
-    Census.new(head.settle, head.components.size),
+    Census.new(head.settle, head.components.size, 0),
     (edit so_far, recorded) => silence.apply(recorded, page => so_far.advance(page)),
     (edit _) => {},
   )

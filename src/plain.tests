@@ -1,7 +1,8 @@
 // The plain tick-by-tick pass that the program is tested against. It calls none of its code.
 
-// `busy[component][tick]` says whether that component was busy then.
-pub data Night { settle: Size, busy: List<List<Bool>> }
+// `busy[component][tick]` says whether that component was busy then. Ticks before `from` aren't
+// counted.
+pub data Night { settle: Size, busy: List<List<Bool>>, from: Size = 0 }
 
 pub data Span { start: Size, end: Size }
 
@@ -25,6 +26,11 @@ pub fn night_of(settle: Settle, steps: [(Step, Ticks?)]) -> Night {
 }
 
 pub fn Night.length(self) -> Size { @busy[0].size }
+
+// Returns the part `from..to`, whose end is as if the trace ended there.
+pub fn Night.part(self, from: Size, to: Size) -> Night {
+  Night { settle: @settle, busy: @busy.map(lane => copy lane[..to]), from }
+}
 
 // Returns the longest unbroken spans of true.
 pub fn spans(flags: [Bool]) -> List<Span> {
@@ -68,7 +74,7 @@ pub fn Night.awake(self) -> List<Bool> {
   awake
 }
 
-pub fn Night.awake_time(self) -> Size { @awake().count(is_awake => is_awake) }
+pub fn Night.awake_time(self) -> Size { @awake()[@from..].count(is_awake => is_awake) }
 
 // Returns the components that hold each tick: those that are busy at it, or in the settling period
 // before it.
@@ -90,7 +96,7 @@ pub fn Night.groups(self) -> Map<List<Size>, Size> {
   var held = Map<List<Size>, Size>()
   awake = @awake()
   for tick, members in @holders() {
-    if tick >= @settle and awake[tick] { held.get_or_insert(members, 0) += 1 }
+    if tick >= @from and tick >= @settle and awake[tick] { held.get_or_insert(members, 0) += 1 }
   }
 
   held

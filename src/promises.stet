@@ -107,13 +107,13 @@ spec fn run_end(night: Timeline, component: Size, from: Int) -> Int {
 }
 
 // Rule 7: the awake time, which the groups add up to, is the report's settling and busy times.
-pub proof fn awake_is_settling_or_busy(night: Timeline, settle: Size, until: Int) {
-  require until >= 0
+pub proof fn awake_is_settling_or_busy(night: Timeline, settle: Size, from: Size, until: Int) {
+  require until >= from
   decreases until
-  claim night.awake_time(settle, until)
-    == night.settling_time(settle, 0, until) + night.busy_time(0, until)
+  claim night.awake_time(settle, from, until)
+    == night.settling_time(settle, from, until) + night.busy_time(from, until)
 
-  if until > 0 { awake_is_settling_or_busy(night, settle, until - 1) }
+  if until > from { awake_is_settling_or_busy(night, settle, from, until - 1) }
 }
 
 // Rule 8: `regained_by` is how much more the same night would sleep with the whole group quiet.
@@ -122,20 +122,21 @@ pub proof fn silencing_a_group_regains_it(
   quieter: Timeline,
   settle: Size,
   group: Members,
+  from: Size,
   until: Int,
 ) {
-  require until >= 0
+  require until >= from
   require every tick in 0..until, each: Size {
     quieter.is_busy(each, tick) == (not group.has(each) and night.is_busy(each, tick))
   }
 
   decreases until
-  claim quieter.asleep_time(settle, 0, until)
-    == night.asleep_time(settle, 0, until) + night.regained_by(settle, group, until)
+  claim quieter.asleep_time(settle, from, until)
+    == night.asleep_time(settle, from, until) + night.regained_by(settle, group, from, until)
 
-  if until > 0 {
+  if until > from {
     last = until - 1
-    silencing_a_group_regains_it(night, quieter, settle, group, last)
+    silencing_a_group_regains_it(night, quieter, settle, group, from, last)
 
     prove quieter.is_awake(settle, last, none) == night.is_awake_without(settle, last, group)
   }
@@ -148,11 +149,12 @@ pub proof fn no_credit_for_outsiders(
   settle: Size,
   group: Members,
   outsider: Size,
+  from: Size,
   tick: Int,
 ) {
   require not group.has(outsider) and night.is_busy(outsider, tick)
-  claim night.regained_by(settle, group, tick + settle + 1)
-    == night.regained_by(settle, group, tick)
+  claim night.regained_by(settle, group, from, tick + settle + 1)
+    == night.regained_by(settle, group, from, tick)
 }
 
 // The runs that each page passes on, one page after another, are all of the night's.

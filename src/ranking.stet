@@ -3,6 +3,7 @@ import parallel
 import ./census { Census }
 import ./members { Members }
 import ./subsets { Group, Tree }
+import ./timeline
 
 pub data Row { group: Group, regained: Size }
 
@@ -12,19 +13,20 @@ pub data Ranking { listed: List<Row> = [], more: Size = 0, more_held: Size = 0, 
 pub fn Ranking.of(counted: Census, top: Size) -> Ranking {
   spec night = counted.past
   spec settle = counted.holds.settle
+  spec from = counted.from
   claim result.listed.size == min(top, counted.held.size)
     and result.listed.size + result.more == counted.held.size
-    and result.opening == min(settle, night.length())
+    and result.opening == timeline.opening_time(settle, from, night.length())
 
-  // Rule 7: the times add up to the night's awake time.
+  // Rule 7: the times add up to the night's awake time since `from`.
   claim result.listed.sum(row => row.group.held) + result.more_held + result.opening
-    == night.awake_time(settle, night.length())
+    == night.awake_time(settle, from, night.length())
 
   // Rule 8: a listed group's times are the night's.
   claim every row in result.listed {
     row.group.held > 0
-      and row.group.held == night.held_by(settle, row.group.members, night.length())
-      and row.regained == night.regained_by(settle, row.group.members, night.length())
+      and row.group.held == night.held_by(settle, row.group.members, from, night.length())
+      and row.regained == night.regained_by(settle, row.group.members, from, night.length())
   }
 
   // The most held comes first, and no group that's left out holds more than one that's listed.

@@ -71,6 +71,9 @@ pub spec fn Timeline.holds(self, settle: Int, component: Size, tick: Int) -> Boo
   any earlier in tick - settle..tick + 1 { @is_busy(component, earlier) }
 }
 
+// How many ticks of `from..to` are in the trace's opening.
+pub spec fn opening_time(settle: Int, from: Int, to: Int) -> Int { max(min(settle, to) - from, 0) }
+
 // Each awake tick after the opening belongs to the group of just the components that hold it.
 pub spec fn Timeline.belongs_to(self, settle: Int, tick: Int, group: Members) -> Bool {
   opaque
@@ -89,17 +92,17 @@ pub spec fn Timeline.is_awake_without(self, settle: Int, tick: Int, silenced: Me
   }
 }
 
-// These count ticks before `until`.
-pub spec fn Timeline.awake_time(self, settle: Int, until: Int) -> Int {
-  range_list(0, until).count(tick => @is_awake(settle, tick, none))
+// These count ticks in `from..to`.
+pub spec fn Timeline.awake_time(self, settle: Int, from: Int, to: Int) -> Int {
+  range_list(from, to).count(tick => @is_awake(settle, tick, none))
 }
 
-pub spec fn Timeline.held_by(self, settle: Int, group: Members, until: Int) -> Int {
-  range_list(0, until).count(tick => @belongs_to(settle, tick, group))
+pub spec fn Timeline.held_by(self, settle: Int, group: Members, from: Int, to: Int) -> Int {
+  range_list(from, to).count(tick => @belongs_to(settle, tick, group))
 }
 
-pub spec fn Timeline.regained_by(self, settle: Int, group: Members, until: Int) -> Int {
-  range_list(0, until).count(tick => {
+pub spec fn Timeline.regained_by(self, settle: Int, group: Members, from: Int, to: Int) -> Int {
+  range_list(from, to).count(tick => {
     @is_awake(settle, tick, none) and not @is_awake_without(settle, tick, group)
   })
 }

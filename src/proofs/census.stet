@@ -17,13 +17,13 @@ proof fn same_bits(mask: u64, first: Int, last: Int) {
   if first < last { same_bits(mask, first, last - 1) }
 }
 
-proof fn count_on(from: Int, to: Int, are_counted: Bool, is_counted: fn(Int) -> Bool) {
-  require 0 <= from <= to and every tick in from..to { is_counted(tick) == are_counted }
-  decreases to - from
-  claim range_list(0, to).count(is_counted)
-    == range_list(0, from).count(is_counted) + if are_counted { to - from } else { 0 }
+proof fn count_on(from: Int, start: Int, to: Int, are_counted: Bool, is_counted: fn(Int) -> Bool) {
+  require from <= start <= to and every tick in start..to { is_counted(tick) == are_counted }
+  decreases to - start
+  claim range_list(from, to).count(is_counted)
+    == range_list(from, start).count(is_counted) + if are_counted { to - start } else { 0 }
 
-  if from < to { count_on(from, to - 1, are_counted, is_counted) }
+  if start < to { count_on(from, start, to - 1, are_counted, is_counted) }
 }
 
 // After the opening, the phone is awake just if some component that isn't silenced holds the tick.
@@ -38,13 +38,20 @@ proof fn awake_if_held(night: Timeline, settle: Int, tick: Int) {
   }
 }
 
-proof fn stretch_is_awake(holders: Members, night: Timeline, settle: Int, from: Int, to: Int) {
-  require are_holders(holders, night, settle, from, to)
+proof fn stretch_is_awake(
+  holders: Members,
+  night: Timeline,
+  settle: Int,
+  from: Int,
+  start: Int,
+  to: Int,
+) {
+  require from <= start and are_holders(holders, night, settle, start, to)
 
   spec is_held = any component: Size { holders.has(component) }
-  claim every tick in from..to { night.is_awake(settle, tick, none) == is_held }
-  claim night.awake_time(settle, to)
-    == night.awake_time(settle, from) + if is_held { to - from } else { 0 }
+  claim every tick in start..to { night.is_awake(settle, tick, none) == is_held }
+  claim night.awake_time(settle, from, to)
+    == night.awake_time(settle, from, start) + if is_held { to - start } else { 0 }
 }
 
 proof fn stretch_is_held(
@@ -52,20 +59,23 @@ proof fn stretch_is_held(
   night: Timeline,
   settle: Int,
   from: Int,
+  start: Int,
   to: Int,
   group: Members,
 ) {
-  require are_holders(holders, night, settle, from, to) and group.width() == holders.width()
+  require from <= start
+    and are_holders(holders, night, settle, start, to)
+    and group.width() == holders.width()
 
   spec is_theirs = group == holders and any component: Size { holders.has(component) }
-  claim night.held_by(settle, group, to)
-    == night.held_by(settle, group, from) + if is_theirs { to - from } else { 0 }
+  claim night.held_by(settle, group, from, to)
+    == night.held_by(settle, group, from, start) + if is_theirs { to - start } else { 0 }
 
-  prove every tick in from..to { night.belongs_to(settle, tick, group) == is_theirs } by {
+  prove every tick in start..to { night.belongs_to(settle, tick, group) == is_theirs } by {
     if night.belongs_to(settle, tick, group) { members.same_members_are_equal(group, holders) }
   }
 
-  count_on(from, to, is_theirs, tick => night.belongs_to(settle, tick, group))
+  count_on(from, start, to, is_theirs, tick => night.belongs_to(settle, tick, group))
 }
 
 proof fn stretch_is_regained(
@@ -73,17 +83,18 @@ proof fn stretch_is_regained(
   night: Timeline,
   settle: Int,
   from: Int,
+  start: Int,
   to: Int,
   silenced: Members,
 ) {
-  require are_holders(holders, night, settle, from, to)
+  require from <= start and are_holders(holders, night, settle, start, to)
 
   spec is_regained = holders.is_subset(silenced) and any component: Size { holders.has(component) }
-  claim night.regained_by(settle, silenced, to)
-    == night.regained_by(settle, silenced, from) + if is_regained { to - from } else { 0 }
+  claim night.regained_by(settle, silenced, from, to)
+    == night.regained_by(settle, silenced, from, start) + if is_regained { to - start } else { 0 }
 
-  stretch_is_awake(holders, night, settle, from, to)
-  prove every tick in from..to {
+  stretch_is_awake(holders, night, settle, from, start, to)
+  prove every tick in start..to {
     night.is_awake_without(settle, tick, silenced) != holders.is_subset(silenced)
   } by {
     awake_if_held(night, settle, tick)
@@ -96,18 +107,24 @@ proof fn opening_adds_nothing(
   night: Timeline,
   settle: Int,
   from: Int,
+  start: Int,
   to: Int,
 ) {
-  require are_groups(held, width, night, settle, from) and 0 <= from <= to <= max(from, settle)
-  claim are_groups(held, width, night, settle, to)
+  require are_groups(held, width, night, settle, from, start)
+    and 0 <= from
+    and 0 <= start <= to <= max(start, max(from, settle))
+  claim are_groups(held, width, night, settle, from, to)
 
-  count_on(from, to, true, tick => night.is_awake(settle, tick, none))
+  first = max(from, start)
+  if to <= first { return }
+  count_on(from, first, to, true, tick => night.is_awake(settle, tick, none))
   prove every group: Members {
-    night.held_by(settle, group, to) == night.held_by(settle, group, from)
-      and night.regained_by(settle, group, to) == night.regained_by(settle, group, from)
+    night.held_by(settle, group, from, to) == night.held_by(settle, group, from, start)
+      and night.regained_by(settle, group, from, to)
+        == night.regained_by(settle, group, from, start)
   } by {
-    count_on(from, to, false, tick => night.belongs_to(settle, tick, group))
-    count_on(from, to, false, tick => {
+    count_on(from, first, to, false, tick => night.belongs_to(settle, tick, group))
+    count_on(from, first, to, false, tick => {
       night.is_awake(settle, tick, none) and not night.is_awake_without(settle, tick, group)
     })
   }
@@ -120,12 +137,13 @@ proof fn still_groups(
   night: Timeline,
   past: Timeline,
   settle: Int,
+  from: Size,
 ) {
   spec now = past.length()
 
-  require night.extends(past) and are_groups(held, width, past, settle, now)
+  require night.extends(past) and are_groups(held, width, past, settle, from, now)
 
-  claim are_groups(held, width, night, settle, now)
+  claim are_groups(held, width, night, settle, from, now)
 
   prove every tick in 0..now, component: Size {
     night.holds(settle, component, tick) == past.holds(settle, component, tick)
@@ -136,8 +154,8 @@ proof fn still_groups(
   }
 
   prove every group: Members {
-    night.held_by(settle, group, now) == past.held_by(settle, group, now)
-      and night.regained_by(settle, group, now) == past.regained_by(settle, group, now)
+    night.held_by(settle, group, from, now) == past.held_by(settle, group, from, now)
+      and night.regained_by(settle, group, from, now) == past.regained_by(settle, group, from, now)
   } by {
     prove every tick in 0..now {
       night.belongs_to(settle, tick, group) == past.belongs_to(settle, tick, group)
