@@ -1,4 +1,53 @@
 // The part of a trace that's picked with --from and --to.
+import ./page { Page }
+
+// What the command line asks for.
+pub data Bounds { from: Time? = none, to: Time? = none }
+
+// The ticks `from..to`. If neither bound was given, that's the whole trace, which may be empty.
+pub data Excerpt { from: Size, to: Size, is_picked: Bool } where from <= to
+
+pub type WrongPart = past_end(length: Size) | empty(from: Size, to: Size)
+
+WrongPart is Shown {
+  fn text(self) -> LogLine {
+    match self {
+      :past_end(length) => "the part goes past the trace's {length} ms"
+      :empty(from, to) => "the part from {from} to {to} ms is empty or backwards"
+    }
+  }
+}
+
+pub fn Excerpt.of(bounds: Bounds, length: Size) -> Excerpt {
+  spec first = bounds.from?.ms else 0
+  spec end = bounds.to?.ms else length
+  claim succeeds == (bounds == Bounds {} or first < end <= length)
+  claim if succeeds {
+    result.from == first and result.to == end and result.is_picked == (bounds != Bounds {})
+  }
+
+  (from, to) = (bounds.from?.ms else 0, bounds.to?.ms else length)
+  is_picked = bounds.from is not none or bounds.to is not none
+  if max(from, to) > length { fail WrongPart.past_end(length) }
+  if is_picked and from >= to { fail WrongPart.empty(from, to) }
+  Excerpt { from, to, is_picked }
+}
+
+// Takes the page that begins at `start`, and calls `visit` with what it has before the part's end.
+// If the part begins inside it, that's passed as two pages, the first of which is before the part.
+pub inline fn Excerpt.cut<E>(self, page: Page, start: Size, visit: fn(Page) fails E) {
+  if start >= @to { return }
+
+  (border, end) = (@from - start, min(page.length, @to - start))
+  if 0 < border < end {
+    visit(page.slice(0, border))
+    visit(page.slice(border, end))
+  } else if end < page.length {
+    visit(page.slice(0, end))
+  } else {
+    visit(page)
+  }
+}
 
 // A time from the trace's start, as it's given on the command line.
 pub data Time { ms: Size }

@@ -7,15 +7,15 @@ import ./trace { Trace }
 // Reads the whole trace first, so a damaged one prints nothing.
 pub fn print(take opened: Trace, top: Size) {
   var input = opened
-  (head, silence) = (input.head, input.silence)
+  (head, silence, excerpt) = (input.head, input.silence, input.excerpt)
   census = input.fold_pages(
-    Census.new(head.settle, head.components.size, 0),
+    Census.new(head.settle, head.components.size, excerpt.from),
     (edit so_far, recorded) => silence.apply(recorded, page => so_far.advance(page)),
     (edit _) => {},
   )
 
-  // Checked on every run, because only tests show that the pages cover the trace.
-  if census.holds.now != head.length { panic("the pages don't add up to the trace's length") }
+  // Checked on every run, because only tests show that the pages cover the part.
+  if census.holds.now != excerpt.to { panic("the pages don't end where the part does") }
   ranked = Ranking.of(census, top)
   io.with_stdout(add => {
     add("held\tregained\tcomponents\n")

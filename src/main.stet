@@ -3,6 +3,7 @@
 import cli
 import io
 import ./batches
+import ./excerpt { Bounds, Time }
 import ./group_list
 import ./listing
 import ./phone
@@ -13,6 +14,8 @@ import ./trace { Trace }
 
 // Finds what kept a phone from deep sleep. A TRACE of - is standard input.
 // With --silence NAMES, a TRACE is read as if those components had stayed quiet.
+// With --from TIME or --to TIME, groups counts just that part of it.
+// A TIME is from the trace's start, in whole milliseconds, H:MM:SS or H:MM:SS.mmm.
 type Command =
   | report(trace: cli.FileOrDash, Silencing)  // sum up the lost sleep, and who's responsible
   | spells(trace: cli.FileOrDash, Silencing)  // list every waking spell
@@ -26,6 +29,8 @@ data Silencing {
 
 data Groups {
   top: Top = 20,         // how many groups to list
+  from: Time?,           // count from this time, and not from the trace's start
+  to: Time?,             // count up to this time, and not to the trace's end
   silence: List<Names>,  // answer as if these components, joined by commas, had stayed quiet
 }
 
@@ -39,12 +44,16 @@ data Invent {
 
 Command is cli.Cli
 Silencing is cli.Cli { silence as "--silence NAMES" }
-Groups is cli.Cli { top as "--top N", silence as "--silence NAMES" }
+
+Groups is cli.Cli {
+  top as "--top N", from as "--from TIME", to as "--to TIME", silence as "--silence NAMES"
+}
+
 Invent is cli.Cli
 
-fn open(path: Path?, silenced: [Names], batch_bytes: Size) -> Trace {
+fn open(path: Path?, silenced: [Names], batch_bytes: Size, bounds: Bounds = Bounds {}) -> Trace {
   names = silenced.flat_map(joined => joined.split(',').map(name => "{name}"))
-  Trace.open(path, names, batch_bytes)
+  Trace.open(path, names, bounds, batch_bytes)
 }
 
 fn run(command: Command, batch_bytes: Size) {
@@ -55,8 +64,10 @@ fn run(command: Command, batch_bytes: Size) {
     }
     :spells(file, options) => listing.print_spells(open(file.path(), options.silence, batch_bytes))
     :runs(file, options) => run_list.print(open(file.path(), options.silence, batch_bytes))
-    :groups(file, options) =>
-      group_list.print(open(file.path(), options.silence, batch_bytes), options.top)
+    :groups(file, options) => {
+      bounds = Bounds { from: options.from, to: options.to }
+      group_list.print(open(file.path(), options.silence, batch_bytes, bounds), options.top)
+    }
     :invent(night) =>
       io.with_stdout(add => phone.record(Int(night.minutes) * 60_000, night.seed, add))
   }
@@ -69,6 +80,7 @@ fn run_tool(batch_bytes: Size) -> u8 {
     return match e {
       trace.Damage(damage) => io.report(1, "broken-sleep: {damage}")
       silence.UnknownName(unknown) => io.report(2, "broken-sleep: {unknown}")
+      excerpt.WrongPart(wrong) => io.report(2, "broken-sleep: {wrong}")
       io.Error(error) => io.report(2, "broken-sleep: {error}")
     }
   }

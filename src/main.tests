@@ -298,6 +298,91 @@ test "groups prints nothing for a silenced trace that's cut short" with scenario
   })
 }
 
+const three_components = """
+  sleep-trace 1
+  length 40
+  settle 2
+  component radio 35
+  component cpu 35
+  component gps 35
+  data
+
+  """
+  + "....##......###..................##....."
+  + ".....##.......###......##..............."
+  + ".......................####.......###..."
+
+test "groups counts just a part, which has no opening of its own" with scenarios {
+  with_tool(() => {
+    write_file("night", three_components)
+    expect run_command("groups --from 0:00:00.021 night") == groups_result([
+      "4\t4\tgps",
+      "4\t8\tcpu,gps",
+      "3\t8\tradio,gps",
+      "1\t1\tradio",
+      "0\t-\t(opening)",
+    ])
+
+    expect run_command("groups night --from 1 --to 20 --top 2")
+      == groups_result(["6\t12\tradio,cpu", "3\t3\tradio", "3\t-\t(1 more)", "1\t-\t(opening)"])
+
+    // Both were last busy before the part, and still hold its start.
+    expect run_command("groups night --from 7 --to 11")
+      == groups_result(["1\t1\tcpu", "1\t2\tradio,cpu", "0\t-\t(opening)"])
+  })
+}
+
+const part_commands: List<Text> = ["groups"]
+
+fn expect_wrong_part(options: Str, message: Str, input: Str = three_components) {
+  for command in part_commands {
+    expect run_command("{command} - {options}", input: input)
+      == CommandResult { exit_code: 2, stderr: "broken-sleep: {message}\n" }
+  }
+}
+
+test "a part that's empty, backwards or too long prints nothing, and exits with 2" with scenarios {
+  with_tool(() => {
+    expect_wrong_part("--from 10 --to 41", "the part goes past the trace's 40 ms")
+    expect_wrong_part("--from 41", "the part goes past the trace's 40 ms")
+    expect_wrong_part("--from 40", "the part from 40 to 40 ms is empty or backwards")
+    expect_wrong_part("--to 0", "the part from 0 to 0 ms is empty or backwards")
+    expect_wrong_part("--from 30 --to 10", "the part from 30 to 10 ms is empty or backwards")
+
+    empty = "sleep-trace 1\nlength 0\nsettle 0\ncomponent cpu 35\ndata\n"
+    expect_wrong_part("--from 0", "the part from 0 to 0 ms is empty or backwards", empty)
+  })
+}
+
+test "a wrong TIME is refused before the trace is opened" with scenarios {
+  with_tool(() => {
+    for command in part_commands {
+      for option in ["--from=", "--from -1", "--from 0:0:01", "--to 1.5", "--to 0:00:60"] {
+        ran = run_command("{command} missing {option}")
+        expect ran.exit_code == 2 and ran.stdout == "" and ran.stderr.contains("H:MM:SS.mmm")
+      }
+    }
+  })
+}
+
+test "spells and runs take no part" with scenarios {
+  with_tool(() => {
+    ran = run_command("{each("spells", "runs")} sample {each("--from", "--to")} 10")
+    expect ran.exit_code == 2 and ran.stdout == "" and ran.stderr.contains("unknown option")
+  })
+}
+
+test "a wrong part is reported after a damaged header or a name, and before damaged pages"
+    with scenarios {
+  with_tool(() => {
+    expect_wrong_part("--to 41", "the part goes past the trace's 40 ms", three_components + ".")
+    expect_wrong_part("--to 41 --silence modem", "the trace has no component named modem")
+    for command in part_commands {
+      expect run_command("{command} - --to 0", input: sample.replace("data", "?")).exit_code == 1
+    }
+  })
+}
+
 fn expect_refusal(input: [u8], message: Str) {
   write_file("damaged", input)
   for command in trace_commands {
@@ -491,7 +576,8 @@ fn plain_groups(night: Night, top: Size) -> CommandResult {
     lines.push("{ranked[top..].sum(((_, held)) => held)}\t-\t({ranked.size - top} more)")
   }
 
-  lines.push("{min(night.settle, night.length())}\t-\t(opening)")
+  opening = List.filled_by(night.length(), tick => tick < night.settle)[night.from..]
+  lines.push("{opening.count(is_opening => is_opening)}\t-\t(opening)")
   groups_result(lines)
 }
 
@@ -732,4 +818,46 @@ test "it's refused if the difference is a byte, a lane, a tick or a page" with s
   var rng = random.new(1)
   night = random_night(edit rng, each(8192, 8193), 2000, 2)
   expect_only_whole_passes(night, encode(edit rng, night), each(-1, 1) * each(1, 2, 4096, 8192))
+}
+
+test "damage that's pages after the part is still refused" with scenarios {
+  var rng = random.new(1)
+  night = random_night(edit rng, 3 * 4096, 2000, 2)
+  file = encode(edit rng, night)
+  damaged = each(copy file[..file.size - 1], concat([file, "."]))
+  scenarios.run(() => run_tool(1), autostart: false, files: [("night", damaged)], () => {
+    for command in part_commands {
+      ran = run_command("{command} night --to 10")
+      expect ran.exit_code == 1 and ran.stdout == ""
+      expect run_command("{command} - --to 10", input: damaged) == ran
+    }
+  })
+}
+
+// Reads the part from a pipe, and from a file in batches of one page or two.
+fn expect_plain_part(edit rng: random.Rng, night: Night, from: Size, to: Size) {
+  file = encode(edit rng, night)
+  groups = plain_groups(night.part(from, to), 20)
+  options = "--from {from} --to {plain_clock(to)}"
+  batch_bytes = rng.between(1, 2) * night.busy.size * 4096
+  scenarios.run(() => run_tool(batch_bytes), autostart: false, files: [("night", file)], () => {
+    expect run_command("groups night {options}") == groups
+    expect run_command("groups {options} -", input: file) == groups
+  })
+}
+
+test "any part matches the plain pass" (seed: u32, length: TraceLength, pace: Pace) with scenarios {
+  var rng = random.new(seed)
+  component_count = 1 + rng.below(4)
+  night = random_night(edit rng, length + 1, pace, component_count)
+  from = rng.between(0, length)
+  to = rng.between(from + 1, length + 1)
+  expect_plain_part(edit rng, night, from, to)
+}
+
+test "a part may begin and end at the borders of pages" with scenarios {
+  (from, to) = each((0, 4096), (1, 4097), (4095, 4096), (4096, 8192), (4097, 8193), (8192, 8193))
+  var rng = random.new(from)
+  night = random_night(edit rng, 8193, each(10, 2000), 3)
+  expect_plain_part(edit rng, night, from, to)
 }

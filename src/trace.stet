@@ -6,6 +6,7 @@
 import io
 import system
 import ./batches { Batches, Reading }
+import ./excerpt { Bounds, Excerpt }
 import ./header { Header }
 import ./layout
 import ./page { Page, page_ticks }
@@ -35,6 +36,7 @@ Damage is Shown {
 pub type Trace {
   pub readonly head: Header,
   pub readonly silence: Silence,
+  pub readonly excerpt: Excerpt,
   pub readonly batches: Batches?,
   input: io.Reader,
   pub readonly file: io.File?,
@@ -42,7 +44,7 @@ pub type Trace {
   claim @input.end == system.no_limit
 
 // Opens standard input if there's no path.
-pub fn Trace.open(path: Path?, silenced: [Text], batch_bytes: Size) -> Trace {
+pub fn Trace.open(path: Path?, silenced: [Text], bounds: Bounds, batch_bytes: Size) -> Trace {
   // Rule 6: only a file of just the right size skips the checks of `each_page`.
   claim if succeeds and result.batches is some(batches) {
     batches.offset == result.input.position()
@@ -56,6 +58,7 @@ pub fn Trace.open(path: Path?, silenced: [Text], batch_bytes: Size) -> Trace {
   Trace {
     batches: Batches.of(head, input.position(), input.size(), batch_bytes),
     silence: Silence.of(head, silenced),
+    excerpt: Excerpt.of(bounds, head.length),
     head,
     input,
     file,
@@ -167,37 +170,52 @@ fn read_page(edit input: io.Reader, head: Header, start: Size, edit page: Page) 
   }
 }
 
-// Reads all the pages, on all cores if it can, and calls `visit` with each in order. It calls
-// `caught_up` before it may have to wait for more of the trace. Those calls come one at a time, but
-// on any core.
+// Reads all the pages, on all cores if it can, and calls `visit` with each in order, as `excerpt`
+// cuts them. Those after the part are still read, since they may be damaged. It calls `caught_up`
+// before it may have to wait for more of the trace. Those calls come one at a time, but on any
+// core.
 pub fn Trace.fold_pages<S: Owned, E: Copy>(
   edit self,
   take initial: S,
   visit: concurrent fn(edit S, Page) fails E,
   caught_up: concurrent fn(edit S) fails E,
 ) -> S {
+  excerpt = copy @excerpt
+  var progress = Progress { state: initial }
   if (@batches, @file) is (some(batches), some(file)) {
-    return batches.fold(
+    progress = batches.fold(
       file,
       @head,
-      initial,
+      progress,
       Reading {},
       List<Page>(),
       (batch, edit reading, edit pages) => batch.read_pages(edit reading, edit pages),
-      (edit state, pages) => {
-        for page in pages { visit(edit state, page) }
-        caught_up(edit state)
+      (edit so_far, pages) => {
+        for page in pages { so_far.add(page, excerpt, visit) }
+        caught_up(edit so_far.state)
       },
     )
+  } else {
+    @each_page(page => {
+      progress.add(page, excerpt, visit)
+      caught_up(edit progress.state)
+    })
   }
 
-  var state = initial
-  @each_page(page => {
-    visit(edit state, page)
-    caught_up(edit state)
-  })
+  progress.state
+}
 
-  state
+// A fold's state, and the tick at which the next page starts.
+data Progress<S> { state: S, start: Size = 0 }
+
+inline fn Progress.add<S, E>(
+  edit self,
+  page: Page,
+  excerpt: Excerpt,
+  visit: fn(edit S, Page) fails E,
+) {
+  excerpt.cut(page, @start, piece => visit(edit @state, piece))
+  @start += page.length
 }
 
 // Like `fold_pages`, but calls `visit` with each spell of the silenced night. `visit_recorded` gets
