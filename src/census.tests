@@ -4,7 +4,7 @@ import ./plain { Night, Settle, Step, Ticks }
 
 fn census_of(night: Night, page_length: PageLength) -> Census {
   var census = Census.new(night.settle, night.busy.size, night.from)
-  for page in paging.pages_of(night, page_length) { census.advance(page) }
+  for page in paging.pages_between(night, 0, night.length(), page_length) { census.advance(page) }
 
   census
 }

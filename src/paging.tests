@@ -6,10 +6,16 @@ import ./plain { Night, Ticks }
 // across the borders of words.
 pub fn page_lengths(shortest: Ticks) -> [PageLength; 3] { [shortest, 62 + shortest, page_ticks] }
 
+// A page begins at the night's `from`.
 pub fn pages_of(night: Night, longest: PageLength) -> List<Page> {
+  pages_between(night, 0, night.from, longest)
+    + pages_between(night, night.from, night.length(), longest)
+}
+
+pub fn pages_between(night: Night, from: Size, to: Size, longest: PageLength) -> List<Page> {
   var pages = List<Page>()
-  for start in 0..night.length() by longest {
-    length = min(longest, night.length() - start)
+  for start in from..to by longest {
+    length = min(longest, to - start)
     var lanes = List<Lane>()
     for component, flags in night.busy {
       if not flags[start..start + length].has(true) { continue }

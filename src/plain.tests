@@ -111,13 +111,17 @@ pub data Waking {
   regained: List<Size>,
 }
 
+// A spell that's under way at `from` counts from there. It names those of its runs that reach that
+// far.
 pub fn Night.spells(self) -> List<Waking> {
   count = @busy.size
   all_runs = @runs()
   awake_without = List.filled_by(count, component => @silenced(component).awake())
 
   var spells = List<Waking>()
-  for span in spans(@awake()) {
+  for whole in spans(@awake()) {
+    if whole.end <= @from { continue }
+    span = Span { start: max(whole.start, @from), end: whole.end }
     var busy = 0, regained: List<Size> = List.filled(count, 0)
     for tick in span.start..span.end {
       if @is_busy(tick) { busy += 1 }
@@ -127,9 +131,10 @@ pub fn Night.spells(self) -> List<Waking> {
     }
 
     var started = List.filled(count, false), prolonged = List.filled(count, false)
-    runs = all_runs.filter(((_, run)) => span.start <= run.start < span.end)
+    runs = all_runs.filter(((_, run)) => whole.start <= run.start < whole.end)
     for (component, run) in runs {
-      if run.start == span.start and span.start > 0 {
+      if run.end <= @from { continue }
+      if run.start == whole.start and whole.start > 0 {
         started[component] = true
       } else if runs.all(((_, other)) => other.start >= run.start or other.end < run.end) {
         prolonged[component] = true

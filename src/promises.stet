@@ -4,15 +4,15 @@ import ./runs { Run }
 import ./timeline { Timeline }
 
 // Rule 1: every tick is just one of asleep, settling and busy.
-pub proof fn times_add_up(night: Timeline, settle: Size, until: Int) {
-  require until >= 0
+pub proof fn times_add_up(night: Timeline, settle: Size, from: Size, until: Int) {
+  require until >= from
   decreases until
-  claim night.asleep_time(settle, 0, until)
-      + night.settling_time(settle, 0, until)
-      + night.busy_time(0, until)
-    == until
+  claim night.asleep_time(settle, from, until)
+      + night.settling_time(settle, from, until)
+      + night.busy_time(from, until)
+    == until - from
 
-  if until > 0 { times_add_up(night, settle, until - 1) }
+  if until > from { times_add_up(night, settle, from, until - 1) }
 }
 
 // Rule 2: the phone sleeps once every component has been quiet for the whole settling period.
@@ -41,20 +41,21 @@ pub proof fn silence_regains_it(
   quieter: Timeline,
   settle: Size,
   component: Size,
+  from: Size,
   until: Int,
 ) {
-  require until >= 0
+  require until >= from
   require every tick in 0..until, each: Size {
     quieter.is_busy(each, tick) == (each != component and night.is_busy(each, tick))
   }
 
   decreases until
-  claim quieter.asleep_time(settle, 0, until)
-    == night.asleep_time(settle, 0, until) + night.regained(settle, component, 0, until)
+  claim quieter.asleep_time(settle, from, until)
+    == night.asleep_time(settle, from, until) + night.regained(settle, component, from, until)
 
-  if until > 0 {
+  if until > from {
     last = until - 1
-    silence_regains_it(night, quieter, settle, component, last)
+    silence_regains_it(night, quieter, settle, component, from, last)
 
     prove quieter.is_awake(settle, last, none) == night.is_awake(settle, last, component)
   }

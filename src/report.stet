@@ -19,7 +19,7 @@ pub fn of_trace(take opened: Trace) -> Text {
   is_silenced = not silence.components.is_empty()
   (Findings { longest, recorded }, summary) = input.fold_spells(
     Findings {
-      recorded: if is_silenced { Sweep.new(head.settle, head.components.size) } else { none },
+      recorded: if is_silenced { Sweep.new(head.settle, head.components.size, 0) } else { none },
     },
     (edit found, spell) => keep_if_long(edit found.longest, spell),
     (edit _) => {},

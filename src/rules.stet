@@ -40,17 +40,24 @@ pub spec fn Timeline.is_oldest(self, component: Size, tick: Int) -> Bool {
   }
 }
 
-// These two are about a spell that begins at `start`, as far as `until`. The trace doesn't show who
-// started a spell at 0.
-pub spec fn Timeline.starts(self, component: Size, start: Int, until: Int) -> Bool {
-  0 < start < until and @is_busy(component, start)
+// Whether the phone woke at `woke`, or the trace began then, and it stayed awake up to `until`.
+pub spec fn Timeline.is_awake_since(self, settle: Int, woke: Int, until: Int) -> Bool {
+  0 <= woke <= until
+    and (woke == 0 or not @is_awake(settle, woke - 1, none))
+    and every tick in woke..until { @is_awake(settle, tick, none) }
 }
 
-pub spec fn Timeline.prolongs(self, component: Size, start: Int, until: Int) -> Bool {
+// These two are about a spell that began at `woke`, and the runs that reach into `from..until` of
+// it. The trace doesn't show who started a spell at 0.
+pub spec fn Timeline.starts(self, component: Size, woke: Int, from: Int, until: Int) -> Bool {
+  0 < woke <= from < until and @busy_since(component, from + 1) == woke
+}
+
+pub spec fn Timeline.prolongs(self, component: Size, woke: Int, from: Int, until: Int) -> Bool {
   opaque
 
-  any tick in start..until {
-    @is_oldest(component, tick) and (start == 0 or @busy_since(component, tick + 1) != start)
+  any tick in from..until {
+    @is_oldest(component, tick) and (woke == 0 or @busy_since(component, tick + 1) != woke)
   }
 }
 
@@ -62,6 +69,11 @@ pub spec fn Timeline.time_of(self, component: Size, from: Int, to: Int) -> Int {
 pub spec fn Timeline.runs_of(self, component: Size, from: Int, to: Int) -> Int {
   range_list(from, to)
     .count(tick => @is_busy(component, tick) and not @is_busy(component, tick - 1))
+}
+
+// Whether the component is busy at a tick, in a run that began before it.
+pub spec fn Timeline.is_under_way(self, component: Size, tick: Int) -> Bool {
+  @is_busy(component, tick - 1) and @is_busy(component, tick)
 }
 
 // A component holds a tick if it's busy at it, or in the settling period before it.

@@ -11,14 +11,21 @@ import ./timer { Busy, Outcome, Timer }
 // One component's part in a spell. `regained` is the sleep that silencing it alone would win back.
 pub data Part { started: Bool = false, prolonged: Bool = false, regained: Size = 0 }
 
-// An unbroken time without deep sleep. It has a part for each component.
-pub data Spell { start: Size = 0, busy: Size = 0, settling: Size = 0, parts: List<Part> }
+// An unbroken time without deep sleep. It has a part for each component. It's counted from `start`,
+// which is later than `woke` just if it was under way when the counting began.
+pub data Spell {
+  woke: Size = 0,
+  start: Size = 0,
+  busy: Size = 0,
+  settling: Size = 0,
+  parts: List<Part>,
+}
 
 pub fn Spell.length(self) -> Size { @busy + @settling }
 
 pub fn Spell.end(self) -> Size { @start + @length() }
 
-// One component's totals for the whole trace. `started` and `prolonged` count spells.
+// One component's totals. `started` and `prolonged` count spells.
 pub data Tally {
   runs: Size = 0,
   busy: Size = 0,
@@ -37,16 +44,19 @@ pub data Summary {
   reported: ProofOnly<List<Spell>> = proof_only([]),
 }
 
+// Ticks before `from` aren't counted, but still decide when the phone can sleep, and who's to
+// blame.
 pub type Sweep {
   pub readonly timer: Timer,
+  pub readonly from: Size,
   carry: Carry,
   spell: Spell,  // the one under way, which has no length while the phone sleeps
   summary: Summary,
   starts: List<Size> = [],  // scratch space for `blame`
 }
-  claim @summary.times.total() == @timer.now
+  claim @summary.times.total() == max(@timer.now - @from, 0)
   claim @carry.now <= @timer.now and @spell.parts.size == @summary.tallies.size
-  claim @summary.has_runs(@carry.past)
+  claim @summary.has_runs(@carry.past, @from)
   claim if @is_between_pages() {
     @follows(@carry.past) and @has_blamed(@carry.past, @timer.now)
   }
@@ -54,11 +64,12 @@ pub type Sweep {
 // That's false while a page is under way, and for good if the callback fails then.
 fn Sweep.is_between_pages(self) -> Bool { @timer.now == @carry.now }
 
-pub fn Sweep.new(settle: Size, component_count: Size) -> Sweep {
-  claim result.timer.now == 0 and result.timer.settle == settle
+pub fn Sweep.new(settle: Size, component_count: Size, from: Size) -> Sweep {
+  claim result.timer.now == 0 and result.timer.settle == settle and result.from == from
 
   Sweep {
     timer: Timer.new(settle),
+    from,
     carry: Carry.new(component_count),
     spell: Spell { parts: List.filled(component_count, Part {}) },
     summary: Summary { tallies: List.filled(component_count, Tally {}) },
@@ -68,49 +79,77 @@ pub fn Sweep.new(settle: Size, component_count: Size) -> Sweep {
 // Moves past the next page, and calls `ended` with each spell that ends in it.
 pub fn Sweep.advance<E>(edit self, page: Page, ended: fn(Spell) fails E) {
   require @is_between_pages()
+  require not (@timer.now < @from < @timer.now + page.length)
   claim if succeeds { @timer.now == old @timer.now + page.length }
   claim if succeeds { @carry.past == (old @carry.past).with_page(page) }
-  claim @timer.settle == old @timer.settle
+  claim @timer.settle == old @timer.settle and @from == old @from
 
   night: ProofOnly<Timeline> = proof_only(@carry.past.with_page(page))
   proof still_follows(self, night)
-  if page.lanes.is_empty() {
-    @pass(:nobody, page.length, night, ended)
+  if @timer.now < @from {
+    @skip(page, night)
   } else {
-    @pass_stretches(page, night, ended)
+    if page.lanes.is_empty() {
+      @pass(:nobody, page.length, night, ended)
+    } else {
+      @pass_stretches(page, night, ended)
+    }
+
+    @summary.add_lanes(page, @carry, @from, night)
   }
 
-  @summary.add_lanes(page, @carry, night)
   @carry.advance(page)
 }
 
+// Moves the timer past a page that isn't counted, and notes when the phone last woke.
+fn Sweep.skip(edit self, page: Page, night: ProofOnly<Timeline>) {
+  proved require @is_between_pages() and night.adds_page(@carry.past, page) and @follows(night)
+  proved require @timer.now + page.length <= @from
+  claim @timer.now == old @timer.now + page.length
+  claim @follows(night) and @has_blamed(night, @timer.now)
+  claim @timer.settle == old @timer.settle and @from == old @from and identical(@carry, old @carry)
+
+  outline = Outline.of(page)
+  var from: Size = 0
+  while from < page.length {
+    stretch = outline.stretch_at(page, from)
+    length = stretch.end - from
+    if @timer.advance(stretch.busy, length).awake < length { @spell.woke = @timer.now }
+    from = stretch.end
+  }
+}
+
 // Adds each component's busy time and runs in the next page to its totals.
-fn Summary.add_lanes(edit self, page: Page, carry: Carry, night: ProofOnly<Timeline>) {
-  proved require night.adds_page(carry.past, page) and @has_runs(carry.past)
-  claim @has_runs(night)
+fn Summary.add_lanes(edit self, page: Page, carry: Carry, from: Size, night: ProofOnly<Timeline>) {
+  proved require night.adds_page(carry.past, page)
+    and @has_runs(carry.past, from)
+    and from <= carry.now
+  claim @has_runs(night, from)
   claim identical(self, Summary { ..old self, tallies: @tallies })
     and same_spells(@tallies, old @tallies)
 
   for at, lane in page.lanes {
     invariant every component, tally in @tallies {
       if any done in 0..at { page.lanes[done].component == component } {
-        tally.has_runs(night, component)
+        tally.has_runs(night, component, from)
       } else {
-        tally.has_runs(carry.past, component)
+        tally.has_runs(carry.past, component, from)
       }
     }
 
     proof {
       timeline.lane_is_shown(night, carry.past, page, lane)
-      lane_counts(night, lane, carry.now, page_ticks)
-      page_counts(night, carry.past, lane.component)
+      lane_counts(night, lane, carry.now, page_ticks, carry.now == from)
+      page_counts(night, carry.past, lane.component, from)
     }
 
-    @tallies[lane.component].add_lane(lane.busy, carry.was_busy(lane.component))
+    // A run that's under way when the counting begins counts from there.
+    is_counted = carry.now > from and carry.was_busy(lane.component)
+    @tallies[lane.component].add_lane(lane.busy, is_counted)
   }
 
-  prove every component, tally in @tallies { tally.has_runs(night, component) } by {
-    no_lane_counts(night, carry.past, page, component)
+  prove every component, tally in @tallies { tally.has_runs(night, component, from) } by {
+    no_lane_counts(night, carry.past, page, component, from)
   }
 }
 
@@ -121,16 +160,18 @@ fn Sweep.pass_stretches<E>(
   ended: fn(Spell) fails E,
 ) {
   proved require @is_between_pages() and night.adds_page(@carry.past, page) and @follows(night)
-  proved require @has_blamed(night, @timer.now)
+  proved require @from <= @timer.now and @has_blamed(night, @timer.now)
   claim if succeeds { @timer.now == old @timer.now + page.length }
   claim if succeeds { @follows(night) and @has_blamed(night, @timer.now) }
-  claim @timer.settle == old @timer.settle and identical(@carry, old @carry)
+  claim @timer.settle == old @timer.settle and @from == old @from and identical(@carry, old @carry)
 
   outline = Outline.of(page)
   var from: Size = 0, blamed_until: Size = 0
   while from < page.length {
     invariant from <= page.length and @timer.now == @carry.now + from and @follows(night)
-    invariant @timer.settle == old @timer.settle and identical(@carry, old @carry)
+    invariant @timer.settle == old @timer.settle
+      and @from == old @from
+      and identical(@carry, old @carry)
     invariant blamed_until <= page.length
       and @has_blamed(night, @carry.now + max(from, blamed_until))
     invariant from >= blamed_until or night.has_busy(@carry.now + from, none)
@@ -169,17 +210,18 @@ fn Sweep.pass<E>(
   ended: fn(Spell) fails E,
 ) {
   require length > 0
-  proved require @follows(night) and @timer.now + length <= night.length()
+  proved require @follows(night) and @from <= @timer.now and @timer.now + length <= night.length()
   proved require tells_truth(busy, night, @timer.now, @timer.now + length)
   proved require if busy is :nobody { @has_blamed(night, @timer.now) }
   claim @timer.now == old @timer.now + length
-  claim @timer.settle == old @timer.settle and identical(@carry, old @carry)
+  claim @timer.settle == old @timer.settle and @from == old @from and identical(@carry, old @carry)
   claim if succeeds { @follows(night) }
 
   // Blame for a busy stretch is left to the caller.
   claim if succeeds and busy is :nobody { @has_blamed(night, @timer.now) }
   claim if busy is not :nobody {
     @spell.busy > 0
+      and @spell.woke == old @spell.woke
       and @spell_start() == (old self).spell_start()
       and same_blame(@spell.parts, old @spell.parts)
   }
@@ -202,7 +244,7 @@ fn Sweep.pass<E>(
 
   prove is_outcome(outcome, night, settle, from, to)
   proof outcome_times(outcome, busy, night, settle, from, to)
-  proof times_add(night, settle, 0, from, to)
+  proof times_add(night, settle, @from, from, to)
 
   if outcome.credit is some(credit) {
     @spell.parts[credit.component].regained += credit.to - credit.from
@@ -219,7 +261,15 @@ fn Sweep.pass<E>(
 
   proof spell_goes_on(before, @spell, outcome, night, settle, from, to)
   proof if busy is :nobody {
-    quiet_adds_no_blame(before.parts, @spell.parts, night, before.start, from, from + outcome.awake)
+    quiet_adds_no_blame(
+      before.parts,
+      @spell.parts,
+      night,
+      before.woke,
+      before.start,
+      from,
+      from + outcome.awake,
+    )
   }
 
   if outcome.awake < length {
@@ -228,11 +278,13 @@ fn Sweep.pass<E>(
       edit @summary,
       night,
       proof_only(settle),
+      proof_only(@from),
       proof_only(from + outcome.awake),
       ended,
     )
-    proof sleep_adds_nothing(@summary, night, settle, from + outcome.awake, to)
-    proof nobody_is_blamed(@spell.parts, night, to)
+    @spell.woke = @timer.now
+    proof sleep_adds_nothing(@summary, night, settle, @from, from + outcome.awake, to)
+    proof nobody_is_blamed(@spell.parts, night, to, to)
   }
 }
 
@@ -241,12 +293,14 @@ pub fn Sweep.finish<E>(take self, ended: fn(Spell) fails E) -> Summary {
   require @is_between_pages()
   spec night = old @carry.past
   spec settle = old @timer.settle
-  claim if succeeds { result.times.total() == old @timer.now }
+  spec from = old @from
+  claim if succeeds { result.times.total() == max(old @timer.now - from, 0) }
 
-  // Rules 1 to 5: the spells and the totals are those of the pages that the sweep was given.
-  claim if succeeds { result.times.are_right(night, settle, night.length()) }
+  // Rules 1 to 5: the spells and the totals are those of the pages that the sweep was given,
+  // since `from`.
+  claim if succeeds { result.times.are_right(night, settle, from, night.length()) }
   claim if succeeds {
-    result.has_spells(night, settle, night.length()) and result.has_runs(night)
+    result.has_spells(night, settle, from, night.length()) and result.has_runs(night, from)
   }
 
   Sweep { spell: last_spell, summary: so_far, .. } = take self
@@ -256,6 +310,7 @@ pub fn Sweep.finish<E>(take self, ended: fn(Spell) fails E) -> Summary {
     edit summary,
     proof_only(night),
     proof_only(settle),
+    proof_only(from),
     proof_only(night.length()),
     ended,
   )
@@ -281,11 +336,15 @@ fn Spell.blame(
     if is_marked(lane.busy, tick) { suspects.has(lane) }
   }
 
-  proved require @start <= now and not night.has_busy(@start - 1, none)
-  proved require are_blamed(@parts, night, @start, now)
-  claim tick < result <= page.length and are_blamed(@parts, night, @start, carry.now + result)
+  proved require @woke <= @start <= now and not night.has_busy(@woke - 1, none)
+  proved require are_blamed(@parts, night, @woke, @start, now)
+  claim tick < result <= page.length
+    and are_blamed(@parts, night, @woke, @start, carry.now + result)
   claim every later in now..carry.now + result { night.has_busy(later, none) }
-  claim @start == old @start and @busy == old @busy and @settling == old @settling
+  claim @woke == old @woke
+    and @start == old @start
+    and @busy == old @busy
+    and @settling == old @settling
   claim @parts.size == old @parts.size
   claim every component, part in @parts { part.regained == (old @parts)[component].regained }
 
@@ -323,7 +382,7 @@ fn Spell.blame(
   prove every component: Size { night.busy_since(component, now + 1) >= oldest }
 
   // The trace doesn't show who started a spell that's under way at its first tick.
-  woke_phone = oldest == @start and @start > 0
+  woke_phone = oldest == @woke and @woke > 0
   var all_ended: Size = tick
   spec var leader = suspects[first].component
   for index, lane in suspects {
@@ -351,10 +410,10 @@ fn Spell.blame(
   }
 
   prove every component, part in @parts {
-    part.started == night.starts(component, @start, carry.now + all_ended)
-      and part.prolonged == night.prolongs(component, @start, carry.now + all_ended)
+    part.started == night.starts(component, @woke, @start, carry.now + all_ended)
+      and part.prolonged == night.prolongs(component, @woke, @start, carry.now + all_ended)
   } by {
-    blame_until(night, leader, @start, now, carry.now + all_ended, component)
+    blame_until(night, leader, @woke, @start, now, carry.now + all_ended, component)
   }
 
   all_ended
@@ -377,14 +436,15 @@ fn end_spell<E>(
   edit summary: Summary,
   night: ProofOnly<Timeline>,
   settle: ProofOnly<Size>,
+  from: ProofOnly<Size>,
   until: ProofOnly<Int>,
   ended: fn(Spell) fails E,
 ) {
   spec length = old spell.busy + old spell.settling
   proved require spell.parts.size == summary.tallies.size
-  proved require summary.has_spells(night, settle, until - length)
+  proved require summary.has_spells(night, settle, from, until - length)
   proved require if length > 0 {
-    end_of(spell) == until and spell.is_in(night, settle)
+    end_of(spell) == until and spell.is_in(night, settle, from)
   } else {
     every part in spell.parts { part == Part {} }
   }
@@ -392,7 +452,7 @@ fn end_spell<E>(
   claim summary.times == old summary.times and same_runs(summary.tallies, old summary.tallies)
   claim spell.parts.size == old spell.parts.size
     and summary.tallies.size == old summary.tallies.size
-  claim if succeeds { summary.has_spells(night, settle, until) }
+  claim if succeeds { summary.has_spells(night, settle, from, until) }
   claim if succeeds {
     every each in summary.reported { end_of(each) <= until }
   }
@@ -411,8 +471,8 @@ fn end_spell<E>(
 
   if spell.length() == 0 { return }
   hand_over(spell, ended)
-  proof one_more_spell(summary.reported, spell, night, settle)
-  proof times_add(night, settle, 0, spell.start, until)
+  proof one_more_spell(summary.reported, spell, night, settle, from)
+  proof times_add(night, settle, from, spell.start, until)
   spec earlier = summary.reported
   summary.reported = proof_only(summary.reported + [spell])
 
@@ -421,7 +481,7 @@ fn end_spell<E>(
     invariant same_runs(summary.tallies, old summary.tallies)
     invariant every other, tally in summary.tallies {
       tally.regained
-        == night.regained(settle, other, 0, if other < component { until } else { spell.start })
+        == night.regained(settle, other, from, if other < component { until } else { spell.start })
     }
 
     invariant every other, tally in summary.tallies {

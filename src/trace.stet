@@ -231,7 +231,7 @@ pub fn Trace.fold_spells<S: Owned, E: Copy>(
 
   silence = copy @silence
   var (sweep, state) = @fold_pages(
-    (Sweep.new(@head.settle, @head.components.size), initial),
+    (Sweep.new(@head.settle, @head.components.size, 0), initial),
     (edit both, recorded) => {
       visit_recorded(edit both.1, recorded)
       silence.apply(recorded, page => both.0.advance(page, spell => visit(edit both.1, spell)))

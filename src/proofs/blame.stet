@@ -7,56 +7,65 @@ spec fn same_blame(parts: [Part], others: [Part]) -> Bool {
   }
 }
 
-proof fn nobody_is_blamed(parts: [Part], night: Timeline, start: Int) {
-  claim if every part in parts { part == Part {} } { are_blamed(parts, night, start, start) }
+proof fn nobody_is_blamed(parts: [Part], night: Timeline, woke: Int, start: Int) {
+  claim if every part in parts { part == Part {} } { are_blamed(parts, night, woke, start, start) }
 }
 
 proof fn quiet_adds_no_blame(
   before: [Part],
   after: [Part],
   night: Timeline,
+  woke: Int,
   start: Int,
   from: Int,
   to: Int,
 ) {
   require start <= from <= to
-    and are_blamed(before, night, start, from)
+    and are_blamed(before, night, woke, start, from)
     and same_blame(after, before)
   require every tick in from..to { not night.has_busy(tick, none) }
-  claim are_blamed(after, night, start, to)
+  claim are_blamed(after, night, woke, start, to)
 }
 
 // While one of the oldest runs goes on, no other run becomes the oldest.
 proof fn blame_until(
   night: Timeline,
   leader: Size,
+  woke: Int,
   start: Int,
   from: Int,
   to: Int,
   component: Size,
 ) {
-  require night.is_oldest(leader, from) and 0 <= start <= from < to
+  require night.is_oldest(leader, from) and 0 <= woke <= start <= from < to
   require every each in from..to { night.is_busy(leader, each) }
-  require not night.has_busy(start - 1, none)
+  require not night.has_busy(woke - 1, none)
 
   spec oldest = night.busy_since(leader, from + 1)
   spec is_blamed = night.busy_since(component, from + 1) == oldest
-  spec woke_phone = oldest == start and start > 0
-  claim night.starts(component, start, to)
-    == (night.starts(component, start, from) or (is_blamed and woke_phone))
-  claim night.prolongs(component, start, to)
-    == (night.prolongs(component, start, from) or (is_blamed and not woke_phone))
+  spec woke_phone = oldest == woke and woke > 0
+  claim night.starts(component, woke, start, to)
+    == (night.starts(component, woke, start, from) or (is_blamed and woke_phone))
+  claim night.prolongs(component, woke, start, to)
+    == (night.prolongs(component, woke, start, from) or (is_blamed and not woke_phone))
 }
 
 proof fn quiet_before(spell: Spell, night: Timeline, settle: Size) {
   require spell.is_timed(night, settle)
-  claim not night.has_busy(spell.start - 1, none)
+  claim not night.has_busy(spell.woke - 1, none)
 }
 
-proof fn still_blamed(parts: [Part], night: Timeline, past: Timeline, start: Int, until: Int) {
+proof fn still_blamed(
+  parts: [Part],
+  night: Timeline,
+  past: Timeline,
+  woke: Int,
+  start: Int,
+  until: Int,
+) {
   require night.extends(past)
     and 0 <= start
     and until <= past.length()
-    and are_blamed(parts, past, start, until)
-  claim are_blamed(parts, night, start, until)
+    and are_blamed(parts, past, woke, start, until)
+  claim are_blamed(parts, night, woke, start, until)
 }

@@ -181,7 +181,9 @@ proof fn spell_goes_on(
 ) {
   require from < to and is_outcome(outcome, night, settle, from, to)
   require before.is_timed(night, settle) and end_of(before) == from
-  require after.start == before.start and end_of(after) == from + outcome.awake
+  require after.woke == before.woke
+    and after.start == before.start
+    and end_of(after) == from + outcome.awake
   require after.busy == before.busy + night.busy_time(from, end_of(after))
   require after.parts.size == before.parts.size
   require every component, part in after.parts {
@@ -197,16 +199,23 @@ proof fn spell_goes_on(
   }
 }
 
-proof fn one_more_spell(spells: [Spell], spell: Spell, night: Timeline, settle: Int) {
-  require are_spells(spells, spell.parts.size, night, settle, spell.start)
-    and spell.is_in(night, settle)
-  claim are_spells(spells + [spell], spell.parts.size, night, settle, end_of(spell))
+proof fn one_more_spell(spells: [Spell], spell: Spell, night: Timeline, settle: Int, from: Int) {
+  require are_spells(spells, spell.parts.size, night, settle, from, spell.start)
+    and spell.is_in(night, settle, from)
+  claim are_spells(spells + [spell], spell.parts.size, night, settle, from, end_of(spell))
 }
 
-proof fn sleep_adds_nothing(summary: Summary, night: Timeline, settle: Int, from: Int, to: Int) {
-  require 0 <= from <= to and summary.has_spells(night, settle, from)
+proof fn sleep_adds_nothing(
+  summary: Summary,
+  night: Timeline,
+  settle: Int,
+  first: Int,
+  from: Int,
+  to: Int,
+) {
+  require 0 <= first <= from <= to and summary.has_spells(night, settle, first, from)
   require every tick in from..to { not night.is_awake(settle, tick, none) }
-  claim summary.has_spells(night, settle, to)
+  claim summary.has_spells(night, settle, first, to)
 
   prove every component: Size { night.regained(settle, component, from, to) == 0 }
 }
@@ -218,12 +227,12 @@ proof fn still_timed(spell: Spell, night: Timeline, past: Timeline, settle: Int)
   same_ticks(night, past, settle)
 }
 
-proof fn still_in(spell: Spell, night: Timeline, past: Timeline, settle: Int) {
-  require night.extends(past) and spell.is_in(past, settle) and end_of(spell) < past.length()
-  claim spell.is_in(night, settle)
+proof fn still_in(spell: Spell, night: Timeline, past: Timeline, settle: Int, from: Int) {
+  require night.extends(past) and spell.is_in(past, settle, from) and end_of(spell) < past.length()
+  claim spell.is_in(night, settle, from)
 
   same_ticks(night, past, settle)
-  still_blamed(spell.parts, night, past, spell.start, end_of(spell))
+  still_blamed(spell.parts, night, past, spell.woke, spell.start, end_of(spell))
 }
 
 proof fn still_spells(
@@ -232,16 +241,17 @@ proof fn still_spells(
   night: Timeline,
   past: Timeline,
   settle: Int,
+  from: Size,
   until: Int,
 ) {
   require night.extends(past)
     and until <= past.length()
-    and are_spells(spells, count, past, settle, until)
+    and are_spells(spells, count, past, settle, from, until)
   require every spell in spells { end_of(spell) < past.length() }
-  claim are_spells(spells, count, night, settle, until)
+  claim are_spells(spells, count, night, settle, from, until)
 
-  prove every spell in spells { spell.is_in(night, settle) } by {
-    still_in(spell, night, past, settle)
+  prove every spell in spells { spell.is_in(night, settle, from) } by {
+    still_in(spell, night, past, settle, from)
   }
 }
 
@@ -257,10 +267,12 @@ proof fn still_follows(sweep: Sweep, night: Timeline) {
 
   (past, settle, now) = (sweep.carry.past, sweep.timer.settle, sweep.timer.now)
   start = sweep.spell_start()
-  still_blamed(sweep.spell.parts, night, past, start, now)
+  still_blamed(sweep.spell.parts, night, past, sweep.spell.woke, start, now)
   same_ticks(night, past, settle)
-  same_times(night, past, settle, 0, now)
+  same_times(night, past, settle, min(sweep.from, now), now)
   still_true(sweep.timer.past, night, past)
-  still_spells(sweep.summary.reported, sweep.summary.tallies.size, night, past, settle, start)
+  still_spells(
+    sweep.summary.reported, sweep.summary.tallies.size, night, past, settle, sweep.from, start,
+  )
   if start < now { still_timed(sweep.spell, night, past, settle) }
 }
