@@ -14,16 +14,22 @@ import ./trace { Trace }
 
 // Finds what kept a phone from deep sleep. A TRACE of - is standard input.
 // With --silence NAMES, a TRACE is read as if those components had stayed quiet.
-// With --from TIME or --to TIME, groups counts just that part of it.
+// With --from TIME or --to TIME, report and groups count just that part of it.
 // A TIME is from the trace's start, in whole milliseconds, H:MM:SS or H:MM:SS.mmm.
 type Command =
-  | report(trace: cli.FileOrDash, Silencing)  // sum up the lost sleep, and who's responsible
+  | report(trace: cli.FileOrDash, Report)  // sum up the lost sleep, and who's responsible
   | spells(trace: cli.FileOrDash, Silencing)  // list every waking spell
   | runs(trace: cli.FileOrDash, Silencing)  // list every run of busy states
   | groups(trace: cli.FileOrDash, Groups)  // list the components that lose sleep together
   | invent(Invent)  // write a trace of an invented phone to standard output
 
 data Silencing {
+  silence: List<Names>,  // answer as if these components, joined by commas, had stayed quiet
+}
+
+data Report {
+  from: Time?,           // count from this time, and not from the trace's start
+  to: Time?,             // count up to this time, and not to the trace's end
   silence: List<Names>,  // answer as if these components, joined by commas, had stayed quiet
 }
 
@@ -45,6 +51,10 @@ data Invent {
 Command is cli.Cli
 Silencing is cli.Cli { silence as "--silence NAMES" }
 
+Report is cli.Cli {
+  from as "--from TIME", to as "--to TIME", silence as "--silence NAMES"
+}
+
 Groups is cli.Cli {
   top as "--top N", from as "--from TIME", to as "--to TIME", silence as "--silence NAMES"
 }
@@ -59,7 +69,8 @@ fn open(path: Path?, silenced: [Names], batch_bytes: Size, bounds: Bounds = Boun
 fn run(command: Command, batch_bytes: Size) {
   match command {
     :report(file, options) => {
-      text = report.of_trace(open(file.path(), options.silence, batch_bytes))
+      bounds = Bounds { from: options.from, to: options.to }
+      text = report.of_trace(open(file.path(), options.silence, batch_bytes, bounds))
       io.with_stdout(add => add(text))
     }
     :spells(file, options) => listing.print_spells(open(file.path(), options.silence, batch_bytes))

@@ -332,7 +332,178 @@ test "groups counts just a part, which has no opening of its own" with scenarios
   })
 }
 
-const part_commands: List<Text> = ["groups"]
+test "the report counts just a part, and says which" with scenarios {
+  with_tool(() => {
+    write_file("night", three_components)
+    expect run_command("report night --from 10 --to 30") == CommandResult {
+      stdout: """
+        A trace of 0:00:00.040, with a settling period of 2 ms
+        From 0:00:00.010 to 0:00:00.030
+
+        asleep    0:00:00.007  35.0%
+        settling  0:00:00.004  20.0%
+        busy      0:00:00.009  45.0%
+
+        component  runs         busy  started  prolonged     regained
+        radio         1  0:00:00.003        1          0  0:00:00.002
+        cpu           2  0:00:00.005        1          1  0:00:00.002
+        gps           1  0:00:00.004        1          0  0:00:00.002
+
+        Of 0:00:00.013 awake, 0:00:00.007 can't be regained by silencing one component.
+
+        2 waking spells
+
+                 at       length  started by  prolonged by
+        0:00:00.012  0:00:00.007  radio       cpu
+        0:00:00.023  0:00:00.006  cpu,gps     -
+
+        """,
+    }
+
+    expect run_command("report night --to 16") == CommandResult {
+      stdout: """
+        A trace of 0:00:00.040, with a settling period of 2 ms
+        From 0:00:00.000 to 0:00:00.016
+
+        asleep    0:00:00.005  31.3%
+        settling  0:00:00.004  25.0%
+        busy      0:00:00.007  43.8%
+
+        component  runs         busy  started  prolonged     regained
+        radio         2  0:00:00.005        2          0  0:00:00.003
+        cpu           2  0:00:00.004        0          2  0:00:00.001
+        gps           0  0:00:00.000        0          0  0:00:00.000
+
+        Of 0:00:00.011 awake, 0:00:00.007 can't be regained by silencing one component.
+
+        3 waking spells
+
+                 at       length  started by  prolonged by
+        0:00:00.004  0:00:00.005  radio       cpu
+        0:00:00.012  0:00:00.004  radio       cpu
+        0:00:00.000  0:00:00.002  -           -
+
+        """,
+    }
+  })
+}
+
+test "silencing regains the sleep in the part" with scenarios {
+  with_tool(() => {
+    ran = run_command("report - --silence cpu --to 0:00:00.030 --from 10", input: three_components)
+    expect ran == CommandResult {
+      stdout: """
+        A trace of 0:00:00.040, with a settling period of 2 ms
+        From 0:00:00.010 to 0:00:00.030
+        Silencing cpu regains 0:00:00.002
+
+        asleep    0:00:00.009  45.0%
+        settling  0:00:00.004  20.0%
+        busy      0:00:00.007  35.0%
+
+        component  runs         busy  started  prolonged     regained
+        gps           1  0:00:00.004        1          0  0:00:00.006
+        radio         1  0:00:00.003        1          0  0:00:00.005
+        cpu           0  0:00:00.000        0          0  0:00:00.000
+
+        Of 0:00:00.011 awake, 0:00:00.000 can't be regained by silencing one component.
+
+        2 waking spells
+
+                 at       length  started by  prolonged by
+        0:00:00.023  0:00:00.006  gps         -
+        0:00:00.012  0:00:00.005  radio       -
+
+        """,
+    }
+  })
+}
+
+test "a part may be given in seconds, and span two pages" with scenarios {
+  screen = List.filled_by(5200, tick => 150 <= tick < 700 or 5050 <= tick < 5200)
+  modem =
+    List.filled_by(5200, tick => 600 <= tick < 650 or 2000 <= tick < 2040 or 4080 <= tick < 4130)
+  var night =
+    "sleep-trace 1\nlength 5200\nsettle 100\n" + "component screen 35\ncomponent modem 35\ndata\n"
+  for is_busy in screen[..4096] + modem[..4096] + screen[4096..] + modem[4096..] {
+    night.push(if is_busy { '#' } else { '.' })
+  }
+
+  with_tool(() => {
+    write_file("night", night)
+    expect run_command("report night --from 0:00:01 --to 0:00:05") == CommandResult {
+      stdout: """
+        A trace of 0:00:05.200, with a settling period of 100 ms
+        From 0:00:01.000 to 0:00:05.000
+
+        asleep    0:00:03.710  92.8%
+        settling  0:00:00.200   5.0%
+        busy      0:00:00.090   2.3%
+
+        component  runs         busy  started  prolonged     regained
+        modem         2  0:00:00.090        2          0  0:00:00.290
+        screen        0  0:00:00.000        0          0  0:00:00.000
+
+        Of 0:00:00.290 awake, 0:00:00.000 can't be regained by silencing one component.
+
+        2 waking spells
+
+                 at       length  started by  prolonged by
+        0:00:04.080  0:00:00.150  modem       -
+        0:00:02.000  0:00:00.140  modem       -
+
+        """,
+    }
+  })
+}
+
+test "a part that begins while the phone is settling doesn't count that as sleep" with scenarios {
+  with_tool(() => {
+    expect run_command("report - --from 7 --to 11", input: three_components) == CommandResult {
+      stdout: """
+        A trace of 0:00:00.040, with a settling period of 2 ms
+        From 0:00:00.007 to 0:00:00.011
+
+        asleep    0:00:00.002  50.0%
+        settling  0:00:00.002  50.0%
+        busy      0:00:00.000   0.0%
+
+        component  runs         busy  started  prolonged     regained
+        cpu           0  0:00:00.000        0          0  0:00:00.001
+        radio         0  0:00:00.000        0          0  0:00:00.000
+        gps           0  0:00:00.000        0          0  0:00:00.000
+
+        Of 0:00:00.002 awake, 0:00:00.001 can't be regained by silencing one component.
+
+        1 waking spell
+
+                 at       length  started by  prolonged by
+        0:00:00.007  0:00:00.002  -           -
+
+        """,
+    }
+  })
+}
+
+test "a part that's the whole trace only adds the report's line" with scenarios {
+  with_tool(() => {
+    expect run_command("report sample {each("--from 0", "--to 24")}") == CommandResult {
+      stdout: sample_report.replace("2 ms\n", "2 ms\nFrom 0:00:00.000 to 0:00:00.024\n"),
+    }
+  })
+}
+
+const part_commands: List<Text> = ["report", "groups"]
+
+test "the help shows how to pick a part" with scenarios {
+  with_tool(() => {
+    expect run_command("--help").stdout.contains("H:MM:SS.mmm")
+    for command in part_commands {
+      help = run_command("{command} --help").stdout
+      expect help.contains("--from TIME") and help.contains("--to TIME")
+    }
+  })
+}
 
 fn expect_wrong_part(options: Str, message: Str, input: Str = three_components) {
   for command in part_commands {
@@ -584,27 +755,28 @@ fn plain_groups(night: Night, top: Size) -> CommandResult {
 // These nights are shorter than a minute.
 fn plain_clock(ms: Int) -> Text { "0:00:{(ms / 1000).zero_pad(2)}.{(ms % 1000).zero_pad(3)}" }
 
-// The report's lines, without blank ones, and with one space between columns.
-fn plain_report(night: Night) -> List<Text> {
-  (length, count, spells) = (night.length(), night.busy.size, night.spells())
-  awake = night.awake().count(is_awake => is_awake)
-  busy = spells.sum(spell => spell.busy)
-  var lines: List<Text> = [
-    "A trace of {plain_clock(length)}, with a settling period of {night.settle.with_commas()} ms",
-  ]
+fn plain_title(night: Night) -> Text {
+  length = plain_clock(night.length())
+  "A trace of {length}, with a settling period of {night.settle.with_commas()} ms"
+}
 
+// The report's lines after its title, without blank ones, and with one space between columns.
+fn plain_report(night: Night) -> List<Text> {
+  (length, count, spells) = (night.length() - night.from, night.busy.size, night.spells())
+  awake = night.awake_time()
+  busy = spells.sum(spell => spell.busy)
+  var lines = List<Text>()
   for (name, time) in [("asleep", length - awake), ("settling", awake - busy), ("busy", busy)] {
     share = if length == 0 { "-" } else { "{(F64(100 * time) / F64(length)).to_fixed(1)}%" }
     lines.push("{name} {plain_clock(time)} {share}")
   }
 
-  regained =
-    List.filled_by(count, c => awake - night.silenced(c).awake().count(is_awake => is_awake))
+  regained = List.filled_by(count, c => awake - night.silenced(c).awake_time())
   lines.push("component runs busy started prolonged regained")
   for c in List.filled_by(count, c => c).sorted_by(c => (-regained[c], c)) {
     cells = [
-      plain.spans(night.busy[c]).size.with_commas(),
-      plain_clock(night.busy[c].count(is_busy => is_busy)),
+      plain.spans(night.busy[c][night.from..]).size.with_commas(),
+      plain_clock(night.busy[c][night.from..].count(is_busy => is_busy)),
       spells.count(spell => spell.started[c]).with_commas(),
       spells.count(spell => spell.prolonged[c]).with_commas(),
       plain_clock(regained[c]),
@@ -643,7 +815,7 @@ fn expect_plain_answers(edit rng: random.Rng, night: Night) {
   file = encode(edit rng, night)
   spells = CommandResult { stdout: plain_spells(night) }
   runs = CommandResult { stdout: plain_runs(night) }
-  report_lines = plain_report(night)
+  report_lines = [plain_title(night)] + plain_report(night)
   batch_bytes = rng.between(1, 2) * night.busy.size * 4096
   top = rng.between(1, 20)
   (groups, top_groups) = (plain_groups(night, 20), plain_groups(night, top))
@@ -834,15 +1006,27 @@ test "damage that's pages after the part is still refused" with scenarios {
   })
 }
 
-// Reads the part from a pipe, and from a file in batches of one page or two.
+// Reads the part from a pipe, and from a file in batches of one page or two. Half of the time, a
+// component is silenced.
 fn expect_plain_part(edit rng: random.Rng, night: Night, from: Size, to: Size) {
+  var counted = night.part(from, to), options = "--from {from} --to {plain_clock(to)}"
+  var title: List<Text> = [plain_title(night), "From {plain_clock(from)} to {plain_clock(to)}"]
+  if rng.chance(0.5) {
+    (component, awake) = (rng.below(night.busy.size), counted.awake_time())
+    counted = counted.silenced(component)
+    options.add(" --silence c{component}")
+    title.push("Silencing c{component} regains {plain_clock(awake - counted.awake_time())}")
+  }
+
   file = encode(edit rng, night)
-  groups = plain_groups(night.part(from, to), 20)
-  options = "--from {from} --to {plain_clock(to)}"
+  (groups, report_lines) = (plain_groups(counted, 20), title + plain_report(counted))
   batch_bytes = rng.between(1, 2) * night.busy.size * 4096
   scenarios.run(() => run_tool(batch_bytes), autostart: false, files: [("night", file)], () => {
     expect run_command("groups night {options}") == groups
     expect run_command("groups {options} -", input: file) == groups
+    reported = run_command("report night {options}")
+    expect reported == run_command("report {options} -", input: file)
+    expect without_layout(reported.stdout) == report_lines
   })
 }
 

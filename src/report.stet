@@ -15,11 +15,15 @@ data Findings { longest: List<Spell> = [], recorded: Sweep? }
 // Reads the whole trace first, so a damaged one gives no report.
 pub fn of_trace(take opened: Trace) -> Text {
   var input = opened
-  (head, silence) = (input.head, input.silence)
+  (head, silence, excerpt) = (input.head, input.silence, input.excerpt)
   is_silenced = not silence.components.is_empty()
   (Findings { longest, recorded }, summary) = input.fold_spells(
     Findings {
-      recorded: if is_silenced { Sweep.new(head.settle, head.components.size, 0) } else { none },
+      recorded: if is_silenced {
+        Sweep.new(head.settle, head.components.size, excerpt.from)
+      } else {
+        none
+      },
     },
     (edit found, spell) => keep_if_long(edit found.longest, spell),
     (edit _) => {},
@@ -30,13 +34,17 @@ pub fn of_trace(take opened: Trace) -> Text {
 
   var title =
     "A trace of {clock(head.length)}, with a settling period of {head.settle.with_commas()} ms\n"
+  if excerpt.is_picked {
+    title.add("From {clock(excerpt.from)} to {clock(excerpt.to)}\n")
+  }
+
   if recorded is some(night) {
     title.add(silence_line(head, silence, summary, night.finish(_ => {})))
   }
 
   sections = [
     title,
-    times_section(head, summary),
+    times_section(excerpt.to - excerpt.from, summary),
     components_section(head, summary),
     spells_section(head, summary.spells, longest),
   ]
@@ -59,13 +67,14 @@ fn silence_line(head: Header, silence: Silence, silenced: Summary, recorded: Sum
   "Silencing {names} regains {clock(silenced.times.asleep - recorded.times.asleep)}\n"
 }
 
-fn times_section(head: Header, summary: Summary) -> Text {
+fn times_section(length: Size, summary: Summary) -> Text {
   times = summary.times
   rows = [("asleep", times.asleep), ("settling", times.settling), ("busy", times.busy)]
-  unicode.format_table(
-    rows.map(((name, time)) => ["{name}", clock(time), percent(time, head.length)]),
-    [:left, :right, :right],
-  )
+  unicode.format_table(rows.map(((name, time)) => ["{name}", clock(time), percent(time, length)]), [
+    :left,
+    :right,
+    :right,
+  ])
 }
 
 // Lists the components that cost the most sleep first.

@@ -218,7 +218,7 @@ inline fn Progress.add<S, E>(
   @start += page.length
 }
 
-// Like `fold_pages`, but calls `visit` with each spell of the silenced night. `visit_recorded` gets
+// Like `fold_pages`, but calls `visit` with each spell of the silenced part. `visit_recorded` gets
 // each page before it's silenced.
 pub fn Trace.fold_spells<S: Owned, E: Copy>(
   edit self,
@@ -227,11 +227,11 @@ pub fn Trace.fold_spells<S: Owned, E: Copy>(
   caught_up: concurrent fn(edit S) fails E,
   visit_recorded: concurrent fn(edit S, Page) fails E,
 ) -> (S, Summary) {
-  claim if succeeds { result.1.times.total() == @head.length }
+  claim if succeeds { result.1.times.total() == @excerpt.to - @excerpt.from }
 
   silence = copy @silence
   var (sweep, state) = @fold_pages(
-    (Sweep.new(@head.settle, @head.components.size, 0), initial),
+    (Sweep.new(@head.settle, @head.components.size, @excerpt.from), initial),
     (edit both, recorded) => {
       visit_recorded(edit both.1, recorded)
       silence.apply(recorded, page => both.0.advance(page, spell => visit(edit both.1, spell)))
@@ -239,8 +239,8 @@ pub fn Trace.fold_spells<S: Owned, E: Copy>(
     (edit both) => caught_up(edit both.1),
   )
 
-  // Checked on every run, because only tests show that the pages cover the trace.
-  if sweep.timer.now != @head.length { panic("the pages don't add up to the trace's length") }
+  // Checked on every run, because only tests show that the pages cover the part.
+  if sweep.timer.now != @excerpt.to { panic("the pages don't end where the part does") }
   summary = sweep.finish(spell => visit(edit state, spell))
   caught_up(edit state)
   (state, summary)
