@@ -36,18 +36,34 @@ pub fn Excerpt.of(bounds: Bounds, length: Size) -> Excerpt {
 // Takes the page that begins at `start`, and calls `visit` with what it has before the part's end.
 // If the part begins inside it, that's passed as two pages, the first of which is before the part.
 pub inline fn Excerpt.cut<E>(self, page: Page, start: Size, visit: fn(Page) fails E) {
+  spec stop = min(start + page.length, @to)
+  spec is_split = start < @from < stop
+
+  // Each tick before the part's end is passed on once, in order and as it was.
+  claim if succeeds { hand_over.calls.size == Int(start < stop) + Int(is_split) }
+  claim before hand_over(piece, first, _) {
+    first == (if hand_over.calls.size == 0 { start } else { @from })
+      and first + piece.length == (if is_split and first == start { @from } else { stop })
+      and every tick in 0..piece.length, component: Size {
+        piece.is_busy(component, tick) == page.is_busy(component, first - start + tick)
+      }
+  }
+
   if start >= @to { return }
 
   (border, end) = (@from - start, min(page.length, @to - start))
   if 0 < border < end {
-    visit(page.slice(0, border))
-    visit(page.slice(border, end))
+    hand_over(page.slice(0, border), start, visit)
+    hand_over(page.slice(border, end), @from, visit)
   } else if end < page.length {
-    visit(page.slice(0, end))
+    hand_over(page.slice(0, end), start, visit)
   } else {
-    visit(page)
+    hand_over(page, start, visit)
   }
 }
+
+// A claim can't name the calls of `visit`, so it names these.
+inline fn hand_over<E>(page: Page, _start: Size, visit: fn(Page) fails E) { visit(page) }
 
 // A time from the trace's start, as it's given on the command line.
 pub data Time { ms: Size }

@@ -90,6 +90,32 @@ pub proof fn oldest_outlasts(night: Timeline, component: Size, start: Int, end: 
   }
 }
 
+// Rule 5, for a part: it blames nobody that the whole spell doesn't, and nobody who's quiet in it.
+pub proof fn a_part_adds_no_blame(
+  night: Timeline,
+  component: Size,
+  woke: Size,
+  from: Int,
+  to: Int,
+  end: Int,
+) {
+  require woke <= from < to <= end
+
+  spec started = night.starts(component, woke, from, to)
+  spec prolonged = night.prolongs(component, woke, from, to)
+  claim if started { night.starts(component, woke, woke, end) }
+  claim if prolonged { night.prolongs(component, woke, woke, end) }
+  claim if started or prolonged {
+    any tick in from..to { night.is_busy(component, tick) }
+  }
+}
+
+// Rule 5: a whole spell is started by just those who are busy at its first tick.
+pub proof fn starters_are_busy_first(night: Timeline, component: Size, woke: Size, end: Int) {
+  require woke < end and not night.has_busy(woke - 1, none)
+  claim night.starts(component, woke, woke, end) == (woke > 0 and night.is_busy(component, woke))
+}
+
 // Whether no run that began before `start` lasts until `end`.
 spec fn outlasts_earlier(night: Timeline, start: Int, end: Int) -> Bool {
   every other_end in end..night.length() + 1, other: Size {

@@ -112,11 +112,48 @@ fn Sweep.skip(edit self, page: Page, night: ProofOnly<Timeline>) {
   outline = Outline.of(page)
   var from: Size = 0
   while from < page.length {
+    invariant from <= page.length and @timer.now == @carry.now + from and @follows(night)
+    invariant @timer.settle == old @timer.settle
+      and @from == old @from
+      and identical(@carry, old @carry)
+
     stretch = outline.stretch_at(page, from)
     length = stretch.end - from
-    if @timer.advance(stretch.busy, length).awake < length { @spell.woke = @timer.now }
+    proof stretch_tells_truth(stretch.busy, night, @carry.past, page, from, stretch.end)
+    outcome = advance_timer(edit @timer, stretch.busy, length, night)
+    if outcome.awake < length { @spell.woke = @timer.now }
     from = stretch.end
   }
+}
+
+// Gives the timer the night's next stretch.
+inline fn advance_timer(
+  edit clock: Timer,
+  busy: Busy,
+  length: Size,
+  night: ProofOnly<Timeline>,
+) -> Outcome {
+  spec settle = old clock.settle
+  spec from = old clock.now
+  spec to = from + length
+  proved require length > 0
+    and were_true(clock.past, night, from)
+    and tells_truth(busy, night, from, to)
+  claim clock.settle == settle and clock.now == to and were_true(clock.past, night, to)
+  claim is_outcome(result, night, settle, from, to)
+
+  outcome = clock.advance(busy, length)
+  prove were_true(clock.past, night, to) by {
+    one_more_stretch(old clock.past, busy, night, from, to)
+  }
+
+  prove every tick in from..to, silenced: Size? {
+    timer.is_awake(clock.past, settle, tick, silenced) == night.is_awake(settle, tick, silenced)
+  } by {
+    timer_knows_night(clock.past, night, settle, to, tick, silenced)
+  }
+
+  outcome
 }
 
 // Adds each component's busy time and runs in the next page to its totals.
@@ -231,18 +268,7 @@ fn Sweep.pass<E>(
   spec before = @spell
   prove before.is_timed(night, settle) and end_of(before) == from
 
-  outcome = @timer.advance(busy, length)
-  prove were_true(@timer.past, night, to) by {
-    one_more_stretch(old @timer.past, busy, night, from, to)
-  }
-
-  prove every tick in from..to, silenced: Size? {
-    timer.is_awake(@timer.past, settle, tick, silenced) == night.is_awake(settle, tick, silenced)
-  } by {
-    timer_knows_night(@timer.past, night, settle, to, tick, silenced)
-  }
-
-  prove is_outcome(outcome, night, settle, from, to)
+  outcome = advance_timer(edit @timer, busy, length, night)
   proof outcome_times(outcome, busy, night, settle, from, to)
   proof times_add(night, settle, @from, from, to)
 
