@@ -143,9 +143,6 @@ inline fn advance_timer(
   claim is_outcome(result, night, settle, from, to)
 
   outcome = clock.advance(busy, length)
-  prove were_true(clock.past, night, to) by {
-    one_more_stretch(old clock.past, busy, night, from, to)
-  }
 
   prove every tick in from..to, silenced: Size? {
     timer.is_awake(clock.past, settle, tick, silenced) == night.is_awake(settle, tick, silenced)

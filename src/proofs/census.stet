@@ -74,8 +74,6 @@ proof fn stretch_is_held(
   prove every tick in start..to { night.belongs_to(settle, tick, group) == is_theirs } by {
     if night.belongs_to(settle, tick, group) { members.same_members_are_equal(group, holders) }
   }
-
-  count_on(from, start, to, is_theirs, tick => night.belongs_to(settle, tick, group))
 }
 
 proof fn stretch_is_regained(
@@ -124,9 +122,6 @@ proof fn opening_adds_nothing(
         == night.regained_by(settle, group, from, start)
   } by {
     count_on(from, first, to, false, tick => night.belongs_to(settle, tick, group))
-    count_on(from, first, to, false, tick => {
-      night.is_awake(settle, tick, none) and not night.is_awake_without(settle, tick, group)
-    })
   }
 }
 

@@ -22,10 +22,6 @@ proof fn stretch_tells_truth(
 
   prove every tick in past.length() + from..past.length() + to, silenced: Size? {
     busy.has_other_than(silenced) == night.has_busy(tick, silenced)
-  } by {
-    prove every component: Size {
-      night.is_busy(component, tick) == page.is_busy(component, tick - past.length())
-    }
   }
 }
 
@@ -104,8 +100,6 @@ proof fn outcome_times(
   claim night.settling_time(settle, from, to) == if busy is :nobody { outcome.awake } else { 0 }
   claim night.busy_time(from, to) == if busy is :nobody { 0 } else { outcome.awake }
   claim night.busy_time(from, asleep) == night.busy_time(from, to)
-
-  count_span(from, to, asleep, to, tick => not night.is_awake(settle, tick, none))
 }
 
 proof fn outcome_credit(
@@ -165,11 +159,6 @@ proof fn same_times(night: Timeline, past: Timeline, settle: Int, from: Int, to:
   same_ticks(night, past, settle)
 }
 
-proof fn one_more_stretch(given: [timer.Stretch], busy: Busy, night: Timeline, from: Int, to: Int) {
-  require were_true(given, night, from) and 0 <= from < to and tells_truth(busy, night, from, to)
-  claim were_true(given + [timer.Stretch { start: from, end: to, busy }], night, to)
-}
-
 proof fn spell_goes_on(
   before: Spell,
   after: Spell,
@@ -216,8 +205,6 @@ proof fn sleep_adds_nothing(
   require 0 <= first <= from <= to and summary.has_spells(night, settle, first, from)
   require every tick in from..to { not night.is_awake(settle, tick, none) }
   claim summary.has_spells(night, settle, first, to)
-
-  prove every component: Size { night.regained(settle, component, from, to) == 0 }
 }
 
 proof fn still_timed(spell: Spell, night: Timeline, past: Timeline, settle: Int) {

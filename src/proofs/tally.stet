@@ -13,10 +13,7 @@ proof fn lane_counts(night: Timeline, lane: Lane, start: Int, ticks: Int, is_fir
       ticks,
     )
 
-  if ticks > 0 {
-    lane_counts(night, lane, start, ticks - 1, is_first)
-    range_list_join(start, start + ticks - 1, start + ticks)
-  }
+  if ticks > 0 { lane_counts(night, lane, start, ticks - 1, is_first) }
 }
 
 // A component's counts for the night are those before the page, and those in the page.
