@@ -19,7 +19,8 @@ record() {
 for states in 10 55 0; do
   record "$states" > night
   for command in report spells runs groups; do
-    for option in "" --silence=always,c; do
+    for option in "" --silence=always,c "--silence=always --from=0:05:00.001 --to=1234567"; do
+      case $command$option in spells*--from* | runs*--from*) continue ;; esac
       cat night | "$PROGRAM" "$command" - $option > expected
       "$PROGRAM" "$command" night $option > out
       cmp expected out

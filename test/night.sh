@@ -21,11 +21,29 @@ regained_by() {
 "$PROGRAM" report night > report
 
 # The report's times add up to the trace's length.
-total=$(awk '/^(asleep|settling|busy) / {
-  split($2, t, "[:.]")
-  sum += ((t[1] * 60 + t[2]) * 60 + t[3]) * 1000 + t[4]
-} END { print sum }' report)
-expect_equal "total time" "$total" "$length"
+time_of() {
+  awk -v rows="^($1) " '$0 ~ rows {
+    split($2, t, "[:.]")
+    sum += ((t[1] * 60 + t[2]) * 60 + t[3]) * 1000 + t[4]
+  } END { print sum }' report
+}
+
+expect_equal "total time" "$(time_of 'asleep|settling|busy')" "$length"
+
+# A part has the night's spells, trimmed to it. This one begins and ends inside spells.
+from=14910000
+to=26830000
+"$PROGRAM" report night --from 4:08:30 --to "$to" > report
+trimmed=$(awk -v from="$from" -v to="$to" 'NR > 1 && $2 > from && $1 < to {
+  count += 1
+  cuts += ($1 < from) + ($2 > to)
+  sum += ($2 < to ? $2 : to) - ($1 > from ? $1 : from)
+} END { print count, sum, cuts }' spells)
+count=$(sed -n 's/.* of \(.*\) waking spells$/\1/p' report)
+expect_equal "a part's spells" "$count $(time_of 'settling|busy') 2" "$trimmed"
+expect_equal "a part's total time" "$(time_of 'asleep|settling|busy')" "$((to - from))"
+held=$("$PROGRAM" groups night --from "$from" --to 7:27:10 | awk '{ sum += $1 } END { print sum }')
+expect_equal "a part's held time" "$held" "$(time_of 'settling|busy')"
 
 # Silencing a component regains just the sleep that was promised. The invented phone never uses
 # state 0, so making that a component's only busy state silences it.
@@ -80,6 +98,9 @@ expect_equal "a long settling period" "$("$PROGRAM" spells night | tail -n +2 | 
   "0 5400000 0 5400000 - - -;21600000 27000001 1 5400000 cpu - cpu=5400001;"
 expect_equal "its groups" "$("$PROGRAM" groups night | tail -n +2 | tr '\t\n' ' ;')" \
   "5400001 5400001 cpu;5400000 - (opening);"
+expect_equal "an hour after its run" \
+  "$("$PROGRAM" groups night --from 7:00:00 | tail -n +2 | tr '\t\n' ' ;')" \
+  "1800001 1800001 cpu;0 - (opening);"
 
 # A night of 32 components with far more groups than can be listed. Its states are rising numbers.
 {
