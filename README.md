@@ -14,10 +14,11 @@ Finds the runs in a phone's power trace, and says which components cost it its d
 | `invent [--minutes N] [--seed N]` | a trace of an invented phone: by default 8 hours, which is 230 MB |
 
 The first four also take `--silence NAMES`, and then answer as if those components had stayed quiet.
+`report` and `groups` take `--from TIME` and `--to TIME`, and then count just that part of the night.
 
-A TRACE of `-` is standard input. The exit code is 1 for a damaged trace, and 2 for a wrong option,
-an unknown name or a failure to read or write. If the output's reader goes away, as `head` does,
-it's 141.
+A TRACE of `-` is standard input. The exit code is 1 for a damaged trace, and 2 for a wrong option
+or part, an unknown name or a failure to read or write. If the output's reader goes away, as `head`
+does, it's 141.
 
 **Damage that keeps a trace's size goes unnoticed,** since there's no checksum. If a crash leaves the
 end of a file as zeros, and state 0 is quiet, that time is reported as sleep.
@@ -79,6 +80,34 @@ may be repeated.
 Spells may then split or vanish, others may start or prolong them, and each `regained` is on top of
 what the silencing won. A silenced component keeps its row in the report, with zeros.
 
+## A part of the night
+To leave out the times when someone was handling the phone, give `report` or `groups` a `--from`, a
+`--to` or both, before or after TRACE.
+
+    out/broken-sleep report night.trace --from 0:30:00 --to 7:30:00
+
+    A trace of 8:00:00.000, with a settling period of 2,000 ms
+    From 0:30:00.000 to 7:30:00.000
+
+    asleep    5:39:27.819  80.8%
+    settling  0:26:36.057   6.3%
+    busy      0:53:56.124  12.8%
+    ...
+
+A TIME counts from the trace's start. It's whole milliseconds, such as `90000`, or `H:MM:SS`, or
+`H:MM:SS.mmm`. The **part** goes from the first time up to, but not including, the second. The
+defaults are the trace's start and end, and a part can't be empty, backwards or past the end.
+
+- Every column and total counts only the part, and percentages are of its length. A `Silencing` line
+  gives the sleep regained in it. A spell's `at` is still from the trace's start.
+- A run or a spell that's under way at the part's start counts once, from there. Such a spell names
+  a starter or a prolonger only if that run reaches into the part.
+- One that's still going on at the part's end is treated as if the trace ended there.
+- The part has no opening of its own. The phone may be asleep from its first millisecond, or still
+  settling after an earlier run. `(opening)` is as much of the trace's opening as lies in the part.
+
+The whole trace is still read, so one that's cut short after the part is refused.
+
 ## The trace format
 The header is these lines in this order, each ending with a line feed.
 
@@ -137,10 +166,12 @@ library's claims as given.
   among the cores if the system says that it has just that size.
 - No header line can make its parser panic.
 
-**Proved, from pages to answers,** for any pages and any number of components
+**Proved, from pages to answers,** for any pages and any number of components. For `report` and
+`groups`, the counting may begin at any millisecond, and the pages before it then only decide what's
+true of those after.
 - Each stretch is right about who's busy in it.
 - The asleep, settling and busy times are each the number of such milliseconds, and add up to the
-  length of the pages.
+  length that's counted.
 - Every awake millisecond is in just one spell, and the spells come in order. Each has the right
   start, end, busy and settling times, and names just those who started and prolonged it. A spell is
   passed on once as it's counted.
@@ -159,6 +190,11 @@ library's claims as given.
   most held comes first, and none that's left out holds more than one that's listed.
 - Silencing makes just the named components quiet in a page, and leaves the others as they were. A
   list of names is refused just if one of them isn't in the header.
+- A part has the bounds that were asked for, and is refused just if it's empty, backwards or past the
+  end. Cutting a page for it passes on each millisecond before its end once, in order and unchanged.
+- A part blames nobody for a spell whom the whole night doesn't, and nobody who's quiet in that part
+  of the spell.
+- No TIME can make its parser panic.
 
 **Where the proofs stop.** Each stage is proved up to where it calls the next with a page, a spell or
 some runs. No claim spans two stages, or reaches the printed text. The claims take a busy set to mean
@@ -167,7 +203,8 @@ a group to mean what `Members.has` says, and its list of members is proved to ha
 header's order.
 
 **Checked on every run**
-- For `report`, `spells` and `groups`, the pages add up to the length in the header.
+- For `report`, `spells` and `groups`, the pages end just where the part does, which by default is
+  the length in the header. For `report`, no page lies across the part's start.
 - For `runs`, each core's batch begins where the one before it ended.
 
 **Only tested**
@@ -178,10 +215,13 @@ header's order.
   that tie, and that none is listed twice.
 - With `--silence`, each command against the same trace with those components quiet. This is what
   covers splitting the names, silencing every page that's read, and the report's added line.
+- With `--from` and `--to`, `report` and `groups` against the plain pass, with and without silencing.
+  This is what covers passing the bounds to each stage, telling where each page begins, the
+  percentages and the report's added lines. What a TIME means is tested on generated times.
 - On generated traces: one that has lost or gained bytes gets exit code 1, the reason and no report.
 - On generated headers: what a header means, and that one that breaks off is refused without
   reading the pages after it, unless they could be the rest of a name or a number.
 - With the built program: all the cores agree with reading in order, and on a whole night, silencing
   each component or listed group regains just the sleep that was promised.
 - By examples: the reason and the line that are given for a wrong header, the report's layout,
-  and the refusal of a wrong name or `--top`.
+  and the refusal of a wrong name, `--top` or TIME, and of damage after a part.
