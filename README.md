@@ -203,8 +203,8 @@ a group to mean what `Members.has` says, and its list of members is proved to ha
 header's order.
 
 **Checked on every run**
-- For `report`, `spells` and `groups`, the pages end just where the part does, which by default is
-  the length in the header. For `report`, no page lies across the part's start.
+- For `report`, `spells` and `groups`, the pages add up to the length in the header, and once
+  they're cut, they end just where the part does. For `report`, no page lies across the part's start.
 - For `runs`, each core's batch begins where the one before it ended.
 
 **Only tested**

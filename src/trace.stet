@@ -202,6 +202,8 @@ pub fn Trace.fold_pages<S: Owned, E: Copy>(
     })
   }
 
+  // Checked on every run, because only tests show that the pages cover the trace.
+  if progress.start != @head.length { panic("the pages don't add up to the trace's length") }
   progress.state
 }
 
