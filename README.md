@@ -146,78 +146,72 @@ half a million, and takes 1.1 s and 70 MB, or 1.6 s with `--top 10000`. If 32 co
 noise, nearly every millisecond has its own group, and the night takes 30 s and 3.8 GB.
 
 ## What's proved, and what's tested
-The vector code turns each page into masks, with a bit for each busy millisecond. Those are cut into
-*stretches*, in each of which nobody is busy, or one component is, or several are. The settling timer
-takes the stretches one at a time, and the runs are found from the masks' edges. For `groups`, each
-mask is spread over the settling period, which gives the milliseconds that its component holds.
+The program works in stages: it reads the header, turns each page's bytes into busy and quiet
+milliseconds, silences and cuts the pages, works out the answers, and prints them. To read a file on
+all cores, it divides the pages into *batches*.
 
-The claims compare all that with the words above, which src/rules.stet and src/timeline.stet define
-tick by tick. src/sweep_rules.stet says what a right spell is, and src/promises.stet checks the
-definitions against the rules in NOTES.md. The proofs cover calls that return, and take the standard
-library's claims as given.
+**The proofs are of single stages.** What the header and the options mean, how each stage hands on to
+the next, and the printed text are only tested. So are dividing a file into batches, and taking their
+results in order.
 
-**Proved, from bytes to pages,** if the input doesn't change while it's read
-- A page marks a component as busy at just the milliseconds when its state is in its busy set. That
-  includes a component that stays in one state, and a short last page.
-- A trace that's read in order has each page passed on once, in order, from the right bytes. So does
-  each core's batch, given its first and last millisecond and where the header ends.
-- After its header, a trace that's read in order is refused as damaged exactly when it's shorter or
-  longer than the header says, unless a read or a later stage fails first. A file is only divided
-  among the cores if the system says that it has just that size.
+The proofs use the meanings under "What the words mean", which src/rules.stet and src/timeline.stet
+define millisecond by millisecond. src/sweep_rules.stet says what a right spell is, and
+src/promises.stet checks the definitions against the rules in NOTES.md. The proofs take the standard
+library's claims as given. They don't rule out a panic, except where that's said below.
+
+**Proved of reading a trace,** if it doesn't change meanwhile. A file that's overwritten while it's
+read can give a mix of two nights, with no warning.
+- A component counts as busy in just the milliseconds when it's in one of its busy states.
+- Each page is read once, in order and from the right bytes. On all cores, that's proved within each
+  batch.
+- Once its header is accepted, a trace that's read in order is refused as damaged exactly when it's
+  shorter or longer than the header says, unless a read or a later stage fails first. A file is only
+  read on all cores if the system says that it has just the right size.
 - No header line can make its parser panic.
 
-**Proved, from pages to answers,** for any pages and any number of components. For `report` and
-`groups`, the counting may begin at any millisecond, and the pages before it then only decide what's
-true of those after.
-- Each stretch is right about who's busy in it.
-- The asleep, settling and busy times are each the number of such milliseconds, and add up to the
-  length that's counted.
-- Every awake millisecond is in just one spell, and the spells come in order. Each has the right
-  start, end, busy and settling times, and names just those who started and prolonged it. A spell is
-  passed on once as it's counted.
-- A component is credited, in each spell and in its total, with exactly the sleep that silencing it
-  would win back. It gets none of the time when another was busy, or hadn't settled yet.
+**Proved of the answers,** for any pages and any number of components. For `report` and `groups`,
+these also hold when the counting begins partway through the night.
+- The asleep, settling and busy times are each right, and add up to the length that's counted.
+- Every awake millisecond is in just one spell, and the spells come once each and in order. Each has
+  the right start, end, busy and settling times.
+- A spell names just those who started and prolonged it. If it's under way at `--from`, only runs
+  that reach into the part are named, so it may show no starter.
+- A component's `regained`, in each spell and in total, is exactly the sleep that silencing it would
+  win back. It has none of the time when another was busy, or hadn't settled yet.
 - Each component's busy time, and its numbers of runs and of spells started and prolonged, are right.
-- The runs are found once each and in order, with their true starts and ends, across any pages.
-- A core that starts partway through doesn't know where the open runs began. Completing such a run
-  gives its true start, or drops it if it never was one, and the runs that are still open after the
-  core's batch are carried on rightly.
-- A listed group's `held` is the number of milliseconds that belong to it, and is never 0. Its
-  `regained` is exactly the sleep that silencing all of its members would win back, so it has none of
-  the time when another component was busy, or hadn't settled yet.
+- The runs are found once each and in order, with their true starts and ends. A run that began in an
+  earlier batch gets its true start too, but putting its line in the right place is only tested.
+- A listed group has the right members, in the header's order. Its `held` is the number of
+  milliseconds that belong to it, and is never 0.
+- A group's `regained` is exactly the sleep that silencing all of its members would win back. It has
+  none of the time when another component was busy, or hadn't settled yet.
 - The held times of the listed groups, the rest and the opening add up to the settling and busy times.
 - As many groups are listed as were asked for, if there are that many, and the rest are counted. The
   most held comes first, and none that's left out holds more than one that's listed.
+
+**Proved of silencing and parts**
 - Silencing makes just the named components quiet in a page, and leaves the others as they were. A
   list of names is refused just if one of them isn't in the header.
 - A part has the bounds that were asked for, and is refused just if it's empty, backwards or past the
-  end. Cutting a page for it passes on each millisecond before its end once, in order and unchanged.
-- A part blames nobody for a spell whom the whole night doesn't, and nobody who's quiet in that part
-  of the spell.
+  end. Cutting a page for it keeps each millisecond before its end once, in order and unchanged.
+- A part only names a component as starting or prolonging a spell if the whole night does too, and if
+  it's busy in that part of the spell. One that's only settling there may still have some `regained`.
 - No TIME can make its parser panic.
 
-**Where the proofs stop.** Each stage is proved up to where it calls the next with a page, a spell or
-some runs. No claim spans two stages, or reaches the printed text. The claims take a busy set to mean
-what `StateSet.has` says, and that's proved to be the states that the set was made from. They take
-a group to mean what `Members.has` says, and its list of members is proved to have just those, in the
-header's order.
-
-**Checked on every run**
-- For `report`, `spells` and `groups`, the pages add up to the length in the header, and once
-  they're cut, they end just where the part does. For `report`, no page lies across the part's start.
-- For `runs`, each core's batch begins where the one before it ended.
+**Checked on every run,** with a panic if it isn't so
+- For `report`, `spells` and `groups`, the pages add up to the length in the header, and the counting
+  ends just where the part does. For `report`, no uncut page lies across the part's start.
+- For `runs`, each batch begins where the one before it ended.
 
 **Only tested**
 - The whole program against a plain tick-by-tick pass, from a pipe and from a file, on nights of up
-  to twelve pages. This is what covers the calls between the stages; dividing a file into batches,
-  and taking their results in order; fitting the completed runs into each core's lines; and the
-  text of all four commands, with the report's order and its choice of spells, the order of groups
-  that tie, and that none is listed twice.
-- With `--silence`, each command against the same trace with those components quiet. This is what
-  covers splitting the names, silencing every page that's read, and the report's added line.
+  to twelve pages (49 s). That includes the report's order, its choice of spells and its time that
+  can't be regained, the order of groups that tie, and that no group is listed twice.
+- With `--silence`, each command against the same trace with those components quiet. That includes
+  splitting the names, silencing every page that's read, and the report's `Silencing` line.
 - With `--from` and `--to`, `report` and `groups` against the plain pass, with and without silencing.
-  This is what covers passing the bounds to each stage, telling where each page begins, the
-  percentages and the report's added lines. What a TIME means is tested on generated times.
+  That includes the percentages and the report's added lines. What a TIME means is tested on
+  generated times.
 - On generated traces: one that has lost or gained bytes gets exit code 1, the reason and no report.
 - On generated headers: what a header means, and that one that breaks off is refused without
   reading the pages after it, unless they could be the rest of a name or a number.
