@@ -1,5 +1,6 @@
 // These tests run the real main on a simulated machine.
 import random
+import sim
 import server/scenarios { CommandResult, run_command, start_command, write_file }
 import ./plain { Night }
 
@@ -1044,4 +1045,23 @@ test "a part may begin and end at the borders of pages" with scenarios {
   var rng = random.new(from)
   night = random_night(edit rng, 8193, each(10, 2000), 3)
   expect_plain_part(edit rng, night, from, to)
+}
+
+// The rest changes a file while the tool reads it.
+
+const changed_message = "broken-sleep: \"night\": it changed while it was being read\n"
+
+test "a file that's overwritten while it's read doesn't give a mix of two nights" with scenarios {
+  head = "sleep-trace 1\nlength 40000\nsettle 0\ncomponent cpu 35\ndata\n"
+  (night, next) = (head + ".".repeat(40_000), head + "#".repeat(40_000))
+  scenarios.run(() => run_tool(1), autostart: false, files: [("night", night)], () => {
+    (ran, _) = sim.pause_at_file_operation(
+      8,
+      1m,
+      () => run_command("report night"),
+      _ => write_file("night", next),
+    )
+
+    expect ran == CommandResult { exit_code: 2, stderr: changed_message }
+  })
 }
