@@ -1067,6 +1067,20 @@ test "a file that's overwritten while it's read doesn't give a mix of two nights
   })
 }
 
+test "a file that shrinks while it's read is said to have changed" with scenarios {
+  night = "sleep-trace 1\nlength 40000\nsettle 0\ncomponent cpu 35\ndata\n" + ".".repeat(40_000)
+  scenarios.run(() => run_tool(1), autostart: false, files: [("night", night)], () => {
+    (ran, _) = sim.pause_at_file_operation(
+      8,
+      1m,
+      () => run_command("runs night"),
+      _ => write_file("night", night[..20_000]),
+    )
+
+    expect ran.exit_code == 2 and ran.stderr == changed_message
+  })
+}
+
 // What another program may do to the file "night".
 table Meddling      | is_change: Bool {
   overwrite         | true
