@@ -1082,14 +1082,17 @@ test "a file that shrinks while it's read is said to have changed" with scenario
 }
 
 // What another program may do to the file "night".
-table Meddling      | is_change: Bool {
-  overwrite         | true
-  touch             | true
-  grow              | true
-  grow_keeping_time | true
-  rename            | false
-  rename_over       | false
-  delete            | false
+table Meddling        | is_change: Bool {
+  overwrite           | true
+  touch               | true
+  grow                | true
+  grow_keeping_time   | true
+  shrink              | true
+  shrink_keeping_time | true
+  copy_over           | true
+  rename              | false
+  rename_over         | false
+  delete              | false
 }
 
 fn meddle(meddling: Meddling, file: [u8], at: Size) {
@@ -1098,6 +1101,9 @@ fn meddle(meddling: Meddling, file: [u8], at: Size) {
     :touch => write_file("night", file)
     :grow => write_file("night", concat([file, file[at..]]))
     :grow_keeping_time => main_host().edit_disk(disk => disk.files["night"].extend(file[at..]))
+    :shrink => write_file("night", file[..at])
+    :shrink_keeping_time => main_host().edit_disk(disk => disk.files["night"].truncate(at))
+    :copy_over => write_file("night", sample)
     :rename => main_host().run_function(() => io.rename("night", "other"))
     :rename_over => main_host().run_function(() => io.save("night", file[..at]))
     :delete => main_host().run_function(() => io.remove("night"))

@@ -49,6 +49,8 @@ try_each_change() {
     expect_refusal 'touch -t 201901010000 night'
     expect_refusal 'printf 0 >> night; touch -t 202001010000 night'
     expect_refusal 'mv night other; printf 0 >> other'
+    expect_refusal 'truncate -s 20000000 night'
+    expect_refusal 'echo next > night'
     expect_same_night 'mv night other'
     expect_same_night 'echo next > other; mv other night'
     expect_same_night 'rm night'
