@@ -21,6 +21,7 @@
    its members quiet.
 9. With `--silence`, every answer is what the same trace would give with those components quiet,
    apart from the report's added line.
+10. If a file's size or modification time changes while it's being read, no command exits with 0.
 
 All of these hold for a part too. So what came before the part still decides when the phone can
 sleep in it and who holds it awake, and damage after the part is still refused.
@@ -42,8 +43,12 @@ sleep in it and who holds it awake, and damage after the part is still refused.
   part of that name.
 - `report` and `groups` print nothing for a damaged trace. `spells` and `runs` print as they read, so
   they may print some lines before they find the damage and exit with 1.
-- A file is judged by the size that it has when it's opened. Bytes that are added later aren't read,
-  and if it shrinks before it has been read, the exit code is 2.
+- A file that has changed is refused for that, in place of any damage, unknown name or wrong part that
+  was found in it. One that's given as standard input is called "standard input", and is checked even
+  if it has been partly read or is open for writing too.
+- `report` and `groups` check the file before they print, and `groups` before it ranks, so a later
+  change does no harm. `spells` and `runs` check it after their last line has been written, so a
+  change while that waits for a slow reader is refused too.
 - A run or a spell that's still going on when the trace ends is listed as ending there.
 - The report lists components by the sleep regained, most first, and in the header's order in a tie.
   Of two spells that are as long, it lists the earlier first.

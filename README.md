@@ -20,6 +20,15 @@ A TRACE of `-` is standard input. The exit code is 1 for a damaged trace, and 2 
 or part, an unknown name or a failure to read or write. If the output's reader goes away, as `head`
 does, it's 141.
 
+**A file that changes while it's read is refused** with 2, even if it's given as standard input. That's
+so if its size or modification time, once it has been read, isn't what it was when it was opened.
+`report` and `groups` then print nothing, but `spells` and `runs` may have printed lines that can't be
+trusted. A file that's only renamed, renamed over or deleted still gives the night that was opened.
+
+**A change that keeps both the size and the time can't be seen,** and can give a mix of two nights.
+That may happen if the writer puts the time back, or writes twice within a tick of the disk's clock.
+To replace a trace safely, write the new one under another name, and `mv` it into place.
+
 **Damage that keeps a trace's size goes unnoticed,** since there's no checksum. If a crash leaves the
 end of a file as zeros, and state 0 is quiet, that time is reported as sleep.
 
@@ -159,8 +168,8 @@ define millisecond by millisecond. src/sweep_rules.stet says what a right spell 
 src/promises.stet checks the definitions against the rules in NOTES.md. The proofs take the standard
 library's claims as given. They don't rule out a panic, except where that's said below.
 
-**Proved of reading a trace,** if it doesn't change meanwhile. A file that's overwritten while it's
-read can give a mix of two nights, with no warning.
+**Proved of reading a trace,** if it doesn't change meanwhile. Refusing a file that does is only
+tested.
 - A component counts as busy in just the milliseconds when it's in one of its busy states.
 - Each page is read once, in order and from the right bytes. On all cores, that's proved within each
   batch.
@@ -213,6 +222,9 @@ these also hold when the counting begins partway through the night.
   That includes the percentages and the report's added lines. What a TIME means is tested on
   generated times.
 - On generated traces: one that has lost or gained bytes gets exit code 1, the reason and no report.
+- On generated traces: a file that's overwritten, touched, grown or cut at any step of its reading is
+  refused as changed, and one that's renamed, renamed over or deleted gives the same answer. With the
+  built program, `spells` and `runs` do the same on real files, by name and as standard input.
 - On generated headers: what a header means, and that one that breaks off is refused without
   reading the pages after it, unless they could be the rest of a name or a number.
 - With the built program: all the cores agree with reading in order, and on a whole night, silencing

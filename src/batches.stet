@@ -4,6 +4,7 @@ import io
 import ./header { Header }
 import ./layout
 import ./page { Page, page_ticks }
+import ./source { Changed }
 
 // A core takes about this many bytes at a time.
 pub const usual_bytes = 1 << 20
@@ -187,7 +188,7 @@ fn Batch.refill(self, window: Window, edit bytes: [u8]) -> Window {
   size = min(read_bytes, @offset_of(@end) - offset)
 
   // The file has become shorter since it was opened.
-  if @file.read_at(offset, edit bytes[..size]) < size { fail @file.error(:busy) }
+  if @file.read_at(offset, edit bytes[..size]) < size { fail Changed { name: @file.name } }
   Window { end: offset + size, to: size }
 }
 

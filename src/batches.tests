@@ -68,5 +68,5 @@ test "a file that shrinks while it's read is refused" {
   batches = save_pages(head)
   size = each(0, page_ticks, 6 * page_ticks - 1)
   Fs.files["night"].truncate(size)
-  expect read_pages(batches, head) fails io.Error { reason: :busy, .. }
+  expect read_pages(batches, head) fails Changed { name: "night" }
 }

@@ -1,11 +1,12 @@
 // Lists the groups of components that lose sleep together, in the same form as the spells.
 import io
 import ./census { Census }
+import ./header { Header }
 import ./ranking { Ranking }
 import ./trace { Trace }
 
-// Reads the whole trace first, so a damaged one prints nothing.
-pub fn print(take opened: Trace, top: Size) {
+// Reads the whole trace and prints nothing, since it may still be refused.
+pub fn count(take opened: Trace) -> (Census, Header) {
   var input = opened
   (head, silence, excerpt) = (input.head, input.silence, input.excerpt)
   census = input.fold_pages(
@@ -16,6 +17,10 @@ pub fn print(take opened: Trace, top: Size) {
 
   // Checked on every run, because only tests show that the pages cover the part.
   if census.holds.now != excerpt.to { panic("the pages don't end where the part does") }
+  (census, head)
+}
+
+pub fn print(census: Census, head: Header, top: Size) {
   ranked = Ranking.of(census, top)
   io.with_stdout(add => {
     add("held\tregained\tcomponents\n")

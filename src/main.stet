@@ -1,5 +1,5 @@
 // The command line of broken-sleep. It exits with 1 for a damaged trace, and with 2 for a wrong
-// option or a file that can't be read.
+// option or a file that can't be read, or changes while it's read.
 import cli
 import io
 import ./batches
@@ -10,6 +10,7 @@ import ./phone
 import ./report
 import ./run_list
 import ./silence
+import ./source
 import ./trace { Trace }
 
 // Finds what kept a phone from deep sleep. A TRACE of - is standard input.
@@ -61,23 +62,42 @@ Groups is cli.Cli {
 
 Invent is cli.Cli
 
-fn open(path: Path?, silenced: [Names], batch_bytes: Size, bounds: Bounds = Bounds {}) -> Trace {
+// Every command reads its trace through this, so none succeeds if the file changes meanwhile.
+fn with_trace<T: Owned, E>(
+  path: Path?,
+  silenced: [Names],
+  bounds: Bounds,
+  batch_bytes: Size,
+  read_all: fn(take Trace) -> T fails E,
+) -> T {
   names = silenced.flat_map(joined => joined.split(',').map(name => "{name}"))
-  Trace.open(path, names, bounds, batch_bytes)
+  source.read_unchanged(path, file => read_all(Trace.open(file, names, bounds, batch_bytes)))
 }
 
 fn run(command: Command, batch_bytes: Size) {
+  // Rule 10: a file is only opened by the function that checks it afterwards.
+  claim never uses files except [
+    source.read_unchanged,
+    io.File.reader,
+    io.File.read_at,
+    io.Reader.fill,
+  ]
+
   match command {
     :report(file, options) => {
       bounds = Bounds { from: options.from, to: options.to }
-      text = report.of_trace(open(file.path(), options.silence, batch_bytes, bounds))
+      text = with_trace(file.path(), options.silence, bounds, batch_bytes, report.of_trace)
       io.with_stdout(add => add(text))
     }
-    :spells(file, options) => listing.print_spells(open(file.path(), options.silence, batch_bytes))
-    :runs(file, options) => run_list.print(open(file.path(), options.silence, batch_bytes))
+    :spells(file, options) =>
+      with_trace(file.path(), options.silence, Bounds {}, batch_bytes, listing.print_spells)
+    :runs(file, options) =>
+      with_trace(file.path(), options.silence, Bounds {}, batch_bytes, run_list.print)
     :groups(file, options) => {
       bounds = Bounds { from: options.from, to: options.to }
-      group_list.print(open(file.path(), options.silence, batch_bytes, bounds), options.top)
+      (census, head) =
+        with_trace(file.path(), options.silence, bounds, batch_bytes, group_list.count)
+      group_list.print(census, head, options.top)
     }
     :invent(night) =>
       io.with_stdout(add => phone.record(Int(night.minutes) * 60_000, night.seed, add))
@@ -92,6 +112,7 @@ fn run_tool(batch_bytes: Size) -> u8 {
       trace.Damage(damage) => io.report(1, "broken-sleep: {damage}")
       silence.UnknownName(unknown) => io.report(2, "broken-sleep: {unknown}")
       excerpt.WrongPart(wrong) => io.report(2, "broken-sleep: {wrong}")
+      source.Changed(changed) => io.report(2, "broken-sleep: {changed}")
       io.Error(error) => io.report(2, "broken-sleep: {error}")
     }
   }

@@ -39,12 +39,12 @@ pub type Trace {
   pub readonly excerpt: Excerpt,
   pub readonly batches: Batches?,
   input: io.Reader,
-  pub readonly file: io.File?,
+  pub readonly file: read io.File?,
 }
   claim @input.end == system.no_limit
 
-// Opens standard input if there's no path.
-pub fn Trace.open(path: Path?, silenced: [Text], bounds: Bounds, batch_bytes: Size) -> Trace {
+// Reads standard input if there's no file.
+pub fn Trace.open(file: io.File?, silenced: [Text], bounds: Bounds, batch_bytes: Size) -> Trace {
   // Rule 6: only a file of just the right size skips the checks of `each_page`.
   claim if succeeds and result.batches is some(batches) {
     batches.offset == result.input.position()
@@ -52,7 +52,6 @@ pub fn Trace.open(path: Path?, silenced: [Text], bounds: Bounds, batch_bytes: Si
       and size == batches.offset + result.head.length * result.head.components.size
   }
 
-  file = if path is some(name) { io.open(name) } else { io.open_stdin() }
   var input = if file is some(opened) { opened.reader() } else { io.stdin() }
   head = read_header(edit input)
   Trace {
