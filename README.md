@@ -150,9 +150,31 @@ Most of a file's time goes to copying its bytes from the system, and a pipe goes
 fill it. If eight components change at every millisecond, the report takes 1.5 s, and listing the
 115 million runs takes 1.4 s and 26 MB.
 
-`groups` slows down as the groups get more varied. With no settling period, the restless night has
-half a million, and takes 1.1 s and 70 MB, or 1.6 s with `--top 10000`. If 32 components are pure
-noise, nearly every millisecond has its own group, and the night takes 30 s and 3.8 GB.
+### What `groups` can cost
+**Each different group takes about 150 bytes** with up to 64 components, 200 with 128, 300 with 512 and
+450 with 1,024. That's whether it's listed or not. It also takes a microsecond or two. There may be a
+new group whenever a component begins or stops holding the phone awake, so up to one for each
+millisecond, which is 28.8 million in eight hours. The `(N more)` line counts those that aren't listed.
+To foresee a night's cost, try ten minutes of it with `--to 0:10:00`, and scale that number up. That
+errs on the high side if the same groups come back.
+
+**A large `--top` adds time, but hardly any memory.** Each listed group's `regained` needs a search of
+all the groups for those within it. That's slowest when the listed groups have most of the
+components. Among 13 million groups, each thousand that are listed then add 6 to 15 s on four cores,
+and over three times as much on one.
+
+In these nights of eight hours, each component is busy and quiet in turn, for random times.
+
+| Components | Settling | Busy | Quiet | Groups | Memory | Time | With `--top 10000` |
+|-|-|-|-|-|-|-|-|
+| 32 | 0 ms | 1–500 ms | 1–100 ms | 2.6 million | 0.4 GB | 3 s | 20 s |
+| 32 | 0 ms | 1–40 ms | 1–10 ms | 12.7 million | 1.7 GB | 11 to 16 s | 71 to 95 s |
+| 64 | 100 ms | 1–20 ms | 1–1,000 ms | 5.8 million | 0.8 GB | 4 s | 5 s |
+| 128 | 100 ms | 1–20 ms | 1–1,000 ms | 10.5 million | 1.9 GB | 8 s | 11 s |
+
+With no settling period, the restless night has half a million groups, and takes 1.1 s and 70 MB, or
+1.6 s with `--top 10000`. If 32 components are pure noise, nearly every millisecond has its own group,
+and the night takes 30 s and 3.8 GB.
 
 ## What's proved, and what's tested
 The program works in stages: it reads the header, turns each page's bytes into busy and quiet
