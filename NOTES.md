@@ -1,11 +1,7 @@
 # Notes
 
 ## Open questions
-1. Who started and prolonged a spell that's already under way at `--from`? The ticket doesn't say, and
-   none of its cases has one. For now each run that reaches into the part keeps the role that it has
-   in the whole night, as rule 5 asks, and a run that ended before the part isn't named. So the
-   starter is named if its run is still going on at `--from`, and otherwise there's none. The report
-   could instead always name the real starter, or never name one, as at 0 ms.
+None.
 
 ## Rules that must always hold
 1. The asleep, settling and busy times add up exactly to the length of my trace, or of the part that

@@ -15,6 +15,7 @@ Finds the runs in a phone's power trace, and says which components cost it its d
 
 The first four also take `--silence NAMES`, and then answer as if those components had stayed quiet.
 `report` and `groups` take `--from TIME` and `--to TIME`, and then count just that part of the night.
+If `--from`, `--to` or `--top` is given twice, the last counts.
 
 A TRACE of `-` is standard input. The exit code is 1 for a damaged trace, and 2 for a wrong option
 or part, an unknown name or a failure to read or write. If the output's reader goes away, as `head`
@@ -252,4 +253,5 @@ these also hold when the counting begins partway through the night.
 - With the built program: all the cores agree with reading in order, and on a whole night, silencing
   each component or listed group regains just the sleep that was promised.
 - By examples: the reason and the line that are given for a wrong header, the report's layout,
-  and the refusal of a wrong name, `--top` or TIME, and of damage after a part.
+  an option that's given twice, and the refusal of a wrong name, `--top` or TIME, and of damage after
+  a part.

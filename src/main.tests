@@ -495,6 +495,127 @@ test "a part that's the whole trace only adds the report's line" with scenarios 
   })
 }
 
+const two_in_turn =
+  "sleep-trace 1\nlength 12\nsettle 2\ncomponent radio 35\ncomponent cpu 35\ndata\n"
+    + "....###....."
+    + "......###..."
+
+const three_in_turn = """
+  sleep-trace 1
+  length 20
+  settle 2
+  component radio 35
+  component cpu 35
+  component gps 35
+  data
+
+  """
+  + "....##.............."
+  + ".....####..........."
+  + "........#####....#.."
+
+test "a spell that's under way at --from names just those whose run reaches into the part"
+    with scenarios {
+  with_tool(() => {
+    write_file("night", two_in_turn)
+    expect run_command("report night --from 5") == CommandResult {
+      stdout: """
+        A trace of 0:00:00.012, with a settling period of 2 ms
+        From 0:00:00.005 to 0:00:00.012
+
+        asleep    0:00:00.001  14.3%
+        settling  0:00:00.002  28.6%
+        busy      0:00:00.004  57.1%
+
+        component  runs         busy  started  prolonged     regained
+        cpu           1  0:00:00.003        0          1  0:00:00.002
+        radio         1  0:00:00.002        1          0  0:00:00.001
+
+        Of 0:00:00.006 awake, 0:00:00.003 can't be regained by silencing one component.
+
+        1 waking spell
+
+                 at       length  started by  prolonged by
+        0:00:00.005  0:00:00.006  radio       cpu
+
+        """,
+    }
+
+    expect run_command("report night --from 7") == CommandResult {
+      stdout: """
+        A trace of 0:00:00.012, with a settling period of 2 ms
+        From 0:00:00.007 to 0:00:00.012
+
+        asleep    0:00:00.001  20.0%
+        settling  0:00:00.002  40.0%
+        busy      0:00:00.002  40.0%
+
+        component  runs         busy  started  prolonged     regained
+        cpu           1  0:00:00.002        0          1  0:00:00.002
+        radio         0  0:00:00.000        0          0  0:00:00.000
+
+        Of 0:00:00.004 awake, 0:00:00.002 can't be regained by silencing one component.
+
+        1 waking spell
+
+                 at       length  started by  prolonged by
+        0:00:00.007  0:00:00.004  -           cpu
+
+        """,
+    }
+
+    expect run_command("report - --from 9", input: three_in_turn) == CommandResult {
+      stdout: """
+        A trace of 0:00:00.020, with a settling period of 2 ms
+        From 0:00:00.009 to 0:00:00.020
+
+        asleep    0:00:00.002  18.2%
+        settling  0:00:00.004  36.4%
+        busy      0:00:00.005  45.5%
+
+        component  runs         busy  started  prolonged     regained
+        gps           2  0:00:00.005        1          1  0:00:00.007
+        radio         0  0:00:00.000        0          0  0:00:00.000
+        cpu           0  0:00:00.000        0          0  0:00:00.000
+
+        Of 0:00:00.009 awake, 0:00:00.002 can't be regained by silencing one component.
+
+        2 waking spells
+
+                 at       length  started by  prolonged by
+        0:00:00.009  0:00:00.006  -           gps
+        0:00:00.017  0:00:00.003  gps         -
+
+        """,
+    }
+  })
+}
+
+test "of an option that's given twice, the last counts" with scenarios {
+  with_tool(() => {
+    write_file("night", three_in_turn)
+    expect run_command("groups night --from 2 --from 8 --to 10 --to 18 --top 1 --top 2")
+      == groups_result(["5\t5\tgps", "3\t8\tcpu,gps", "0\t-\t(opening)"])
+    expect run_command("report night --from 8 --from 2 --to 18 --to 10")
+      == run_command("report night --from 2 --to 10")
+  })
+}
+
+test "a file that doesn't change is listed, or refused for its damage" with scenarios {
+  with_tool(() => {
+    write_file("night", three_in_turn)
+    expect run_command("runs night") == CommandResult {
+      stdout: "component\tstart\tend\nradio\t4\t6\ncpu\t5\t9\ngps\t8\t13\ngps\t17\t18\n",
+    }
+
+    expect_refusal(
+      three_in_turn[..three_in_turn.size - 1],
+      "the trace is cut short, after 0 of 20 ms",
+    )
+    expect_refusal(three_in_turn + ".", "there are bytes left over after the trace's 20 ms")
+  })
+}
+
 const part_commands: List<Text> = ["report", "groups"]
 
 test "the help shows how to pick a part" with scenarios {
