@@ -7,7 +7,7 @@ Finds the runs in a phone's power trace, and says which components cost it its d
 
 | Command | Prints |
 |-|-|
-| `report TRACE` | the asleep, settling and busy times, each component's part, and the ten longest spells |
+| `report TRACE` | the asleep, settling and busy times, the components, with the most sleep regained first, and the ten longest spells |
 | `spells TRACE` | every waking spell |
 | `runs TRACE` | every run, in the order that they end |
 | `groups TRACE [--top N]` | the groups of components that lose the most sleep together: 20 by default, or from 1 to 10,000 |
@@ -76,7 +76,8 @@ Components that wake together each look harmless in the report. `groups` shows t
 
 `held` is the group's own milliseconds, and the most held comes first. `regained` is the sleep that
 there would be in addition, had all of its members stayed quiet. So it includes the time of the
-smaller groups within it. The `held` column adds up to the report's settling and busy times.
+smaller groups within it, listed or not. The `held` column adds up to the report's settling and busy
+times.
 
 To see the night without a group, pass its names to `--silence`, before or after TRACE. The option
 may be repeated.
@@ -126,7 +127,7 @@ The header is these lines in this order, each ending with a line feed.
 | `sleep-trace 1` | |
 | `length 28800000` | the trace's length in milliseconds |
 | `settle 2000` | the settling period in milliseconds |
-| `component modem 2,16-31` | a name and its busy states, from 0 to 255. There's a line for each component |
+| `component modem 2,16-31` | a name and its busy states, from 0 to 255. Any other state is quiet. There's a line for each component |
 | `data` | |
 
 Pages of 4,096 ms follow, and then a shorter one for any time that's left. A page has the first

@@ -75,7 +75,7 @@ fn with_trace<T: Owned, E>(
 }
 
 fn run(command: Command, batch_bytes: Size) {
-  // Rule 10: a file is only opened by the function that checks it afterwards.
+  // Rule 9: a file is only opened by the function that checks it afterwards.
   claim never uses files except [
     source.read_unchanged,
     io.File.reader,

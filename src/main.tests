@@ -1027,7 +1027,7 @@ test "runs match when some batches have too many to draft" (seed: u32) with scen
   })
 }
 
-// Rule 9. The names come in any order, in one option or several, and some of them more than once.
+// Rule 8. The names come in any order, in one option or several, and some of them more than once.
 fn expect_silence_is_quiet(edit rng: random.Rng, night: Night) {
   var quieter = night, options = "", is_silenced = night.busy.map(_ => false)
   for index in 0..rng.between(1, night.busy.size + 1) {
@@ -1231,7 +1231,7 @@ fn meddle(meddling: Meddling, file: [u8], at: Size) {
   }
 }
 
-// Rule 10. The command is run undisturbed, and then once for each of its file operations, with the
+// Rule 9. The command is run undisturbed, and then once for each of its file operations, with the
 // meddling just before that one. The first two only open the file and look at its size and time.
 fn expect_one_night(command: Str, file: [u8], batch_bytes: Size, meddling: Meddling, at: Size) {
   scenarios.run(() => run_tool(batch_bytes), autostart: false, files: [("night", file)], () => {

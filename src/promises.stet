@@ -143,7 +143,7 @@ pub proof fn awake_is_settling_or_busy(night: Timeline, settle: Size, from: Size
   if until > from { awake_is_settling_or_busy(night, settle, from, until - 1) }
 }
 
-// Rule 8: `regained_by` is how much more the same night would sleep with the whole group quiet.
+// Rule 4, for a group: `regained_by` is how much more the night would sleep with all of it quiet.
 pub proof fn silencing_a_group_regains_it(
   night: Timeline,
   quieter: Timeline,

@@ -22,7 +22,7 @@ pub fn Ranking.of(counted: Census, top: Size) -> Ranking {
   claim result.listed.sum(row => row.group.held) + result.more_held + result.opening
     == night.awake_time(settle, from, night.length())
 
-  // Rule 8: a listed group's times are the night's.
+  // Rule 4: a listed group's times are the night's.
   claim every row in result.listed {
     row.group.held > 0
       and row.group.held == night.held_by(settle, row.group.members, from, night.length())

@@ -39,7 +39,7 @@ pub fn Silence.of(head: Header, names: [Text]) -> Silence {
 
 // Calls `visit` with the page as it would have been. It's only copied if something is silenced.
 pub inline fn Silence.apply<E>(self, recorded: Page, visit: fn(Page) fails E) {
-  // Rule 9: the silenced components are quiet, and the others are just as they were.
+  // Rule 8: the silenced components are quiet, and the others are just as they were.
   claim hand_over.calls.size == 1
   claim before hand_over(page, _) {
     page.length == recorded.length and every component: Size, tick: Int {
