@@ -21,7 +21,7 @@ test "groups match the plain pass, however the pages are cut" (
   expect_plain_groups(plain.night_of(settle, steps), shortest)
 }
 
-test "so do the groups of a part, wherever it begins" (
+test "a part's groups match the plain pass, wherever it begins" (
   settle: Settle,
   steps: List<(Step, Ticks?)>,
   shortest: Ticks,

@@ -25,8 +25,15 @@ const sample_spells = """
 
   """
 
+// Runs `scene` on a machine that has the tool, and the sample as the file "sample".
 fn with_tool(scene: fn()) {
   scenarios.run(main, autostart: false, files: [("sample", sample)], scene)
+}
+
+// Runs `scene` on a machine that has `file` as "night", and a tool whose batches are of this size.
+// No batch is less than a page, so a size of 1 gives each page a batch of its own.
+fn with_night(file: [u8], batch_bytes: Size, scene: fn()) {
+  scenarios.run(() => run_tool(batch_bytes), autostart: false, files: [("night", file)], scene)
 }
 
 test "spells lists each spell, from a file or standard input" with scenarios {
@@ -103,7 +110,8 @@ fn invented(length: Size, seed: Int) -> List<u8> {
   file
 }
 
-const four_components = """
+// The radio's one long run hides several of the others', which silencing it brings out.
+const hidden_by_radio = """
   sleep-trace 1
   length 30
   settle 2
@@ -121,7 +129,7 @@ const four_components = """
 
 test "silencing a component splits its spell, which others then start" with scenarios {
   with_tool(() => {
-    expect run_command("spells --silence radio -", input: four_components) == CommandResult {
+    expect run_command("spells --silence radio -", input: hidden_by_radio) == CommandResult {
       stdout: """
         start\tend\tbusy\tsettling\tstarted_by\tprolonged_by\tregained
         0\t2\t0\t2\t-\t-\t-
@@ -137,7 +145,7 @@ test "silencing a component splits its spell, which others then start" with scen
 
 test "the report says what silencing regains, and keeps the silenced rows" with scenarios {
   with_tool(() => {
-    write_file("night", four_components)
+    write_file("night", hidden_by_radio)
     expect run_command("report night --silence sensors,cpu --silence sensors") == CommandResult {
       stdout: """
         A trace of 0:00:00.030, with a settling period of 2 ms
@@ -176,15 +184,14 @@ fn groups_result(lines: [Text]) -> CommandResult {
 
 test "groups lists who holds the awake time, and what silencing them would regain" with scenarios {
   with_tool(() => {
-    head = "sleep-trace 1\nlength 12\nsettle 2\ncomponent radio 35\ncomponent cpu 35\ndata\n"
-    write_file("night", head + "....###....." + "......###...")
+    write_file("night", prolonged_once)
     expect run_command("groups night")
       == groups_result(["3\t7\tradio,cpu", "2\t2\tradio", "2\t2\tcpu", "2\t-\t(opening)"])
 
-    write_file("night", head.replace("12\nsettle 2", "3\nsettle 5") + ".#." + "...")
+    write_file("night", shorter_than_settling)
     expect run_command("groups night") == groups_result(["3\t-\t(opening)"])
 
-    write_file("night", four_components)
+    write_file("night", hidden_by_radio)
     expect run_command("groups night --silence radio") == groups_result([
       "6\t9\tcpu,sensors",
       "5\t5\tgps",
@@ -218,7 +225,7 @@ test "groups breaks ties by size and then by the header, and sums up the rest" w
   })
 }
 
-test "a tie is settled by the header in any word of a set" with scenarios {
+test "groups breaks a tie by the header, even among more than 64 components" with scenarios {
   var rng = random.new(1)
   pairs = [(64, 128), (1, 129), (64, 65), (63, 64), (1, 2), (128, 129), (0, 130)]
   busy = List.filled_by(131, c => pairs.map(((a, b)) => c == a or c == b))
@@ -263,10 +270,16 @@ test "the help shows groups and silencing" with scenarios {
 
 const trace_commands: List<Text> = ["report", "spells", "runs", "groups"]
 
+// These take --from and --to.
+const part_commands: List<Text> = ["report", "groups"]
+
+// These print as they read, so they may have printed some lines by the time that they're refused.
+const streaming_commands: List<Text> = ["spells", "runs"]
+
 test "an unknown or empty name prints nothing, and exits with 2" with scenarios {
   with_tool(
     () => for command in trace_commands {
-      expect run_command("{command} - --silence cpu,modem,Radio", input: four_components)
+      expect run_command("{command} - --silence cpu,modem,Radio", input: hidden_by_radio)
         == CommandResult {
           exit_code: 2,
           stderr: "broken-sleep: the trace has no component named modem\n",
@@ -294,13 +307,14 @@ test "an unknown name is reported after a damaged header, and before damaged pag
 
 test "groups prints nothing for a silenced trace that's cut short" with scenarios {
   with_tool(() => {
-    write_file("night", four_components[..four_components.size - 1])
+    write_file("night", hidden_by_radio[..hidden_by_radio.size - 1])
     ran = run_command("groups night --silence gps")
     expect ran.exit_code == 1 and ran.stdout == ""
   })
 }
 
-const three_components = """
+// Each of four spells has two components, and there's sleep between them for a part to begin in.
+const waking_in_pairs = """
   sleep-trace 1
   length 40
   settle 2
@@ -316,7 +330,7 @@ const three_components = """
 
 test "groups counts just a part, which has no opening of its own" with scenarios {
   with_tool(() => {
-    write_file("night", three_components)
+    write_file("night", waking_in_pairs)
     expect run_command("groups --from 0:00:00.021 night") == groups_result([
       "4\t4\tgps",
       "4\t8\tcpu,gps",
@@ -336,7 +350,7 @@ test "groups counts just a part, which has no opening of its own" with scenarios
 
 test "the report counts just a part, and says which" with scenarios {
   with_tool(() => {
-    write_file("night", three_components)
+    write_file("night", waking_in_pairs)
     expect run_command("report night --from 10 --to 30") == CommandResult {
       stdout: """
         A trace of 0:00:00.040, with a settling period of 2 ms
@@ -392,7 +406,7 @@ test "the report counts just a part, and says which" with scenarios {
 
 test "silencing regains the sleep in the part" with scenarios {
   with_tool(() => {
-    ran = run_command("report - --silence cpu --to 0:00:00.030 --from 10", input: three_components)
+    ran = run_command("report - --silence cpu --to 0:00:00.030 --from 10", input: waking_in_pairs)
     expect ran == CommandResult {
       stdout: """
         A trace of 0:00:00.040, with a settling period of 2 ms
@@ -461,7 +475,7 @@ test "a part may be given in seconds, and span two pages" with scenarios {
 
 test "a part that begins while the phone is settling doesn't count that as sleep" with scenarios {
   with_tool(() => {
-    expect run_command("report - --from 7 --to 11", input: three_components) == CommandResult {
+    expect run_command("report - --from 7 --to 11", input: waking_in_pairs) == CommandResult {
       stdout: """
         A trace of 0:00:00.040, with a settling period of 2 ms
         From 0:00:00.007 to 0:00:00.011
@@ -495,12 +509,34 @@ test "a part that's the whole trace only adds the report's line" with scenarios 
   })
 }
 
-const two_in_turn =
-  "sleep-trace 1\nlength 12\nsettle 2\ncomponent radio 35\ncomponent cpu 35\ndata\n"
-    + "....###....."
-    + "......###..."
+// The radio starts a spell, and the CPU prolongs it.
+const prolonged_once = """
+  sleep-trace 1
+  length 12
+  settle 2
+  component radio 35
+  component cpu 35
+  data
 
-const three_in_turn = """
+  """
+  + "....###....."
+  + "......###..."
+
+// The whole night is its opening, although the radio has a run.
+const shorter_than_settling = """
+  sleep-trace 1
+  length 3
+  settle 5
+  component radio 35
+  component cpu 35
+  data
+
+  """
+  + ".#."
+  + "..."
+
+// The radio starts a spell, which the CPU and then the GPS prolong. Later the GPS starts its own.
+const prolonged_twice = """
   sleep-trace 1
   length 20
   settle 2
@@ -517,7 +553,7 @@ const three_in_turn = """
 test "a spell that's under way at --from names just those whose run reaches into the part"
     with scenarios {
   with_tool(() => {
-    write_file("night", two_in_turn)
+    write_file("night", prolonged_once)
     expect run_command("report night --from 5") == CommandResult {
       stdout: """
         A trace of 0:00:00.012, with a settling period of 2 ms
@@ -564,7 +600,7 @@ test "a spell that's under way at --from names just those whose run reaches into
         """,
     }
 
-    expect run_command("report - --from 9", input: three_in_turn) == CommandResult {
+    expect run_command("report - --from 9", input: prolonged_twice) == CommandResult {
       stdout: """
         A trace of 0:00:00.020, with a settling period of 2 ms
         From 0:00:00.009 to 0:00:00.020
@@ -593,7 +629,7 @@ test "a spell that's under way at --from names just those whose run reaches into
 
 test "of an option that's given twice, the last counts" with scenarios {
   with_tool(() => {
-    write_file("night", three_in_turn)
+    write_file("night", prolonged_twice)
     expect run_command("groups night --from 2 --from 8 --to 10 --to 18 --top 1 --top 2")
       == groups_result(["5\t5\tgps", "3\t8\tcpu,gps", "0\t-\t(opening)"])
     expect run_command("report night --from 8 --from 2 --to 18 --to 10")
@@ -603,20 +639,18 @@ test "of an option that's given twice, the last counts" with scenarios {
 
 test "a file that doesn't change is listed, or refused for its damage" with scenarios {
   with_tool(() => {
-    write_file("night", three_in_turn)
+    write_file("night", prolonged_twice)
     expect run_command("runs night") == CommandResult {
       stdout: "component\tstart\tend\nradio\t4\t6\ncpu\t5\t9\ngps\t8\t13\ngps\t17\t18\n",
     }
 
     expect_refusal(
-      three_in_turn[..three_in_turn.size - 1],
+      prolonged_twice[..prolonged_twice.size - 1],
       "the trace is cut short, after 0 of 20 ms",
     )
-    expect_refusal(three_in_turn + ".", "there are bytes left over after the trace's 20 ms")
+    expect_refusal(prolonged_twice + ".", "there are bytes left over after the trace's 20 ms")
   })
 }
-
-const part_commands: List<Text> = ["report", "groups"]
 
 test "the help shows how to pick a part" with scenarios {
   with_tool(() => {
@@ -628,7 +662,7 @@ test "the help shows how to pick a part" with scenarios {
   })
 }
 
-fn expect_wrong_part(options: Str, message: Str, input: Str = three_components) {
+fn expect_wrong_part(options: Str, message: Str, input: Str = waking_in_pairs) {
   for command in part_commands {
     expect run_command("{command} - {options}", input: input)
       == CommandResult { exit_code: 2, stderr: "broken-sleep: {message}\n" }
@@ -669,7 +703,7 @@ test "spells and runs take no part" with scenarios {
 test "a wrong part is reported after a damaged header or a name, and before damaged pages"
     with scenarios {
   with_tool(() => {
-    expect_wrong_part("--to 41", "the part goes past the trace's 40 ms", three_components + ".")
+    expect_wrong_part("--to 41", "the part goes past the trace's 40 ms", waking_in_pairs + ".")
     expect_wrong_part("--to 41 --silence modem", "the trace has no component named modem")
     for command in part_commands {
       expect run_command("{command} - --to 0", input: sample.replace("data", "?")).exit_code == 1
@@ -682,7 +716,7 @@ fn expect_refusal(input: [u8], message: Str) {
   for command in trace_commands {
     ran = run_command("{command} -", input: input)
     expect ran.exit_code == 1 and ran.stderr == "broken-sleep: {message}\n"
-    if command is "report" | "groups" { expect ran.stdout == "" }
+    if not streaming_commands.has(command) { expect ran.stdout == "" }
     expect run_command("{command} damaged") == ran
   }
 }
@@ -765,7 +799,8 @@ test "wherever a header breaks off, the pages that follow aren't read" (state: u
   expect_prompt_refusals(state)
 }
 
-test "nor are they if their states look like part of a header" with scenarios {
+test "the pages after a broken header aren't read, even if they look like more of it"
+    with scenarios {
   expect_prompt_refusals(each(0, '\n', ' ', ',', '-', '.', '0', '1', 'a'))
 }
 
@@ -942,7 +977,7 @@ fn expect_plain_answers(edit rng: random.Rng, night: Night) {
   batch_bytes = rng.between(1, 2) * night.busy.size * 4096
   top = rng.between(1, 20)
   (groups, top_groups) = (plain_groups(night, 20), plain_groups(night, top))
-  scenarios.run(() => run_tool(batch_bytes), autostart: false, files: [("night", file)], () => {
+  with_night(file, batch_bytes, () => {
     expect run_command("spells -", input: file) == spells and run_command("spells night") == spells
     expect run_command("runs -", input: file) == runs and run_command("runs night") == runs
     expect run_command("groups -", input: file) == groups
@@ -963,20 +998,21 @@ test "spells, runs and the report match the plain pass" (seed: u32, length: Trac
   expect_plain_answers(edit rng, night)
 }
 
-test "they match at the borders of pages" with scenarios {
+test "every answer matches the plain pass at the borders of pages" with scenarios {
   length = each(4095, 4096, 4097, 8192, 8193)
   var rng = random.new(length)
   night = random_night(edit rng, length, each(3, 100, 2000), 3)
   expect_plain_answers(edit rng, night)
 }
 
-test "they match with about as many spells as the report shows, and with thousands" with scenarios {
+test "every answer matches the plain pass, for about ten spells or thousands" with scenarios {
   var rng = random.new(1)
   lane = List.filled_by(2 * each(1, 9, 10, 11, 2000), tick => tick % 2 == 1)
   expect_plain_answers(edit rng, Night { settle: 0, busy: [lane, lane] })
 }
 
-test "they match with more components than a mask has bits" with scenarios {
+test "every answer matches the plain pass, for more components than a mask has bits"
+    with scenarios {
   var rng = random.new(1)
   night = random_night(edit rng, 300, 10, 70)
   expect_plain_answers(edit rng, night)
@@ -1010,19 +1046,19 @@ fn long_night(edit rng: random.Rng, moods: [Mood]) -> Night {
   Night { settle: rng.below(500), busy }
 }
 
-test "they match over many batches" (seed: u32) with scenarios {
+test "every answer matches the plain pass over many batches" (seed: u32) with scenarios {
   var rng = random.new(seed)
   night = long_night(edit rng, [:quiet, :busy, :calm, :calm])
   expect_plain_answers(edit rng, night)
 }
 
 // The plain pass is too slow to find the spells among this many runs.
-test "runs match when some batches have too many to draft" (seed: u32) with scenarios {
+test "runs match the plain pass when a batch has too many to draft" (seed: u32) with scenarios {
   var rng = random.new(seed)
   night = long_night(edit rng, [:quiet, :quiet, :busy, :calm, :calm, :restless])
   batch_bytes = rng.between(1, 3) * night.busy.size * 4096
   file = encode(edit rng, night)
-  scenarios.run(() => run_tool(batch_bytes), autostart: false, files: [("night", file)], () => {
+  with_night(file, batch_bytes, () => {
     expect run_command("runs night") == CommandResult { stdout: plain_runs(night) }
   })
 }
@@ -1044,7 +1080,7 @@ fn expect_silence_is_quiet(edit rng: random.Rng, night: Night) {
 
   (file, quieter_file) = (encode(edit rng, night), encode(edit rng, quieter))
   batch_bytes = rng.between(1, 2) * night.busy.size * 4096
-  scenarios.run(() => run_tool(batch_bytes), autostart: false, files: [("night", file)], () => {
+  with_night(file, batch_bytes, () => {
     for command in trace_commands {
       var stdout = run_command("{command} -", input: quieter_file).stdout
       if command == "report" { stdout.insert(stdout.find_or_end('\n'), "\n" + added_line) }
@@ -1066,7 +1102,7 @@ test "silenced components might as well have been quiet" (
   expect_silence_is_quiet(edit rng, night)
 }
 
-test "that holds for many components, and for batches with too many runs to draft" with scenarios {
+test "silencing is like being quiet, for many components or too many runs to draft" with scenarios {
   var rng = random.new(each(0..4))
   wide = random_night(edit rng, 300, 10, 70)
   expect_silence_is_quiet(edit rng, wide)
@@ -1084,7 +1120,7 @@ fn expect_only_whole_passes(night: Night, file: [u8], change: Int) {
 
   data_left = night.length() * night.busy.size + change
   whole_ticks = data_left / (night.busy.size * 4096) * 4096
-  scenarios.run(() => run_tool(1), autostart: false, () => {
+  with_night(damaged, batch_bytes: 1, () => {
     if change > 0 {
       expect_refusal(damaged, "there are bytes left over after the trace's {night.length()} ms")
     } else {
@@ -1109,7 +1145,7 @@ test "a trace that has lost or gained any bytes is refused" (
   )
 }
 
-test "it's refused if the difference is a byte, a lane, a tick or a page" with scenarios {
+test "a trace that's off by a byte, a lane, a tick or a page is refused" with scenarios {
   var rng = random.new(1)
   night = random_night(edit rng, each(8192, 8193), 2000, 2)
   expect_only_whole_passes(night, encode(edit rng, night), each(-1, 1) * each(1, 2, 4096, 8192))
@@ -1120,7 +1156,7 @@ test "damage that's pages after the part is still refused" with scenarios {
   night = random_night(edit rng, 3 * 4096, 2000, 2)
   file = encode(edit rng, night)
   damaged = each(copy file[..file.size - 1], concat([file, "."]))
-  scenarios.run(() => run_tool(1), autostart: false, files: [("night", damaged)], () => {
+  with_night(damaged, batch_bytes: 1, () => {
     for command in part_commands {
       ran = run_command("{command} night --to 10")
       expect ran.exit_code == 1 and ran.stdout == ""
@@ -1144,7 +1180,7 @@ fn expect_plain_part(edit rng: random.Rng, night: Night, from: Size, to: Size) {
   file = encode(edit rng, night)
   (groups, report_lines) = (plain_groups(counted, 20), title + plain_report(counted))
   batch_bytes = rng.between(1, 2) * night.busy.size * 4096
-  scenarios.run(() => run_tool(batch_bytes), autostart: false, files: [("night", file)], () => {
+  with_night(file, batch_bytes, () => {
     expect run_command("groups night {options}") == groups
     expect run_command("groups {options} -", input: file) == groups
     reported = run_command("report night {options}")
@@ -1162,7 +1198,7 @@ test "any part matches the plain pass" (seed: u32, length: TraceLength, pace: Pa
   expect_plain_part(edit rng, night, from, to)
 }
 
-test "a part may begin and end at the borders of pages" with scenarios {
+test "a part matches the plain pass when it begins or ends at a page's border" with scenarios {
   (from, to) = each((0, 4096), (1, 4097), (4095, 4096), (4096, 8192), (4097, 8193), (8192, 8193))
   var rng = random.new(from)
   night = random_night(edit rng, 8193, each(10, 2000), 3)
@@ -1173,12 +1209,16 @@ test "a part may begin and end at the borders of pages" with scenarios {
 
 const changed_message = "broken-sleep: \"night\": it changed while it was being read\n"
 
+// A night of ten pages takes 15 file operations: four to open it and read its header, one for each
+// page, and one to check it. So this one comes after the header, with most pages yet to be read.
+const amid_the_pages = 8
+
 test "a file that's overwritten while it's read doesn't give a mix of two nights" with scenarios {
   head = "sleep-trace 1\nlength 40000\nsettle 0\ncomponent cpu 35\ndata\n"
   (night, next) = (head + ".".repeat(40_000), head + "#".repeat(40_000))
-  scenarios.run(() => run_tool(1), autostart: false, files: [("night", night)], () => {
+  with_night(night, batch_bytes: 1, () => {
     (ran, _) = sim.pause_at_file_operation(
-      8,
+      amid_the_pages,
       1m,
       () => run_command("report night"),
       _ => write_file("night", next),
@@ -1190,9 +1230,9 @@ test "a file that's overwritten while it's read doesn't give a mix of two nights
 
 test "a file that shrinks while it's read is said to have changed" with scenarios {
   night = "sleep-trace 1\nlength 40000\nsettle 0\ncomponent cpu 35\ndata\n" + ".".repeat(40_000)
-  scenarios.run(() => run_tool(1), autostart: false, files: [("night", night)], () => {
+  with_night(night, batch_bytes: 1, () => {
     (ran, _) = sim.pause_at_file_operation(
-      8,
+      amid_the_pages,
       1m,
       () => run_command("runs night"),
       _ => write_file("night", night[..20_000]),
@@ -1234,7 +1274,7 @@ fn meddle(meddling: Meddling, file: [u8], at: Size) {
 // Rule 9. The command is run undisturbed, and then once for each of its file operations, with the
 // meddling just before that one. The first two only open the file and look at its size and time.
 fn expect_one_night(command: Str, file: [u8], batch_bytes: Size, meddling: Meddling, at: Size) {
-  scenarios.run(() => run_tool(batch_bytes), autostart: false, files: [("night", file)], () => {
+  with_night(file, batch_bytes, () => {
     before = sim.file_operations()
     undisturbed = run_command(command)
     expect undisturbed.exit_code == 0
@@ -1251,7 +1291,7 @@ fn expect_one_night(command: Str, file: [u8], batch_bytes: Size, meddling: Meddl
       expect meddled is not none
       if meddling.is_change {
         expect ran.exit_code == 2 and ran.stderr == changed_message
-        if part_commands.any(name => command.starts_with(name)) { expect ran.stdout == "" }
+        if not streaming_commands.any(name => command.starts_with(name)) { expect ran.stdout == "" }
       } else {
         expect ran == undisturbed
       }
@@ -1279,7 +1319,7 @@ test "a file is refused just if it changes while it's read" (
   expect_one_night(command, file, batch_bytes, meddling, rng.below(file.size))
 }
 
-test "that holds for each command and change, in order and on all cores" with scenarios {
+test "each command refuses just a changed file, in order and on all cores" with scenarios {
   var rng = random.new(1)
   night = random_night(edit rng, 8193, 2000, 2)
   file = encode(edit rng, night)

@@ -41,7 +41,7 @@ test "the summary matches the plain pass" (settle: Settle, steps: List<(Step, Ti
   expect_plain_summary(plain.night_of(settle, steps))
 }
 
-test "so do a part's spells and summary, wherever it begins" (
+test "a part's spells and summary match the plain pass, wherever it begins" (
   settle: Settle,
   steps: List<(Step, Ticks?)>,
   shortest: Ticks,
