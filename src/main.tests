@@ -3,18 +3,16 @@ import io
 import random
 import sim
 import server/scenarios { CommandResult, main_host, run_command, start_command, write_file }
+import ./end_to_end/drawn_nights {
+  hidden_by_radio, prolonged_once, prolonged_twice, sample, sample_report, shorter_than_settling,
+  waking_in_pairs,
+}
+import ./end_to_end/plain_output {
+  cell, groups_result, plain_clock, plain_groups, plain_report, plain_runs, plain_spells,
+  plain_title, without_layout,
+}
+import ./end_to_end/random_nights { Pace, TraceLength, encode, long_night, random_night }
 import ./plain { Night }
-
-// Has every part of the format, apart from a second page. The radio has two quiet states.
-const sample = """
-  sleep-trace 1
-  length 24
-  settle 2
-  component radio 65-90
-  component cpu 35
-  data
-  ....ABB..,,,.....C............###...#....#......
-  """
 
 const sample_spells = """
   start\tend\tbusy\tsettling\tstarted_by\tprolonged_by\tregained
@@ -52,29 +50,6 @@ test "runs lists each run" with scenarios {
   })
 }
 
-const sample_report = """
-  A trace of 0:00:00.024, with a settling period of 2 ms
-
-  asleep    0:00:00.009  37.5%
-  settling  0:00:00.008  33.3%
-  busy      0:00:00.007  29.2%
-
-  component  runs         busy  started  prolonged     regained
-  cpu           3  0:00:00.005        2          1  0:00:00.005
-  radio         2  0:00:00.004        2          0  0:00:00.002
-
-  Of 0:00:00.015 awake, 0:00:00.008 can't be regained by silencing one component.
-
-  4 waking spells
-
-           at       length  started by  prolonged by
-  0:00:00.004  0:00:00.007  radio       cpu
-  0:00:00.012  0:00:00.003  cpu         -
-  0:00:00.017  0:00:00.003  radio,cpu   -
-  0:00:00.000  0:00:00.002  -           -
-
-  """
-
 test "report sums up the night" with scenarios {
   with_tool(() => {
     expect run_command("report sample") == CommandResult { stdout: sample_report }
@@ -109,23 +84,6 @@ fn invented(length: Size, seed: Int) -> List<u8> {
   phone.record(length, seed, piece => file.extend(piece))
   file
 }
-
-// The radio's one long run hides several of the others', which silencing it brings out.
-const hidden_by_radio = """
-  sleep-trace 1
-  length 30
-  settle 2
-  component radio 35
-  component cpu 35
-  component sensors 35
-  component gps 35
-  data
-
-  """
-  + "....############.............."
-  + ".....#......#.........##......"
-  + "............##........##......"
-  + "..............###...........#."
 
 test "silencing a component splits its spell, which others then start" with scenarios {
   with_tool(() => {
@@ -176,10 +134,6 @@ test "the report says what silencing regains, and keeps the silenced rows" with 
     expect run_command("report night --silence gps,sensors,cpu,radio").stdout.lines()[1]
       == "Silencing radio,cpu,sensors,gps regains 0:00:00.021"
   })
-}
-
-fn groups_result(lines: [Text]) -> CommandResult {
-  CommandResult { stdout: "held\tregained\tcomponents\n" + lines.join("\n") + "\n" }
 }
 
 test "groups lists who holds the awake time, and what silencing them would regain" with scenarios {
@@ -312,21 +266,6 @@ test "groups prints nothing for a silenced trace that's cut short" with scenario
     expect ran.exit_code == 1 and ran.stdout == ""
   })
 }
-
-// Each of four spells has two components, and there's sleep between them for a part to begin in.
-const waking_in_pairs = """
-  sleep-trace 1
-  length 40
-  settle 2
-  component radio 35
-  component cpu 35
-  component gps 35
-  data
-
-  """
-  + "....##......###..................##....."
-  + ".....##.......###......##..............."
-  + ".......................####.......###..."
 
 test "groups counts just a part, which has no opening of its own" with scenarios {
   with_tool(() => {
@@ -508,47 +447,6 @@ test "a part that's the whole trace only adds the report's line" with scenarios 
     }
   })
 }
-
-// The radio starts a spell, and the CPU prolongs it.
-const prolonged_once = """
-  sleep-trace 1
-  length 12
-  settle 2
-  component radio 35
-  component cpu 35
-  data
-
-  """
-  + "....###....."
-  + "......###..."
-
-// The whole night is its opening, although the radio has a run.
-const shorter_than_settling = """
-  sleep-trace 1
-  length 3
-  settle 5
-  component radio 35
-  component cpu 35
-  data
-
-  """
-  + ".#."
-  + "..."
-
-// The radio starts a spell, which the CPU and then the GPS prolong. Later the GPS starts its own.
-const prolonged_twice = """
-  sleep-trace 1
-  length 20
-  settle 2
-  component radio 35
-  component cpu 35
-  component gps 35
-  data
-
-  """
-  + "....##.............."
-  + ".....####..........."
-  + "........#####....#.."
 
 test "a spell that's under way at --from names just those whose run reaches into the part"
     with scenarios {
@@ -821,153 +719,6 @@ test "a reader that goes away ends the tool with 141" with scenarios {
   })
 }
 
-// The rest compares the whole program with the plain pass, on traces of up to three pages.
-
-// Runs are up to this long, and the gaps between them up to eight times as long.
-type Pace = Int where 1 <= it <= 5000
-
-fn random_night(edit rng: random.Rng, length: Size, pace: Pace, component_count: Size) -> Night {
-  busy = List.filled_by(component_count, _ => {
-    var lane = List<Bool>(), is_busy = rng.chance(0.3)
-    while lane.size < length {
-      lane.grow_by(1 + rng.below(if is_busy { pace } else { 8 * pace }), is_busy)
-      is_busy = not is_busy
-    }
-
-    lane.truncate(length)
-    lane
-  })
-
-  Night { settle: rng.below(2 * pace), busy }
-}
-
-// Gives each component its own range of busy states, and picks a new state at every tick.
-fn encode(edit rng: random.Rng, night: Night) -> List<u8> {
-  lows = night.busy.map(_ => rng.below(156))
-  var file = concat(["sleep-trace 1\nlength {night.length()}\nsettle {night.settle}\n"])
-  for component, low in lows { file.extend("component c{component} {low}-{low + 100}\n") }
-  file.extend("data\n")
-
-  for start in 0..night.length() by 4096 {
-    for component, lane in night.busy {
-      for is_busy in lane[start..min(start + 4096, lane.size)] {
-        offset = if is_busy { rng.below(101) } else { 101 + rng.below(155) }
-        file.push(u8((lows[component] + offset) % 256))
-      }
-    }
-  }
-
-  file
-}
-
-fn cell(count: Size, item: fn(Size) -> Text?) -> Text {
-  items = List.filled_by(count, component => component).filter_map(item)
-  if items.is_empty() { "-" } else { items.join(",") }
-}
-
-fn plain_spells(night: Night) -> Text {
-  count = night.busy.size
-  var text = "start\tend\tbusy\tsettling\tstarted_by\tprolonged_by\tregained\n"
-  for spell in night.spells() {
-    (start, end) = (spell.span.start, spell.span.end)
-    text.add("{start}\t{end}\t{spell.busy}\t{end - start - spell.busy}\t")
-    text.add(cell(count, c => if spell.started[c] { "c{c}" } else { none }) + "\t")
-    text.add(cell(count, c => if spell.prolonged[c] { "c{c}" } else { none }) + "\t")
-    text.add(cell(count, c => if spell.regained[c] > 0 {
-      "c{c}={spell.regained[c]}"
-    } else {
-      none
-    }))
-
-    text.add("\n")
-  }
-
-  text
-}
-
-fn plain_runs(night: Night) -> Text {
-  lines = night.runs().map(((component, span)) => "c{component}\t{span.start}\t{span.end}\n")
-  "component\tstart\tend\n" + lines.join("")
-}
-
-// What a group regains is found by silencing it, and not from the other groups.
-fn plain_groups(night: Night, top: Size) -> CommandResult {
-  ranked = night.groups().into_list().sorted_by(((members, held)) => (-held, members.size, members))
-  awake = night.awake_time()
-  var lines = List<Text>()
-  for (members, held) in ranked.first_items(top) {
-    var quieter = night
-    for component in members { quieter = quieter.silenced(component) }
-    lines.push("{held}\t{awake - quieter.awake_time()}\t{members.map(c => "c{c}").join(",")}")
-  }
-
-  if ranked.size > top {
-    lines.push("{ranked[top..].sum(((_, held)) => held)}\t-\t({ranked.size - top} more)")
-  }
-
-  opening = List.filled_by(night.length(), tick => tick < night.settle)[night.from..]
-  lines.push("{opening.count(is_opening => is_opening)}\t-\t(opening)")
-  groups_result(lines)
-}
-
-// These nights are shorter than a minute.
-fn plain_clock(ms: Int) -> Text { "0:00:{(ms / 1000).zero_pad(2)}.{(ms % 1000).zero_pad(3)}" }
-
-fn plain_title(night: Night) -> Text {
-  length = plain_clock(night.length())
-  "A trace of {length}, with a settling period of {night.settle.with_commas()} ms"
-}
-
-// The report's lines after its title, without blank ones, and with one space between columns.
-fn plain_report(night: Night) -> List<Text> {
-  (length, count, spells) = (night.length() - night.from, night.busy.size, night.spells())
-  awake = night.awake_time()
-  busy = spells.sum(spell => spell.busy)
-  var lines = List<Text>()
-  for (name, time) in [("asleep", length - awake), ("settling", awake - busy), ("busy", busy)] {
-    share = if length == 0 { "-" } else { "{(F64(100 * time) / F64(length)).to_fixed(1)}%" }
-    lines.push("{name} {plain_clock(time)} {share}")
-  }
-
-  regained = List.filled_by(count, c => awake - night.silenced(c).awake_time())
-  lines.push("component runs busy started prolonged regained")
-  for c in List.filled_by(count, c => c).sorted_by(c => (-regained[c], c)) {
-    cells = [
-      plain.spans(night.busy[c][night.from..]).size.with_commas(),
-      plain_clock(night.busy[c][night.from..].count(is_busy => is_busy)),
-      spells.count(spell => spell.started[c]).with_commas(),
-      spells.count(spell => spell.prolonged[c]).with_commas(),
-      plain_clock(regained[c]),
-    ]
-
-    lines.push("c{c} " + cells.join(" "))
-  }
-
-  rest = plain_clock(awake - regained.sum())
-  lines.push("Of {plain_clock(awake)} awake, {rest} can't be regained by silencing one component.")
-
-  total = "{spells.size.with_commas()} waking spell{if spells.size == 1 { "" } else { "s" }}"
-  lines.push(if spells.size > 10 { "The 10 longest of {total}" } else { total })
-  if not spells.is_empty() { lines.push("at length started by prolonged by") }
-  ranked = spells.sorted_by(spell => (spell.span.start - spell.span.end, spell.span.start))
-  for spell in ranked.first_items(10) {
-    cells = [
-      plain_clock(spell.span.start),
-      plain_clock(spell.span.end - spell.span.start),
-      cell(count, c => if spell.started[c] { "c{c}" } else { none }),
-      cell(count, c => if spell.prolonged[c] { "c{c}" } else { none }),
-    ]
-
-    lines.push(cells.join(" "))
-  }
-
-  lines
-}
-
-fn without_layout(text: Str) -> List<Text> {
-  text.lines().map(line => line.words().list().join(" ")).filter(line => not line.is_empty())
-}
-
 // Reads the night from a pipe, and from a file in batches of one page or two.
 fn expect_plain_answers(edit rng: random.Rng, night: Night) {
   file = encode(edit rng, night)
@@ -987,8 +738,6 @@ fn expect_plain_answers(edit rng: random.Rng, night: Night) {
     expect without_layout(reported.stdout) == report_lines
   })
 }
-
-type TraceLength = Int where 0 <= it <= 3 * 4096
 
 test "spells, runs and the report match the plain pass" (seed: u32, length: TraceLength, pace: Pace)
     with scenarios {
@@ -1016,34 +765,6 @@ test "every answer matches the plain pass, for more components than a mask has b
   var rng = random.new(1)
   night = random_night(edit rng, 300, 10, 70)
   expect_plain_answers(edit rng, night)
-}
-
-// What a component does for a whole page. One that's restless has more runs than a core will draft.
-table Mood | change: F64 {
-  quiet    | 0.0
-  busy     | 0.0
-  calm     | 0.001
-  restless | 0.9
-}
-
-// A page's mood is drawn from `moods`. There are enough pages that the cores reuse their results.
-fn long_night(edit rng: random.Rng, moods: [Mood]) -> Night {
-  length = rng.between(9 * 4096, 12 * 4096)
-  busy = List.filled_by(2, _ => {
-    var lane = List<Bool>(), is_busy = false
-    for start in 0..length by 4096 {
-      mood = moods[rng.below(moods.size)]
-      if mood is :quiet | :busy { is_busy = mood is :busy }
-      for _ in start..min(start + 4096, length) {
-        if rng.chance(mood.change) { is_busy = not is_busy }
-        lane.push(is_busy)
-      }
-    }
-
-    lane
-  })
-
-  Night { settle: rng.below(500), busy }
 }
 
 test "every answer matches the plain pass over many batches" (seed: u32) with scenarios {
@@ -1204,8 +925,6 @@ test "a part matches the plain pass when it begins or ends at a page's border" w
   night = random_night(edit rng, 8193, each(10, 2000), 3)
   expect_plain_part(edit rng, night, from, to)
 }
-
-// The rest changes a file while the tool reads it.
 
 const changed_message = "broken-sleep: \"night\": it changed while it was being read\n"
 
