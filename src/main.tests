@@ -1,18 +1,13 @@
 // These tests run the real main on a simulated machine.
-import io
 import random
-import sim
-import server/scenarios { CommandResult, main_host, run_command, start_command, write_file }
+import server/scenarios { CommandResult, run_command, start_command, write_file }
+import ./plain { Night }
 import ./end_to_end/drawn_nights {
   hidden_by_radio, prolonged_once, prolonged_twice, sample, sample_report, shorter_than_settling,
   waking_in_pairs,
 }
-import ./end_to_end/plain_output {
-  cell, groups_result, plain_clock, plain_groups, plain_report, plain_runs, plain_spells,
-  plain_title, without_layout,
-}
-import ./end_to_end/random_nights { Pace, TraceLength, encode, long_night, random_night }
-import ./plain { Night }
+import ./end_to_end/plain_output { groups_result }
+import ./end_to_end/random_nights { TraceLength, encode, random_night }
 
 const sample_spells = """
   start\tend\tbusy\tsettling\tstarted_by\tprolonged_by\tregained
@@ -24,13 +19,13 @@ const sample_spells = """
   """
 
 // Runs `scene` on a machine that has the tool, and the sample as the file "sample".
-fn with_tool(scene: fn()) {
+pub fn with_tool(scene: fn()) {
   scenarios.run(main, autostart: false, files: [("sample", sample)], scene)
 }
 
 // Runs `scene` on a machine that has `file` as "night", and a tool whose batches are of this size.
 // No batch is less than a page, so a size of 1 gives each page a batch of its own.
-fn with_night(file: [u8], batch_bytes: Size, scene: fn()) {
+pub fn with_night(file: [u8], batch_bytes: Size, scene: fn()) {
   scenarios.run(() => run_tool(batch_bytes), autostart: false, files: [("night", file)], scene)
 }
 
@@ -222,13 +217,13 @@ test "the help shows groups and silencing" with scenarios {
   })
 }
 
-const trace_commands: List<Text> = ["report", "spells", "runs", "groups"]
+pub const trace_commands: List<Text> = ["report", "spells", "runs", "groups"]
 
 // These take --from and --to.
-const part_commands: List<Text> = ["report", "groups"]
+pub const part_commands: List<Text> = ["report", "groups"]
 
 // These print as they read, so they may have printed some lines by the time that they're refused.
-const streaming_commands: List<Text> = ["spells", "runs"]
+pub const streaming_commands: List<Text> = ["spells", "runs"]
 
 test "an unknown or empty name prints nothing, and exits with 2" with scenarios {
   with_tool(
@@ -719,118 +714,6 @@ test "a reader that goes away ends the tool with 141" with scenarios {
   })
 }
 
-// Reads the night from a pipe, and from a file in batches of one page or two.
-fn expect_plain_answers(edit rng: random.Rng, night: Night) {
-  file = encode(edit rng, night)
-  spells = CommandResult { stdout: plain_spells(night) }
-  runs = CommandResult { stdout: plain_runs(night) }
-  report_lines = [plain_title(night)] + plain_report(night)
-  batch_bytes = rng.between(1, 2) * night.busy.size * 4096
-  top = rng.between(1, 20)
-  (groups, top_groups) = (plain_groups(night, 20), plain_groups(night, top))
-  with_night(file, batch_bytes, () => {
-    expect run_command("spells -", input: file) == spells and run_command("spells night") == spells
-    expect run_command("runs -", input: file) == runs and run_command("runs night") == runs
-    expect run_command("groups -", input: file) == groups
-    expect run_command("groups night --top {top}") == top_groups
-    reported = run_command("report night")
-    expect reported == run_command("report -", input: file)
-    expect without_layout(reported.stdout) == report_lines
-  })
-}
-
-test "spells, runs and the report match the plain pass" (seed: u32, length: TraceLength, pace: Pace)
-    with scenarios {
-  var rng = random.new(seed)
-  component_count = 1 + rng.below(4)
-  night = random_night(edit rng, length, pace, component_count)
-  expect_plain_answers(edit rng, night)
-}
-
-test "every answer matches the plain pass at the borders of pages" with scenarios {
-  length = each(4095, 4096, 4097, 8192, 8193)
-  var rng = random.new(length)
-  night = random_night(edit rng, length, each(3, 100, 2000), 3)
-  expect_plain_answers(edit rng, night)
-}
-
-test "every answer matches the plain pass, for about ten spells or thousands" with scenarios {
-  var rng = random.new(1)
-  lane = List.filled_by(2 * each(1, 9, 10, 11, 2000), tick => tick % 2 == 1)
-  expect_plain_answers(edit rng, Night { settle: 0, busy: [lane, lane] })
-}
-
-test "every answer matches the plain pass, for more components than a mask has bits"
-    with scenarios {
-  var rng = random.new(1)
-  night = random_night(edit rng, 300, 10, 70)
-  expect_plain_answers(edit rng, night)
-}
-
-test "every answer matches the plain pass over many batches" (seed: u32) with scenarios {
-  var rng = random.new(seed)
-  night = long_night(edit rng, [:quiet, :busy, :calm, :calm])
-  expect_plain_answers(edit rng, night)
-}
-
-// The plain pass is too slow to find the spells among this many runs.
-test "runs match the plain pass when a batch has too many to draft" (seed: u32) with scenarios {
-  var rng = random.new(seed)
-  night = long_night(edit rng, [:quiet, :quiet, :busy, :calm, :calm, :restless])
-  batch_bytes = rng.between(1, 3) * night.busy.size * 4096
-  file = encode(edit rng, night)
-  with_night(file, batch_bytes, () => {
-    expect run_command("runs night") == CommandResult { stdout: plain_runs(night) }
-  })
-}
-
-// Rule 8. The names come in any order, in one option or several, and some of them more than once.
-fn expect_silence_is_quiet(edit rng: random.Rng, night: Night) {
-  var quieter = night, options = "", is_silenced = night.busy.map(_ => false)
-  for index in 0..rng.between(1, night.busy.size + 1) {
-    component = rng.below(night.busy.size)
-    quieter = quieter.silenced(component)
-    is_silenced[component] = true
-    options.add(if index == 0 or rng.chance(0.5) { " --silence " } else { "," })
-    options.add("c{component}")
-  }
-
-  names = cell(night.busy.size, c => if is_silenced[c] { "c{c}" } else { none })
-  regained = night.awake_time() - quieter.awake_time()
-  added_line = "Silencing {names} regains {plain_clock(regained)}"
-
-  (file, quieter_file) = (encode(edit rng, night), encode(edit rng, quieter))
-  batch_bytes = rng.between(1, 2) * night.busy.size * 4096
-  with_night(file, batch_bytes, () => {
-    for command in trace_commands {
-      var stdout = run_command("{command} -", input: quieter_file).stdout
-      if command == "report" { stdout.insert(stdout.find_or_end('\n'), "\n" + added_line) }
-      expected = CommandResult { stdout }
-      expect run_command("{command} night{options}") == expected
-      expect run_command("{command}{options} -", input: file) == expected
-    }
-  })
-}
-
-test "silenced components might as well have been quiet" (
-  seed: u32,
-  length: TraceLength,
-  pace: Pace,
-) with scenarios {
-  var rng = random.new(seed)
-  component_count = 1 + rng.below(4)
-  night = random_night(edit rng, length, pace, component_count)
-  expect_silence_is_quiet(edit rng, night)
-}
-
-test "silencing is like being quiet, for many components or too many runs to draft" with scenarios {
-  var rng = random.new(each(0..4))
-  wide = random_night(edit rng, 300, 10, 70)
-  expect_silence_is_quiet(edit rng, wide)
-  long = long_night(edit rng, [:quiet, :busy, :calm, :restless])
-  expect_silence_is_quiet(edit rng, long)
-}
-
 // Rule 6, from a pipe and from a file that would be read in batches of a page if it were whole.
 fn expect_only_whole_passes(night: Night, file: [u8], change: Int) {
   damaged = if change < 0 {
@@ -884,164 +767,4 @@ test "damage that's pages after the part is still refused" with scenarios {
       expect run_command("{command} - --to 10", input: damaged) == ran
     }
   })
-}
-
-// Reads the part from a pipe, and from a file in batches of one page or two. Half of the time, a
-// component is silenced.
-fn expect_plain_part(edit rng: random.Rng, night: Night, from: Size, to: Size) {
-  var counted = night.part(from, to), options = "--from {from} --to {plain_clock(to)}"
-  var title: List<Text> = [plain_title(night), "From {plain_clock(from)} to {plain_clock(to)}"]
-  if rng.chance(0.5) {
-    (component, awake) = (rng.below(night.busy.size), counted.awake_time())
-    counted = counted.silenced(component)
-    options.add(" --silence c{component}")
-    title.push("Silencing c{component} regains {plain_clock(awake - counted.awake_time())}")
-  }
-
-  file = encode(edit rng, night)
-  (groups, report_lines) = (plain_groups(counted, 20), title + plain_report(counted))
-  batch_bytes = rng.between(1, 2) * night.busy.size * 4096
-  with_night(file, batch_bytes, () => {
-    expect run_command("groups night {options}") == groups
-    expect run_command("groups {options} -", input: file) == groups
-    reported = run_command("report night {options}")
-    expect reported == run_command("report {options} -", input: file)
-    expect without_layout(reported.stdout) == report_lines
-  })
-}
-
-test "any part matches the plain pass" (seed: u32, length: TraceLength, pace: Pace) with scenarios {
-  var rng = random.new(seed)
-  component_count = 1 + rng.below(4)
-  night = random_night(edit rng, length + 1, pace, component_count)
-  from = rng.between(0, length)
-  to = rng.between(from + 1, length + 1)
-  expect_plain_part(edit rng, night, from, to)
-}
-
-test "a part matches the plain pass when it begins or ends at a page's border" with scenarios {
-  (from, to) = each((0, 4096), (1, 4097), (4095, 4096), (4096, 8192), (4097, 8193), (8192, 8193))
-  var rng = random.new(from)
-  night = random_night(edit rng, 8193, each(10, 2000), 3)
-  expect_plain_part(edit rng, night, from, to)
-}
-
-const changed_message = "broken-sleep: \"night\": it changed while it was being read\n"
-
-// A night of ten pages takes 15 file operations: four to open it and read its header, one for each
-// page, and one to check it. So this one comes after the header, with most pages yet to be read.
-const amid_the_pages = 8
-
-test "a file that's overwritten while it's read doesn't give a mix of two nights" with scenarios {
-  head = "sleep-trace 1\nlength 40000\nsettle 0\ncomponent cpu 35\ndata\n"
-  (night, next) = (head + ".".repeat(40_000), head + "#".repeat(40_000))
-  with_night(night, batch_bytes: 1, () => {
-    (ran, _) = sim.pause_at_file_operation(
-      amid_the_pages,
-      1m,
-      () => run_command("report night"),
-      _ => write_file("night", next),
-    )
-
-    expect ran == CommandResult { exit_code: 2, stderr: changed_message }
-  })
-}
-
-test "a file that shrinks while it's read is said to have changed" with scenarios {
-  night = "sleep-trace 1\nlength 40000\nsettle 0\ncomponent cpu 35\ndata\n" + ".".repeat(40_000)
-  with_night(night, batch_bytes: 1, () => {
-    (ran, _) = sim.pause_at_file_operation(
-      amid_the_pages,
-      1m,
-      () => run_command("runs night"),
-      _ => write_file("night", night[..20_000]),
-    )
-
-    expect ran.exit_code == 2 and ran.stderr == changed_message
-  })
-}
-
-// What another program may do to the file "night".
-table Meddling        | is_change: Bool {
-  overwrite           | true
-  touch               | true
-  grow                | true
-  grow_keeping_time   | true
-  shrink              | true
-  shrink_keeping_time | true
-  copy_over           | true
-  rename              | false
-  rename_over         | false
-  delete              | false
-}
-
-fn meddle(meddling: Meddling, file: [u8], at: Size) {
-  match meddling {
-    :overwrite => write_file("night", concat([file[..at], [~file[at]], file[at + 1..]]))
-    :touch => write_file("night", file)
-    :grow => write_file("night", concat([file, file[at..]]))
-    :grow_keeping_time => main_host().edit_disk(disk => disk.files["night"].extend(file[at..]))
-    :shrink => write_file("night", file[..at])
-    :shrink_keeping_time => main_host().edit_disk(disk => disk.files["night"].truncate(at))
-    :copy_over => write_file("night", sample)
-    :rename => main_host().run_function(() => io.rename("night", "other"))
-    :rename_over => main_host().run_function(() => io.save("night", file[..at]))
-    :delete => main_host().run_function(() => io.remove("night"))
-  }
-}
-
-// Rule 9. The command is run undisturbed, and then once for each of its file operations, with the
-// meddling just before that one. The first two only open the file and look at its size and time.
-fn expect_one_night(command: Str, file: [u8], batch_bytes: Size, meddling: Meddling, at: Size) {
-  with_night(file, batch_bytes, () => {
-    before = sim.file_operations()
-    undisturbed = run_command(command)
-    expect undisturbed.exit_code == 0
-
-    for operation in 3..=sim.file_operations() - before {
-      main_host().edit_disk(disk => { disk.files["night"] = file })
-      (ran, meddled) = sim.pause_at_file_operation(
-        operation,
-        1m,
-        () => run_command(command),
-        _ => meddle(meddling, file, at),
-      )
-
-      expect meddled is not none
-      if meddling.is_change {
-        expect ran.exit_code == 2 and ran.stderr == changed_message
-        if not streaming_commands.any(name => command.starts_with(name)) { expect ran.stdout == "" }
-      } else {
-        expect ran == undisturbed
-      }
-    }
-  })
-}
-
-test "a file is refused just if it changes while it's read" (
-  seed: u32,
-  length: TraceLength,
-  meddling: Meddling,
-) with scenarios {
-  var rng = random.new(seed)
-  component_count = 1 + rng.below(3)
-  night = random_night(edit rng, length + 1, 2000, component_count)
-  file = encode(edit rng, night)
-  name = trace_commands[rng.below(trace_commands.size)]
-  var command = "{name} night"
-  if rng.chance(0.5) { command.add(" --silence c{rng.below(component_count)}") }
-  if part_commands.has(name) and rng.chance(0.5) {
-    command.add(" --to {1 + rng.below(length + 1)}")
-  }
-
-  batch_bytes = if rng.chance(0.5) { 1 } else { batches.usual_bytes }
-  expect_one_night(command, file, batch_bytes, meddling, rng.below(file.size))
-}
-
-test "each command refuses just a changed file, in order and on all cores" with scenarios {
-  var rng = random.new(1)
-  night = random_night(edit rng, 8193, 2000, 2)
-  file = encode(edit rng, night)
-  command = "{each(trace_commands)} night"
-  expect_one_night(command, file, each(1, batches.usual_bytes), each(Meddling.all), 10_000)
 }
