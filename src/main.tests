@@ -1,6 +1,6 @@
 // Runs the real main on a simulated machine, for the tests in end_to_end/, and tests the command
 // line itself.
-import server/scenarios { run_command, start_command, write_file }
+import server/scenarios { CommandResult, run_command, start_command, write_file }
 import ./end_to_end/drawn_nights { prolonged_twice, sample }
 import ./end_to_end/plain_output { groups_result }
 
@@ -71,6 +71,28 @@ test "invent writes a trace that can be read, and repeats it for a seed" with sc
     night = invented(70_000, 1)
     expect run_command("runs -", input: night).stdout.contains("\nsensors\t")
     expect night == invented(70_000, 1) and night != invented(70_000, 2)
+  })
+}
+
+test "invent writes just the header for a night of no minutes" with scenarios {
+  with_tool(() => {
+    expect run_command("invent --minutes 0") == CommandResult {
+      stdout: """
+        sleep-trace 1
+        length 0
+        settle 2000
+        component cpu 16-31
+        component modem 128-135
+        component wifi 4-7
+        component bluetooth 2-3
+        component gps 200-201
+        component sensors 2-2
+        component audio 64-79
+        component screen 192-255
+        data
+
+        """,
+    }
   })
 }
 

@@ -4,7 +4,7 @@ import random
 import server/scenarios { CommandResult, run_command, start_command, write_file }
 import ../main { part_commands, streaming_commands, trace_commands, with_night, with_tool }
 import ../plain { Night }
-import ./drawn_nights { hidden_by_radio, prolonged_twice, sample, waking_in_pairs }
+import ./drawn_nights { hidden_by_radio, prolonged_once, prolonged_twice, sample, waking_in_pairs }
 import ./random_nights { TraceLength, encode, random_night }
 
 test "a wrong command line or a missing file exits with 2" with scenarios {
@@ -26,6 +26,13 @@ test "groups lists from 1 to 10,000" with scenarios {
       ran = run_command("groups sample --top={top}")
       expect ran.exit_code == 2 and ran.stdout == ""
     }
+  })
+}
+
+test "a wrong --top is named in the message" with scenarios {
+  with_tool(() => {
+    ran = run_command("groups - --top 0", input: prolonged_once)
+    expect ran.exit_code == 2 and ran.stdout == "" and ran.stderr.contains("--top")
   })
 }
 
@@ -145,6 +152,15 @@ test "a file that doesn't change is listed, or refused for its damage" with scen
   })
 }
 
+test "a name that's repeated further down is refused at that line" with scenarios {
+  night = "sleep-trace 1\nlength 4\nsettle 2\n"
+    + "component radio 35\ncomponent cpu 35\ncomponent radio 36\ndata\n.#....#....."
+  with_tool(() => {
+    expect_refusal(night, "line 6: two components have this name")
+    expect run_command("spells -", input: night).stdout == ""
+  })
+}
+
 test "a header's last line feed can't be cut off, even if no pages follow" with scenarios {
   with_tool(() => {
     expect_refusal(
@@ -220,6 +236,23 @@ test "spells and runs are printed as they're read, before any damage is found" w
     (spells, runs) = (run_command("spells -", input: cut), run_command("runs -", input: cut))
     expect spells.exit_code == 1 and spells.stdout.ends_with("\n1\t2\t1\t0\tcpu\t-\tcpu=1\n")
     expect runs.exit_code == 1 and runs.stdout == "component\tstart\tend\ncpu\t1\t2\n"
+  })
+}
+
+test "no spell is printed from a page that's cut short" with scenarios {
+  cut = "sleep-trace 1\nlength 4200\nsettle 2\ncomponent cpu 35\ndata\n"
+    + (".".repeat(10) + "###" + ".".repeat(4137) + "#".repeat(10) + ".".repeat(20))
+  with_tool(() => {
+    expect run_command("spells -", input: cut) == CommandResult {
+      exit_code: 1,
+      stdout: """
+        start\tend\tbusy\tsettling\tstarted_by\tprolonged_by\tregained
+        0\t2\t0\t2\t-\t-\t-
+        10\t15\t3\t2\tcpu\t-\tcpu=5
+
+        """,
+      stderr: "broken-sleep: the trace is cut short, after 4096 of 4200 ms\n",
+    }
   })
 }
 

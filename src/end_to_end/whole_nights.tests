@@ -26,6 +26,26 @@ test "spells lists each spell, from a file or standard input" with scenarios {
   })
 }
 
+test "busy states may be single or in ranges, and a run may pass from one to another"
+    with scenarios {
+  night = "sleep-trace 1\nlength 16\nsettle 0\n"
+    + "component modem 48,65-67\ncomponent Wi-Fi_2.4 97-98,122\ndata\n"
+    + "0AB.D@.CCA..1.0."
+    + "..azc..ba.y.zz.."
+  with_tool(() => {
+    write_file("night", night)
+    expect run_command("spells night") == CommandResult {
+      stdout: """
+        start\tend\tbusy\tsettling\tstarted_by\tprolonged_by\tregained
+        0\t4\t4\t0\t-\tmodem,Wi-Fi_2.4\tmodem=2,Wi-Fi_2.4=1
+        7\t10\t3\t0\tmodem,Wi-Fi_2.4\t-\tmodem=1
+        12\t15\t3\t0\tWi-Fi_2.4\tmodem\tmodem=1,Wi-Fi_2.4=2
+
+        """,
+    }
+  })
+}
+
 test "runs lists each run" with scenarios {
   with_tool(() => {
     expect run_command("runs sample") == CommandResult {
@@ -35,9 +55,93 @@ test "runs lists each run" with scenarios {
   })
 }
 
+test "a run may end at a page's border, or cross it" with scenarios {
+  night = "sleep-trace 1\nlength 4100\nsettle 3\ncomponent radio 35\ncomponent cpu 35\ndata\n"
+    + ("##" + ".".repeat(4088) + "######")
+    + (".".repeat(63) + "##" + ".".repeat(3935) + "#".repeat(96))
+    + "##.."
+    + ".#.#"
+  with_tool(() => {
+    expect run_command("runs -", input: night) == CommandResult {
+      stdout: """
+        component\tstart\tend
+        radio\t0\t2
+        cpu\t63\t65
+        cpu\t4000\t4096
+        radio\t4090\t4098
+        cpu\t4097\t4098
+        cpu\t4099\t4100
+
+        """,
+    }
+  })
+}
+
 test "report sums up the night" with scenarios {
   with_tool(() => {
     expect run_command("report sample") == CommandResult { stdout: sample_report }
+  })
+}
+
+test "report lists the ten longest spells, and the earlier ones in a tie" with scenarios {
+  night = "sleep-trace 1\nlength 64\nsettle 1\ncomponent radio 35\ncomponent cpu 35\ndata\n"
+    + "...#........###.......#........##............#........##........"
+    + ".......##.....####........#.........#...##.......##...##......##"
+  with_tool(() => {
+    write_file("night", night)
+    expect run_command("report night") == CommandResult {
+      stdout: """
+        A trace of 0:00:00.064, with a settling period of 1 ms
+
+        asleep    0:00:00.029  45.3%
+        settling  0:00:00.012  18.8%
+        busy      0:00:00.023  35.9%
+
+        component  runs         busy  started  prolonged     regained
+        cpu           8  0:00:00.016        7          1  0:00:00.018
+        radio         6  0:00:00.010        6          0  0:00:00.011
+
+        Of 0:00:00.035 awake, 0:00:00.006 can't be regained by silencing one component.
+
+        The 10 longest of 13 waking spells
+
+                 at       length  started by  prolonged by
+        0:00:00.012  0:00:00.007  radio       cpu
+        0:00:00.007  0:00:00.003  cpu         -
+        0:00:00.031  0:00:00.003  radio       -
+        0:00:00.040  0:00:00.003  cpu         -
+        0:00:00.049  0:00:00.003  cpu         -
+        0:00:00.054  0:00:00.003  radio,cpu   -
+        0:00:00.003  0:00:00.002  radio       -
+        0:00:00.022  0:00:00.002  radio       -
+        0:00:00.026  0:00:00.002  cpu         -
+        0:00:00.036  0:00:00.002  cpu         -
+
+        """,
+    }
+  })
+}
+
+test "report gives no percentages for a trace with no ticks" with scenarios {
+  with_tool(() => {
+    write_file("night", "sleep-trace 1\nlength 0\nsettle 2000\ncomponent cpu 35\ndata\n")
+    expect run_command("report night") == CommandResult {
+      stdout: """
+        A trace of 0:00:00.000, with a settling period of 2,000 ms
+
+        asleep    0:00:00.000  -
+        settling  0:00:00.000  -
+        busy      0:00:00.000  -
+
+        component  runs         busy  started  prolonged     regained
+        cpu           0  0:00:00.000        0          0  0:00:00.000
+
+        Of 0:00:00.000 awake, 0:00:00.000 can't be regained by silencing one component.
+
+        0 waking spells
+
+        """,
+    }
   })
 }
 
