@@ -30,16 +30,16 @@ fn print_lines(edit lines: Text) {
 
 fn add_spell(edit line: Text, spell: Spell, head: Header) {
   line.add("{spell.start}\t{spell.end()}\t{spell.busy}\t{spell.settling}\t")
-  add_names(edit line, spell, head, part => part.started)
+  add_names(edit line, spell, head, share => share.started)
   line.push('\t')
-  add_names(edit line, spell, head, part => part.prolonged)
+  add_names(edit line, spell, head, share => share.prolonged)
   line.push('\t')
   add_list(
     edit line,
     spell,
-    part => part.regained > 0,
+    share => share.regained > 0,
     (edit text, component) => {
-      text.add("{head.components[component].name}={spell.parts[component].regained}")
+      text.add("{head.components[component].name}={spell.shares[component].regained}")
     },
   )
 
@@ -47,7 +47,7 @@ fn add_spell(edit line: Text, spell: Spell, head: Header) {
 }
 
 // Adds the names of the chosen components, with commas between them, or "-" if there are none.
-pub fn add_names(edit line: Text, spell: Spell, head: Header, is_chosen: fn(sweep.Part) -> Bool) {
+pub fn add_names(edit line: Text, spell: Spell, head: Header, is_chosen: fn(sweep.Share) -> Bool) {
   add_list(edit line, spell, is_chosen, (edit text, component) => {
     text.add(head.components[component].name)
   })
@@ -56,12 +56,12 @@ pub fn add_names(edit line: Text, spell: Spell, head: Header, is_chosen: fn(swee
 fn add_list(
   edit line: Text,
   spell: Spell,
-  is_chosen: fn(sweep.Part) -> Bool,
+  is_chosen: fn(sweep.Share) -> Bool,
   add_item: fn(edit Text, Size),
 ) {
   size_before = line.size
-  for component, part in spell.parts {
-    if not is_chosen(part) { continue }
+  for component, share in spell.shares {
+    if not is_chosen(share) { continue }
     if line.size > size_before { line.push(',') }
     add_item(edit line, component)
   }

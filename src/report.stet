@@ -1,4 +1,4 @@
-// The report for people: where the night went, each component's part, and the longest spells.
+// The report for people: where the night went, each component's share, and the longest spells.
 import unicode
 import ./header { Header }
 import ./listing
@@ -108,8 +108,8 @@ fn spells_section(head: Header, count: Size, longest: [Spell]) -> Text {
   var rows: List<List<Text>> = [["at", "length", "started by", "prolonged by"]]
   for spell in longest {
     var starters = "", prolongers = ""
-    listing.add_names(edit starters, spell, head, part => part.started)
-    listing.add_names(edit prolongers, spell, head, part => part.prolonged)
+    listing.add_names(edit starters, spell, head, share => share.started)
+    listing.add_names(edit prolongers, spell, head, share => share.prolonged)
     rows.push([clock(spell.start), clock(spell.length()), starters, prolongers])
   }
 
@@ -123,6 +123,6 @@ fn clock(ms: Size) -> Text {
   "{ms / 3_600_000}:{minutes.zero_pad(2)}:{seconds.zero_pad(2)}.{(ms % 1000).zero_pad(3)}"
 }
 
-fn percent(part: Size, whole: Size) -> Text {
-  if whole == 0 { "-" } else { "{(100.0 * F64(part) / F64(whole)).to_fixed(1)}%" }
+fn percent(time: Size, whole: Size) -> Text {
+  if whole == 0 { "-" } else { "{(100.0 * F64(time) / F64(whole)).to_fixed(1)}%" }
 }

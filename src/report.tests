@@ -9,7 +9,7 @@ expect percent(0, 0) == "-"
 type FewLengths = Int where 1 <= it <= 4
 
 test "the longest spells are kept, and the earlier wins a tie" (lengths: [FewLengths; 25]) {
-  spells = List.filled_by(25, at => Spell { start: at * 10, busy: lengths[at], parts: [] })
+  spells = List.filled_by(25, at => Spell { start: at * 10, busy: lengths[at], shares: [] })
   var longest = List<Spell>()
   for at, spell in spells {
     keep_if_long(edit longest, spell)

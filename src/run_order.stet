@@ -8,7 +8,7 @@ import ./states { word_ticks }
 import ./timeline { Timeline }
 
 // How many words, over all lanes, have their runs sorted at once. That's a whole page of 32 lanes.
-// A page with more is sorted in parts, which keeps the scratch space small.
+// A page with more is sorted in pieces, which keeps the scratch space small.
 const sort_words = 2048
 
 // `list_bits` may write this many items past the end of its list.

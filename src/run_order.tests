@@ -44,18 +44,18 @@ test "runs may touch both ends of the trace" {
 // Finds the runs of every `batch_pages` pages by themselves, and then joins those.
 fn runs_by_batches(night: Night, page_length: PageLength, batch_pages: Int) -> List<Run> {
   var sorter = Sorter.new(), found = List<Run>()
-  var whole = Carry.new(night.busy.size), part = Carry.new(night.busy.size)
+  var whole = Carry.new(night.busy.size), restarted = Carry.new(night.busy.size)
   for batch in paging.pages_of(night, page_length).chunks(batch_pages) {
-    part.restart(whole.now)
+    restarted.restart(whole.now)
     for page in batch {
       sorter.list_runs(
         page,
-        edit part,
+        edit restarted,
         ended => found.append(ended.filter_map(run => whole.complete(run))),
       )
     }
 
-    whole.skip(part)
+    whole.skip(restarted)
   }
 
   whole.finish(ended => found.extend(ended))

@@ -8,17 +8,17 @@ import ./stretches { Outline }
 import ./timeline { Timeline }
 import ./timer { Busy, Outcome, Timer }
 
-// One component's part in a spell. `regained` is the sleep that silencing it alone would win back.
-pub data Part { started: Bool = false, prolonged: Bool = false, regained: Size = 0 }
+// One component's share in a spell. `regained` is the sleep that silencing it alone would win back.
+pub data Share { started: Bool = false, prolonged: Bool = false, regained: Size = 0 }
 
-// An unbroken time without deep sleep. It has a part for each component. It's counted from `start`,
-// which is later than `woke` just if it was under way when the counting began.
+// An unbroken time without deep sleep. It has a share for each component. It's counted from
+// `start`, which is later than `woke` just if it was under way when the counting began.
 pub data Spell {
   woke: Size = 0,
   start: Size = 0,
   busy: Size = 0,
   settling: Size = 0,
-  parts: List<Part>,
+  shares: List<Share>,
 }
 
 pub fn Spell.length(self) -> Size { @busy + @settling }
@@ -55,7 +55,7 @@ pub type Sweep {
   starts: List<Size> = [],  // scratch space for `blame`
 }
   claim @summary.times.total() == max(@timer.now - @from, 0)
-  claim @carry.now <= @timer.now and @spell.parts.size == @summary.tallies.size
+  claim @carry.now <= @timer.now and @spell.shares.size == @summary.tallies.size
   claim @summary.has_runs(@carry.past, @from)
   claim if @is_between_pages() {
     @follows(@carry.past) and @has_blamed(@carry.past, @timer.now)
@@ -71,7 +71,7 @@ pub fn Sweep.new(settle: Size, component_count: Size, from: Size) -> Sweep {
     timer: Timer.new(settle),
     from,
     carry: Carry.new(component_count),
-    spell: Spell { parts: List.filled(component_count, Part {}) },
+    spell: Spell { shares: List.filled(component_count, Share {}) },
     summary: Summary { tallies: List.filled(component_count, Tally {}) },
   }
 }
@@ -219,7 +219,7 @@ fn Sweep.pass_stretches<E>(
     @pass(stretch.busy, stretch.end - from, night, ended)
     while stretch.busy is not :nobody and blamed_until < stretch.end {
       decreases page.length - blamed_until
-      invariant @follows(night) and @spell.parts.size == @summary.tallies.size
+      invariant @follows(night) and @spell.shares.size == @summary.tallies.size
       invariant blamed_until <= page.length
         and @has_blamed(night, @carry.now + max(from, blamed_until))
       invariant every tick in @carry.now + from..@carry.now + blamed_until {
@@ -257,7 +257,7 @@ fn Sweep.pass<E>(
     @spell.busy > 0
       and @spell.woke == old @spell.woke
       and @spell_start() == (old self).spell_start()
-      and same_blame(@spell.parts, old @spell.parts)
+      and same_blame(@spell.shares, old @spell.shares)
   }
 
   spec (settle, from, to) = (@timer.settle, @timer.now, @timer.now + length)
@@ -270,7 +270,7 @@ fn Sweep.pass<E>(
   proof times_add(night, settle, @from, from, to)
 
   if outcome.credit is some(credit) {
-    @spell.parts[credit.component].regained += credit.to - credit.from
+    @spell.shares[credit.component].regained += credit.to - credit.from
   }
 
   @summary.times.asleep += length - outcome.awake
@@ -285,8 +285,8 @@ fn Sweep.pass<E>(
   proof spell_goes_on(before, @spell, outcome, night, settle, from, to)
   proof if busy is :nobody {
     quiet_adds_no_blame(
-      before.parts,
-      @spell.parts,
+      before.shares,
+      @spell.shares,
       night,
       before.woke,
       before.start,
@@ -307,7 +307,7 @@ fn Sweep.pass<E>(
     )
     @spell.woke = @timer.now
     proof sleep_adds_nothing(@summary, night, settle, @from, from + outcome.awake, to)
-    proof nobody_is_blamed(@spell.parts, night, to, to)
+    proof nobody_is_blamed(@spell.shares, night, to, to)
   }
 }
 
@@ -360,16 +360,16 @@ fn Spell.blame(
   }
 
   proved require @woke <= @start <= now and not night.has_busy(@woke - 1, none)
-  proved require are_blamed(@parts, night, @woke, @start, now)
+  proved require are_blamed(@shares, night, @woke, @start, now)
   claim tick < result <= page.length
-    and are_blamed(@parts, night, @woke, @start, carry.now + result)
+    and are_blamed(@shares, night, @woke, @start, carry.now + result)
   claim every later in now..carry.now + result { night.has_busy(later, none) }
   claim @woke == old @woke
     and @start == old @start
     and @busy == old @busy
     and @settling == old @settling
-  claim @parts.size == old @parts.size
-  claim every component, part in @parts { part.regained == (old @parts)[component].regained }
+  claim @shares.size == old @shares.size
+  claim every component, share in @shares { share.regained == (old @shares)[component].regained }
 
   prove every lane in suspects { night.shows(lane, carry.now) } by {
     timeline.lane_is_shown(night, carry.past, page, lane)
@@ -412,19 +412,19 @@ fn Spell.blame(
     invariant tick <= all_ended <= page.length and (index <= first or tick < all_ended)
     invariant night.busy_since(leader, now + 1) == oldest
     invariant every later in now..carry.now + all_ended { night.is_busy(leader, later) }
-    invariant @parts.size == old @parts.size
-    invariant every component, part in @parts {
-      was = (old @parts)[component]
+    invariant @shares.size == old @shares.size
+    invariant every component, share in @shares {
+      was = (old @shares)[component]
       is_blamed = night.busy_since(component, now + 1) == oldest
         and any at in 0..index { suspects[at].component == component }
-      part.started == (was.started or (is_blamed and woke_phone))
-        and part.prolonged == (was.prolonged or (is_blamed and not woke_phone))
-        and part.regained == was.regained
+      share.started == (was.started or (is_blamed and woke_phone))
+        and share.prolonged == (was.prolonged or (is_blamed and not woke_phone))
+        and share.regained == was.regained
     }
 
     if starts[index] != oldest { continue }
-    edit part = @parts[lane.component]
-    if woke_phone { part.started = true } else { part.prolonged = true }
+    edit share = @shares[lane.component]
+    if woke_phone { share.started = true } else { share.prolonged = true }
     end = page.find_tick(tick, word => ~lane.busy[word])
     prove every later in tick..end { is_marked(lane.busy, later) }
     prove night.is_busy(lane.component, now) and is_marked(lane.busy, tick) and tick < end
@@ -432,9 +432,9 @@ fn Spell.blame(
     all_ended = max(all_ended, end)
   }
 
-  prove every component, part in @parts {
-    part.started == night.starts(component, @woke, @start, carry.now + all_ended)
-      and part.prolonged == night.prolongs(component, @woke, @start, carry.now + all_ended)
+  prove every component, share in @shares {
+    share.started == night.starts(component, @woke, @start, carry.now + all_ended)
+      and share.prolonged == night.prolongs(component, @woke, @start, carry.now + all_ended)
   } by {
     blame_until(night, leader, @woke, @start, now, carry.now + all_ended, component)
   }
@@ -464,16 +464,16 @@ fn end_spell<E>(
   ended: fn(Spell) fails E,
 ) {
   spec length = old spell.busy + old spell.settling
-  proved require spell.parts.size == summary.tallies.size
+  proved require spell.shares.size == summary.tallies.size
   proved require summary.has_spells(night, settle, from, until - length)
   proved require if length > 0 {
     end_of(spell) == until and spell.is_in(night, settle, from)
   } else {
-    every part in spell.parts { part == Part {} }
+    every share in spell.shares { share == Share {} }
   }
 
   claim summary.times == old summary.times and same_runs(summary.tallies, old summary.tallies)
-  claim spell.parts.size == old spell.parts.size
+  claim spell.shares.size == old spell.shares.size
     and summary.tallies.size == old summary.tallies.size
   claim if succeeds { summary.has_spells(night, settle, from, until) }
   claim if succeeds {
@@ -481,7 +481,7 @@ fn end_spell<E>(
   }
 
   claim if succeeds {
-    spell.busy + spell.settling == 0 and every part in spell.parts { part == Part {} }
+    spell.busy + spell.settling == 0 and every share in spell.shares { share == Share {} }
   }
 
   // The callback gets just the spells that the summary has, so none is counted and left unlisted.
@@ -500,7 +500,7 @@ fn end_spell<E>(
   summary.reported = proof_only(summary.reported + [spell])
 
   summary.spells += 1
-  for component, part in spell.parts {
+  for component, share in spell.shares {
     invariant same_runs(summary.tallies, old summary.tallies)
     invariant every other, tally in summary.tallies {
       tally.regained
@@ -514,12 +514,12 @@ fn end_spell<E>(
     }
 
     edit tally = summary.tallies[component]
-    tally.started += Int(part.started)
-    tally.prolonged += Int(part.prolonged)
-    tally.regained += part.regained
+    tally.started += Int(share.started)
+    tally.prolonged += Int(share.prolonged)
+    tally.regained += share.regained
   }
 
-  spell.parts.fill(Part {})
+  spell.shares.fill(Share {})
   spell.busy = 0
   spell.settling = 0
 }

@@ -16,9 +16,9 @@ fn Spell.as_plain(self) -> Waking {
   Waking {
     span: Span { start: @start, end: @end() },
     busy: @busy,
-    started: @parts.map(part => part.started),
-    prolonged: @parts.map(part => part.prolonged),
-    regained: @parts.map(part => part.regained),
+    started: @shares.map(share => share.started),
+    prolonged: @shares.map(share => share.prolonged),
+    regained: @shares.map(share => share.regained),
   }
 }
 
@@ -78,9 +78,9 @@ fn expect_plain_summary(night: Night) {
 
 test "no lost sleep goes unexplained" (settle: Settle, steps: List<(Step, Ticks?)>) {
   for spell in sweep_of(plain.night_of(settle, steps)).0 {
-    expect spell.parts.any(part => part.started) == (spell.start > 0)
-    expect spell.parts.all(part => part.regained == 0 or part.started or part.prolonged)
-    expect spell.parts.sum(part => part.regained) <= spell.length()
+    expect spell.shares.any(share => share.started) == (spell.start > 0)
+    expect spell.shares.all(share => share.regained == 0 or share.started or share.prolonged)
+    expect spell.shares.sum(share => share.regained) <= spell.length()
   }
 }
 
@@ -90,12 +90,12 @@ fn described(settle: Size, lanes: [Str], from: Size = 0) -> List<Text> {
   night = Night { settle, busy: lanes.map(lane => lane.bytes.map(state => state == '#')), from }
   sweep_of(night).0.map(spell => {
     var started = "", prolonged = ""
-    for component, part in spell.parts {
-      if part.started { started.push("abc"[component]) }
-      if part.prolonged { prolonged.push("abc"[component]) }
+    for component, share in spell.shares {
+      if share.started { started.push("abc"[component]) }
+      if share.prolonged { prolonged.push("abc"[component]) }
     }
 
-    "{spell.start}..{spell.end()} {started}/{prolonged} {spell.parts.map(part => part.regained)}"
+    "{spell.start}..{spell.end()} {started}/{prolonged} {spell.shares.map(share => share.regained)}"
   })
 }
 

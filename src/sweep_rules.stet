@@ -11,16 +11,16 @@ spec fn Spell.is_timed(self, night: Timeline, settle: Int) -> Bool {
   @woke <= @start
     and night.is_awake_since(settle, @woke, end)
     and @busy == night.busy_time(@start, end)
-    and every component, part in @parts {
-      part.regained == night.regained(settle, component, @start, end)
+    and every component, share in @shares {
+      share.regained == night.regained(settle, component, @start, end)
     }
 }
 
-// Whether these parts name just those who started and prolonged a spell, in `start..until` of it.
-spec fn are_blamed(parts: [Part], night: Timeline, woke: Int, start: Int, until: Int) -> Bool {
-  every component, part in parts {
-    part.started == night.starts(component, woke, start, until)
-      and part.prolonged == night.prolongs(component, woke, start, until)
+// Whether these shares name just those who started and prolonged a spell, in `start..until` of it.
+spec fn are_blamed(shares: [Share], night: Timeline, woke: Int, start: Int, until: Int) -> Bool {
+  every component, share in shares {
+    share.started == night.starts(component, woke, start, until)
+      and share.prolonged == night.prolongs(component, woke, start, until)
   }
 }
 
@@ -33,7 +33,7 @@ pub spec fn Spell.is_in(self, night: Timeline, settle: Int, from: Int) -> Bool {
     and @start < end <= night.length()
     and (end == night.length() or not night.is_awake(settle, end, none))
     and @is_timed(night, settle)
-    and are_blamed(@parts, night, @woke, @start, end)
+    and are_blamed(@shares, night, @woke, @start, end)
 }
 
 pub spec fn Times.total(self) -> Int { @asleep + @settling + @busy }
@@ -57,7 +57,7 @@ pub spec fn are_spells(
   opaque
 
   (every spell in spells {
-    spell.is_in(night, settle, from) and spell.parts.size == count and end_of(spell) <= until
+    spell.is_in(night, settle, from) and spell.shares.size == count and end_of(spell) <= until
   })
     and (every at in 1..spells.size { end_of(spells[at - 1]) <= spells[at].start })
     and every tick in from..until {
@@ -68,11 +68,11 @@ pub spec fn are_spells(
 }
 
 spec fn times_started(spells: [Spell], component: Size) -> Int {
-  spells.count(spell => spell.parts.get(component) is some(part) and part.started)
+  spells.count(spell => spell.shares.get(component) is some(share) and share.started)
 }
 
 spec fn times_prolonged(spells: [Spell], component: Size) -> Int {
-  spells.count(spell => spell.parts.get(component) is some(part) and part.prolonged)
+  spells.count(spell => spell.shares.get(component) is some(share) and share.prolonged)
 }
 
 // Whether the spells in `from..until` have been reported, and added to the right components'
@@ -101,7 +101,7 @@ spec fn Tally.has_runs(self, night: Timeline, component: Size, from: Int) -> Boo
 spec fn Sweep.spell_start(self) -> Int { @timer.now - @spell.busy - @spell.settling }
 
 spec fn Sweep.has_blamed(self, night: Timeline, until: Int) -> Bool {
-  are_blamed(@spell.parts, night, @spell.woke, @spell_start(), until)
+  are_blamed(@spell.shares, night, @spell.woke, @spell_start(), until)
 }
 
 // Whether all that the sweep has worked out is true of the night, as far as the timer has got.
@@ -118,6 +118,6 @@ spec fn Sweep.follows(self, night: Timeline) -> Bool {
     and if start < now {
       @spell.start == start and @spell.is_timed(night, settle)
     } else {
-      every part in @spell.parts { part == Part {} }
+      every share in @spell.shares { share == Share {} }
     }
 }

@@ -1,19 +1,21 @@
 // Why it's enough to blame the oldest runs, and then skip to where they end.
 part of sweep
 
-spec fn same_blame(parts: [Part], others: [Part]) -> Bool {
-  parts.size == others.size and every component, part in parts {
-    part.started == others[component].started and part.prolonged == others[component].prolonged
+spec fn same_blame(shares: [Share], others: [Share]) -> Bool {
+  shares.size == others.size and every component, share in shares {
+    share.started == others[component].started and share.prolonged == others[component].prolonged
   }
 }
 
-proof fn nobody_is_blamed(parts: [Part], night: Timeline, woke: Int, start: Int) {
-  claim if every part in parts { part == Part {} } { are_blamed(parts, night, woke, start, start) }
+proof fn nobody_is_blamed(shares: [Share], night: Timeline, woke: Int, start: Int) {
+  claim if every share in shares { share == Share {} } {
+    are_blamed(shares, night, woke, start, start)
+  }
 }
 
 proof fn quiet_adds_no_blame(
-  before: [Part],
-  after: [Part],
+  before: [Share],
+  after: [Share],
   night: Timeline,
   woke: Int,
   start: Int,
@@ -56,7 +58,7 @@ proof fn quiet_before(spell: Spell, night: Timeline, settle: Size) {
 }
 
 proof fn still_blamed(
-  parts: [Part],
+  shares: [Share],
   night: Timeline,
   past: Timeline,
   woke: Int,
@@ -66,6 +68,6 @@ proof fn still_blamed(
   require night.extends(past)
     and 0 <= start
     and until <= past.length()
-    and are_blamed(parts, past, woke, start, until)
-  claim are_blamed(parts, night, woke, start, until)
+    and are_blamed(shares, past, woke, start, until)
+  claim are_blamed(shares, night, woke, start, until)
 }

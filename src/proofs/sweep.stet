@@ -174,24 +174,24 @@ proof fn spell_goes_on(
     and after.start == before.start
     and end_of(after) == from + outcome.awake
   require after.busy == before.busy + night.busy_time(from, end_of(after))
-  require after.parts.size == before.parts.size
-  require every component, part in after.parts {
-    part.regained == before.parts[component].regained + credit_of(outcome, component)
+  require after.shares.size == before.shares.size
+  require every component, share in after.shares {
+    share.regained == before.shares[component].regained + credit_of(outcome, component)
   }
 
   claim after.is_timed(night, settle)
 
-  prove every component, part in after.parts {
-    part.regained == night.regained(settle, component, after.start, end_of(after))
+  prove every component, share in after.shares {
+    share.regained == night.regained(settle, component, after.start, end_of(after))
   } by {
     outcome_credit(outcome, night, settle, from, to, component)
   }
 }
 
 proof fn one_more_spell(spells: [Spell], spell: Spell, night: Timeline, settle: Int, from: Int) {
-  require are_spells(spells, spell.parts.size, night, settle, from, spell.start)
+  require are_spells(spells, spell.shares.size, night, settle, from, spell.start)
     and spell.is_in(night, settle, from)
-  claim are_spells(spells + [spell], spell.parts.size, night, settle, from, end_of(spell))
+  claim are_spells(spells + [spell], spell.shares.size, night, settle, from, end_of(spell))
 }
 
 proof fn sleep_adds_nothing(
@@ -219,7 +219,7 @@ proof fn still_in(spell: Spell, night: Timeline, past: Timeline, settle: Int, fr
   claim spell.is_in(night, settle, from)
 
   same_ticks(night, past, settle)
-  still_blamed(spell.parts, night, past, spell.woke, spell.start, end_of(spell))
+  still_blamed(spell.shares, night, past, spell.woke, spell.start, end_of(spell))
 }
 
 proof fn still_spells(
@@ -254,7 +254,7 @@ proof fn still_follows(sweep: Sweep, night: Timeline) {
 
   (past, settle, now) = (sweep.carry.past, sweep.timer.settle, sweep.timer.now)
   start = sweep.spell_start()
-  still_blamed(sweep.spell.parts, night, past, sweep.spell.woke, start, now)
+  still_blamed(sweep.spell.shares, night, past, sweep.spell.woke, start, now)
   same_ticks(night, past, settle)
   same_times(night, past, settle, min(sweep.from, now), now)
   still_true(sweep.timer.past, night, past)
