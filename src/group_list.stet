@@ -8,15 +8,15 @@ import ./trace { Trace }
 // Reads the whole trace and prints nothing, since it may still be refused.
 pub fn count(take opened: Trace) -> (Census, Header) {
   var input = opened
-  (head, silence, excerpt) = (input.head, input.silence, input.excerpt)
+  (head, silence, part) = (input.head, input.silence, input.part)
   census = input.fold_pages(
-    Census.new(head.settle, head.components.size, excerpt.from),
+    Census.new(head.settle, head.components.size, part.from),
     (edit so_far, recorded) => silence.apply(recorded, page => so_far.advance(page)),
     (edit _) => {},
   )
 
   // Checked on every run, because only tests show that the pages cover the part.
-  if census.holds.now != excerpt.to { panic("the pages don't end where the part does") }
+  if census.holds.now != part.to { panic("the pages don't end where the part does") }
   (census, head)
 }
 

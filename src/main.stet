@@ -3,7 +3,7 @@
 import cli
 import io
 import ./batches
-import ./excerpt { Bounds, Time }
+import ./part { Bounds, Time }
 import ./group_list
 import ./listing
 import ./phone
@@ -111,7 +111,7 @@ fn run_tool(batch_bytes: Size) -> u8 {
     return match e {
       trace.Damage(damage) => io.report(1, "broken-sleep: {damage}")
       silence.UnknownName(unknown) => io.report(2, "broken-sleep: {unknown}")
-      excerpt.WrongPart(wrong) => io.report(2, "broken-sleep: {wrong}")
+      part.WrongPart(wrong) => io.report(2, "broken-sleep: {wrong}")
       source.Changed(changed) => io.report(2, "broken-sleep: {changed}")
       io.Error(error) => io.report(2, "broken-sleep: {error}")
     }

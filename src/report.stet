@@ -15,12 +15,12 @@ data Findings { longest: List<Spell> = [], recorded: Sweep? }
 // Reads the whole trace first, so a damaged one gives no report.
 pub fn of_trace(take opened: Trace) -> Text {
   var input = opened
-  (head, silence, excerpt) = (input.head, input.silence, input.excerpt)
+  (head, silence, part) = (input.head, input.silence, input.part)
   is_silenced = not silence.components.is_empty()
   (Findings { longest, recorded }, summary) = input.fold_spells(
     Findings {
       recorded: if is_silenced {
-        Sweep.new(head.settle, head.components.size, excerpt.from)
+        Sweep.new(head.settle, head.components.size, part.from)
       } else {
         none
       },
@@ -34,9 +34,7 @@ pub fn of_trace(take opened: Trace) -> Text {
 
   var title =
     "A trace of {clock(head.length)}, with a settling period of {head.settle.with_commas()} ms\n"
-  if excerpt.is_picked {
-    title.add("From {clock(excerpt.from)} to {clock(excerpt.to)}\n")
-  }
+  if part.is_picked { title.add("From {clock(part.from)} to {clock(part.to)}\n") }
 
   if recorded is some(night) {
     title.add(silence_line(head, silence, summary, night.finish(_ => {})))
@@ -44,7 +42,7 @@ pub fn of_trace(take opened: Trace) -> Text {
 
   sections = [
     title,
-    times_section(excerpt.to - excerpt.from, summary),
+    times_section(part.to - part.from, summary),
     components_section(head, summary),
     spells_section(head, summary.spells, longest),
   ]

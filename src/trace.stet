@@ -6,7 +6,7 @@
 import io
 import system
 import ./batches { Batches, Reading }
-import ./excerpt { Bounds, Excerpt }
+import ./part { Bounds, Part }
 import ./header { Header }
 import ./layout
 import ./page { Page, page_ticks }
@@ -36,7 +36,7 @@ Damage is Shown {
 pub type Trace {
   pub readonly head: Header,
   pub readonly silence: Silence,
-  pub readonly excerpt: Excerpt,
+  pub readonly part: Part,
   pub readonly batches: Batches?,
   input: io.Reader,
   pub readonly file: read io.File?,
@@ -57,7 +57,7 @@ pub fn Trace.open(file: io.File?, silenced: [Text], bounds: Bounds, batch_bytes:
   Trace {
     batches: Batches.of(head, input.position(), input.size(), batch_bytes),
     silence: Silence.of(head, silenced),
-    excerpt: Excerpt.of(bounds, head.length),
+    part: Part.of(bounds, head.length),
     head,
     input,
     file,
@@ -169,7 +169,7 @@ fn read_page(edit input: io.Reader, head: Header, start: Size, edit page: Page) 
   }
 }
 
-// Reads all the pages, on all cores if it can, and calls `visit` with each in order, as `excerpt`
+// Reads all the pages, on all cores if it can, and calls `visit` with each in order, as `part`
 // cuts them. Those after the part are still read, since they may be damaged. It calls `caught_up`
 // before it may have to wait for more of the trace. Those calls come one at a time, but on any
 // core.
@@ -179,7 +179,7 @@ pub fn Trace.fold_pages<S: Owned, E: Copy>(
   visit: concurrent fn(edit S, Page) fails E,
   caught_up: concurrent fn(edit S) fails E,
 ) -> S {
-  excerpt = copy @excerpt
+  part = copy @part
   var progress = Progress { state: initial }
   if (@batches, @file) is (some(batches), some(file)) {
     progress = batches.fold(
@@ -190,13 +190,13 @@ pub fn Trace.fold_pages<S: Owned, E: Copy>(
       List<Page>(),
       (batch, edit reading, edit pages) => batch.read_pages(edit reading, edit pages),
       (edit so_far, pages) => {
-        for page in pages { so_far.add(page, excerpt, visit) }
+        for page in pages { so_far.add(page, part, visit) }
         caught_up(edit so_far.state)
       },
     )
   } else {
     @each_page(page => {
-      progress.add(page, excerpt, visit)
+      progress.add(page, part, visit)
       caught_up(edit progress.state)
     })
   }
@@ -209,13 +209,8 @@ pub fn Trace.fold_pages<S: Owned, E: Copy>(
 // A fold's state, and the tick at which the next page starts.
 data Progress<S> { state: S, start: Size = 0 }
 
-inline fn Progress.add<S, E>(
-  edit self,
-  page: Page,
-  excerpt: Excerpt,
-  visit: fn(edit S, Page) fails E,
-) {
-  excerpt.cut(page, @start, piece => visit(edit @state, piece))
+inline fn Progress.add<S, E>(edit self, page: Page, part: Part, visit: fn(edit S, Page) fails E) {
+  part.cut(page, @start, piece => visit(edit @state, piece))
   @start += page.length
 }
 
@@ -228,11 +223,11 @@ pub fn Trace.fold_spells<S: Owned, E: Copy>(
   caught_up: concurrent fn(edit S) fails E,
   visit_recorded: concurrent fn(edit S, Page) fails E,
 ) -> (S, Summary) {
-  claim if succeeds { result.1.times.total() == @excerpt.to - @excerpt.from }
+  claim if succeeds { result.1.times.total() == @part.to - @part.from }
 
   silence = copy @silence
   var (sweep, state) = @fold_pages(
-    (Sweep.new(@head.settle, @head.components.size, @excerpt.from), initial),
+    (Sweep.new(@head.settle, @head.components.size, @part.from), initial),
     (edit both, recorded) => {
       visit_recorded(edit both.1, recorded)
       silence.apply(recorded, page => both.0.advance(page, spell => visit(edit both.1, spell)))
@@ -241,7 +236,7 @@ pub fn Trace.fold_spells<S: Owned, E: Copy>(
   )
 
   // Checked on every run, because only tests show that the pages cover the part.
-  if sweep.timer.now != @excerpt.to { panic("the pages don't end where the part does") }
+  if sweep.timer.now != @part.to { panic("the pages don't end where the part does") }
   summary = sweep.finish(spell => visit(edit state, spell))
   caught_up(edit state)
   (state, summary)

@@ -5,7 +5,7 @@ import ./page { Page }
 pub data Bounds { from: Time? = none, to: Time? = none }
 
 // The ticks `from..to`. If neither bound was given, that's the whole trace, which may be empty.
-pub data Excerpt { from: Size, to: Size, is_picked: Bool } where from <= to
+pub data Part { from: Size, to: Size, is_picked: Bool } where from <= to
 
 pub type WrongPart = past_end(length: Size) | empty(from: Size, to: Size)
 
@@ -18,7 +18,7 @@ WrongPart is Shown {
   }
 }
 
-pub fn Excerpt.of(bounds: Bounds, length: Size) -> Excerpt {
+pub fn Part.of(bounds: Bounds, length: Size) -> Part {
   spec first = bounds.from?.ms else 0
   spec end = bounds.to?.ms else length
   claim succeeds == (bounds == Bounds {} or first < end <= length)
@@ -30,12 +30,12 @@ pub fn Excerpt.of(bounds: Bounds, length: Size) -> Excerpt {
   is_picked = bounds.from is not none or bounds.to is not none
   if max(from, to) > length { fail WrongPart.past_end(length) }
   if is_picked and from >= to { fail WrongPart.empty(from, to) }
-  Excerpt { from, to, is_picked }
+  Part { from, to, is_picked }
 }
 
 // Takes the page that begins at `start`, and calls `visit` with what it has before the part's end.
 // If the part begins inside it, that's passed as two pages, the first of which is before the part.
-pub inline fn Excerpt.cut<E>(self, page: Page, start: Size, visit: fn(Page) fails E) {
+pub inline fn Part.cut<E>(self, page: Page, start: Size, visit: fn(Page) fails E) {
   spec stop = min(start + page.length, @to)
   spec is_split = start < @from < stop
 
