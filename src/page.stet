@@ -106,50 +106,50 @@ pub fn Page.without(self, silenced: Set<Size>) -> Page {
   Page { length: @length, lanes: @lanes.filter(lane => not silenced.has(lane.component)) }
 }
 
-// Returns the ticks `from..to` as a page of their own.
-pub fn Page.slice(self, from: Tick, to: PageLength) -> Page {
-  require from < to <= @length
-  claim result.length == to - from
-  claim every tick in 0..to - from, component: Size {
-    result.is_busy(component, tick) == @is_busy(component, from + tick)
+// Returns the ticks `start..end` as a page of their own.
+pub fn Page.slice(self, start: Tick, end: PageLength) -> Page {
+  require start < end <= @length
+  claim result.length == end - start
+  claim every tick in 0..end - start, component: Size {
+    result.is_busy(component, tick) == @is_busy(component, start + tick)
   }
 
-  lanes = @lanes.map(lane => Lane(lane.component, slice_marks(lane.busy, from, to)))
-  Page { length: to - from, lanes: lanes.filter(lane => lane.busy != [u64(0); page_words]) }
+  lanes = @lanes.map(lane => Lane(lane.component, slice_marks(lane.busy, start, end)))
+  Page { length: end - start, lanes: lanes.filter(lane => lane.busy != [u64(0); page_words]) }
 }
 
-// Moves the marks of `from..to` to the start, and drops the others.
-fn slice_marks(marks: Masks, from: Tick, to: PageLength) -> Masks {
+// Moves the marks of `start..end` to the front, and drops the others.
+fn slice_marks(marks: Masks, start: Tick, end: PageLength) -> Masks {
   claim every tick in 0..page_ticks {
-    is_marked(result, tick) == (from + tick < to and is_marked(marks, from + tick))
+    is_marked(result, tick) == (start + tick < end and is_marked(marks, start + tick))
   }
 
   var sliced = [u64(0); page_words]
   for word in 0..page_words {
-    first = from + word * word_ticks
-    sliced[word] = masks.bitmask_x64(k => first + k < to and has_tick(marks, first + k))
+    first = start + word * word_ticks
+    sliced[word] = masks.bitmask_x64(k => first + k < end and has_tick(marks, first + k))
   }
 
   sliced
 }
 
-// Returns the first tick from `from` on that has a bit in `marks`, or else the page's length.
+// Returns the first tick from `start` on that has a bit in `marks`, or else the page's length.
 // `marks` gives a mask's words.
-pub inline fn Page.find_tick(self, from: Tick, marks: fn(Word) -> u64) -> Size {
-  claim min(from, @length) <= result <= @length
-  claim every tick in from..result { not has_bit(marks(tick / word_ticks), tick % word_ticks) }
+pub inline fn Page.find_tick(self, start: Tick, marks: fn(Word) -> u64) -> Size {
+  claim min(start, @length) <= result <= @length
+  claim every tick in start..result { not has_bit(marks(tick / word_ticks), tick % word_ticks) }
   claim result == @length or has_bit(marks(result / word_ticks), result % word_ticks)
 
-  var word = from / word_ticks
-  var bits = marks(word) & (~u64(0) <<% (from % word_ticks))
+  var word = start / word_ticks
+  var bits = marks(word) & (~u64(0) <<% (start % word_ticks))
   while bits == 0 {
-    invariant word >= from / word_ticks
-    invariant every tick in from..word * word_ticks {
+    invariant word >= start / word_ticks
+    invariant every tick in start..word * word_ticks {
       not has_bit(marks(tick / word_ticks), tick % word_ticks)
     }
 
     invariant every k in 0..word_ticks {
-      has_bit(bits, k) == (word * word_ticks + k >= from and has_bit(marks(word), k))
+      has_bit(bits, k) == (word * word_ticks + k >= start and has_bit(marks(word), k))
     }
 
     if word == page_words - 1 { return @length }

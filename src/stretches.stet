@@ -84,18 +84,18 @@ proof fn two_lanes_are_several(page: Page, tick: Int) {
   }
 }
 
-// Returns the stretch that begins at `from`.
-pub inline fn Outline.stretch_at(self, page: Page, from: Tick) -> Stretch {
-  require from < page.length
+// Returns the stretch that begins at `start`.
+pub inline fn Outline.stretch_at(self, page: Page, start: Tick) -> Stretch {
+  require start < page.length
   proved require @is_of(page.lanes)
-  claim from < result.end <= page.length
-  claim every tick in from..result.end { describes(result.busy, page, tick) }
+  claim start < result.end <= page.length
+  claim every tick in start..result.end { describes(result.busy, page, tick) }
   claim every lane in result.suspects { page.lanes.has(lane) }
-  claim every tick in from..result.end, lane in page.lanes {
+  claim every tick in start..result.end, lane in page.lanes {
     if is_marked(lane.busy, tick) { result.suspects.has(lane) }
   }
 
-  if has_tick(@two, from) {
+  if has_tick(@two, start) {
     prove every tick in 0..page_ticks {
       if is_marked(@two, tick) { describes(:several, page, tick) }
     } by {
@@ -104,28 +104,28 @@ pub inline fn Outline.stretch_at(self, page: Page, from: Tick) -> Stretch {
 
     return Stretch {
       busy: :several,
-      end: page.find_tick(from, word => ~@two[word]),
+      end: page.find_tick(start, word => ~@two[word]),
       suspects: page.lanes,
     }
   }
 
-  if not has_tick(@one, from) {
-    return Stretch { busy: :nobody, end: page.find_tick(from, word => @one[word]), suspects: [] }
+  if not has_tick(@one, start) {
+    return Stretch { busy: :nobody, end: page.find_tick(start, word => @one[word]), suspects: [] }
   }
 
   // Just one lane is busy, so this sum is its index. A search would be hard to predict.
   var index: Size = 0
   for at, lane in page.lanes {
-    invariant if has_one(page.lanes, at, from) {
-      index < at and is_marked(page.lanes[index].busy, from)
+    invariant if has_one(page.lanes, at, start) {
+      index < at and is_marked(page.lanes[index].busy, start)
     } else {
       index == 0
     }
 
-    index += at * Int(has_tick(lane.busy, from))
+    index += at * Int(has_tick(lane.busy, start))
   }
 
   lane = page.lanes[index]
-  end = page.find_tick(from, word => ~lane.busy[word] | @two[word])
+  end = page.find_tick(start, word => ~lane.busy[word] | @two[word])
   Stretch { busy: :only(lane.component), end, suspects: page.lanes[index..index + 1] }
 }

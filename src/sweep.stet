@@ -44,7 +44,7 @@ pub data Summary {
   reported: ProofOnly<List<Spell>> = proof_only([]),
 }
 
-// Ticks before `from` aren't counted, but still decide when the phone can sleep, and who's to
+// The counting begins at `from`. Earlier ticks still decide when the phone can sleep, and who's to
 // blame.
 pub type Sweep {
   pub readonly timer: Timer,
@@ -110,19 +110,19 @@ fn Sweep.skip(edit self, page: Page, night: ProofOnly<Timeline>) {
   claim @timer.settle == old @timer.settle and @from == old @from and identical(@carry, old @carry)
 
   outline = Outline.of(page)
-  var from: Size = 0
-  while from < page.length {
-    invariant from <= page.length and @timer.now == @carry.now + from and @follows(night)
+  var passed: Size = 0
+  while passed < page.length {
+    invariant passed <= page.length and @timer.now == @carry.now + passed and @follows(night)
     invariant @timer.settle == old @timer.settle
       and @from == old @from
       and identical(@carry, old @carry)
 
-    stretch = outline.stretch_at(page, from)
-    length = stretch.end - from
-    proof stretch_tells_truth(stretch.busy, night, @carry.past, page, from, stretch.end)
+    stretch = outline.stretch_at(page, passed)
+    length = stretch.end - passed
+    proof stretch_tells_truth(stretch.busy, night, @carry.past, page, passed, stretch.end)
     outcome = advance_timer(edit @timer, stretch.busy, length, night)
     if outcome.awake < length { @spell.woke = @timer.now }
-    from = stretch.end
+    passed = stretch.end
   }
 }
 
@@ -134,20 +134,20 @@ inline fn advance_timer(
   night: ProofOnly<Timeline>,
 ) -> Outcome {
   spec settle = old clock.settle
-  spec from = old clock.now
-  spec to = from + length
+  spec start = old clock.now
+  spec end = start + length
   proved require length > 0
-    and were_true(clock.past, night, from)
-    and tells_truth(busy, night, from, to)
-  claim clock.settle == settle and clock.now == to and were_true(clock.past, night, to)
-  claim is_outcome(result, night, settle, from, to)
+    and were_true(clock.past, night, start)
+    and tells_truth(busy, night, start, end)
+  claim clock.settle == settle and clock.now == end and were_true(clock.past, night, end)
+  claim is_outcome(result, night, settle, start, end)
 
   outcome = clock.advance(busy, length)
 
-  prove every tick in from..to, silenced: Size? {
+  prove every tick in start..end, silenced: Size? {
     timer.is_awake(clock.past, settle, tick, silenced) == night.is_awake(settle, tick, silenced)
   } by {
-    timer_knows_night(clock.past, night, settle, to, tick, silenced)
+    timer_knows_night(clock.past, night, settle, end, tick, silenced)
   }
 
   outcome
@@ -187,6 +187,8 @@ fn Summary.add_lanes(edit self, page: Page, carry: Carry, from: Size, night: Pro
   }
 }
 
+// Moves past a page that's counted, a stretch at a time. `passed` and `blamed_until` are ticks of
+// the page.
 fn Sweep.pass_stretches<E>(
   edit self,
   page: Page,
@@ -200,38 +202,38 @@ fn Sweep.pass_stretches<E>(
   claim @timer.settle == old @timer.settle and @from == old @from and identical(@carry, old @carry)
 
   outline = Outline.of(page)
-  var from: Size = 0, blamed_until: Size = 0
-  while from < page.length {
-    invariant from <= page.length and @timer.now == @carry.now + from and @follows(night)
+  var passed: Size = 0, blamed_until: Size = 0
+  while passed < page.length {
+    invariant passed <= page.length and @timer.now == @carry.now + passed and @follows(night)
     invariant @timer.settle == old @timer.settle
       and @from == old @from
       and identical(@carry, old @carry)
     invariant blamed_until <= page.length
-      and @has_blamed(night, @carry.now + max(from, blamed_until))
-    invariant from >= blamed_until or night.has_busy(@carry.now + from, none)
-    invariant every tick in @carry.now + from..@carry.now + blamed_until {
+      and @has_blamed(night, @carry.now + max(passed, blamed_until))
+    invariant passed >= blamed_until or night.has_busy(@carry.now + passed, none)
+    invariant every tick in @carry.now + passed..@carry.now + blamed_until {
       night.has_busy(tick, none)
     }
 
-    stretch = outline.stretch_at(page, from)
-    proof stretch_tells_truth(stretch.busy, night, @carry.past, page, from, stretch.end)
+    stretch = outline.stretch_at(page, passed)
+    proof stretch_tells_truth(stretch.busy, night, @carry.past, page, passed, stretch.end)
     prove night.has_busy(@timer.now, none) == (stretch.busy is not :nobody)
-    @pass(stretch.busy, stretch.end - from, night, ended)
+    @pass(stretch.busy, stretch.end - passed, night, ended)
     while stretch.busy is not :nobody and blamed_until < stretch.end {
       decreases page.length - blamed_until
       invariant @follows(night) and @spell.shares.size == @summary.tallies.size
       invariant blamed_until <= page.length
-        and @has_blamed(night, @carry.now + max(from, blamed_until))
-      invariant every tick in @carry.now + from..@carry.now + blamed_until {
+        and @has_blamed(night, @carry.now + max(passed, blamed_until))
+      invariant every tick in @carry.now + passed..@carry.now + blamed_until {
         night.has_busy(tick, none)
       }
 
-      tick = max(from, blamed_until)
+      tick = max(passed, blamed_until)
       proof quiet_before(@spell, night, @timer.settle)
       blamed_until = @spell.blame(page, stretch.suspects, tick, @carry, night, edit @starts)
     }
 
-    from = stretch.end
+    passed = stretch.end
   }
 }
 
@@ -260,17 +262,17 @@ fn Sweep.pass<E>(
       and same_blame(@spell.shares, old @spell.shares)
   }
 
-  spec (settle, from, to) = (@timer.settle, @timer.now, @timer.now + length)
+  spec (settle, start, end) = (@timer.settle, @timer.now, @timer.now + length)
   if @spell.length() == 0 { @spell.start = @timer.now }
   spec before = @spell
-  prove before.is_timed(night, settle) and end_of(before) == from
+  prove before.is_timed(night, settle) and end_of(before) == start
 
   outcome = advance_timer(edit @timer, busy, length, night)
-  proof outcome_times(outcome, busy, night, settle, from, to)
-  proof times_add(night, settle, @from, from, to)
+  proof outcome_times(outcome, busy, night, settle, start, end)
+  proof times_add(night, settle, @from, start, end)
 
   if outcome.credit is some(credit) {
-    @spell.shares[credit.component].regained += credit.to - credit.from
+    @spell.shares[credit.component].regained += credit.end - credit.start
   }
 
   @summary.times.asleep += length - outcome.awake
@@ -282,7 +284,7 @@ fn Sweep.pass<E>(
     @spell.busy += outcome.awake
   }
 
-  proof spell_goes_on(before, @spell, outcome, night, settle, from, to)
+  proof spell_goes_on(before, @spell, outcome, night, settle, start, end)
   proof if busy is :nobody {
     quiet_adds_no_blame(
       before.shares,
@@ -290,8 +292,8 @@ fn Sweep.pass<E>(
       night,
       before.woke,
       before.start,
-      from,
-      from + outcome.awake,
+      start,
+      start + outcome.awake,
     )
   }
 
@@ -302,12 +304,12 @@ fn Sweep.pass<E>(
       night,
       proof_only(settle),
       proof_only(@from),
-      proof_only(from + outcome.awake),
+      proof_only(start + outcome.awake),
       ended,
     )
     @spell.woke = @timer.now
-    proof sleep_adds_nothing(@summary, night, settle, @from, from + outcome.awake, to)
-    proof nobody_is_blamed(@spell.shares, night, to, to)
+    proof sleep_adds_nothing(@summary, night, settle, @from, start + outcome.awake, end)
+    proof nobody_is_blamed(@spell.shares, night, end, end)
   }
 }
 

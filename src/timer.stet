@@ -26,14 +26,14 @@ spec fn holds_awake(stretch: Stretch, settle: Int, tick: Int, silenced: Size?) -
   stretch.start <= tick < stretch.end + settle and stretch.busy.has_other_than(silenced)
 }
 
-// The ticks `from..to` would be asleep if this component alone had stayed quiet.
-pub data Credit { component: Size, from: Size, to: Size } where from < to
+// The ticks `start..end` would be asleep if this component alone had stayed quiet.
+pub data Credit { component: Size, start: Size, end: Size } where start < end
 
 // What the timer made of a stretch. Its first `awake` ticks are awake, and the rest are asleep.
 pub data Outcome { awake: Size, credit: Credit? }
 
 pub spec fn Outcome.credits(self, component: Size, tick: Int) -> Bool {
-  @credit is some(credit) and credit.component == component and credit.from <= tick < credit.to
+  @credit is some(credit) and credit.component == component and credit.start <= tick < credit.end
 }
 
 // The one component that was busy last, and the tick at which all the others will have settled.
@@ -77,7 +77,7 @@ pub fn Timer.advance(edit self, busy: Busy, length: Size) -> Outcome {
   }
 
   // A component is credited with just the ticks that silencing it would turn into sleep.
-  claim if result.credit is some(credit) { old @now <= credit.from and credit.to <= @now }
+  claim if result.credit is some(credit) { old @now <= credit.start and credit.end <= @now }
   claim every tick in old @now..@now, component: Size {
     result.credits(component, tick)
       == (is_awake(@past, @settle, tick, none) and not is_awake(@past, @settle, tick, component))
@@ -87,7 +87,9 @@ pub fn Timer.advance(edit self, busy: Busy, length: Size) -> Outcome {
   claim if result.credit is some(credit) {
     every stretch in @past {
       if stretch.busy != :nobody and stretch.busy != :only(credit.component) {
-        every tick in credit.from..credit.to { not (stretch.start <= tick < stretch.end + @settle) }
+        every tick in credit.start..credit.end {
+          not (stretch.start <= tick < stretch.end + @settle)
+        }
       }
     }
   }
@@ -111,8 +113,8 @@ pub fn Timer.advance(edit self, busy: Busy, length: Size) -> Outcome {
   if @straggler is some(last) and max(start, last.others_settled) < awake_end {
     credit = Credit {
       component: last.component,
-      from: max(start, last.others_settled),
-      to: awake_end,
+      start: max(start, last.others_settled),
+      end: awake_end,
     }
   }
 

@@ -1,5 +1,5 @@
-fn credited(awake: Size, component: Size, from: Size, to: Size) -> Outcome {
-  Outcome { awake, credit: Credit { component, from, to } }
+fn credited(awake: Size, component: Size, start: Size, end: Size) -> Outcome {
+  Outcome { awake, credit: Credit { component, start, end } }
 }
 
 fn uncredited(awake: Size) -> Outcome { Outcome { awake, credit: none } }

@@ -19,14 +19,14 @@ proof fn quiet_adds_no_blame(
   night: Timeline,
   woke: Int,
   start: Int,
-  from: Int,
-  to: Int,
+  now: Int,
+  until: Int,
 ) {
-  require start <= from <= to
-    and are_blamed(before, night, woke, start, from)
+  require start <= now <= until
+    and are_blamed(before, night, woke, start, now)
     and same_blame(after, before)
-  require every tick in from..to { not night.has_busy(tick, none) }
-  claim are_blamed(after, night, woke, start, to)
+  require every tick in now..until { not night.has_busy(tick, none) }
+  claim are_blamed(after, night, woke, start, until)
 }
 
 // While one of the oldest runs goes on, no other run becomes the oldest.
@@ -35,21 +35,21 @@ proof fn blame_until(
   leader: Size,
   woke: Int,
   start: Int,
-  from: Int,
-  to: Int,
+  now: Int,
+  until: Int,
   component: Size,
 ) {
-  require night.is_oldest(leader, from) and 0 <= woke <= start <= from < to
-  require every each in from..to { night.is_busy(leader, each) }
+  require night.is_oldest(leader, now) and 0 <= woke <= start <= now < until
+  require every each in now..until { night.is_busy(leader, each) }
   require not night.has_busy(woke - 1, none)
 
-  spec oldest = night.busy_since(leader, from + 1)
-  spec is_blamed = night.busy_since(component, from + 1) == oldest
+  spec oldest = night.busy_since(leader, now + 1)
+  spec is_blamed = night.busy_since(component, now + 1) == oldest
   spec woke_phone = oldest == woke and woke > 0
-  claim night.starts(component, woke, start, to)
-    == (night.starts(component, woke, start, from) or (is_blamed and woke_phone))
-  claim night.prolongs(component, woke, start, to)
-    == (night.prolongs(component, woke, start, from) or (is_blamed and not woke_phone))
+  claim night.starts(component, woke, start, until)
+    == (night.starts(component, woke, start, now) or (is_blamed and woke_phone))
+  claim night.prolongs(component, woke, start, until)
+    == (night.prolongs(component, woke, start, now) or (is_blamed and not woke_phone))
 }
 
 proof fn quiet_before(spell: Spell, night: Timeline, settle: Size) {

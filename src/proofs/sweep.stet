@@ -2,8 +2,8 @@
 part of sweep
 
 // Whether `busy` tells the timer the truth about these ticks.
-spec fn tells_truth(busy: Busy, night: Timeline, from: Int, to: Int) -> Bool {
-  every tick in from..to, silenced: Size? {
+spec fn tells_truth(busy: Busy, night: Timeline, start: Int, end: Int) -> Bool {
+  every tick in start..end, silenced: Size? {
     busy.has_other_than(silenced) == night.has_busy(tick, silenced)
   }
 }
@@ -13,14 +13,14 @@ proof fn stretch_tells_truth(
   night: Timeline,
   past: Timeline,
   page: Page,
-  from: Int,
-  to: Int,
+  passed: Int,
+  end: Int,
 ) {
-  require night.adds_page(past, page) and 0 <= from and to <= page.length
-  require every tick in from..to { stretches.describes(busy, page, tick) }
-  claim tells_truth(busy, night, past.length() + from, past.length() + to)
+  require night.adds_page(past, page) and 0 <= passed and end <= page.length
+  require every tick in passed..end { stretches.describes(busy, page, tick) }
+  claim tells_truth(busy, night, past.length() + passed, past.length() + end)
 
-  prove every tick in past.length() + from..past.length() + to, silenced: Size? {
+  prove every tick in past.length() + passed..past.length() + end, silenced: Size? {
     busy.has_other_than(silenced) == night.has_busy(tick, silenced)
   }
 }
@@ -50,14 +50,14 @@ proof fn timer_knows_night(
   claim timer.is_awake(given, settle, tick, silenced) == night.is_awake(settle, tick, silenced)
 }
 
-// Whether the timer's outcome for the ticks `from..to` is the night's.
-spec fn is_outcome(outcome: Outcome, night: Timeline, settle: Int, from: Int, to: Int) -> Bool {
-  outcome.awake <= to - from
-    and (every tick in from..to {
-      night.is_awake(settle, tick, none) == (tick < from + outcome.awake)
+// Whether the timer's outcome for the ticks `start..end` is the night's.
+spec fn is_outcome(outcome: Outcome, night: Timeline, settle: Int, start: Int, end: Int) -> Bool {
+  outcome.awake <= end - start
+    and (every tick in start..end {
+      night.is_awake(settle, tick, none) == (tick < start + outcome.awake)
     })
-    and (if outcome.credit is some(credit) { from <= credit.from and credit.to <= to })
-    and every tick in from..to, component: Size {
+    and (if outcome.credit is some(credit) { start <= credit.start and credit.end <= end })
+    and every tick in start..end, component: Size {
       outcome.credits(component, tick)
         == (night.is_awake(settle, tick, none) and not night.is_awake(settle, tick, component))
     }
@@ -65,7 +65,7 @@ spec fn is_outcome(outcome: Outcome, night: Timeline, settle: Int, from: Int, to
 
 spec fn credit_of(outcome: Outcome, component: Size) -> Int {
   if outcome.credit is some(credit) and credit.component == component {
-    credit.to - credit.from
+    credit.end - credit.start
   } else {
     0
   }
@@ -87,35 +87,35 @@ proof fn outcome_times(
   busy: Busy,
   night: Timeline,
   settle: Size,
-  from: Int,
-  to: Int,
+  start: Int,
+  end: Int,
 ) {
-  require from < to
-    and is_outcome(outcome, night, settle, from, to)
-    and tells_truth(busy, night, from, to)
+  require start < end
+    and is_outcome(outcome, night, settle, start, end)
+    and tells_truth(busy, night, start, end)
 
-  spec asleep = from + outcome.awake
-  claim busy is :nobody or asleep == to
-  claim night.asleep_time(settle, from, to) == to - asleep
-  claim night.settling_time(settle, from, to) == if busy is :nobody { outcome.awake } else { 0 }
-  claim night.busy_time(from, to) == if busy is :nobody { 0 } else { outcome.awake }
-  claim night.busy_time(from, asleep) == night.busy_time(from, to)
+  spec asleep = start + outcome.awake
+  claim busy is :nobody or asleep == end
+  claim night.asleep_time(settle, start, end) == end - asleep
+  claim night.settling_time(settle, start, end) == if busy is :nobody { outcome.awake } else { 0 }
+  claim night.busy_time(start, end) == if busy is :nobody { 0 } else { outcome.awake }
+  claim night.busy_time(start, asleep) == night.busy_time(start, end)
 }
 
 proof fn outcome_credit(
   outcome: Outcome,
   night: Timeline,
   settle: Size,
-  from: Int,
-  to: Int,
+  start: Int,
+  end: Int,
   component: Size,
 ) {
-  require from < to and is_outcome(outcome, night, settle, from, to)
-  claim night.regained(settle, component, from, from + outcome.awake)
+  require start < end and is_outcome(outcome, night, settle, start, end)
+  claim night.regained(settle, component, start, start + outcome.awake)
     == credit_of(outcome, component)
 
   if outcome.credit is some(credit) and credit.component == component {
-    count_span(from, from + outcome.awake, credit.from, credit.to, tick => {
+    count_span(start, start + outcome.awake, credit.start, credit.end, tick => {
       night.is_awake(settle, tick, none) and not night.is_awake(settle, tick, component)
     })
   }
@@ -165,15 +165,15 @@ proof fn spell_goes_on(
   outcome: Outcome,
   night: Timeline,
   settle: Size,
-  from: Int,
-  to: Int,
+  start: Int,
+  end: Int,
 ) {
-  require from < to and is_outcome(outcome, night, settle, from, to)
-  require before.is_timed(night, settle) and end_of(before) == from
+  require start < end and is_outcome(outcome, night, settle, start, end)
+  require before.is_timed(night, settle) and end_of(before) == start
   require after.woke == before.woke
     and after.start == before.start
-    and end_of(after) == from + outcome.awake
-  require after.busy == before.busy + night.busy_time(from, end_of(after))
+    and end_of(after) == start + outcome.awake
+  require after.busy == before.busy + night.busy_time(start, end_of(after))
   require after.shares.size == before.shares.size
   require every component, share in after.shares {
     share.regained == before.shares[component].regained + credit_of(outcome, component)
@@ -184,7 +184,7 @@ proof fn spell_goes_on(
   prove every component, share in after.shares {
     share.regained == night.regained(settle, component, after.start, end_of(after))
   } by {
-    outcome_credit(outcome, night, settle, from, to, component)
+    outcome_credit(outcome, night, settle, start, end, component)
   }
 }
 
@@ -198,13 +198,13 @@ proof fn sleep_adds_nothing(
   summary: Summary,
   night: Timeline,
   settle: Int,
-  first: Int,
   from: Int,
-  to: Int,
+  start: Int,
+  end: Int,
 ) {
-  require 0 <= first <= from <= to and summary.has_spells(night, settle, first, from)
-  require every tick in from..to { not night.is_awake(settle, tick, none) }
-  claim summary.has_spells(night, settle, first, to)
+  require 0 <= from <= start <= end and summary.has_spells(night, settle, from, start)
+  require every tick in start..end { not night.is_awake(settle, tick, none) }
+  claim summary.has_spells(night, settle, from, end)
 }
 
 proof fn still_timed(spell: Spell, night: Timeline, past: Timeline, settle: Int) {
