@@ -124,7 +124,9 @@ simd fn count_starts(page: Page) -> Int {
   simd512.enable()
 
   var count = 0
-  for lane in page.lanes { count += runs.count_starts(lane.busy, false) }
+  for lane in page.lanes {
+    count += runs.count_starts(lane.busy, after_counted_run: false)
+  }
 
   count
 }

@@ -40,12 +40,13 @@ pub spec fn marks_before(busy: Masks, end: Int) -> Int {
   range_list(0, end).count(tick => is_marked(busy, tick))
 }
 
-pub spec fn starts_before(busy: Masks, was_busy: Bool, end: Int) -> Int {
-  range_list(0, end).count(tick => is_start(busy, was_busy, tick))
+pub spec fn starts_before(busy: Masks, after_counted_run: Bool, end: Int) -> Int {
+  range_list(0, end).count(tick => is_start(busy, after_counted_run, tick))
 }
 
-spec fn is_start(busy: Masks, was_busy: Bool, tick: Int) -> Bool {
-  is_marked(busy, tick) and not (if tick == 0 { was_busy } else { is_marked(busy, tick - 1) })
+spec fn is_start(busy: Masks, after_counted_run: Bool, tick: Int) -> Bool {
+  is_marked(busy, tick)
+    and not (if tick == 0 { after_counted_run } else { is_marked(busy, tick - 1) })
 }
 
 // Counts a lane's busy ticks. Call it from a `simd fn`.
@@ -61,18 +62,19 @@ pub inline fn count_marks(busy: Masks) -> Int {
   count
 }
 
-// Counts the runs that begin in a lane. Call it from a `simd fn`.
-pub inline fn count_starts(busy: Masks, was_busy: Bool) -> Int {
-  claim result == starts_before(busy, was_busy, page_ticks)
+// Counts the runs that begin in a lane. One at its first tick is left out if that comes right after
+// a run that has been counted, which it then continues. Call it from a `simd fn`.
+pub inline fn count_starts(busy: Masks, after_counted_run: Bool) -> Int {
+  claim result == starts_before(busy, after_counted_run, page_ticks)
 
-  first_starts = busy[0] & states.edges(busy[0], u64(was_busy) << 63)
-  proof count_word(first_starts, 0, tick => is_start(busy, was_busy, tick))
+  first_starts = busy[0] & states.edges(busy[0], u64(after_counted_run) << 63)
+  proof count_word(first_starts, 0, tick => is_start(busy, after_counted_run, tick))
   var count = first_starts.count_ones()
   for word in 1..page_words {
-    invariant count == starts_before(busy, was_busy, word * word_ticks)
+    invariant count == starts_before(busy, after_counted_run, word * word_ticks)
 
     starts = busy[word] & states.edges(busy[word], busy[word - 1])
-    proof count_word(starts, word, tick => is_start(busy, was_busy, tick))
+    proof count_word(starts, word, tick => is_start(busy, after_counted_run, tick))
     count += starts.count_ones()
   }
 

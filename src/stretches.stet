@@ -56,7 +56,8 @@ pub simd fn Outline.of(page: Page) -> Outline {
   Outline { one, two }
 }
 
-// `end` is the first tick after the stretch. Every component that's busy in it is among `suspects`.
+// `end` is the page's first tick after the stretch. Every component that's busy in it is among
+// `suspects`.
 pub data Stretch { busy: Busy, end: Size, suspects: [Lane] }
 
 // Whether `busy` tells the truth about a tick of a page.

@@ -178,8 +178,8 @@ fn Summary.add_lanes(edit self, page: Page, carry: Carry, from: Size, night: Pro
     }
 
     // A run that's under way when the counting begins counts from there.
-    is_counted = carry.now > from and carry.was_busy(lane.component)
-    @tallies[lane.component].add_lane(lane.busy, is_counted)
+    after_counted_run = carry.now > from and carry.was_busy(lane.component)
+    @tallies[lane.component].add_lane(lane.busy, after_counted_run)
   }
 
   prove every component, tally in @tallies { tally.has_runs(night, component, from) } by {
@@ -445,14 +445,14 @@ fn Spell.blame(
 }
 
 // Counts a lane's busy ticks, and the runs that begin in it.
-simd fn Tally.add_lane(edit self, busy: Masks, was_busy: Bool) {
+simd fn Tally.add_lane(edit self, busy: Masks, after_counted_run: Bool) {
   claim @busy == old @busy + runs.marks_before(busy, page_ticks)
-  claim @runs == old @runs + runs.starts_before(busy, was_busy, page_ticks)
+  claim @runs == old @runs + runs.starts_before(busy, after_counted_run, page_ticks)
 
   simd512.enable()
 
   @busy += runs.count_marks(busy)
-  @runs += runs.count_starts(busy, was_busy)
+  @runs += runs.count_starts(busy, after_counted_run)
 }
 
 // Reports the spell, if there is one, adds it to the summary, and clears it for reuse.

@@ -13,16 +13,17 @@ pub spec fn Busy.has_other_than(self, silenced: Size?) -> Bool {
   }
 }
 
-// Some ticks during which `busy` stayed the same. `end` is the first tick after them.
-pub spec data Stretch { start: Int, end: Int, busy: Busy }
+// A stretch that the timer has been given, as its claims remember it. `busy` stayed the same in
+// `start..end`, which are ticks of the whole trace.
+pub spec data PastStretch { start: Int, end: Int, busy: Busy }
 
 // The rule for being awake, had `silenced` stayed quiet: the trace is younger than the settling
 // period, or some other component was busy at this tick or within the settling period before it.
-pub spec fn is_awake(past: [Stretch], settle: Int, tick: Int, silenced: Size?) -> Bool {
+pub spec fn is_awake(past: [PastStretch], settle: Int, tick: Int, silenced: Size?) -> Bool {
   tick < settle or any stretch in past { holds_awake(stretch, settle, tick, silenced) }
 }
 
-spec fn holds_awake(stretch: Stretch, settle: Int, tick: Int, silenced: Size?) -> Bool {
+spec fn holds_awake(stretch: PastStretch, settle: Int, tick: Int, silenced: Size?) -> Bool {
   stretch.start <= tick < stretch.end + settle and stretch.busy.has_other_than(silenced)
 }
 
@@ -44,7 +45,7 @@ pub type Timer {
   pub readonly now: Size = 0,
   settled: Int,  // the tick at which the phone sleeps, unless something is busy first
   straggler: Straggler? = none,
-  pub readonly past: ProofOnly<List<Stretch>> = proof_only([]),
+  pub readonly past: ProofOnly<List<PastStretch>> = proof_only([]),
 }
   claim @settle <= @settled <= @now + @settle
   claim if @straggler is some(last) { @settle <= last.others_settled <= @settled }
@@ -69,7 +70,7 @@ pub fn Timer.new(settle: Size) -> Timer {
 pub fn Timer.advance(edit self, busy: Busy, length: Size) -> Outcome {
   require length > 0
   claim @now == old @now + length and @settle == old @settle
-  claim @past == old @past + [Stretch { start: old @now, end: @now, busy }]
+  claim @past == old @past + [PastStretch { start: old @now, end: @now, busy }]
   claim result.awake <= length
 
   claim every tick in old @now..@now {
@@ -106,7 +107,7 @@ pub fn Timer.advance(edit self, busy: Busy, length: Size) -> Outcome {
 
   if busy is not :nobody { @settled = end + @settle }
   @now = end
-  @past = proof_only(@past + [Stretch { start, end, busy }])
+  @past = proof_only(@past + [PastStretch { start, end, busy }])
 
   awake_end = max(start, min(@settled, end))
   var credit: Credit? = none

@@ -26,7 +26,7 @@ proof fn stretch_tells_truth(
 }
 
 // Whether the stretches that a timer has been given are the night's, up to `now`.
-spec fn were_true(given: [timer.Stretch], night: Timeline, now: Int) -> Bool {
+spec fn were_true(given: [timer.PastStretch], night: Timeline, now: Int) -> Bool {
   opaque
 
   (every stretch in given {
@@ -39,7 +39,7 @@ spec fn were_true(given: [timer.Stretch], night: Timeline, now: Int) -> Bool {
 }
 
 proof fn timer_knows_night(
-  given: [timer.Stretch],
+  given: [timer.PastStretch],
   night: Timeline,
   settle: Size,
   now: Int,
@@ -242,7 +242,7 @@ proof fn still_spells(
   }
 }
 
-proof fn still_true(given: [timer.Stretch], night: Timeline, past: Timeline) {
+proof fn still_true(given: [timer.PastStretch], night: Timeline, past: Timeline) {
   require night.extends(past) and were_true(given, past, past.length())
   claim were_true(given, night, past.length())
 }
