@@ -3,9 +3,10 @@
 import cli
 import io
 import ./batches
-import ./part { Bounds, Time }
+import ./damage
 import ./group_list
 import ./listing
+import ./part { Bounds, Time }
 import ./phone
 import ./report
 import ./run_list
@@ -109,7 +110,7 @@ fn run_tool(batch_bytes: Size) -> u8 {
   command = cli.read<Command>("broken-sleep") catch e { return cli.report(e) }
   run(command, batch_bytes) catch e {
     return match e {
-      trace.Damage(damage) => io.report(1, "broken-sleep: {damage}")
+      damage.Damage(found) => io.report(1, "broken-sleep: {found}")
       silence.UnknownName(unknown) => io.report(2, "broken-sleep: {unknown}")
       part.WrongPart(wrong) => io.report(2, "broken-sleep: {wrong}")
       source.Changed(changed) => io.report(2, "broken-sleep: {changed}")
