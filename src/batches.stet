@@ -15,13 +15,20 @@ const most_components = 1024
 // A read of this size is still in the core's cache when it's marked.
 const read_bytes = 16 * page_ticks
 
-// How a file is divided. `offset` is where its first page is, and `ticks` is a batch's length.
-pub type Batches { pub readonly offset: Size, ticks: Size where it > 0 }
+// A file in batches. `offset` is where its first page is, and `ticks` is a batch's length.
+pub type Batches { file: read io.File, pub readonly offset: Size, ticks: Size where it > 0 }
   claim @ticks % page_ticks == 0
 
 // Returns none if the trace should be read in order. That includes one whose size is wrong, so that
 // there's one place that finds such damage.
-pub fn Batches.of(head: Header, offset: Size, file_size: Size?, batch_bytes: Size) -> Batches? {
+pub fn Batches.of(
+  file: io.File,
+  head: Header,
+  offset: Size,
+  file_size: Size?,
+  batch_bytes: Size,
+) -> Batches? {
+  from file
   claim if result is some(batches) {
     batches.offset == offset
       and file_size is some(size)
@@ -33,7 +40,7 @@ pub fn Batches.of(head: Header, offset: Size, file_size: Size?, batch_bytes: Siz
   if (try file_size) - offset != (try head.length.checked_mul(count)) { return none }
 
   ticks = max(batch_bytes / (count * page_ticks), 1) * page_ticks
-  if head.length <= ticks { none } else { Batches { offset, ticks } }
+  if head.length <= ticks { none } else { Batches { file, offset, ticks } }
 }
 
 // The pages for the ticks `start..end`. `first_page` is where the file's pages begin.
@@ -67,7 +74,6 @@ Shelf<W: Owned, R: Owned> is Spares<W, R> {
 // used.
 pub fn Batches.fold<S: Owned, W: Copy + Owned, R: Copy + Owned, E: Copy>(
   self,
-  file: io.File,
   head: Header,
   take initial: S,
   blank_scratch: W,
@@ -83,7 +89,7 @@ pub fn Batches.fold<S: Owned, W: Copy + Owned, R: Copy + Owned, E: Copy>(
       initial,
       start => {
         end = min(start + @ticks, head.length)
-        batch = Batch { start, end, first_page: @offset, file, head }
+        batch = Batch { start, end, first_page: @offset, file: @file, head }
         var scratch = Spares<W, R>.take_scratch() else blank_scratch
         var result = Spares<W, R>.take_result() else blank_result
         work(batch, edit scratch, edit result)

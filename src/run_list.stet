@@ -16,9 +16,8 @@ pub fn print(take opened: Trace) {
   (head, silence) = (input.head, input.silence)
   var printer = Printer.new(head)
   io.with_stdout(add => add("component\tstart\tend\n"))
-  if (input.batches, input.file) is (some(batches), some(file)) {
+  if input.batches is some(batches) {
     printer = batches.fold(
-      file,
       head,
       printer,
       Desk.new(head),

@@ -18,7 +18,6 @@ pub type Trace {
   pub readonly part: Part,
   pub readonly batches: Batches?,
   input: io.Reader,
-  pub readonly file: read io.File?,
 }
   claim @input.end == system.no_limit
 
@@ -34,12 +33,15 @@ pub fn Trace.open(file: io.File?, silenced: [Text], bounds: Bounds, batch_bytes:
   var input = if file is some(opened) { opened.reader() } else { io.stdin() }
   head = in_order.read_header(edit input)
   Trace {
-    batches: Batches.of(head, input.position(), input.size(), batch_bytes),
+    batches: if file is some(opened) {
+      Batches.of(opened, head, input.position(), input.size(), batch_bytes)
+    } else {
+      none
+    },
     silence: Silence.of(head, silenced),
     part: Part.of(bounds, head.length),
     head,
     input,
-    file,
   }
 }
 
@@ -60,9 +62,8 @@ pub fn Trace.fold_pages<S: Owned, E: Copy>(
 ) -> S {
   part = copy @part
   var progress = Progress { state: initial }
-  if (@batches, @file) is (some(batches), some(file)) {
+  if @batches is some(batches) {
     progress = batches.fold(
-      file,
       @head,
       progress,
       Reading {},
