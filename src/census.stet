@@ -57,6 +57,9 @@ pub fn Census.new(settle: Size, component_count: Size, from: Size) -> Census {
   Census { holds: Holds.new(settle, component_count), from, holders: Members.new(component_count) }
 }
 
+// Returns how many ticks have been counted.
+pub fn Census.counted(self) -> Size { max(@holds.now - @from, 0) }
+
 // Returns how much of the trace's opening has been counted. It belongs to no group.
 pub fn Census.opening(self) -> Size { max(min(@holds.settle, @holds.now) - @from, 0) }
 

@@ -8,15 +8,13 @@ import ./trace { Trace }
 // Reads the whole trace and prints nothing, since it may still be refused.
 pub fn count(take opened: Trace) -> (Census, Header) {
   var input = opened
-  (head, silence, part) = (input.head, input.silence, input.part)
+  head = input.head
   census = input.fold_pages(
-    Census.new(head.settle, head.components.size, part.from),
-    (edit so_far, recorded) => silence.apply(recorded, page => so_far.advance(page)),
-    (edit _) => {},
+    Census.new(head.settle, head.components.size, input.part.from),
+    (edit so_far, page) => so_far.advance(page),
+    counted: so_far => so_far.counted(),
   )
 
-  // Checked on every run, because only tests show that the pages cover the part.
-  if census.holds.now != part.to { panic("the pages don't end where the part does") }
   (census, head)
 }
 

@@ -2,25 +2,37 @@
 // tabs between the columns. Times are in milliseconds, and an end is the first one after the spell.
 import io
 import ./header { Header }
-import ./sweep { Spell }
+import ./sweep { Spell, Sweep }
 import ./trace { Trace }
 
 pub fn print_spells(take opened: Trace) {
   var input = opened
   head = input.head
   io.with_stdout(add => add("start\tend\tbusy\tsettling\tstarted_by\tprolonged_by\tregained\n"))
-  _ = input.fold_spells(
-    "",
-    (edit lines, spell) => {
-      add_spell(edit lines, spell, head)
-      if lines.size >= print_size { print_lines(edit lines) }
-    },
-    print_lines,
-    (edit _, _) => {},
+  listing = input.fold_pages(
+    Listing { sweep: Sweep.new(head.settle, head.components.size, input.part.from) },
+    (edit so_far, page) => so_far.sweep.advance(
+      page,
+      spell => list_spell(edit so_far.lines, spell, head),
+    ),
+    counted: so_far => so_far.sweep.counted(),
+    caught_up: (edit so_far) => print_lines(edit so_far.lines),
   )
+
+  var lines = listing.lines
+  _ = listing.sweep.finish(spell => list_spell(edit lines, spell, head))
+  print_lines(edit lines)
 }
 
+// `lines` are yet to be printed.
+data Listing { sweep: Sweep, lines: Text = "" }
+
 const print_size = 32 * 1024
+
+fn list_spell(edit lines: Text, spell: Spell, head: Header) {
+  add_spell(edit lines, spell, head)
+  if lines.size >= print_size { print_lines(edit lines) }
+}
 
 fn print_lines(edit lines: Text) {
   if lines.is_empty() { return }

@@ -33,6 +33,8 @@ pub fn Part.of(bounds: Bounds, length: Size) -> Part {
   Part { from, to, is_picked }
 }
 
+pub fn Part.length(self) -> Size { @to - @from }
+
 // Takes the page that begins at `start`, and calls `visit` with what it has before the part's end.
 // If the part begins inside it, that's passed as two pages, the first of which is before the part.
 pub inline fn Part.cut<E>(self, page: Page, start: Size, visit: fn(Page) fails E) {

@@ -8,41 +8,50 @@ import ./trace { Trace }
 
 const spells_shown = 10
 
-// A pipe can't be read twice, so if components are silenced, `recorded` follows the night that
-// still has them at the same time.
-data Findings { longest: List<Spell> = [], recorded: Sweep? }
+// What a report is made from. If components are silenced, `recorded` is the night that still has
+// them.
+data Findings { summary: Summary, longest: List<Spell>, recorded: Summary? }
+
+// Findings that are under way. A pipe can't be read twice, so both nights are followed at once.
+data Survey { sweep: Sweep, longest: List<Spell> = [], recorded: Sweep? }
+
+fn Findings.of(edit input: Trace) -> Findings {
+  claim if succeeds {
+    result.summary.times.total() == input.part.to - input.part.from
+  }
+
+  blank = Sweep.new(input.head.settle, input.head.components.size, input.part.from)
+  is_silenced = not input.silence.components.is_empty()
+  survey = input.fold_with_recorded(
+    Survey { recorded: if is_silenced { blank } else { none }, sweep: blank },
+    (edit so_far, page, recorded) => {
+      so_far.sweep.advance(page, spell => keep_if_long(edit so_far.longest, spell))
+      if edit so_far.recorded is some(night) {
+        night.advance(recorded, _ => {})
+      }
+    },
+    counted: so_far => so_far.sweep.counted(),
+  )
+
+  var longest = survey.longest
+  summary = survey.sweep.finish(spell => keep_if_long(edit longest, spell))
+  Findings { summary, longest, recorded: survey.recorded.map(night => night.finish(_ => {})) }
+}
 
 // Reads the whole trace first, so a damaged one gives no report.
 pub fn of_trace(take opened: Trace) -> Text {
   var input = opened
-  (head, silence, part) = (input.head, input.silence, input.part)
-  is_silenced = not silence.components.is_empty()
-  (Findings { longest, recorded }, summary) = input.fold_spells(
-    Findings {
-      recorded: if is_silenced {
-        Sweep.new(head.settle, head.components.size, part.from)
-      } else {
-        none
-      },
-    },
-    (edit found, spell) => keep_if_long(edit found.longest, spell),
-    (edit _) => {},
-    (edit found, page) => if edit found.recorded is some(night) {
-      night.advance(page, _ => {})
-    },
-  )
+  Findings { summary, longest, recorded } = Findings.of(edit input)
+  (head, part) = (input.head, input.part)
 
   var title =
     "A trace of {clock(head.length)}, with a settling period of {head.settle.with_commas()} ms\n"
   if part.is_picked { title.add("From {clock(part.from)} to {clock(part.to)}\n") }
-
-  if recorded is some(night) {
-    title.add(silence_line(head, silence, summary, night.finish(_ => {})))
-  }
+  if recorded is some(night) { title.add(silence_line(head, input.silence, summary, night)) }
 
   sections = [
     title,
-    times_section(part.to - part.from, summary),
+    times_section(part.length(), summary),
     components_section(head, summary),
     spells_section(head, summary.spells, longest),
   ]

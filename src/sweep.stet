@@ -76,6 +76,9 @@ pub fn Sweep.new(settle: Size, component_count: Size, from: Size) -> Sweep {
   }
 }
 
+// Returns how many ticks have been counted.
+pub fn Sweep.counted(self) -> Size { max(@timer.now - @from, 0) }
+
 // Moves past the next page, and calls `ended` with each spell that ends in it.
 pub fn Sweep.advance<E>(edit self, page: Page, ended: fn(Spell) fails E) {
   require @is_between_pages()

@@ -8,7 +8,6 @@ import ./header { Header }
 import ./in_order
 import ./page { Page }
 import ./silence { Silence }
-import ./sweep { Spell, Summary, Sweep }
 
 // An open trace, whose header has been read. If it has `batches`, its pages can be read from those.
 // Pages are read as they were recorded, so `silence` has to be applied to each.
@@ -50,17 +49,32 @@ pub fn Trace.each_page<E>(edit self, visit: fn(Page) fails E) {
   in_order.each_page(edit @input, @head, visit)
 }
 
-// Reads all the pages, on all cores if it can, and calls `visit` with each in order, as `part`
-// cuts them. Those after the part are still read, since they may be damaged. It calls `caught_up`
-// before it may have to wait for more of the trace. Those calls come one at a time, but on any
-// core.
+// Reads all the pages, and calls `visit` with each in order, silenced and as the part cuts them.
+// Those after the part are still read, since they may be damaged. `counted` says how many ticks a
+// state has counted. `caught_up` is called whenever the next page may have to be waited for. The
+// calls come one at a time, but on any core.
 pub fn Trace.fold_pages<S: Owned, E: Copy>(
   edit self,
   take initial: S,
   visit: concurrent fn(edit S, Page) fails E,
-  caught_up: concurrent fn(edit S) fails E,
+  counted: fn(S) -> Size,
+  caught_up: concurrent fn(edit S) fails E = carry_on,
 ) -> S {
-  part = copy @part
+  claim if succeeds { counted(result) == @part.length() }
+
+  @fold_with_recorded(initial, (edit state, page, _) => visit(edit state, page), counted, caught_up)
+}
+
+// Like `fold_pages`, but `visit` gets each page twice: silenced, and then as it was recorded.
+pub fn Trace.fold_with_recorded<S: Owned, E: Copy>(
+  edit self,
+  take initial: S,
+  visit: concurrent fn(edit S, Page, Page) fails E,
+  counted: fn(S) -> Size,
+  caught_up: concurrent fn(edit S) fails E = carry_on,
+) -> S {
+  claim if succeeds { counted(result) == @part.length() }
+
   var progress = Progress { state: initial }
   if @batches is some(batches) {
     progress = batches.fold(
@@ -70,54 +84,40 @@ pub fn Trace.fold_pages<S: Owned, E: Copy>(
       List<Page>(),
       (batch, edit reading, edit pages) => batch.read_pages(edit reading, edit pages),
       (edit so_far, pages) => {
-        for page in pages { so_far.add(page, part, visit) }
+        for page in pages { so_far.add(page, @part, @silence, visit) }
         caught_up(edit so_far.state)
       },
     )
   } else {
-    @each_page(page => {
-      progress.add(page, part, visit)
+    in_order.each_page(edit @input, @head, page => {
+      progress.add(page, @part, @silence, visit)
       caught_up(edit progress.state)
     })
   }
 
-  // Checked on every run, because only tests show that the pages cover the trace.
+  // These are checked on every run, because only tests show that the pages cover the trace and the
+  // part.
   if progress.start != @head.length { panic("the pages don't add up to the trace's length") }
+  if counted(progress.state) != @part.length() { panic("the pages don't end where the part does") }
   progress.state
 }
+
+// The `caught_up` of a command that prints nothing until it has read the whole trace.
+pub fn carry_on<S>(edit _state: S) {}
 
 // A fold's state, and the tick at which the next page starts.
 data Progress<S> { state: S, start: Size = 0 }
 
-inline fn Progress.add<S, E>(edit self, page: Page, part: Part, visit: fn(edit S, Page) fails E) {
-  part.cut(page, @start, piece => visit(edit @state, piece))
-  @start += page.length
-}
-
-// Like `fold_pages`, but calls `visit` with each spell of the silenced part. `visit_recorded` gets
-// each page before it's silenced.
-pub fn Trace.fold_spells<S: Owned, E: Copy>(
+inline fn Progress.add<S, E>(
   edit self,
-  take initial: S,
-  visit: concurrent fn(edit S, Spell) fails E,
-  caught_up: concurrent fn(edit S) fails E,
-  visit_recorded: concurrent fn(edit S, Page) fails E,
-) -> (S, Summary) {
-  claim if succeeds { result.1.times.total() == @part.to - @part.from }
+  page: Page,
+  part: Part,
+  silence: Silence,
+  visit: fn(edit S, Page, Page) fails E,
+) {
+  part.cut(page, @start, recorded => {
+    silence.apply(recorded, silenced => visit(edit @state, silenced, recorded))
+  })
 
-  silence = copy @silence
-  var (sweep, state) = @fold_pages(
-    (Sweep.new(@head.settle, @head.components.size, @part.from), initial),
-    (edit both, recorded) => {
-      visit_recorded(edit both.1, recorded)
-      silence.apply(recorded, page => both.0.advance(page, spell => visit(edit both.1, spell)))
-    },
-    (edit both) => caught_up(edit both.1),
-  )
-
-  // Checked on every run, because only tests show that the pages cover the part.
-  if sweep.timer.now != @part.to { panic("the pages don't end where the part does") }
-  summary = sweep.finish(spell => visit(edit state, spell))
-  caught_up(edit state)
-  (state, summary)
+  @start += page.length
 }
