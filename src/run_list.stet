@@ -2,34 +2,26 @@
 // drafts the lines of its own batches.
 import io
 import cpu/simd512
-import ./batches { Batch, Reading }
+import ./batches { Reading }
 import ./header { Header }
 import ./page { Page }
 import ./run_lines { RunLines, Sheet }
 import ./run_order { Sorter }
 import ./runs { Carry, Run }
-import ./silence { Silence }
-import ./trace { Trace }
+import ./trace { SilencedBatch, Trace }
 
 pub fn print(take opened: Trace) {
   var input = opened
-  (head, silence) = (input.head, input.silence)
-  var printer = Printer.new(head)
+  head = input.head
   io.with_stdout(add => add("component\tstart\tend\n"))
-  if input.batches is some(batches) {
-    printer = batches.fold(
-      head,
-      printer,
-      Desk.new(head),
-      Draft.new(head),
-      (batch, edit desk, edit draft) => draft.write(batch, head, silence, edit desk),
-      (edit state, draft) => io.with_stdout(add => state.add_draft(draft, head, add)),
-    )
-  } else {
-    input.each_page(recorded => silence.apply(recorded, page => {
-      io.with_stdout(add => printer.add_page(page, head, add))
-    }))
-  }
+  var printer = input.fold_drafts(
+    Printer.new(head),
+    Desk.new(head),
+    Draft.new(head),
+    write: (batch, edit desk, edit draft) => draft.write(batch, head, edit desk),
+    add_draft: (edit so_far, draft) => io.with_stdout(add => so_far.add_draft(draft, head, add)),
+    add_page: (edit so_far, page) => io.with_stdout(add => so_far.add_page(page, head, add)),
+  )
 
   io.with_stdout(add => printer.finish(head, add))
 }
@@ -94,13 +86,13 @@ fn Draft.new(head: Header) -> Draft {
   Draft { sheet: Sheet.new(leaves_gaps: true), carry: Carry.new(head.components.size), rest: [] }
 }
 
-fn Draft.write(edit self, batch: Batch, head: Header, silence: Silence, edit desk: Desk) {
+fn Draft.write(edit self, batch: SilencedBatch, head: Header, edit desk: Desk) {
   @sheet.clear()
-  @carry.restart(batch.start)
+  @carry.restart(batch.start())
   @rest.clear()
 
   var lines_left = batch.size() / longest_line(head) - head.components.size
-  batch.each_page(edit desk.reading, (edit recorded) => silence.apply(recorded, page => {
+  batch.each_page(edit desk.reading, page => {
     lines_left -= count_starts(page)
     if lines_left < 0 {
       @rest.push(page)
@@ -109,7 +101,7 @@ fn Draft.write(edit self, batch: Batch, head: Header, silence: Silence, edit des
         desk.lines.add(ended, head, edit @sheet, (edit _) => {})
       })
     }
-  }))
+  })
 }
 
 fn longest_line(head: Header) -> Int {

@@ -2,20 +2,20 @@
 // A file is read on all cores, and anything else in order.
 import io
 import system
-import ./batches { Batches, Reading }
+import ./batches { Batch, Batches, Reading }
 import ./part { Bounds, Part }
 import ./header { Header }
 import ./in_order
 import ./page { Page }
 import ./silence { Silence }
 
-// An open trace, whose header has been read. If it has `batches`, its pages can be read from those.
-// Pages are read as they were recorded, so `silence` has to be applied to each.
+// An open trace, whose header has been read. Its pages only come out through the folds below, which
+// silence them. They're read on all cores if it has `batches`, and otherwise from `input`.
 pub type Trace {
   pub readonly head: Header,
   pub readonly silence: Silence,
   pub readonly part: Part,
-  pub readonly batches: Batches?,
+  batches: Batches?,
   input: io.Reader,
 }
   claim @input.end == system.no_limit
@@ -42,11 +42,6 @@ pub fn Trace.open(file: io.File?, silenced: [Text], bounds: Bounds, batch_bytes:
     head,
     input,
   }
-}
-
-// Reads all the pages in order, and calls `visit` with each.
-pub fn Trace.each_page<E>(edit self, visit: fn(Page) fails E) {
-  in_order.each_page(edit @input, @head, visit)
 }
 
 // Reads all the pages, and calls `visit` with each in order, silenced and as the part cuts them.
@@ -120,4 +115,50 @@ inline fn Progress.add<S, E>(
   })
 
   @start += page.length
+}
+
+// For work that's worth doing on all cores too. `write` makes a draft from each batch, as `work`
+// does in `Batches.fold`, and `add_draft` gets those in order. If the trace has no batches,
+// `add_page` gets each page instead. Pages are silenced, but aren't cut, so no part may have been
+// picked.
+pub fn Trace.fold_drafts<S: Owned, W: Copy + Owned, D: Copy + Owned, E: Copy>(
+  edit self,
+  take initial: S,
+  blank_scratch: W,
+  blank_draft: D,
+  write: concurrent fn(SilencedBatch, edit W, edit D) fails E | io.Error,
+  add_draft: concurrent fn(edit S, D) fails E | io.Error,
+  add_page: fn(edit S, Page) fails E | io.Error,
+) -> S {
+  require not @part.is_picked
+
+  if @batches is some(batches) {
+    return batches.fold(
+      @head,
+      initial,
+      blank_scratch,
+      blank_draft,
+      (batch, edit scratch, edit draft) => {
+        write(SilencedBatch { batch, silence: @silence }, edit scratch, edit draft)
+      },
+      add_draft,
+    )
+  }
+
+  var state = initial
+  in_order.each_page(edit @input, @head, recorded => {
+    @silence.apply(recorded, page => add_page(edit state, page))
+  })
+
+  state
+}
+
+pub type SilencedBatch { batch: read Batch, silence: read Silence }
+
+pub fn SilencedBatch.start(self) -> Size { @batch.start }
+
+pub fn SilencedBatch.size(self) -> Size { @batch.size() }
+
+pub fn SilencedBatch.each_page<E>(self, edit reading: Reading, visit: fn(Page) fails E) {
+  @batch.each_page(edit reading, (edit recorded) => @silence.apply(recorded, visit))
 }
