@@ -2,6 +2,7 @@
 import io
 import ./census { Census }
 import ./header { Header }
+import ./name_list
 import ./ranking { Ranking }
 import ./trace { Trace }
 
@@ -23,8 +24,8 @@ pub fn print(census: Census, head: Header, top: Size) {
   io.with_stdout(add => {
     add("held\tregained\tcomponents\n")
     for row in ranked.listed {
-      names = row.group.members.list().map(component => head.components[component].name)
-      add("{row.group.held}\t{row.regained}\t{names.join(",")}\n")
+      names = name_list.of(head, row.group.members.list())
+      add("{row.group.held}\t{row.regained}\t{names}\n")
     }
 
     if ranked.more > 0 { add("{ranked.more_held}\t-\t({ranked.more} more)\n") }

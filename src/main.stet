@@ -5,13 +5,13 @@ import io
 import ./batches
 import ./damage
 import ./group_list
-import ./listing
 import ./part { Bounds, Time }
 import ./phone
 import ./report
 import ./run_list
 import ./silence
 import ./source
+import ./spell_list
 import ./trace { Trace }
 
 // Finds what kept a phone from deep sleep. A TRACE of - is standard input.
@@ -91,7 +91,7 @@ fn run(command: Command, batch_bytes: Size) {
       io.with_stdout(add => add(text))
     }
     :spells(file, options) =>
-      with_trace(file.path(), options.silence, Bounds {}, batch_bytes, listing.print_spells)
+      with_trace(file.path(), options.silence, Bounds {}, batch_bytes, spell_list.print)
     :runs(file, options) =>
       with_trace(file.path(), options.silence, Bounds {}, batch_bytes, run_list.print)
     :groups(file, options) => {

@@ -1,7 +1,7 @@
 // The report for people: where the night went, each component's share, and the longest spells.
 import unicode
 import ./header { Header }
-import ./listing
+import ./name_list
 import ./silence { Silence }
 import ./sweep { Spell, Summary, Sweep }
 import ./trace { Trace }
@@ -70,7 +70,7 @@ fn keep_if_long(edit longest: List<Spell>, spell: Spell) {
 }
 
 fn silence_line(head: Header, silence: Silence, silenced: Summary, recorded: Summary) -> Text {
-  names = silence.components.map(component => head.components[component].name).join(",")
+  names = name_list.of(head, silence.components.keys())
   "Silencing {names} regains {clock(silenced.times.asleep - recorded.times.asleep)}\n"
 }
 
@@ -115,8 +115,8 @@ fn spells_section(head: Header, count: Size, longest: [Spell]) -> Text {
   var rows: List<List<Text>> = [["at", "length", "started by", "prolonged by"]]
   for spell in longest {
     var starters = "", prolongers = ""
-    listing.add_names(edit starters, spell, head, share => share.started)
-    listing.add_names(edit prolongers, spell, head, share => share.prolonged)
+    name_list.add_chosen(edit starters, head, spell.shares, share => share.started)
+    name_list.add_chosen(edit prolongers, head, spell.shares, share => share.prolonged)
     rows.push([clock(spell.start), clock(spell.length()), starters, prolongers])
   }
 

@@ -2,10 +2,11 @@
 // tabs between the columns. Times are in milliseconds, and an end is the first one after the spell.
 import io
 import ./header { Header }
+import ./name_list
 import ./sweep { Spell, Sweep }
 import ./trace { Trace }
 
-pub fn print_spells(take opened: Trace) {
+pub fn print(take opened: Trace) {
   var input = opened
   head = input.head
   io.with_stdout(add => add("start\tend\tbusy\tsettling\tstarted_by\tprolonged_by\tregained\n"))
@@ -42,13 +43,13 @@ fn print_lines(edit lines: Text) {
 
 fn add_spell(edit line: Text, spell: Spell, head: Header) {
   line.add("{spell.start}\t{spell.end()}\t{spell.busy}\t{spell.settling}\t")
-  add_names(edit line, spell, head, share => share.started)
+  name_list.add_chosen(edit line, head, spell.shares, share => share.started)
   line.push('\t')
-  add_names(edit line, spell, head, share => share.prolonged)
+  name_list.add_chosen(edit line, head, spell.shares, share => share.prolonged)
   line.push('\t')
-  add_list(
+  name_list.add_entries(
     edit line,
-    spell,
+    spell.shares,
     share => share.regained > 0,
     (edit text, component) => {
       text.add("{head.components[component].name}={spell.shares[component].regained}")
@@ -56,27 +57,4 @@ fn add_spell(edit line: Text, spell: Spell, head: Header) {
   )
 
   line.push('\n')
-}
-
-// Adds the names of the chosen components, with commas between them, or "-" if there are none.
-pub fn add_names(edit line: Text, spell: Spell, head: Header, is_chosen: fn(sweep.Share) -> Bool) {
-  add_list(edit line, spell, is_chosen, (edit text, component) => {
-    text.add(head.components[component].name)
-  })
-}
-
-fn add_list(
-  edit line: Text,
-  spell: Spell,
-  is_chosen: fn(sweep.Share) -> Bool,
-  add_item: fn(edit Text, Size),
-) {
-  size_before = line.size
-  for component, share in spell.shares {
-    if not is_chosen(share) { continue }
-    if line.size > size_before { line.push(',') }
-    add_item(edit line, component)
-  }
-
-  if line.size == size_before { line.push('-') }
 }
