@@ -5,11 +5,11 @@ import io
 import ./batches
 import ./damage
 import ./group_list
-import ./part { Bounds, Time }
+import ./part { Bounds }
 import ./phone
 import ./report
 import ./run_list
-import ./silence
+import ./silence { Silencing }
 import ./source
 import ./spell_list
 import ./trace { Trace }
@@ -19,31 +19,19 @@ import ./trace { Trace }
 // With --from TIME or --to TIME, report and groups count just that part of it.
 // A TIME is from the trace's start, in whole milliseconds, H:MM:SS or H:MM:SS.mmm.
 type Command =
-  | report(trace: cli.FileOrDash, Report)  // sum up the lost sleep, and who's responsible
+  // sum up the lost sleep, and who's responsible
+  | report(trace: cli.FileOrDash, Bounds, Silencing)
   | spells(trace: cli.FileOrDash, Silencing)  // list every waking spell
-  | runs(trace: cli.FileOrDash, Silencing)  // list every run of busy states
-  | groups(trace: cli.FileOrDash, Groups)  // list the components that lose sleep together
+  | runs(trace: cli.FileOrDash, Silencing)    // list every run of busy states
+  // list the components that lose sleep together
+  | groups(trace: cli.FileOrDash, Groups, Bounds, Silencing)
   | invent(Invent)  // write a trace of an invented phone to standard output
 
-data Silencing {
-  silence: List<Names>,  // answer as if these components, joined by commas, had stayed quiet
-}
-
-data Report {
-  from: Time?,           // count from this time, and not from the trace's start
-  to: Time?,             // count up to this time, and not to the trace's end
-  silence: List<Names>,  // answer as if these components, joined by commas, had stayed quiet
-}
-
 data Groups {
-  top: Top = 20,         // how many groups to list
-  from: Time?,           // count from this time, and not from the trace's start
-  to: Time?,             // count up to this time, and not to the trace's end
-  silence: List<Names>,  // answer as if these components, joined by commas, had stayed quiet
+  top: Top = 20,  // how many groups to list
 }
 
 type Top = Int where 1 <= it <= 10_000
-type Names = Text where not it.split(',').any(name => name.is_empty()), "has an empty name"
 
 data Invent {
   minutes: u32 = 480,  // how long to record
@@ -51,27 +39,18 @@ data Invent {
 }
 
 Command is cli.Cli
-Silencing is cli.Cli { silence as "--silence NAMES" }
-
-Report is cli.Cli {
-  from as "--from TIME", to as "--to TIME", silence as "--silence NAMES"
-}
-
-Groups is cli.Cli {
-  top as "--top N", from as "--from TIME", to as "--to TIME", silence as "--silence NAMES"
-}
-
+Groups is cli.Cli { top as "--top N" }
 Invent is cli.Cli
 
 // Every command reads its trace through this, so none succeeds if the file changes meanwhile.
 fn with_trace<T: Owned, E>(
   path: Path?,
-  silenced: [Names],
+  silencing: Silencing,
   bounds: Bounds,
   batch_bytes: Size,
   read_all: fn(take Trace) -> T fails E,
 ) -> T {
-  names = silenced.flat_map(joined => joined.split(',').map(name => "{name}"))
+  names = silencing.names()
   source.read_unchanged(path, file => read_all(Trace.open(file, names, bounds, batch_bytes)))
 }
 
@@ -85,20 +64,17 @@ fn run(command: Command, batch_bytes: Size) {
   ]
 
   match command {
-    :report(file, options) => {
-      bounds = Bounds { from: options.from, to: options.to }
-      text = with_trace(file.path(), options.silence, bounds, batch_bytes, report.of_trace)
+    :report(file, bounds, silencing) => {
+      text = with_trace(file.path(), silencing, bounds, batch_bytes, report.of_trace)
       io.with_stdout(add => add(text))
     }
-    :spells(file, options) =>
-      with_trace(file.path(), options.silence, Bounds {}, batch_bytes, spell_list.print)
-    :runs(file, options) =>
-      with_trace(file.path(), options.silence, Bounds {}, batch_bytes, run_list.print)
-    :groups(file, options) => {
-      bounds = Bounds { from: options.from, to: options.to }
-      (census, head) =
-        with_trace(file.path(), options.silence, bounds, batch_bytes, group_list.count)
-      group_list.print(census, head, options.top)
+    :spells(file, silencing) =>
+      with_trace(file.path(), silencing, Bounds {}, batch_bytes, spell_list.print)
+    :runs(file, silencing) =>
+      with_trace(file.path(), silencing, Bounds {}, batch_bytes, run_list.print)
+    :groups(file, groups, bounds, silencing) => {
+      (census, head) = with_trace(file.path(), silencing, bounds, batch_bytes, group_list.count)
+      group_list.print(census, head, groups.top)
     }
     :invent(night) =>
       io.with_stdout(add => phone.record(Int(night.minutes) * 60_000, night.seed, add))

@@ -1,8 +1,14 @@
 // The part of a trace that's picked with --from and --to.
+import cli
 import ./page { Page }
 
-// What the command line asks for.
-pub data Bounds { from: Time? = none, to: Time? = none }
+// What the command line asks for. The fields' comments are its help.
+pub data Bounds {
+  from: Time? = none,  // count from this time, and not from the trace's start
+  to: Time? = none,    // count up to this time, and not to the trace's end
+}
+
+pub Bounds is cli.Cli { from as "--from TIME", to as "--to TIME" }
 
 // The ticks `from..to`. If neither bound was given, that's the whole trace, which may be empty.
 pub data Part { from: Size, to: Size, is_picked: Bool } where from <= to

@@ -1,6 +1,20 @@
 // Makes a trace's pages look as if some components had been quiet throughout.
+import cli
 import ./header { Header }
 import ./page { Page }
+
+// What the command line asks for. The field's comment is its help.
+pub type Silencing {
+  silence: List<Names>,  // answer as if these components, joined by commas, had stayed quiet
+}
+
+type Names = Text where not it.split(',').any(name => name.is_empty()), "has an empty name"
+
+pub Silencing is cli.Cli { silence as "--silence NAMES" }
+
+pub fn Silencing.names(self) -> List<Text> {
+  @silence.flat_map(joined => joined.split(',').map(name => "{name}"))
+}
 
 pub data UnknownName { name: Text }
 
