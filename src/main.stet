@@ -12,7 +12,7 @@ import ./run_list
 import ./silence { Silencing }
 import ./source
 import ./spell_list
-import ./trace { Trace }
+import ./trace { Request }
 
 // Finds what kept a phone from deep sleep. A TRACE of - is standard input.
 // With --silence NAMES, a TRACE is read as if those components had stayed quiet.
@@ -21,11 +21,14 @@ import ./trace { Trace }
 type Command =
   // sum up the lost sleep, and who's responsible
   | report(trace: cli.FileOrDash, Bounds, Silencing)
-  | spells(trace: cli.FileOrDash, Silencing)  // list every waking spell
-  | runs(trace: cli.FileOrDash, Silencing)    // list every run of busy states
+  // list every waking spell
+  | spells(trace: cli.FileOrDash, Silencing)
+  // list every run of busy states
+  | runs(trace: cli.FileOrDash, Silencing)
   // list the components that lose sleep together
   | groups(trace: cli.FileOrDash, Groups, Bounds, Silencing)
-  | invent(Invent)  // write a trace of an invented phone to standard output
+  // write a trace of an invented phone to standard output
+  | invent(Invent)
 
 data Groups {
   top: Top = 20,  // how many groups to list
@@ -42,18 +45,6 @@ Command is cli.Cli
 Groups is cli.Cli { top as "--top N" }
 Invent is cli.Cli
 
-// Every command reads its trace through this, so none succeeds if the file changes meanwhile.
-fn with_trace<T: Owned, E>(
-  path: Path?,
-  silencing: Silencing,
-  bounds: Bounds,
-  batch_bytes: Size,
-  read_all: fn(take Trace) -> T fails E,
-) -> T {
-  names = silencing.names()
-  source.read_unchanged(path, file => read_all(Trace.open(file, names, bounds, batch_bytes)))
-}
-
 fn run(command: Command, batch_bytes: Size) {
   // Rule 9: a file is only opened by the function that checks it afterwards.
   claim never uses files except [
@@ -64,18 +55,13 @@ fn run(command: Command, batch_bytes: Size) {
   ]
 
   match command {
-    :report(file, bounds, silencing) => {
-      text = with_trace(file.path(), silencing, bounds, batch_bytes, report.of_trace)
-      io.with_stdout(add => add(text))
-    }
+    :report(file, bounds, silencing) =>
+      report.print(Request { path: file.path(), silencing, bounds, batch_bytes })
     :spells(file, silencing) =>
-      with_trace(file.path(), silencing, Bounds {}, batch_bytes, spell_list.print)
-    :runs(file, silencing) =>
-      with_trace(file.path(), silencing, Bounds {}, batch_bytes, run_list.print)
-    :groups(file, groups, bounds, silencing) => {
-      (census, head) = with_trace(file.path(), silencing, bounds, batch_bytes, group_list.count)
-      group_list.print(census, head, groups.top)
-    }
+      spell_list.print(Request { path: file.path(), silencing, batch_bytes })
+    :runs(file, silencing) => run_list.print(Request { path: file.path(), silencing, batch_bytes })
+    :groups(file, groups, bounds, silencing) =>
+      group_list.print(Request { path: file.path(), silencing, bounds, batch_bytes }, groups.top)
     :invent(night) =>
       io.with_stdout(add => phone.record(Int(night.minutes) * 60_000, night.seed, add))
   }

@@ -1,12 +1,38 @@
 // The report for people: where the night went, each component's share, and the longest spells.
+import io
 import unicode
 import ./header { Header }
 import ./name_list
 import ./silence { Silence }
 import ./sweep { Spell, Summary, Sweep }
-import ./trace { Trace }
+import ./trace { Request, Trace }
 
 const spells_shown = 10
+
+// Reads the whole trace first, so one that's refused gives no report.
+pub fn print(request: Request) {
+  text = request.read(text_of)
+  io.with_stdout(add => add(text))
+}
+
+fn text_of(edit input: Trace) -> Text {
+  Findings { summary, longest, recorded } = Findings.of(edit input)
+  (head, part) = (input.head, input.part)
+
+  var title =
+    "A trace of {clock(head.length)}, with a settling period of {head.settle.with_commas()} ms\n"
+  if part.is_picked { title.add("From {clock(part.from)} to {clock(part.to)}\n") }
+  if recorded is some(night) { title.add(silence_line(head, input.silence, summary, night)) }
+
+  sections = [
+    title,
+    times_section(part.length(), summary),
+    components_section(head, summary),
+    spells_section(head, summary.spells, longest),
+  ]
+
+  sections.join("\n")
+}
 
 // What a report is made from. If components are silenced, `recorded` is the night that still has
 // them.
@@ -16,9 +42,7 @@ data Findings { summary: Summary, longest: List<Spell>, recorded: Summary? }
 data Survey { sweep: Sweep, longest: List<Spell> = [], recorded: Sweep? }
 
 fn Findings.of(edit input: Trace) -> Findings {
-  claim if succeeds {
-    result.summary.times.total() == input.part.to - input.part.from
-  }
+  claim if succeeds { result.summary.times.total() == input.part.length() }
 
   blank = Sweep.new(input.head.settle, input.head.components.size, input.part.from)
   is_silenced = not input.silence.components.is_empty()
@@ -36,27 +60,6 @@ fn Findings.of(edit input: Trace) -> Findings {
   var longest = survey.longest
   summary = survey.sweep.finish(spell => keep_if_long(edit longest, spell))
   Findings { summary, longest, recorded: survey.recorded.map(night => night.finish(_ => {})) }
-}
-
-// Reads the whole trace first, so a damaged one gives no report.
-pub fn of_trace(take opened: Trace) -> Text {
-  var input = opened
-  Findings { summary, longest, recorded } = Findings.of(edit input)
-  (head, part) = (input.head, input.part)
-
-  var title =
-    "A trace of {clock(head.length)}, with a settling period of {head.settle.with_commas()} ms\n"
-  if part.is_picked { title.add("From {clock(part.from)} to {clock(part.to)}\n") }
-  if recorded is some(night) { title.add(silence_line(head, input.silence, summary, night)) }
-
-  sections = [
-    title,
-    times_section(part.length(), summary),
-    components_section(head, summary),
-    spells_section(head, summary.spells, longest),
-  ]
-
-  sections.join("\n")
 }
 
 // Keeps the longest spells first. Of two that are as long, the earlier comes first.

@@ -8,10 +8,11 @@ import ./page { Page }
 import ./run_lines { RunLines, Sheet }
 import ./run_order { Sorter }
 import ./runs { Carry, Run }
-import ./trace { SilencedBatch, Trace }
+import ./trace { Request, SilencedBatch, Trace }
 
-pub fn print(take opened: Trace) {
-  var input = opened
+pub fn print(request: Request) { request.read(print_as_read) }
+
+fn print_as_read(edit input: Trace) {
   head = input.head
   io.with_stdout(add => add("component\tstart\tend\n"))
   var printer = input.fold_drafts(

@@ -4,10 +4,11 @@ import io
 import ./header { Header }
 import ./name_list
 import ./sweep { Spell, Sweep }
-import ./trace { Trace }
+import ./trace { Request, Trace }
 
-pub fn print(take opened: Trace) {
-  var input = opened
+pub fn print(request: Request) { request.read(print_as_read) }
+
+fn print_as_read(edit input: Trace) {
   head = input.head
   io.with_stdout(add => add("start\tend\tbusy\tsettling\tstarted_by\tprolonged_by\tregained\n"))
   listing = input.fold_pages(

@@ -1,13 +1,32 @@
-// Reads a trace a few pages at a time, so that its length doesn't affect the memory that's needed.
-// A file is read on all cores, and anything else in order.
+// Opens a trace, and hands its pages to a command a few at a time, so that its length doesn't
+// affect the memory that's needed. batches.stet reads a file on all cores, and in_order.stet
+// anything else.
 import io
 import system
 import ./batches { Batch, Batches, Reading }
-import ./part { Bounds, Part }
 import ./header { Header }
 import ./in_order
 import ./page { Page }
-import ./silence { Silence }
+import ./part { Bounds, Part }
+import ./silence { Silence, Silencing }
+import ./source
+
+// Which trace to read, and how. With no `path`, it's standard input.
+pub data Request {
+  path: Path?,
+  silencing: Silencing,
+  bounds: Bounds = Bounds {},
+  batch_bytes: Size,
+}
+
+// Opens the trace for `read_all`. There's no other way to get one, so no command succeeds if the
+// file changes meanwhile.
+pub fn Request.read<T: Owned, E>(self, read_all: fn(edit Trace) -> T fails E) -> T {
+  source.read_unchanged(@path, file => {
+    var trace = Trace.open(file, self)
+    read_all(edit trace)
+  })
+}
 
 // An open trace, whose header has been read. Its pages only come out through the folds below, which
 // silence them. They're read on all cores if it has `batches`, and otherwise from `input`.
@@ -21,7 +40,7 @@ pub type Trace {
   claim @input.end == system.no_limit
 
 // Reads standard input if there's no file.
-pub fn Trace.open(file: io.File?, silenced: [Text], bounds: Bounds, batch_bytes: Size) -> Trace {
+fn Trace.open(file: io.File?, request: Request) -> Trace {
   // Rule 6: only a file of just the right size skips the checks of `in_order.each_page`.
   claim if succeeds and result.batches is some(batches) {
     batches.offset == result.input.position()
@@ -33,12 +52,12 @@ pub fn Trace.open(file: io.File?, silenced: [Text], bounds: Bounds, batch_bytes:
   head = in_order.read_header(edit input)
   Trace {
     batches: if file is some(opened) {
-      Batches.of(opened, head, input.position(), input.size(), batch_bytes)
+      Batches.of(opened, head, input.position(), input.size(), request.batch_bytes)
     } else {
       none
     },
-    silence: Silence.of(head, silenced),
-    part: Part.of(bounds, head.length),
+    silence: Silence.of(head, request.silencing.names()),
+    part: Part.of(request.bounds, head.length),
     head,
     input,
   }
