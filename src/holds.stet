@@ -104,7 +104,9 @@ pub simd fn Holds.advance(edit self, page: Page, word: Word, night: ProofOnly<Ti
       proof_only(end),
     )
     @masks[component] = held
-    changes |= states.edges(held, held <<% 63)
+
+    // The caller looks up the holders of each word's first tick anyway.
+    changes |= states.edges(held, states.no_edge_before(held))
   }
 
   @now += min(word_ticks, page.length - word * word_ticks)

@@ -7,7 +7,7 @@ import ./states { StateSet, word_ticks }
 pub const page_ticks = 4096
 pub const page_words = page_ticks / word_ticks
 
-// How many ticks a page holds. Only a trace's last page is short.
+// How many ticks a page holds. A short page is a trace's last, or a slice that was cut for a part.
 pub type PageLength = Int where 1 <= it <= page_ticks
 
 // A tick or a word, counted from the start of its page.

@@ -2,8 +2,8 @@
 import ./page { Lane, Page, PageLength, page_ticks, page_words }
 import ./plain { Night, Ticks }
 
-// A real trace's pages are whole. Short ones put many runs across their borders, and the others
-// across the borders of words.
+// Most real pages are whole. Short ones put many runs across their borders, and the others across
+// the borders of words.
 pub fn page_lengths(shortest: Ticks) -> [PageLength; 3] { [shortest, 62 + shortest, page_ticks] }
 
 // A page begins at the night's `from`.

@@ -122,7 +122,8 @@ inline fn put_time(edit line: [u8], at: Size, leading: Piece, in_block: Size) ->
   at + leading.size + 4
 }
 
-// Adds any run's line, and moves on to the block that it ends in.
+// Adds a run's line without the pieces, and moves on to the block that it ends in. If the sheet
+// leaves gaps and the run starts at 0, it just adds a gap.
 fn RunLines.add_plainly(edit self, run: Run, head: Header, edit sheet: Sheet) {
   if sheet.leaves_gaps and run.start == 0 {
     sheet.gaps.push(Gap { at: sheet.used, run })

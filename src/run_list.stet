@@ -92,6 +92,8 @@ fn Draft.write(edit self, batch: SilencedBatch, head: Header, edit desk: Desk) {
   @carry.restart(batch.start())
   @rest.clear()
 
+  // A line is counted where its run starts. But `restart` has given each component a run that
+  // starts in none of these pages, so a line is set aside for each of those.
   var lines_left = batch.size() / longest_line(head) - head.components.size
   batch.each_page(edit desk.reading, page => {
     lines_left -= count_starts(page)

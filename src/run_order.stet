@@ -203,7 +203,8 @@ inline fn list_edges(
   claim are_pairs(edges[..result.0], busy, max(from * word_ticks, 1), min(to * word_ticks, length))
   claim every end in ends_of(edges[..result.0]) { has_bit(result.1, end / word_ticks) }
 
-  first = if from == 0 { busy[0] <<% 63 } else { busy[from - 1] }
+  // An edge at the page's first tick depends on the page before, so it's left to the carry.
+  first = if from == 0 { states.no_edge_before(busy[0]) } else { busy[from - 1] }
   var bits = [u64(0); page_words]
   for word in 1..page_words {
     invariant every tick in word_ticks..word * word_ticks {

@@ -49,3 +49,7 @@ pub inline fn edges(marks: u64, before: u64) -> u64 {
 
   marks ^ ((marks <<% 1) | (before >> 63))
 }
+
+// Returns a `before` for `edges` with which the first tick is never an edge. Only the last tick of
+// `before` matters, and this makes it a copy of that first one.
+pub inline fn no_edge_before(marks: u64) -> u64 { marks <<% 63 }
