@@ -6,6 +6,7 @@ import cpu/simd512
 import ./holds { Holds }
 import ./members { Members }
 import ./page { Page }
+import ./proofs/counting
 import ./states { word_ticks }
 import ./timeline { Timeline }
 

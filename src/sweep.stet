@@ -3,6 +3,7 @@ part sweep_rules, proofs/blame, proofs/sweep, proofs/tally
 
 import cpu/simd512
 import ./page { Lane, Masks, Page, Tick, is_marked, page_ticks }
+import ./proofs/counting
 import ./runs { Carry }
 import ./stretches { Outline }
 import ./timeline { Timeline }

@@ -17,15 +17,6 @@ proof fn same_bits(mask: u64, first: Int, last: Int) {
   if first < last { same_bits(mask, first, last - 1) }
 }
 
-proof fn count_on(from: Int, start: Int, to: Int, are_counted: Bool, is_counted: fn(Int) -> Bool) {
-  require from <= start <= to and every tick in start..to { is_counted(tick) == are_counted }
-  decreases to - start
-  claim range_list(from, to).count(is_counted)
-    == range_list(from, start).count(is_counted) + if are_counted { to - start } else { 0 }
-
-  if start < to { count_on(from, start, to - 1, are_counted, is_counted) }
-}
-
 // After the opening, the phone is awake just if some component that isn't silenced holds the tick.
 proof fn awake_if_held(night: Timeline, settle: Int, tick: Int) {
   require tick >= settle
@@ -115,13 +106,13 @@ proof fn opening_adds_nothing(
 
   first = max(from, start)
   if to <= first { return }
-  count_on(from, first, to, true, tick => night.is_awake(settle, tick, none))
+  counting.count_span(first, to, first, to, tick => night.is_awake(settle, tick, none))
   prove every group: Members {
     night.held_by(settle, group, from, to) == night.held_by(settle, group, from, start)
       and night.regained_by(settle, group, from, to)
         == night.regained_by(settle, group, from, start)
   } by {
-    count_on(from, first, to, false, tick => night.belongs_to(settle, tick, group))
+    counting.count_span(first, to, to, to, tick => night.belongs_to(settle, tick, group))
   }
 }
 

@@ -54,7 +54,7 @@ proof fn places_are_ordered(ends: [Int], one: Int, other: Int) {
   }
 
   place_is_in_group(ends, one)
-  if ends[one] < ends[other] {} else if ends[one] == ends[other] and one < other {
+  if ends[one] == ends[other] and one < other {
     prove ending_at(ends, one, ends[one]) < ending_at(ends, other, ends[one])
   }
 }

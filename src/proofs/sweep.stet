@@ -71,17 +71,6 @@ spec fn credit_of(outcome: Outcome, component: Size) -> Int {
   }
 }
 
-proof fn count_span(from: Int, to: Int, first: Int, end: Int, is_counted: fn(Int) -> Bool) {
-  require from <= first <= end <= to
-  require every tick in from..to { is_counted(tick) == (first <= tick < end) }
-  decreases to - from
-  claim range_list(from, to).count(is_counted) == end - first
-
-  if from < to {
-    count_span(from, to - 1, min(first, to - 1), min(end, to - 1), is_counted)
-  }
-}
-
 proof fn outcome_times(
   outcome: Outcome,
   busy: Busy,
@@ -115,7 +104,7 @@ proof fn outcome_credit(
     == credit_of(outcome, component)
 
   if outcome.credit is some(credit) and credit.component == component {
-    count_span(start, start + outcome.awake, credit.start, credit.end, tick => {
+    counting.count_span(start, start + outcome.awake, credit.start, credit.end, tick => {
       night.is_awake(settle, tick, none) and not night.is_awake(settle, tick, component)
     })
   }
