@@ -9,7 +9,7 @@ import ./in_order
 import ./page { Page }
 import ./part { Bounds, Part }
 import ./silence { Silence, Silencing }
-import ./source
+import ./source { Changed }
 
 // Which trace to read, and how. With no `path`, it's standard input.
 pub data Request {
@@ -145,7 +145,7 @@ pub fn Trace.fold_drafts<S: Owned, W: Copy + Owned, D: Copy + Owned, E: Copy>(
   take initial: S,
   blank_scratch: W,
   blank_draft: D,
-  write: concurrent fn(SilencedBatch, edit W, edit D) fails E | io.Error,
+  write: concurrent fn(SilencedBatch, edit W, edit D) fails E | io.Error | Changed,
   add_draft: concurrent fn(edit S, D) fails E | io.Error,
   add_page: fn(edit S, Page) fails E | io.Error,
 ) -> S {
