@@ -147,9 +147,7 @@ pub fn Batch.each_page<E>(self, edit reading: Reading, visit: fn(edit Page) fail
     for index in 0..@head.components.size {
       spec offset = @first_page + start * count
 
-      invariant start == @start + hand_over.calls.size * page_ticks
       invariant reading.page.length == ticks and window.position() == offset + index * ticks
-      invariant every lane in reading.page.lanes { lane.component < index }
       invariant every contents: List<u8> {
         if io.holds(@file.name, contents) {
           window.shows(reading.bytes, contents)

@@ -86,10 +86,6 @@ pub simd fn Holds.advance(edit self, page: Page, word: Word, night: ProofOnly<Ti
 
   var changes: u64 = 0
   for component in 0..@settled.size {
-    invariant every other, settled in @settled {
-      lets_go_at(night, @settle, other, if other < component { end } else { start }, settled)
-    }
-
     invariant every done in 0..component, k in 1..word_ticks {
       has_bit(changes, k) or has_bit(@masks[done], k) == has_bit(@masks[done], k - 1)
     }

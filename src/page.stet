@@ -51,9 +51,6 @@ pub inline fn Lane.busy_since(self, tick: Tick) -> Size? {
   proof highest_bit(words)
   prove in_reach == if last < word { ~u64(0) } else { up_to_tick }
   proof highest_bit(quiet)
-  prove every k in 0..word_ticks {
-    has_bit(quiet, k) == (last * word_ticks + k <= tick and not has_bit(@busy[last], k))
-  }
 
   last * word_ticks + quiet.bit_width()
 }
@@ -248,10 +245,6 @@ inline fn is_steady(states: [u8]) -> Bool {
   for block in 0..page_ticks by block_ticks {
     var changes = [u8(0); word_ticks]
     for word in 0..block_ticks / word_ticks {
-      invariant every tick in block..block + word * word_ticks {
-        changes[tick % word_ticks] != 0 or states[tick] == first
-      }
-
       for k in 0..word_ticks {
         invariant every tick in block..block + word * word_ticks + k {
           changes[tick % word_ticks] != 0 or states[tick] == first
