@@ -42,7 +42,9 @@ data Findings { summary: Summary, longest: List<Spell>, recorded: Summary? }
 data Survey { sweep: Sweep, longest: List<Spell> = [], recorded: Sweep? }
 
 fn Findings.of(edit input: Trace) -> Findings {
-  claim if succeeds { result.summary.times.total() == input.part.length() }
+  claim if succeeds {
+    result.summary.times.total() == input.part.to - input.part.from
+  }
 
   blank = Sweep.new(input.head.settle, input.head.components.size, input.part.from)
   is_silenced = not input.silence.components.is_empty()
