@@ -31,7 +31,8 @@ data Listing { sweep: Sweep, lines: Text = "" }
 
 const print_size = 32 * 1024
 
-fn list_spell(edit lines: Text, spell: Spell, head: Header) {
+// Without `inline`, a night of short spells takes 2% more instructions.
+inline fn list_spell(edit lines: Text, spell: Spell, head: Header) {
   add_spell(edit lines, spell, head)
   if lines.size >= print_size { print_lines(edit lines) }
 }
