@@ -1,37 +1,109 @@
 # broken-sleep
 
-Finds the runs in a phone's power trace, and says which components cost it its deep sleep.
+broken-sleep finds out what kept a phone from deep sleep during a night, and how much sleep it would
+win back if a component stayed quiet. It's a command for battery engineers, who record a phone
+overnight and then have to decide what to fix first.
+
+Their recording is called a *trace*. It has the state of each component, such as the modem or the GPS,
+for every millisecond. The phone can only sleep once all of its components have been quiet for a
+*settling period*, so even a brief wake-up costs more than its own length.
+
+## From a night's trace to what's worth silencing
+Build the program from this folder, which also runs its proofs and tests, and takes a few minutes the
+first time. If you have no trace of your own, `invent` writes eight hours of an invented phone
+(230 MB).
 
     stet release -o out/broken-sleep
-    out/broken-sleep invent | out/broken-sleep report -
+    out/broken-sleep invent > night.trace
 
-| Command | Prints |
-|-|-|
-| `report TRACE` | the asleep, settling and busy times, the components, with the most sleep regained first, and the ten longest spells |
-| `spells TRACE` | every waking spell |
-| `runs TRACE` | every run, in the order that they end |
-| `groups TRACE [--top N]` | the groups of components that lose the most sleep together: 20 by default, or from 1 to 10,000 |
-| `invent [--minutes N] [--seed N]` | a trace of an invented phone: by default 8 hours, which is 230 MB |
+**First, see where the night went.**
 
-The first four also take `--silence NAMES`, and then answer as if those components had stayed quiet.
-`report` and `groups` take `--from TIME` and `--to TIME`, and then count just that part of the night.
-If `--from`, `--to` or `--top` is given twice, the last counts.
+    out/broken-sleep report night.trace
 
-A TRACE of `-` is standard input. The exit code is 1 for a damaged trace, and 2 for a wrong option
-or part, an unknown name or a failure to read or write. If the output's reader goes away, as `head`
-does, it's 141.
+That prints:
 
-**A file that changes while it's read is refused** with 2, even if it's given as standard input. That's
-so if its size or modification time, once it has been read, isn't what it was when it was opened.
-`report` and `groups` then print nothing, but `spells` and `runs` may have printed lines that can't be
-trusted. A file that's only renamed, renamed over or deleted still gives the night that was opened.
+    A trace of 8:00:00.000, with a settling period of 2,000 ms
 
-**A change that keeps both the size and the time can't be seen,** and can give a mix of two nights.
-That may happen if the writer puts the time back, or writes twice within a tick of the disk's clock.
-To replace a trace safely, write the new one under another name, and `mv` it into place.
+    asleep    6:27:21.185  80.7%
+    settling  0:30:30.195   6.4%
+    busy      1:02:08.620  12.9%
 
-**Damage that keeps a trace's size goes unnoticed,** since there's no checksum. If a crash leaves the
-end of a file as zeros, and state 0 is quiet, that time is reported as sleep.
+    component  runs         busy  started  prolonged     regained
+    gps         120  0:55:47.623        0        120  0:47:46.460
+    bluetooth   160  0:02:01.476      136          4  0:05:57.814
+    modem       223  0:03:39.490       88          2  0:02:59.092
+    wifi         33  0:03:16.127        0         31  0:01:32.425
+    screen        5  0:00:55.073        0          5  0:00:37.578
+    cpu         824  0:01:06.691      140        537  0:00:28.956
+    sensors     637  0:00:08.165      533         18  0:00:04.307
+    audio         5  0:00:04.914        0          1  0:00:00.000
+
+    Of 1:32:38.815 awake, 0:33:12.183 can't be regained by silencing one component.
+
+    The 10 longest of 898 waking spells
+
+             at       length  started by  prolonged by
+    4:08:21.414  0:00:46.750  cpu         cpu,gps,sensors
+    4:19:31.841  0:00:46.670  cpu         gps
+    7:26:57.632  0:00:46.511  cpu         gps
+    5:43:53.239  0:00:45.854  cpu         gps
+    0:54:41.521  0:00:45.545  cpu         gps
+    6:40:06.358  0:00:45.325  cpu         wifi,gps
+    5:34:17.313  0:00:45.033  cpu         gps
+    6:32:29.808  0:00:44.868  cpu         gps
+    2:52:35.173  0:00:44.747  cpu         cpu,gps,sensors
+    6:18:22.946  0:00:44.652  cpu         gps
+
+The column to read is `regained`, which is the sleep that you'd win by silencing that component
+alone. Here the GPS costs almost 48 minutes. It never wakes the phone, but it keeps it awake once
+something else has.
+
+**Next, look for components that wake together.** The report says that 33 minutes can't be regained
+by silencing any one component. `groups` gives the sleep that several would regain together. It
+prints milliseconds, with tabs between the columns, which `expand` lines up.
+
+    out/broken-sleep groups night.trace --top 3 | expand -t 10
+
+That prints:
+
+    held      regained  components
+    2866460   2866460   gps
+    1077983   1111246   cpu,sensors
+    357814    357814    bluetooth
+    1254558   -         (53 more)
+    2000      -         (opening)
+
+The CPU and the sensors each look harmless in the report, but silencing both would regain 1,111,246 ms,
+or over 18 minutes.
+
+**Last, try the fix.** `--silence` gives the night as it would have been with those components quiet.
+
+    out/broken-sleep report night.trace --silence gps,cpu,sensors | head -n 6
+
+That prints:
+
+    A trace of 8:00:00.000, with a settling period of 2,000 ms
+    Silencing cpu,gps,sensors regains 1:09:33.172
+
+    asleep    7:36:54.357  95.2%
+    settling  0:13:22.738   2.8%
+    busy      0:09:42.905   2.0%
+
+So quieting those three would take the phone from 80.7% asleep to 95.2%.
+
+## What's proved, and what's only tested
+**The main answers are proved, for any night.** Given who was busy in each millisecond, the asleep,
+settling and busy times are right, and add up exactly. The runs and the spells are right too, as is
+who started and prolonged each spell. The sleep that a component or a group would regain is exactly
+what silencing it would win, and has none of the time when another component kept the phone awake.
+It's also proved that just the listed states count as busy, and that a trace that's read in order is
+refused if it's shorter or longer than its header says.
+
+**The rest is only tested.** That's what the header and the options mean, how the proved stages hand
+on to each other, how a file is shared among the cores, and the refusal of a file that changes while
+it's read. It's also all that's done to print an answer, such as the report's order, its percentages
+and its `Silencing` line. The tests compare the whole program with a plain pass that goes
+millisecond by millisecond. [The last section](#the-proofs-and-tests-in-detail) has the full lists.
 
 ## What the words mean
 - A **run** is one component's unbroken time in busy states.
@@ -46,56 +118,56 @@ end of a file as zeros, and state 0 is quiet, that time is reported as sleep.
 - The **opening** is the trace's first settling period, or the whole trace if that's shorter. Each
   other awake millisecond belongs to one **group**: exactly the components that hold it.
 
-## A small example
-Here `#` (state 35) is busy. The radio's 12 states come first, and then the CPU's.
+In this small trace, `#` (state 35) is busy. The radio's 12 states come first, and then the CPU's.
 
     printf '%s\n' 'sleep-trace 1' 'length 12' 'settle 2' \
       'component radio 35' 'component cpu 35' data > small.trace
     printf '%s' '....###.....' '......###...' >> small.trace
-    out/broken-sleep spells small.trace
+    out/broken-sleep spells small.trace | expand -t 13
 
-This prints these columns, with tabs between them. Times are in milliseconds, and an end is the
-first one after the spell.
+That prints:
 
-    start  end  busy  settling  started_by  prolonged_by  regained
-    0      2    0     2         -           -             -
-    4      11   5     2         radio       cpu           radio=2,cpu=2
+    start        end          busy         settling     started_by   prolonged_by regained
+    0            2            0            2            -            -            -
+    4            11           5            2            radio        cpu          radio=2,cpu=2
 
-## Groups, and silencing them
-Components that wake together each look harmless in the report. `groups` shows them:
+Times are in milliseconds, and an end is the first one after the spell.
 
-    out/broken-sleep invent > night.trace
-    out/broken-sleep groups night.trace --top 3
+## Commands and options
+| Command | Prints |
+|-|-|
+| `report TRACE` | the asleep, settling and busy times, the components from the most `regained` down, and the ten longest spells |
+| `spells TRACE` | every waking spell |
+| `runs TRACE` | every run, in the order that they end |
+| `groups TRACE [--top N]` | the groups of components that lose the most sleep together: 20 by default, or from 1 to 10,000 |
+| `invent [--minutes N] [--seed N]` | a trace of an invented phone: by default 8 hours, which is 230 MB |
 
-    held     regained  components
-    2866460  2866460   gps
-    1077983  1111246   cpu,sensors
-    357814   357814    bluetooth
-    1254558  -         (53 more)
-    2000     -         (opening)
+The first four also take `--silence NAMES`, and then answer as if those components had stayed quiet.
+`report` and `groups` take `--from TIME` and `--to TIME`, and then count just that part of the night.
+If `--from`, `--to` or `--top` is given twice, the last counts.
 
-`held` is the group's own milliseconds, and the most held comes first. `regained` is the sleep that
-there would be in addition, had all of its members stayed quiet. So it includes the time of the
-smaller groups within it, listed or not. The `held` column adds up to the report's settling and busy
-times.
+A TRACE of `-` is standard input. The exit code is 1 for a damaged trace, and 2 for a wrong option
+or part, an unknown name or a failure to read or write. If the output's reader goes away, as `head`
+does, it's 141.
 
-To see the night without a group, pass its names to `--silence`, before or after TRACE. The option
-may be repeated.
+### Groups
+In `groups`, `held` is the group's own milliseconds, and the most held comes first. `regained` is the
+sleep that there would be in addition, had all of its members stayed quiet. So it includes the time of
+the smaller groups within it, listed or not. The `held` column adds up to the report's settling and
+busy times.
 
-    out/broken-sleep report night.trace --silence cpu,sensors
+### Silencing
+`--silence` takes names with commas between them, before or after TRACE, and may be repeated. Spells
+may then split or vanish, others may start or prolong them, and each `regained` is on top of what the
+silencing won. A silenced component keeps its row in the report, with zeros.
 
-    A trace of 8:00:00.000, with a settling period of 2,000 ms
-    Silencing cpu,sensors regains 0:18:31.246
-    ...
-
-Spells may then split or vanish, others may start or prolong them, and each `regained` is on top of
-what the silencing won. A silenced component keeps its row in the report, with zeros.
-
-## A part of the night
+### A part of the night
 To leave out the times when someone was handling the phone, give `report` or `groups` a `--from`, a
 `--to` or both, before or after TRACE.
 
-    out/broken-sleep report night.trace --from 0:30:00 --to 7:30:00
+    out/broken-sleep report night.trace --from 0:30:00 --to 7:30:00 | head -n 6
+
+That prints:
 
     A trace of 8:00:00.000, with a settling period of 2,000 ms
     From 0:30:00.000 to 7:30:00.000
@@ -103,7 +175,6 @@ To leave out the times when someone was handling the phone, give `report` or `gr
     asleep    5:39:27.819  80.8%
     settling  0:26:36.057   6.3%
     busy      0:53:56.124  12.8%
-    ...
 
 A TIME counts from the trace's start. It's whole milliseconds, such as `90000`, or `H:MM:SS`, or
 `H:MM:SS.mmm`. The **part** goes from the first time up to, but not including, the second. The
@@ -132,6 +203,19 @@ The header is these lines in this order, each ending with a line feed.
 
 Pages of 4,096 ms follow, and then a shorter one for any time that's left. A page has the first
 component's state bytes for all of that time, then the second's, and so on.
+
+## Limits
+**A file that changes while it's read is refused** with 2, even if it's given as standard input. That's
+so if its size or modification time, once it has been read, isn't what it was when it was opened.
+`report` and `groups` then print nothing, but `spells` and `runs` may have printed lines that can't be
+trusted. A file that's only renamed, renamed over or deleted still gives the night that was opened.
+
+**A change that keeps both the size and the time can't be seen,** and can give a mix of two nights.
+That may happen if the writer puts the time back, or writes twice within a tick of the disk's clock.
+To replace a trace safely, write the new one under another name, and `mv` it into place.
+
+**Damage that keeps a trace's size goes unnoticed,** since there's no checksum. If a crash leaves the
+end of a file as zeros, and state 0 is quiet, that time is reported as sleep.
 
 ## Speed
 A trace is read a few pages at a time, so memory doesn't grow with its length, except that `groups`
@@ -178,7 +262,7 @@ With no settling period, the restless night has half a million groups, and takes
 1.6 s with `--top 10000`. If 32 components are pure noise, nearly every millisecond has its own group,
 and the night takes 30 s and 3.8 GB.
 
-## What's proved, and what's tested
+## The proofs and tests in detail
 The program works in stages: it reads the header, turns each page's bytes into busy and quiet
 milliseconds, silences and cuts the pages, works out the answers, and prints them. To read a file on
 all cores, it divides the pages into *batches*.
@@ -232,11 +316,11 @@ these also hold when the counting begins partway through the night.
 - No TIME can make its parser panic.
 
 **Checked on every run,** with a panic if it isn't so
-- For `report`, `spells` and `groups`, the pages add up to the length in the header, and the counting
-  ends just where the part does. For `report`, no uncut page lies across the part's start.
+- For `report`, `spells` and `groups`, the pages add up to the length in the header, and just the
+  part's length is counted. For `report`, no uncut page lies across the part's start.
 - For `runs`, each batch begins where the one before it ended.
 
-**Only tested**
+**Only tested,** mostly in src/end_to_end/ and test/
 - The whole program against a plain tick-by-tick pass, from a pipe and from a file, on nights of up
   to twelve pages (49 s). That includes the report's order, its choice of spells and its time that
   can't be regained, the order of groups that tie, and that no group is listed twice.
